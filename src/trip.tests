@@ -1,0 +1,47 @@
+fn march(day: Int) -> Date { Date.of(2027, 3, day) else panic("March has that day") }
+
+fn days_of(legs: [Str]) -> List<Text> {
+  read_legs = legs.map(text => Leg.read(text) else panic("that's a leg"))
+  travel_days(read_legs, march(1)).map(day => "{day.date.day} {day.country} {day.mb}")
+}
+
+test "a leg has a country, two dates and a daily use" {
+  expect Leg.read(each("FR:2027-03-01:2027-03-05:1500MB", "fr:2027-03-01:2027-03-05:1.5gb"))
+    == Leg { country: "FR", first: march(1), last: march(5), daily_mb: 1500 }
+}
+
+test "a mistyped leg is refused" {
+  text = each(
+    "",
+    "FRA:2027-03-01:2027-03-05:1GB",
+    "FR:2027-03-05:2027-03-01:1GB",
+    "FR:2027-02-29:2027-03-05:1GB",
+    "FR:2027-03-01:1GB",
+    "FR:2027-03-01:2027-03-05:500",
+    "FR:2027-03-01:2027-03-05:0MB",
+    "FR:2027-03-01:2027-03-05:-1GB",
+    "FR:2027-03-01:2027-03-05:1001GB",
+    "FR:2027-03-01:2027-03-05:1.0005GB",
+  )
+  expect Leg.read(text) is none
+}
+
+test "legs are put in order, and may leave a gap" {
+  expect days_of(["IT:2027-03-05:2027-03-05:2MB", "FR:2027-03-01:2027-03-02:1MB"])
+    == ["1 FR 1", "2 FR 1", "5 IT 2"]
+}
+
+test "the day of a crossing counts in each country" {
+  legs: [Str] = [
+    "IT:2027-03-02:2027-03-03:3MB",
+    "CH:2027-03-02:2027-03-02:2MB",
+    "FR:2027-03-01:2027-03-02:1MB",
+  ]
+  expect days_of(legs) == ["1 FR 1", "2 FR 1", "2 CH 2", "2 IT 3", "3 IT 3"]
+}
+
+expect days_of(["FR:2027-02-28:2027-03-02:1MB"]) fails :already_begun(_)
+
+expect days_of(["FR:2027-03-01:2027-03-03:1MB", "IT:2027-03-02:2027-03-02:1MB"]) fails :overlap(
+  _, _,
+)
