@@ -1,4 +1,5 @@
 // What the traveler tells the clerk: where she'll be, how much data she uses and what her phone is.
+import json { Json }
 import time { Date }
 
 // Two capital letters, as in ISO 3166.
@@ -73,3 +74,32 @@ pub fn travel_days(legs: [Leg], today: Date) -> List<TravelDay> {
 
   days
 }
+
+// The two providers that the counter sells for.
+pub type Provider = a | b
+
+pub type CardKind = sim | esim
+pub CardKind is Json
+
+// A radio band, such as B20 or n78. It's kept in capitals, so that case doesn't matter.
+pub type Band { name: Text }
+pub Band is Equal
+
+pub Band is Shown {
+  fn text(self) -> Text { @name }
+}
+
+pub Band is FromText {
+  misfit = "must be a radio band, such as B20 or n78"
+
+  fn read(text: Str) -> Band? {
+    if text.is_empty() or not text.bytes.all(c => c.is_letter() or c.is_digit()) { return none }
+    Band { name: text.upper_ascii() }
+  }
+}
+
+// `cards` lists the providers whose card the phone already has.
+pub data Phone { bands: List<Band>, takes: List<CardKind>, cards: List<Provider> = [] }
+
+// Everything is bought at the counter, on `bought_on`.
+pub data Trip { bought_on: Date, phone: Phone, days: List<TravelDay> }

@@ -1,4 +1,4 @@
-fn march(day: Int) -> Date { Date.of(2027, 3, day) else panic("March has that day") }
+import ./samples { march }
 
 fn days_of(legs: [Str]) -> List<Text> {
   read_legs = legs.map(text => Leg.read(text) else panic("that's a leg"))
@@ -45,3 +45,6 @@ expect days_of(["FR:2027-02-28:2027-03-02:1MB"]) fails :already_begun(_)
 expect days_of(["FR:2027-03-01:2027-03-03:1MB", "IT:2027-03-02:2027-03-02:1MB"]) fails :overlap(
   _, _,
 )
+
+expect Band.read("n78") == Band.read("N78")
+expect Band.read(each("", "B3 B7", "B3,B7")) is none

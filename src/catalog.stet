@@ -1,0 +1,104 @@
+// What a provider sells, and what each plan allows.
+import json { Json }
+import time { Date }
+import ./trip { Band, CardKind, Country, Phone, Provider, TravelDay }
+
+// These ranges are far beyond any real offer, and keep every total within an Int.
+pub type Money = Decimal(2)
+pub type Price = Money where 0 <= it <= 100_000_000
+pub type Megabytes = Int where 0 <= it <= 1_000_000_000
+pub type Days = Int where 1 <= it <= 100_000
+
+pub data Card { id: Text, kind: CardKind, price: Price }
+pub Card is Json
+
+// A top-up adds to its base plan's data, and expires with that plan. If it works abroad, it raises
+// the plan's limit abroad by as much.
+pub data TopUp {
+  id: Text,
+  name: Text,
+  price: Price,
+  data_mb: Megabytes,
+  works_abroad: Bool,
+  base_plans: List<Text>,
+}
+
+pub TopUp is Json
+
+pub data Network { country: Country, bands: List<Band> }
+
+// What makes a plan's days start counting.
+pub type Start = purchase | activation
+pub Start is Json
+
+pub data Plan {
+  id: Text,
+  name: Text,
+  price: Price,
+  days: Days,
+  starts: Start,
+  needs_new_card: Bool,  // If not, it can go on any card from its provider.
+  data_mb: Megabytes,
+  abroad_mb: Megabytes,  // This much of the data may be used on the networks in `abroad`.
+  home: List<Network>,
+  abroad: List<Network>,
+  top_ups: List<TopUp>,  // Plans may share a list, so some of these may be for other plans.
+}
+
+pub data Catalog {
+  provider: Provider,
+  name: Text,
+  currency: Text,
+  cards: List<Card>,
+  plans: List<Plan>,
+}
+
+// Whether any of these networks is in the country, on a band that the phone has.
+pub spec fn has_signal(networks: [Network], country: Str, phone: Phone) -> Bool {
+  any network in networks {
+    network.country == country and any band in network.bands { phone.bands.has(band) }
+  }
+}
+
+pub type Coverage = home | abroad
+
+// Returns none if the plan is of no use to this phone in this country.
+pub fn Plan.coverage(self, country: Str, phone: Phone) -> Coverage? {
+  claim (result == :home) == has_signal(@home, country, phone)
+  claim (result is none)
+    == not (has_signal(@home, country, phone) or has_signal(@abroad, country, phone))
+
+  if reaches(@home, country, phone) { return :home }
+  if reaches(@abroad, country, phone) { :abroad } else { none }
+}
+
+fn reaches(networks: [Network], country: Str, phone: Phone) -> Bool {
+  networks.any(
+    network => network.country == country and network.bands.any(band => phone.bands.has(band))
+  )
+}
+
+// The first of the plan's days. It counts as a whole day, whatever the hour.
+pub fn Plan.first_day(self, bought_on: Date, activated_on: Date) -> Date {
+  match @starts {
+    :purchase => bought_on
+    :activation => activated_on
+  }
+}
+
+pub fn Plan.is_live(self, bought_on: Date, activated_on: Date, date: Date) -> Bool {
+  0 <= time.days_between(@first_day(bought_on, activated_on), date) < @days
+}
+
+pub fn Plan.accepts(self, top_up: TopUp) -> Bool { top_up.base_plans.has(@id) }
+
+pub fn Catalog.cheapest_card(self, phone: Phone) -> Card? {
+  claim (result is none) == not @cards.any(card => phone.takes.has(card.kind))
+  claim if result is some(chosen) {
+    @cards.has(chosen) and phone.takes.has(chosen.kind) and every card in @cards {
+      if phone.takes.has(card.kind) { chosen.price <= card.price }
+    }
+  }
+
+  @cards.filter(card => phone.takes.has(card.kind)).min_by(card => card.price)
+}

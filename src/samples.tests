@@ -1,0 +1,48 @@
+// Values for tests to start from. Every date is in March 2027.
+import time { Date }
+import ./catalog { Card, Catalog, Megabytes, Network, Plan, Price, TopUp }
+import ./trip { Band, Country, Phone, Provider }
+
+pub fn march(day: Int) -> Date { Date.of(2027, 3, day) else panic("March has that day") }
+
+pub fn band(name: Str) -> Band { Band.read(name) else panic("that's a band") }
+
+pub fn phone() -> Phone {
+  Phone { bands: [band("B3"), band("B20")], takes: [:sim, :esim] }
+}
+
+pub fn network(country: Country, band_name: Str = "B3") -> Network {
+  Network { country, bands: [band(band_name)] }
+}
+
+// A week and 1,000 MB in France, all of which may be used in Italy.
+pub fn plan(id: Str, price: Price) -> Plan {
+  Plan {
+    id,
+    name: id,
+    price,
+    days: 7,
+    starts: :activation,
+    needs_new_card: false,
+    data_mb: 1000,
+    abroad_mb: 1000,
+    home: [network("FR")],
+    abroad: [network("IT")],
+    top_ups: [],
+  }
+}
+
+pub fn top_up(
+  data_mb: Megabytes,
+  price: Price,
+  works_abroad: Bool = true,
+  base: Str = "week",
+) -> TopUp {
+  TopUp { id: "{data_mb}", name: "{data_mb} MB", price, data_mb, works_abroad, base_plans: [base] }
+}
+
+pub fn sim_card() -> Card { Card { id: "sim", kind: :sim, price: 5 } }
+
+pub fn catalog_of(provider: Provider, take plans: List<Plan>) -> Catalog {
+  Catalog { provider, name: provider.name, currency: "EUR", cards: [sim_card()], plans }
+}
