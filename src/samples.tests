@@ -1,7 +1,7 @@
 // Values for tests to start from. Every date is in March 2027.
 import time { Date }
 import ./catalog { Card, Catalog, Megabytes, Network, Plan, Price, TopUp }
-import ./trip { Band, Country, Phone, Provider }
+import ./trip { Band, Country, DailyUse, Leg, Phone, Provider, Trip }
 
 pub fn march(day: Int) -> Date { Date.of(2027, 3, day) else panic("March has that day") }
 
@@ -45,4 +45,13 @@ pub fn sim_card() -> Card { Card { id: "sim", kind: :sim, price: 5 } }
 
 pub fn catalog_of(provider: Provider, take plans: List<Plan>) -> Catalog {
   Catalog { provider, name: provider.name, currency: "EUR", cards: [sim_card()], plans }
+}
+
+pub fn stay(country: Country, first: Int, last: Int, daily_mb: DailyUse) -> Leg {
+  Leg { country, first: march(first), last: march(last), daily_mb }
+}
+
+// It's bought on the first of March.
+pub fn trip_of(legs: [Leg]) -> Trip {
+  Trip { bought_on: march(1), phone: phone(), days: trip.travel_days(legs, march(1)) }
 }

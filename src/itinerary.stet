@@ -1,0 +1,179 @@
+// A sequence of plans for a trip, and the rules that it has to keep. Every Itinerary has passed the
+// checks here, so the search that proposes one doesn't have to be trusted.
+import ./catalog { Card, Money, Plan, TopUp }
+import ./trip { Phone, Provider, TravelDay, Trip }
+
+// A top-up holds at least a megabyte, so a day never takes more of them than it has megabytes.
+pub type Count = Int where 1 <= it <= 1_000_000
+
+pub data Refill { top_up: TopUp, count: Count }
+
+// The refills are activated before the day's data is used.
+pub data PlannedDay { travel: TravelDay, refills: List<Refill> = [] }
+
+// The days that one plan serves. It's activated on the first, on `card` if one is bought for it.
+pub data Stint { provider: Provider, plan: Plan, card: Card?, days: List<PlannedDay> }
+
+pub type Itinerary { pub readonly trip: Trip, pub readonly stints: List<Stint> }
+  claim keeps_rules(@trip, @stints)
+
+// Returns none if these stints break a rule.
+pub fn Itinerary.of(trip: Trip, take stints: List<Stint>) -> Itinerary? {
+  claim if result is some(checked) { checked.trip == trip and checked.stints == old stints }
+  claim (result is not none) == keeps_rules(trip, old stints)
+
+  if stints.flat_map(stint => stint.days.map(day => day.travel)) != trip.days { return none }
+  for at, stint in stints {
+    if not (stint.fits(trip) and card_fits(stints, at, trip.phone)) { return none }
+  }
+
+  Itinerary { trip, stints }
+}
+
+pub fn Itinerary.total(self) -> Money { @stints.sum(stint => stint.total()) }
+
+fn Stint.total(self) -> Money {
+  top_ups = @days.sum(day => day.refills.sum(refill => Money(refill.top_up.price) * refill.count))
+  @plan.price + (@card?.price else 0) + top_ups
+}
+
+// ## The rules
+
+// Each travel day is in exactly one stint, and each stint keeps every rule.
+spec fn keeps_rules(trip: Trip, stints: [Stint]) -> Bool {
+  stints.flat_map(stint => stint.days.map(day => day.travel)) == trip.days
+    and every at, stint in stints {
+      is_connected(stint, trip.phone)
+        and has_enough_data(stint, trip.phone)
+        and is_in_date(stint, trip)
+        and has_base_plans(stint)
+        and has_card(stints, at, trip.phone)
+    }
+}
+
+spec fn is_connected(stint: Stint, phone: Phone) -> Bool {
+  every day in stint.days {
+    catalog.has_signal(stint.plan.home, day.travel.country, phone)
+      or catalog.has_signal(stint.plan.abroad, day.travel.country, phone)
+  }
+}
+
+// By the end of each day, she has used no more than she had activated, in all and abroad.
+spec fn has_enough_data(stint: Stint, phone: Phone) -> Bool {
+  every n in 0..=stint.days.size { is_within_allowance(stint.plan, stint.days[..n], phone) }
+}
+
+spec fn is_within_allowance(plan: Plan, days: [PlannedDay], phone: Phone) -> Bool {
+  days.sum(day => day.travel.mb) <= plan.data_mb + days.sum(day => added(day))
+    and days.sum(day => used_abroad(plan, day.travel, phone))
+      <= plan.abroad_mb + days.sum(day => added_abroad(day))
+}
+
+spec fn used_abroad(plan: Plan, day: TravelDay, phone: Phone) -> Int {
+  if catalog.has_signal(plan.home, day.country, phone) { 0 } else { day.mb }
+}
+
+spec fn added(day: PlannedDay) -> Int {
+  day.refills.sum(refill => refill.top_up.data_mb * refill.count)
+}
+
+spec fn added_abroad(day: PlannedDay) -> Int {
+  day.refills.sum(refill => if refill.top_up.works_abroad {
+    refill.top_up.data_mb * refill.count
+  } else {
+    0
+  })
+}
+
+// Every day is one of the plan's days. Top-ups are part of a stint, so they end with it.
+spec fn is_in_date(stint: Stint, trip: Trip) -> Bool {
+  first = stint.days.first() else return false
+  start = if stint.plan.starts is :purchase { trip.bought_on } else { first.travel.date }
+  every day in stint.days {
+    start.day_number() <= day.travel.date.day_number() < start.day_number() + stint.plan.days
+  }
+}
+
+spec fn has_base_plans(stint: Stint) -> Bool {
+  every day in stint.days {
+    every refill in day.refills {
+      stint.plan.top_ups.has(refill.top_up) and refill.top_up.base_plans.has(stint.plan.id)
+    }
+  }
+}
+
+// A plan comes with a card that fits the phone, or else can go on one that she has by then.
+spec fn has_card(stints: [Stint], at: Int, phone: Phone) -> Bool {
+  stint = stints.get(at) else return false
+  if stint.card is some(card) { return phone.takes.has(card.kind) }
+  not stint.plan.needs_new_card
+    and (phone.cards.has(stint.provider) or any earlier in stints[..at] {
+      earlier.provider == stint.provider and earlier.card is not none
+    })
+}
+
+// ## The checks
+
+fn Stint.fits(self, trip: Trip) -> Bool {
+  claim result
+    == (is_connected(self, trip.phone)
+      and has_enough_data(self, trip.phone)
+      and is_in_date(self, trip)
+      and has_base_plans(self))
+
+  first = @days.first() else return false
+  @days.all(day => @plan.coverage(day.travel.country, trip.phone) is not none)
+    and @days.all(day => @plan.is_live(trip.bought_on, first.travel.date, day.travel.date))
+    and @days.all(
+      day => day.refills.all(
+        refill => @plan.top_ups.has(refill.top_up) and @plan.accepts(refill.top_up)
+      )
+    )
+    and @never_runs_out(trip.phone)
+}
+
+fn Stint.never_runs_out(self, phone: Phone) -> Bool {
+  claim result == has_enough_data(self, phone)
+
+  var left: Int = @plan.data_mb, left_abroad: Int = @plan.abroad_mb
+  for at, day in @days {
+    invariant left
+      == @plan.data_mb + @days[..at].sum(d => added(d)) - @days[..at].sum(d => d.travel.mb)
+    invariant left_abroad
+      == @plan.abroad_mb
+        + @days[..at].sum(d => added_abroad(d))
+        - @days[..at].sum(d => used_abroad(@plan, d.travel, phone))
+    invariant every n in 0..=at { is_within_allowance(@plan, @days[..n], phone) }
+
+    left += day.added_mb() - day.travel.mb
+    left_abroad += day.added_abroad_mb()
+    if @plan.coverage(day.travel.country, phone) != :home { left_abroad -= day.travel.mb }
+    if left < 0 or left_abroad < 0 { return false }
+  }
+
+  true
+}
+
+pub fn Refill.mb(self) -> Int { @top_up.data_mb * @count }
+
+pub fn PlannedDay.added_mb(self) -> Int {
+  claim result == added(self)
+
+  @refills.sum(refill => refill.mb())
+}
+
+fn PlannedDay.added_abroad_mb(self) -> Int {
+  claim result == added_abroad(self)
+
+  @refills.sum(refill => if refill.top_up.works_abroad { refill.mb() } else { 0 })
+}
+
+fn card_fits(stints: [Stint], at: Size, phone: Phone) -> Bool {
+  claim result == has_card(stints, at, phone)
+
+  stint = stints[at]
+  if stint.card is some(card) { return phone.takes.has(card.kind) }
+  if stint.plan.needs_new_card { return false }
+  phone.cards.has(stint.provider)
+    or stints[..at].any(earlier => earlier.provider == stint.provider and earlier.card is not none)
+}
