@@ -1,0 +1,62 @@
+import ./samples { phone, plan, stay, top_up, trip_of }
+
+fn week_with(take top_ups: List<TopUp>) -> Plan { Plan { ..plan("week", 10), top_ups } }
+
+fn price_for(top_ups: [TopUp], mb: Int, abroad_mb: Int) -> Money? {
+  var shelf = Shelf(week_with(copy top_ups))
+  shelf.cheapest(Shortfall { mb, abroad_mb })?.price
+}
+
+test "the best price for a gigabyte isn't always the cheapest way" {
+  top_ups = [top_up(5000, 10), top_up(3000, 7)]
+  expect price_for(top_ups, 0, 0) == 0
+  expect price_for(top_ups, 5000, 0) == 10
+  expect price_for(top_ups, 5001, 0) == 14
+}
+
+test "only some top-ups work abroad" {
+  at_home = top_up(1000, 1, works_abroad: false)
+  expect price_for([at_home], 3000, 1) is none
+  expect price_for([at_home, top_up(1000, 5)], 3000, 1) == 7
+}
+
+expect price_for([top_up(1000, 1, base: "month")], 1, 0) is none
+expect price_for([top_up(0, 0)], 1, 0) is none
+
+type Small = Int where 0 <= it <= 9
+type Short = Int where -2 <= it <= 14
+data Offer { mb: Small, price: Small, works_abroad: Bool }
+
+// Tries every number of each top-up.
+fn slow_price(offers: [Offer], mb: Int, abroad_mb: Int) -> Int? {
+  if mb <= 0 and abroad_mb <= 0 { return 0 }
+  offer = try offers.first()
+  List
+    .filled_by(15, count => count)
+    .filter_map(count => {
+      abroad = if offer.works_abroad { count * offer.mb } else { 0 }
+      count * offer.price + try slow_price(offers[1..], mb - count * offer.mb, abroad_mb - abroad)
+    })
+    .min()
+}
+
+test "no set of top-ups is cheaper" (offers: [Offer; 3], shortfalls: [(Short, Short); 4]) {
+  top_ups = offers.map(offer => top_up(offer.mb, Money(offer.price), offer.works_abroad))
+  var shelf = Shelf(week_with(top_ups))
+  for (mb, abroad_mb) in shortfalls {
+    expect shelf.cheapest(Shortfall { mb, abroad_mb })?.price
+      == slow_price(offers, mb, abroad_mb).map(price => Money(price))
+  }
+}
+
+test "each top-up is activated on the day that needs it" {
+  week = Plan { ..week_with([top_up(300, 1, works_abroad: false), top_up(500, 4)]), abroad_mb: 0 }
+  days = trip_of([stay("FR", 1, 3, 500), stay("IT", 4, 4, 500)]).days
+  var shelf = Shelf(week)
+  bundle = shelf.cheapest(Shortfall { mb: 1000, abroad_mb: 500 }) else panic("there are top-ups")
+  expect bundle.price == 6
+
+  planned = shelf.schedule(bundle, week, days, phone())
+  expect planned.map(day => day.refills.map(refill => (refill.top_up.data_mb, refill.count)))
+    == [[], [], [(500, 1)], [(300, 2)]]
+}
