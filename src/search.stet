@@ -1,0 +1,116 @@
+// Finds the cheapest sequence of plans. A stint's price depends only on its plan, its days and
+// which providers' cards she has by then. So it's enough to keep, for each number of days and each
+// set of cards, the best way to get there.
+import ./catalog { Card, Catalog, Money, Plan }
+import ./itinerary { Itinerary, Stint }
+import ./top_ups { Bundle, Shelf, Shortfall }
+import ./trip { Provider, TravelDay, Trip }
+
+// No sequence of plans gets as far as this day. `has_signal` says whether any plan has a network
+// there for this phone.
+pub data Uncovered { day: TravelDay, has_signal: Bool }
+
+// A set of providers, with a bit for each.
+type Cards = Int where 0 <= it < 4
+
+fn card_bit(provider: Provider) -> Cards { 1 << Int(provider) }
+
+// A plan, with the card to buy if it needs one.
+type Candidate { provider: Provider, plan: Plan, card: Card?, shelf: Shelf }
+
+// Of two ways with one price, the one with fewer plans is better.
+data Cost is Ordered { price: Money, plans: Int }
+
+// The last stint of a way to cover some days. It begins at the day `from`, with `cards_before`.
+data Step { from: Size, cards_before: Cards, candidate: Size, buys_card: Bool, bundle: Bundle }
+
+data Way { cost: Cost, last: Step? }
+
+// The best way to cover some days for each set of cards that she ends up with.
+type Ways = [Way?; 4]
+
+pub fn cheapest(trip: Trip, catalogs: [Catalog]) -> Itinerary {
+  claim if succeeds { result.trip == trip }
+
+  var candidates = candidates_of(trip, catalogs)
+  var best: List<Ways> = List.filled(trip.days.size + 1, [none; 4])
+  var held: Cards = 0
+  for provider in trip.phone.cards { held |= card_bit(provider) }
+  best[0][held] = Way { cost: Cost { price: 0, plans: 0 }, last: none }
+
+  for from, day in trip.days {
+    for index, edit candidate in candidates {
+      add_stints(edit best, trip, from, edit candidate, index)
+    }
+
+    // Any way that goes further could stop here, so if none reaches this day's end, there's none.
+    if best[from + 1].all(way => way is none) {
+      has_signal = candidates.any(each => each.plan.coverage(day.country, trip.phone) is not none)
+      fail Uncovered { day, has_signal }
+    }
+  }
+
+  Itinerary.of(trip, trace_back(best, trip, candidates)) else panic("the search keeps every rule")
+}
+
+fn candidates_of(trip: Trip, catalogs: [Catalog]) -> List<Candidate> {
+  catalogs.flat_map(catalog => {
+    card = catalog.cheapest_card(trip.phone)
+    catalog.plans.map(plan => Candidate {
+      provider: catalog.provider,
+      plan,
+      card,
+      shelf: Shelf(plan),
+    })
+  })
+}
+
+// Tries this plan from the day `from` to each later day that it can last until.
+fn add_stints(
+  edit best: List<Ways>,
+  trip: Trip,
+  from: Size,
+  edit candidate: Candidate,
+  index: Size,
+) {
+  starts = best[from]
+  activated_on = trip.days[from].date
+  var short = Shortfall.at_start(candidate.plan)
+  for last in from..trip.days.size {
+    day = trip.days[last]
+    if not candidate.plan.is_live(trip.bought_on, activated_on, day.date) { return }
+    coverage = candidate.plan.coverage(day.country, trip.phone) else return
+    short.use(day.mb, coverage is :abroad)
+    bundle = candidate.shelf.cheapest(short) else return
+
+    for cards_before, start in starts {
+      before = start else continue
+      buys_card =
+        candidate.plan.needs_new_card or (cards_before & card_bit(candidate.provider)) == 0
+      card_price: Money = if buys_card { candidate.card?.price else continue } else { 0 }
+      cost = Cost {
+        price: before.cost.price + card_price + candidate.plan.price + bundle.price,
+        plans: before.cost.plans + 1,
+      }
+
+      edit way = best[last + 1][cards_before | card_bit(candidate.provider)]
+      if way is some(rival) and rival.cost <= cost { continue }
+      way = Way { cost, last: Step { from, cards_before, candidate: index, buys_card, bundle } }
+    }
+  }
+}
+
+fn trace_back(best: [Ways], trip: Trip, candidates: [Candidate]) -> List<Stint> {
+  var stints = List<Stint>(), end = trip.days.size
+  var way: Way =
+    best[end].filter_map(each => each).min_by(each => each.cost) else panic("the end was reached")
+  while way.last is some(step) {
+    Candidate { provider, plan, card, shelf } = candidates[step.candidate]
+    days = shelf.schedule(step.bundle, plan, trip.days[step.from..end], trip.phone)
+    stints.push(Stint { provider, plan, card: if step.buys_card { card } else { none }, days })
+    end = step.from
+    way = best[end][step.cards_before] else panic("a step starts from a way")
+  }
+
+  stints.reversed()
+}
