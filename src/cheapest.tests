@@ -1,0 +1,142 @@
+// Compares the search with a model that tries every sequence of plans, cards and top-ups. The model
+// is written from the rules in README.md, and calls none of the program's functions.
+import random { Rng }
+import ./catalog { Card, Catalog, Money, Network, Plan, Price, TopUp }
+import ./samples
+import ./search
+import ./trip { Provider, TravelDay, Trip }
+
+// ## The model
+
+// The lowest price for `days`, when she already has cards from the providers in `held`.
+fn lowest_price(trip: Trip, catalogs: [Catalog], days: [TravelDay], held: [Provider]) -> Money? {
+  if days.is_empty() { return 0 }
+  var totals = List<Money>()
+  for seller in catalogs {
+    for plan in seller.plans {
+      var card_prices: List<Money> =
+        seller.cards.filter(card => trip.phone.takes.has(card.kind)).map(card => Money(card.price))
+      if held.has(seller.provider) and not plan.needs_new_card { card_prices.push(0) }
+      card_price = card_prices.min() else continue
+
+      for n in 1..=days.size {
+        price = price_with_top_ups(trip, plan, days[..n]) else continue
+        rest = lowest_price(trip, catalogs, days[n..], held + [seller.provider]) else continue
+        totals.push(card_price + price + rest)
+      }
+    }
+  }
+
+  totals.min()
+}
+
+fn price_with_top_ups(trip: Trip, plan: Plan, days: [TravelDay]) -> Money? {
+  start = if plan.starts is :purchase { trip.bought_on } else { days[0].date }
+  var mb = 0, abroad_mb = 0
+  for day in days {
+    if day.date >= (try start.plus_days(plan.days)) { return none }
+    mb += day.mb
+    if works(plan.home, trip, day) { continue }
+    if not works(plan.abroad, trip, day) { return none }
+    abroad_mb += day.mb
+  }
+
+  own = plan.top_ups.filter(top_up => top_up.base_plans.has(plan.id))
+  plan.price + try price_of_top_ups(own, mb - plan.data_mb, abroad_mb - plan.abroad_mb)
+}
+
+fn works(networks: [Network], trip: Trip, day: TravelDay) -> Bool {
+  trip.phone.bands.any(
+    band => networks.any(each => each.country == day.country and each.bands.has(band))
+  )
+}
+
+// Either one more of the first top-up is bought, or no more of it.
+fn price_of_top_ups(top_ups: [TopUp], mb: Int, abroad_mb: Int) -> Money? {
+  if mb <= 0 and abroad_mb <= 0 { return 0 }
+  first = try top_ups.first()
+  without = price_of_top_ups(top_ups[1..], mb, abroad_mb)
+  if mb <= 0 and not first.works_abroad { return without }
+
+  abroad_left = if first.works_abroad { abroad_mb - first.data_mb } else { abroad_mb }
+  rest = price_of_top_ups(top_ups, mb - first.data_mb, abroad_left) else return without
+  min(first.price + rest, without else first.price + rest)
+}
+
+// ## Small random worlds
+
+const countries: List<Text> = ["FR", "IT", "CH"]
+
+fn any_price(edit rng: Rng, below: Int) -> Price { Money(rng.below(below)) }
+
+fn any_trip(edit rng: Rng) -> Trip {
+  var days = List<TravelDay>(), date = 1
+  for _ in 0..=rng.below(6) {
+    date += [0, 1, 1, 1, 2][rng.below(5)]
+    days.push(TravelDay {
+      date: samples.march(date),
+      country: countries[rng.below(3)],
+      mb: 1 + rng.below(4),
+    })
+  }
+
+  var phone = samples.phone()
+  if rng.below(3) == 0 { phone.takes.swap_remove(rng.below(2)) }
+  phone.cards = Provider.all.filter(_ => rng.below(4) == 0)
+  Trip { bought_on: samples.march(1), phone, days }
+}
+
+fn any_zone(edit rng: Rng) -> List<Network> {
+  List.filled_by(
+    rng.below(5),
+    _ => samples.network(countries[rng.below(3)], ["B3", "B20", "B28"][rng.below(3)]),
+  )
+}
+
+fn any_catalog(edit rng: Rng, provider: Provider) -> Catalog {
+  top_ups = List.filled_by(rng.below(5), _ => {
+    samples.top_up(1 + rng.below(5), any_price(edit rng, 5), rng.below(2) == 0, "{rng.below(2)}")
+  })
+
+  plans = List.filled_by(1 + rng.below(3), at => Plan {
+    ..samples.plan("{at}", any_price(edit rng, 12)),
+    days: 1 + rng.below(8),
+    starts: if rng.below(3) == 0 { :purchase } else { :activation },
+    needs_new_card: rng.below(3) == 0,
+    data_mb: rng.below(10),
+    abroad_mb: rng.below(7),
+    home: any_zone(edit rng),
+    abroad: any_zone(edit rng),
+    top_ups,
+  })
+
+  cards = List.filled_by(1 + rng.below(2), at => Card {
+    id: "{at}",
+    kind: if rng.below(2) == 0 { :sim } else { :esim },
+    price: any_price(edit rng, 6),
+  })
+
+  Catalog { ..samples.catalog_of(provider, plans), cards }
+}
+
+test "no sequence is cheaper, and one is found whenever there is one" {
+  var refused = 0, mixed = 0, topped_up = 0
+  for seed in 0..5000 {
+    var rng = random.new(u64(seed))
+    journey = any_trip(edit rng)
+    catalogs = Provider.all.map(provider => any_catalog(edit rng, provider))
+    expected = lowest_price(journey, catalogs, journey.days, journey.phone.cards)
+    found = search.cheapest(journey, catalogs) catch search.Uncovered(_) {
+      expect (seed, expected) == (seed, none)
+      refused += 1
+      continue
+    }
+
+    expect (seed, found.total()) == (seed, expected else -1)
+    if found.stints.any(stint => stint.provider != found.stints[0].provider) { mixed += 1 }
+    if found.stints.any(stint => stint.days.any(day => day.refills.size > 0)) { topped_up += 1 }
+  }
+
+  // The worlds have to be varied enough to show something.
+  expect refused > 500 and mixed > 500 and topped_up > 500
+}
