@@ -1,7 +1,7 @@
 // What a provider sells, and what each plan allows.
 import json { Json }
 import time { Date }
-import ./trip { Band, CardKind, Country, Phone, Provider, TravelDay }
+import ./trip { Band, CardKind, Country, Phone, Provider }
 
 // These ranges are far beyond any real offer, and keep every total within an Int.
 pub type Money = Decimal(2)
@@ -52,6 +52,15 @@ pub data Catalog {
   cards: List<Card>,
   plans: List<Plan>,
 }
+
+pub table ItemKind | title: Str {
+  card             | "card"
+  plan             | "plan"
+  top_up           | "top-up"
+}
+
+// Names one thing that has a price.
+pub data Item { provider: Provider, kind: ItemKind, id: Text }
 
 // Whether any of these networks is in the country, on a band that the phone has.
 pub spec fn has_signal(networks: [Network], country: Str, phone: Phone) -> Bool {

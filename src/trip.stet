@@ -78,7 +78,11 @@ pub fn travel_days(legs: [Leg], today: Date) -> List<TravelDay> {
 // The two providers that the counter sells for.
 pub type Provider = a | b
 
-pub type CardKind = sim | esim
+pub table CardKind | title: Str {
+  sim              | "SIM"
+  esim             | "eSIM"
+}
+
 pub CardKind is Json
 
 // A radio band, such as B20 or n78. It's kept in capitals, so that case doesn't matter.
