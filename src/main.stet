@@ -1,28 +1,62 @@
-// dataplans [OPTIONS] LEG...
+// dataplans --band BAND... --takes KIND... [--has-card PROVIDER]... LEG...
+//
+// PROVIDER_A_URL and PROVIDER_B_URL say where the two providers are.
 import cli
+import client
+import io
 import system
 import time { Date }
 import zone
-import ./trip { Leg }
+import ./counter
+import ./provider
+import ./report
+import ./search
+import ./trip { Band, CardKind, Leg, Phone, Provider, Trip }
 
 // Finds the cheapest sequence of prepaid data plans for a trip.
 data Options {
-  legs: Legs,    // a stay and its daily data use, such as FR:2027-03-01:2027-03-05:500MB
-  today: Date?,  // the day of the sale, if it isn't this machine's date
+  legs: List<Leg>,        // a stay and its daily data use, such as FR:2027-03-01:2027-03-05:500MB
+  bands: List<Band>,      // a radio band that the phone has, such as B20 (repeat for each)
+  takes: List<CardKind>,  // a kind of card that the phone takes (repeat for both)
+  cards: List<Provider>,  // a provider whose card the phone already has (repeat for both)
+  today: Date?,           // the day of the sale, if it isn't this machine's date
+}
+  where legs.size > 0, "give at least one LEG",
+    bands.size > 0, "give at least one --band",
+    takes.size > 0, "give --takes sim, --takes esim or both"
+
+Options is cli.Cli {
+  legs as "LEG"
+  bands as "-b --band BAND"
+  takes as "--takes"
+  cards as "--has-card"
+  today as "--today DATE"
 }
 
-type Legs = List<Leg> where it.size > 0
-
-Options is cli.Cli { legs as "LEG", today as "--today DATE" }
-
-fn local_date() -> Date { zone.local(system.time_zone()).to_local(Clock.now()).date }
+fn trip_of(options: Options) -> Trip {
+  bought_on = options.today else zone.local(system.time_zone()).to_local(Clock.now()).date
+  phone = Phone { bands: options.bands, takes: options.takes, cards: options.cards }
+  Trip { bought_on, phone, days: trip.travel_days(options.legs, bought_on) }
+}
 
 fn main() -> u8 {
   options = cli.read<Options>("dataplans") catch e { return cli.report(e) }
-  days = trip.travel_days(options.legs, options.today else local_date()) catch e {
-    return cli.report(cli.invalid("dataplans", "{e}"))
+  journey = trip_of(options) catch e { return cli.report(cli.invalid("dataplans", "{e}")) }
+  apis = provider.configured() catch e { return io.report(2, "dataplans: {e}") }
+
+  // The pool is quiet, so that the clerk only hears of a call that fails for good.
+  with Http = client.new_pool(quiet: true) {
+    offer = counter.make_offer(journey, apis) catch e {
+      return match e {
+        search.Uncovered(gap) => io.report(1, "dataplans: {gap}")
+        counter.Trouble(trouble) => io.report(3, "dataplans: {trouble}")
+      }
+    }
+
+    io.write_stdout(report.sheet(offer.itinerary, offer.catalogs)) catch e {
+      return io.report(4, "dataplans: the sheet is incomplete: {e}")
+    }
   }
 
-  for day in days { Console.print("{day.date} {day.country} {day.mb} MB") }
   0
 }

@@ -10,6 +10,18 @@ import ./trip { Provider, TravelDay, Trip }
 // there for this phone.
 pub data Uncovered { day: TravelDay, has_signal: Bool }
 
+pub Uncovered is Shown {
+  fn text(self) -> LogLine {
+    why: LogLine = if @has_signal {
+      "the plans that work there expire too soon, have too little data or need a card that the phone can't take"
+    } else {
+      "none has a network there on a band that the phone has"
+    }
+
+    "no plan covers {@day.country} on {@day.date.text()}: {why}"
+  }
+}
+
 // A set of providers, with a bit for each.
 type Cards = Int where 0 <= it < 4
 

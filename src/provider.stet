@@ -1,0 +1,163 @@
+// A provider's HTTP API, which README.md describes.
+import json { Json }
+import settings
+import web
+import ./catalog { Card, Catalog, Days, Megabytes, Network, Plan, Price, Start, TopUp }
+import ./links { Address }
+import ./trip { Band, Country, Provider }
+
+pub type Api { pub readonly provider: Provider, client: web.Client }
+
+pub fn configured() -> List<Api> {
+  [
+    Api(:a, settings.url("PROVIDER_A_URL") else fail NotSet { name: "PROVIDER_A_URL" }),
+    Api(:b, settings.url("PROVIDER_B_URL") else fail NotSet { name: "PROVIDER_B_URL" }),
+  ]
+}
+
+pub data NotSet { name: Text }
+
+pub NotSet is Shown {
+  fn text(self) -> LogLine { "{@name} isn't set" }
+}
+
+// Every call only reads, so any of them can be made again. No cache may answer for the provider.
+fn Api.new(provider: Provider, url: Url) -> Api {
+  client = web.Client {
+    site: web.site(url),
+    timeout: 5s,
+    retry: web.Retry { max_attempts: 3, statuses: [429, 500, 502, 503, 504], time_limit: 20s },
+    headers: [("cache-control", "no-cache")],
+  }
+
+  Api { provider, client }
+}
+
+// ## The documents
+
+data Page is Json {
+  provider: Text,
+  currency: Text,
+  cards: List<Card> = [],
+  plans: List<Listing>,
+  next: Text?,
+}
+
+// A plan as it's listed. `zone` and `top_ups` are links.
+data Listing is Json {
+  id: Text,
+  name: Text,
+  price: Price,
+  days: Days,
+  starts: Start,
+  needs_new_card: Bool,
+  data_mb: Megabytes,
+  zone: Text,
+  abroad: Abroad?,
+  top_ups: Text?,
+}
+
+data Abroad is Json { zone: Text, max_mb: Megabytes }
+data Zone is Json { networks: List<ZoneEntry> }
+data ZoneEntry is Json { country: Country, bands: Text }  // `bands` is a link.
+data Bands is Json { bands: List<Band> }
+data TopUps is Json { top_ups: List<TopUp> }
+
+// ## Reading a catalog
+
+pub type BadCatalog = pages_loop | repeated_plan(Text)
+
+pub BadCatalog is Shown {
+  fn text(self) -> LogLine {
+    match self {
+      :pages_loop => "its pages go round in a circle"
+      :repeated_plan(id) => "it lists the plan {id} twice"
+    }
+  }
+}
+
+// A listing, and where its links lead.
+data Linked { listing: Listing, home: Address, abroad: Address?, top_ups: Address? }
+
+fn Linked.new(take listing: Listing, page: Address) -> Linked {
+  home = page.follow(listing.zone)
+  abroad = listing.abroad.map(terms => page.follow(terms.zone))
+  top_ups = listing.top_ups.map(link => page.follow(link))
+  Linked { listing, home, abroad, top_ups }
+}
+
+// Returns the plans that have a network in any of these countries, with only those networks.
+pub fn Api.catalog(self, countries: Set<Text>) -> Catalog {
+  (front, listed) = @read_pages()
+  zones =
+    @read_zones(listed.map(each => each.home) + listed.filter_map(each => each.abroad), countries)
+  useful = listed.filter(each => {
+    zones[each.home].size > 0 or (each.abroad is some(zone) and zones[zone].size > 0)
+  })
+
+  top_up_lists = links.fetch_all<TopUps>(@client, useful.filter_map(each => each.top_ups))
+
+  plans = useful.map(each => {
+    Listing { id, name, price, days, starts, needs_new_card, data_mb, abroad, .. } = each.listing
+    Plan {
+      id,
+      name,
+      price,
+      days,
+      starts,
+      needs_new_card,
+      data_mb,
+      abroad_mb: abroad?.max_mb else 0,
+      home: zones[each.home],
+      abroad: if each.abroad is some(zone) { zones[zone] } else { [] },
+      top_ups: if each.top_ups is some(list) { top_up_lists[list].top_ups } else { [] },
+    }
+  })
+
+  Catalog {
+    provider: @provider,
+    name: front.provider,
+    currency: front.currency,
+    cards: front.cards,
+    plans,
+  }
+}
+
+// Returns the first page with the cards of all of them, and the plans of all of them.
+fn Api.read_pages(self) -> (Page, List<Linked>) {
+  var address = links.start(@client, "/catalog")
+  var page = links.fetch<Page>(@client, address)
+  var front = Page { ..page, cards: [], plans: [] }
+  var listed = List<Linked>(), visited = Set.of([address]), ids = Set<Text>()
+  loop {
+    front.cards.extend(page.cards)
+    for listing in page.plans {
+      // Top-ups name their base plans by id, so with two alike, one might get the other's.
+      if not ids.add(listing.id) { fail BadCatalog.repeated_plan(listing.id) }
+      listed.push(Linked(listing, address))
+    }
+
+    address = address.follow(page.next else return (front, listed))
+    if not visited.add(address) { fail BadCatalog.pages_loop }
+    page = links.fetch<Page>(@client, address)
+  }
+}
+
+// Returns the networks that each zone has in these countries.
+fn Api.read_zones(self, addresses: [Address], countries: Set<Text>) -> Map<Address, List<Network>> {
+  var entries = Map<Address, List<(Country, Address)>>(), band_links = List<Address>()
+  for address, zone in links.fetch_all<Zone>(@client, addresses) {
+    edit wanted = entries.get_or_insert(address, [])
+    for entry in zone.networks {
+      if not countries.has(entry.country) { continue }
+      link = address.follow(entry.bands)
+      wanted.push((entry.country, link))
+      band_links.push(link)
+    }
+  }
+
+  band_lists = links.fetch_all<Bands>(@client, band_links)
+  Map.of_pairs(entries.map((address, wanted) => {
+    (address, wanted.map(((country, link)) => Network { country, bands: band_lists[link].bands }))
+  }))
+}
