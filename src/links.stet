@@ -8,8 +8,9 @@ import web
 // Where a link leads, in full, so that two spellings of one link are equal.
 pub type Address = distinct Text
 
-// `cause` is the failure of the call.
 pub data Unreadable { address: Text, cause: error.Error }
+
+pub fn Unreadable.is_gone(self) -> Bool { @cause.code == "404" or @cause.code == "410" }
 
 pub Unreadable is Shown {
   fn text(self) -> LogLine { "{@address}: {@cause}" }

@@ -9,14 +9,28 @@ with scenarios
 // ## The fake providers
 
 // `documents` and `calls` are keyed by the provider and the path, as in "a/zones/fr".
-shared type Providers { documents: Map<Text, Text>, calls: Map<Text, Int> = Map() }
+shared type Providers {
+  documents: Map<Text, Text>,
+  calls: Map<Text, Int> = Map(),
+  edits: List<Edit> = [],
+}
+
+// A change to the document `key`, which is made once the document `after` has been served.
+data Edit { after: Text, key: Text, from: Text, to: Text }
 
 Providers is Peers {
   fn respond(edit self, request: PeerRequest) -> FakeResponse {
     expect request.route[0] == "GET"
     key = "{request.peer}/{request.route[1..].join("/")}"
     @calls.increment(key)
-    FakeResponse { body: @documents.get(key) else return FakeResponse { status: 404 } }
+    response = FakeResponse { body: @documents.get(key) else return FakeResponse { status: 404 } }
+    for due in @edits.filter(each => each.after == key) {
+      expect @documents[due.key].contains(due.from)
+      @documents[due.key] = @documents[due.key].replace(due.from, due.to)
+    }
+
+    @edits.retain(each => each.after != key)
+    response
   }
 }
 
@@ -150,7 +164,51 @@ test "both providers have to be named" {
   scenarios.run(main, autostart: false, () => expect_refusal(ask(), 2, "PROVIDER_A_URL"))
 }
 
+// ## Catalogs that change while they're read
+
+test "a link that has gone starts the reading over" {
+  at_counter(() => {
+    rewrite("a/pages/2", "../zones/fr", "/zones/old")
+    Peers.edits = [
+      Edit { after: "a/pages/2", key: "a/pages/2", from: "/zones/old", to: "/zones/fr" },
+    ]
+    expect ask() == CommandResult { stdout: usual_sheet }
+    expect Peers.calls["a/catalog"] == 2
+  })
+}
+
+test "pages from two editions aren't mixed" {
+  at_counter(() => {
+    rewrite("a/catalog", `"provider":"Aurora"`, `"edition":"1","provider":"Dawn"`)
+    rewrite("a/pages/2", `"provider"`, `"edition":"2","provider"`)
+    expect_refusal(ask(), 3, "keeps changing")
+
+    Peers.edits = [
+      Edit {
+        after: "a/catalog",
+        key: "a/catalog",
+        from: `"1","provider":"Dawn"`,
+        to: `"2","provider":"Aurora"`,
+      },
+    ]
+    expect ask() == CommandResult { stdout: usual_sheet }
+  })
+}
+
 // ## Providers that misbehave
+
+test "a catalog that goes on and on is given up" {
+  at_counter(() => {
+    rewrite("b/catalog", `"plans"`, `"next":"/0","plans"`)
+    for page in 0..100 {
+      Peers.documents["b/{page}"] =
+        `{"provider":"Boreal","currency":"EUR","plans":[],"next":` + "\"/{page + 1}\"\}"
+    }
+
+    set_peer("b", :slow(3s))
+    expect_refusal(ask(), 3, "wasn't read within")
+  })
+}
 
 test "nothing is offered unless both catalogs can be read" {
   at_counter(() => {

@@ -1,6 +1,7 @@
 // A provider's HTTP API, which README.md describes.
 import json { Json }
 import settings
+import tasks
 import web
 import ./catalog { Card, Catalog, Days, Megabytes, Network, Plan, Price, Start, TopUp }
 import ./links { Address }
@@ -38,6 +39,7 @@ fn Api.new(provider: Provider, url: Url) -> Api {
 data Page is Json {
   provider: Text,
   currency: Text,
+  edition: Text?,
   cards: List<Card> = [],
   plans: List<Listing>,
   next: Text?,
@@ -65,13 +67,19 @@ data TopUps is Json { top_ups: List<TopUp> }
 
 // ## Reading a catalog
 
-pub type BadCatalog = pages_loop | repeated_plan(Text)
+// These keep a provider from holding up the counter forever, as one with endless pages would.
+const max_readings = 3
+const reading_limit: Duration = 2m
+
+pub type BadCatalog = pages_loop | repeated_plan(Text) | changing | too_slow
 
 pub BadCatalog is Shown {
   fn text(self) -> LogLine {
     match self {
       :pages_loop => "its pages go round in a circle"
       :repeated_plan(id) => "it lists the plan {id} twice"
+      :changing => "it keeps changing while it's read"
+      :too_slow => "it wasn't read within {reading_limit}"
     }
   }
 }
@@ -88,6 +96,34 @@ fn Linked.new(take listing: Listing, page: Address) -> Linked {
 
 // Returns the plans that have a network in any of these countries, with only those networks.
 pub fn Api.catalog(self, countries: Set<Text>) -> Catalog {
+  deadline = Clock.monotonic() + reading_limit
+  tasks.limit_waits(reading_limit, () => @read_steadily(countries)) catch e {
+    if Clock.monotonic() >= deadline { fail BadCatalog.too_slow }
+    fail e
+  }
+}
+
+// A catalog that changes while it's read leaves links that lead nowhere, or pages that skip or
+// repeat a plan. Leaving such a plan out could hide the cheapest, so the reading starts over.
+fn Api.read_steadily(self, countries: Set<Text>) -> Catalog {
+  for _ in 1..max_readings {
+    return @read_once(countries) catch e {
+      has_changed = match e {
+        links.Unreadable(call) => call.is_gone()
+        links.BadLink(_) => false
+        BadCatalog(fault) => fault is :changing | :repeated_plan(_)
+      }
+
+      if not has_changed { fail e }
+      _ = tasks.sleep(500ms)
+      continue
+    }
+  }
+
+  @read_once(countries)
+}
+
+fn Api.read_once(self, countries: Set<Text>) -> Catalog {
   (front, listed) = @read_pages()
   zones =
     @read_zones(listed.map(each => each.home) + listed.filter_map(each => each.abroad), countries)
@@ -140,6 +176,7 @@ fn Api.read_pages(self) -> (Page, List<Linked>) {
     address = address.follow(page.next else return (front, listed))
     if not visited.add(address) { fail BadCatalog.pages_loop }
     page = links.fetch<Page>(@client, address)
+    if page.edition != front.edition or page.currency != front.currency { fail BadCatalog.changing }
   }
 }
 
