@@ -1,18 +1,29 @@
-// What happens at the counter: read both catalogs, and choose.
+// What happens at the counter: read both catalogs, choose, and reconfirm the prices, until they
+// hold.
 import tasks
-import ./catalog { Catalog }
+import ./catalog { Catalog, Item, Price }
+import ./corrections { Change, Corrections }
 import ./itinerary { Itinerary }
 import ./provider { Api }
 import ./search
 import ./trip { Provider, Trip }
 
-pub type Trouble = unreadable(Provider, LogLine) | two_currencies(Text, Text)
+// Prices that never hold would otherwise keep the clerk waiting forever.
+const max_rounds = 20
+
+pub type Trouble =
+  | unreadable(Provider, LogLine)
+  | two_currencies(Text, Text)
+  | unconfirmed(Item, LogLine)
+  | unsettled
 
 pub Trouble is Shown {
   fn text(self) -> LogLine {
     match self {
       :unreadable(seller, why) => "can't read provider {seller.name}'s catalog: {why}"
       :two_currencies(one, other) => "can't compare prices in {one} with prices in {other}"
+      :unconfirmed(item, why) => "can't reconfirm the price of provider {item.provider.name}'s {item.kind.title} {item.id}: {why}"
+      :unsettled => "prices were still changing after {max_rounds} tries"
     }
   }
 }
@@ -21,8 +32,68 @@ pub Trouble is Shown {
 pub data Offer { itinerary: Itinerary, catalogs: List<Catalog> }
 
 pub fn make_offer(trip: Trip, apis: [Api]) -> Offer {
-  catalogs = read_catalogs(trip, apis)
-  Offer { itinerary: search.cheapest(trip, catalogs), catalogs }
+  claim if succeeds { result.itinerary.trip == trip }
+  claim if succeeds {
+    last reconfirm(chosen, _, _) returned found
+      and found.is_empty()
+      and identical(chosen, result.itinerary)
+  }
+
+  var corrections = Corrections()
+  for _ in 0..max_rounds {
+    // One new price suggests others, so each round reads the catalogs again.
+    catalogs = read_catalogs(trip, apis).map(listed => corrections.apply(listed))
+    itinerary = search.cheapest(trip, catalogs)
+    changes = reconfirm(itinerary, apis, catalogs[0].currency)
+    if changes.is_empty() { return Offer { itinerary, catalogs } }
+
+    for change in changes {
+      Log.line("dataplans: {change}, so the choice is worked out again")
+      corrections.add(change)
+    }
+  }
+
+  fail Trouble.unsettled
+}
+
+// Asks for the price of everything on the bill, and returns those that differ.
+fn reconfirm(itinerary: Itinerary, apis: [Api], currency: Str) -> List<Change> {
+  claim if succeeds and result.is_empty() {
+    every purchase in itinerary.purchases() {
+      any ask_price(item, _, _) returned quoted {
+        item == purchase.item and quoted == purchase.price
+      }
+    }
+  }
+
+  purchases = itinerary.purchases()
+  var changes = List<Change>()
+  for at, purchase in purchases {
+    invariant if changes.is_empty() {
+      every earlier in purchases[..at] {
+        any ask_price(item, _, _) returned quoted {
+          item == earlier.item and quoted == earlier.price
+        }
+      }
+    }
+
+    // A plan that's bought several times is only asked about once.
+    if purchases[..at].any(
+      earlier => earlier.item == purchase.item and earlier.price == purchase.price
+    ) {
+      continue
+    }
+
+    now = ask_price(purchase.item, apis, currency)
+    if now != purchase.price { changes.push(Change { purchase, now }) }
+  }
+
+  changes
+}
+
+fn ask_price(item: Item, apis: [Api], currency: Str) -> Price? {
+  api = apis.first_where(each => each.provider == item.provider) else panic("it came from an API")
+  api.price(item, currency) catch e { fail Trouble.unconfirmed(item, "{e}") }
 }
 
 fn read_catalogs(trip: Trip, apis: [Api]) -> List<Catalog> {

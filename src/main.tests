@@ -13,6 +13,9 @@ shared type Providers {
   documents: Map<Text, Text>,
   calls: Map<Text, Int> = Map(),
   edits: List<Edit> = [],
+  // The prices that each item is reconfirmed at, in turn. The last one stays. None is withdrawn.
+  prices: Map<Text, List<Int?>>,
+  quoted: List<Text> = [],
 }
 
 // A change to the document `key`, which is made once the document `after` has been served.
@@ -23,6 +26,8 @@ Providers is Peers {
     expect request.route[0] == "GET"
     key = "{request.peer}/{request.route[1..].join("/")}"
     @calls.increment(key)
+    if request.route[1] == "price" { return @quote(request) }
+
     response = FakeResponse { body: @documents.get(key) else return FakeResponse { status: 404 } }
     for due in @edits.filter(each => each.after == key) {
       expect @documents[due.key].contains(due.from)
@@ -31,6 +36,16 @@ Providers is Peers {
 
     @edits.retain(each => each.after != key)
     response
+  }
+}
+
+fn Providers.quote(edit self, request: PeerRequest) -> FakeResponse {
+  item = "{request.peer} {request.query["kind"]} {request.query["id"]}"
+  @quoted.push(item)
+  edit prices = @prices.get(item) else return FakeResponse { status: 404 }
+  now = if prices.size > 1 { prices.remove(0) } else { prices[0] }
+  FakeResponse {
+    body: "\{\"price\":{now else return FakeResponse { status: 410 }},\"currency\":\"EUR\"\}",
   }
 }
 
@@ -67,7 +82,15 @@ fn providers() -> Providers {
   documents["b/europe"] =
     `{"networks":[{"country":"FR","bands":"bands"},{"country":"IT","bands":"bands"}]}`
   documents["b/bands"] = `{"bands":["B3","n78"]}`
-  Providers { documents }
+
+  var prices = Map<Text, List<Int?>>()
+  prices["a card e"] = [1]
+  prices["a card s"] = [5]
+  prices["a plan week"] = [10]
+  prices["a top_up more"] = [3]
+  prices["b card s"] = [2]
+  prices["b plan week"] = [14]
+  Providers { documents, prices }
 }
 
 with Peers = providers()
@@ -162,6 +185,104 @@ test "a mistake at the counter is refused before any call" {
 
 test "both providers have to be named" {
   scenarios.run(main, autostart: false, () => expect_refusal(ask(), 2, "PROVIDER_A_URL"))
+}
+
+// ## Reconfirming
+
+test "everything on the bill is reconfirmed, and nothing else" {
+  at_counter(() => {
+    _ = ask()
+    expect Peers.quoted == ["a card e", "a plan week", "a top_up more"]
+  })
+}
+
+// The catalog goes on listing the old price in these tests, unless they edit it.
+table Repricing    | item: Str       | now: Int? | total: Str {
+  small_rise       | "a plan week"   | 11        | "15.00"
+  large_rise       | "a plan week"   | 13        | "16.00"
+  fall             | "a plan week"   | 4         | "8.00"
+  dearer_card      | "a card e"      | 9         | "16.00"
+  dearer_top_up    | "a top_up more" | 4         | "15.00"
+  plan_withdrawn   | "a plan week"   | none      | "16.00"
+  card_withdrawn   | "a card e"      | none      | "16.00"
+  top_up_withdrawn | "a top_up more" | none      | "16.00"
+}
+
+test "a new price has the choice worked out again" {
+  at_counter(() => {
+    repricing = each(Repricing.all)
+    Peers.prices[repricing.item] = [repricing.now]
+    run = ask()
+    expect total(run) == repricing.total and run.stderr.lines().size == 1
+  })
+}
+
+test "the second choice is reconfirmed too, and the first can win again" {
+  at_counter(() => {
+    Peers.prices["a plan week"] = [13]
+    Peers.prices["b plan week"] = [20]
+    run = ask()
+    expect total(run) == "17.00"
+    expect run.stderr == """
+      dataplans: provider a's plan Week has gone from 10.00 to 13.00, so the choice is worked out again
+      dataplans: provider b's plan Europe has gone from 14.00 to 20.00, so the choice is worked out again
+
+      """
+  })
+}
+
+test "a price that held in one round is asked for again in the next" {
+  at_counter(() => {
+    Peers.prices["a plan week"] = [8]
+    Peers.prices["a card e"] = [1, 2]
+    expect total(ask()) == "13.00" and Peers.calls["a/catalog"] == 3
+  })
+}
+
+test "after a change, the catalogs' newer prices count" {
+  at_counter(() => {
+    Peers.prices["a plan week"] = [30, 2]
+    Peers.edits = [
+      Edit { after: "a/pages/2", key: "a/pages/2", from: `"price":10`, to: `"price":2` },
+    ]
+    expect total(ask()) == "5.00"  // Two weeks now cost less than one and a top-up.
+  })
+}
+
+test "nothing is offered at a price that doesn't hold" {
+  at_counter(() => {
+    Peers.prices["a plan week"] = List.filled_by(100, turn => some(1 + turn % 2))
+    expect_refusal(ask(), 3, "prices were still changing")
+
+    _ = Peers.prices.swap_remove("a plan week")
+    expect_refusal(ask(), 3, "can't reconfirm the price of provider a's plan week")
+
+    Peers.prices["a plan week"] = [none]
+    Peers.prices["b plan week"] = [none]
+    expect_refusal(ask(), 1, "no plan covers FR")
+  })
+}
+
+test "a price in another currency doesn't reconfirm one" {
+  at_counter(() => {
+    for key in ["a/catalog", "a/pages/2", "b/catalog"] { rewrite(key, "EUR", "USD") }
+    expect_refusal(ask(), 3, "it's in EUR, and not USD")
+  })
+}
+
+test "whatever fails, the sheet has the true cheapest price or isn't printed" {
+  at_counter(() => {
+    Peers.prices["a plan week"] = [11]
+    set_peer(each("a", "b"), :flaky(20))
+    run = simulate(() => ask())
+    match run.exit_code {
+      0 => expect total(run) == "15.00"
+      2 => expect_refusal(run, 2, "the time zone's file can't be read")
+      4 => expect run.stderr.contains("the sheet is incomplete")
+      137 | 143 => expect run.stdout == "" or total(run) == "15.00"  // The simulation ended it.
+      else => expect run.exit_code == 3 and run.stdout == ""
+    }
+  })
 }
 
 // ## Catalogs that change while they're read

@@ -1,9 +1,10 @@
 // A provider's HTTP API, which README.md describes.
+import error
 import json { Json }
 import settings
 import tasks
 import web
-import ./catalog { Card, Catalog, Days, Megabytes, Network, Plan, Price, Start, TopUp }
+import ./catalog { Card, Catalog, Days, Item, Megabytes, Network, Plan, Price, Start, TopUp }
 import ./links { Address }
 import ./trip { Band, Country, Provider }
 
@@ -64,6 +65,24 @@ data Zone is Json { networks: List<ZoneEntry> }
 data ZoneEntry is Json { country: Country, bands: Text }  // `bands` is a link.
 data Bands is Json { bands: List<Band> }
 data TopUps is Json { top_ups: List<TopUp> }
+data Quote is Json { price: Price, currency: Text }
+
+// ## Reconfirming a price
+
+// Returns none if the item is no longer sold. Only a 410 says that, since a 404 may just mean that
+// the provider's URL is wrong.
+pub fn Api.price(self, item: Item, currency: Str) -> Price? {
+  quote = @client.get_json<Quote>("/price?kind={item.kind.name}&id={item.id}") catch e {
+    if e.code == "410" { return none }
+    fail e
+  }
+
+  if quote.currency != currency {
+    fail error.other("it's in {quote.currency}, and not {currency}")
+  }
+
+  quote.price
+}
 
 // ## Reading a catalog
 
