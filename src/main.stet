@@ -16,9 +16,9 @@ import ./trip { Band, CardKind, Leg, Phone, Provider, Trip }
 // Finds the cheapest sequence of prepaid data plans for a trip.
 data Options {
   legs: List<Leg>,        // a stay and its daily data use, such as FR:2027-03-01:2027-03-05:500MB
-  bands: List<Band>,      // a radio band that the phone has, such as B20 (repeat for each)
-  takes: List<CardKind>,  // a kind of card that the phone takes (repeat for both)
-  cards: List<Provider>,  // a provider whose card the phone already has (repeat for both)
+  bands: List<Band>,      // a radio band that the phone has, such as B20
+  takes: List<CardKind>,  // a kind of card that the phone takes
+  cards: List<Provider>,  // a provider whose card the phone already has
   today: Date?,           // the day of the sale, if it isn't this machine's date
 }
   where legs.size > 0, "give at least one LEG",

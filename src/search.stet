@@ -1,7 +1,7 @@
 // Finds the cheapest sequence of plans. A stint's price depends only on its plan, its days and
 // which providers' cards she has by then. So it's enough to keep, for each number of days and each
 // set of cards, the best way to get there.
-import ./catalog { Card, Catalog, Money, Plan }
+import ./catalog { Card, Catalog, Coverage, Money, Plan }
 import ./itinerary { Itinerary, Stint }
 import ./top_ups { Bundle, Shelf, Shortfall }
 import ./trip { Provider, TravelDay, Trip }
@@ -27,8 +27,14 @@ type Cards = Int where 0 <= it < 4
 
 fn card_bit(provider: Provider) -> Cards { 1 << Int(provider) }
 
-// A plan, with the card to buy if it needs one.
-type Candidate { provider: Provider, plan: Plan, card: Card?, shelf: Shelf }
+// A plan, with the card to buy if it needs one, and its coverage on each travel day.
+type Candidate {
+  provider: Provider,
+  plan: Plan,
+  card: Card?,
+  coverage: List<Coverage?>,
+  shelf: Shelf,
+}
 
 // Of two ways with one price, the one with fewer plans is better.
 data Cost is Ordered { price: Money, plans: Int }
@@ -45,21 +51,24 @@ pub fn cheapest(trip: Trip, catalogs: [Catalog]) -> Itinerary {
   claim if succeeds { result.trip == trip }
 
   var candidates = candidates_of(trip, catalogs)
-  var best: List<Ways> = List.filled(trip.days.size + 1, [none; 4])
   var held: Cards = 0
   for provider in trip.phone.cards { held |= card_bit(provider) }
+
+  // best[n] is for the first n days.
+  var best: List<Ways> = [[none; 4]]
   best[0][held] = Way { cost: Cost { price: 0, plans: 0 }, last: none }
-
-  for from, day in trip.days {
+  for at, day in trip.days {
+    var ways: Ways = [none; 4]
     for index, edit candidate in candidates {
-      add_stints(edit best, trip, from, edit candidate, index)
+      improve(edit ways, best, trip, edit candidate, index)
     }
 
-    // Any way that goes further could stop here, so if none reaches this day's end, there's none.
-    if best[from + 1].all(way => way is none) {
-      has_signal = candidates.any(each => each.plan.coverage(day.country, trip.phone) is not none)
-      fail Uncovered { day, has_signal }
+    // Any way that goes further could stop here, so if none covers this day, there's none.
+    if ways.all(way => way is none) {
+      fail Uncovered { day, has_signal: candidates.any(each => each.coverage[at] is not none) }
     }
+
+    best.push(ways)
   }
 
   Itinerary.of(trip, trace_back(best, trip, candidates)) else panic("the search keeps every rule")
@@ -72,40 +81,35 @@ fn candidates_of(trip: Trip, catalogs: [Catalog]) -> List<Candidate> {
       provider: catalog.provider,
       plan,
       card,
+      coverage: trip.days.map(day => plan.coverage(day.country, trip.phone)),
       shelf: Shelf(plan),
     })
   })
 }
 
-// Tries this plan from the day `from` to each later day that it can last until.
-fn add_stints(
-  edit best: List<Ways>,
-  trip: Trip,
-  from: Size,
-  edit candidate: Candidate,
-  index: Size,
-) {
-  starts = best[from]
-  activated_on = trip.days[from].date
-  var short = Shortfall.at_start(candidate.plan)
-  for last in from..trip.days.size {
-    day = trip.days[last]
-    if not candidate.plan.is_live(trip.bought_on, activated_on, day.date) { return }
-    coverage = candidate.plan.coverage(day.country, trip.phone) else return
-    short.use(day.mb, coverage is :abroad)
-    bundle = candidate.shelf.cheapest(short) else return
+// `ways` are for one more day than `best` has. Tries each stint of this plan that ends on that day.
+fn improve(edit ways: Ways, best: [Ways], trip: Trip, edit candidate: Candidate, index: Size) {
+  Candidate { provider, plan, card, coverage, .. } = candidate
+  last_date = trip.days[best.size - 1].date
+  var short = Shortfall.at_start(plan)
+  for from in reverse 0..best.size {
+    day = trip.days[from]
+    if not plan.is_live(trip.bought_on, day.date, last_date) { return }
+    short.use(day.mb, (coverage[from] else return) is :abroad)
+    least_for_top_ups = candidate.shelf.lower_bound(short) else return
 
-    for cards_before, start in starts {
-      before = start else continue
-      buys_card =
-        candidate.plan.needs_new_card or (cards_before & card_bit(candidate.provider)) == 0
-      card_price: Money = if buys_card { candidate.card?.price else continue } else { 0 }
-      cost = Cost {
-        price: before.cost.price + card_price + candidate.plan.price + bundle.price,
-        plans: before.cost.plans + 1,
-      }
+    for cards_before, start in best[from] {
+      before = (start else continue).cost
+      buys_card = plan.needs_new_card or (cards_before & card_bit(provider)) == 0
+      card_price: Money = if buys_card { card?.price else continue } else { 0 }
+      price = before.price + card_price + plan.price
 
-      edit way = best[last + 1][cards_before | card_bit(candidate.provider)]
+      // Choosing top-ups is the slow part, and most stints are too dear whichever are chosen.
+      edit way = ways[cards_before | card_bit(provider)]
+      if way is some(rival) and rival.cost.price < price + least_for_top_ups { continue }
+
+      bundle = candidate.shelf.cheapest(short) else panic("there's a lower bound")
+      cost = Cost { price: price + bundle.price, plans: before.plans + 1 }
       if way is some(rival) and rival.cost <= cost { continue }
       way = Way { cost, last: Step { from, cards_before, candidate: index, buys_card, bundle } }
     }
@@ -117,7 +121,7 @@ fn trace_back(best: [Ways], trip: Trip, candidates: [Candidate]) -> List<Stint> 
   var way: Way =
     best[end].filter_map(each => each).min_by(each => each.cost) else panic("the end was reached")
   while way.last is some(step) {
-    Candidate { provider, plan, card, shelf } = candidates[step.candidate]
+    Candidate { provider, plan, card, shelf, .. } = candidates[step.candidate]
     days = shelf.schedule(step.bundle, plan, trip.days[step.from..end], trip.phone)
     stints.push(Stint { provider, plan, card: if step.buys_card { card } else { none }, days })
     end = step.from

@@ -17,7 +17,7 @@ fn italian(price: catalog.Price) -> Plan {
 
 test "data that's left doesn't outlast its plan" {
   expect choice(trip_of([stay("FR", 1, 7, 1)]), [plan("week", 10)]) == "15.00: week+ 7"
-  expect choice(trip_of([stay("FR", 1, 8, 1)]), [plan("week", 10)]) == "25.00: week+ 1, week 7"
+  expect choice(trip_of([stay("FR", 1, 8, 1)]), [plan("week", 10)]) == "25.00: week+ 7, week 1"
 }
 
 test "days between stays count against a plan" {

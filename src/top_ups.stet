@@ -73,6 +73,13 @@ pub fn Shelf.new(plan: Plan) -> Shelf {
 // A rung from each of a shelf's ladders.
 pub type Bundle { pub readonly price: Money, abroad: Size, whole: Size }
 
+// No more than the price of `cheapest`, and much quicker to find. It's none in the same cases.
+pub fn Shelf.lower_bound(edit self, short: Shortfall) -> Money? {
+  abroad = try @abroad.reach(short.abroad_mb)
+  whole = try @whole.reach(short.mb)
+  max(@abroad.rungs[abroad].price, @whole.rungs[whole].price)
+}
+
 // Returns none if no top-ups make up the shortfall.
 pub fn Shelf.cheapest(edit self, short: Shortfall) -> Bundle? {
   unrestricted = try @bundle(0, short.mb)

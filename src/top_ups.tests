@@ -44,8 +44,16 @@ test "no set of top-ups is cheaper" (offers: [Offer; 3], shortfalls: [(Short, Sh
   top_ups = offers.map(offer => top_up(offer.mb, Money(offer.price), offer.works_abroad))
   var shelf = Shelf(week_with(top_ups))
   for (mb, abroad_mb) in shortfalls {
-    expect shelf.cheapest(Shortfall { mb, abroad_mb })?.price
-      == slow_price(offers, mb, abroad_mb).map(price => Money(price))
+    short = Shortfall { mb, abroad_mb }
+    expected = slow_price(offers, mb, abroad_mb).map(price => Money(price))
+    expect shelf.cheapest(short)?.price == expected
+
+    bound = shelf.lower_bound(short)
+    if expected is some(price) {
+      expect bound is some(least) and least <= price
+    } else {
+      expect bound is none
+    }
   }
 }
 
