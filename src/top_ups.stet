@@ -21,20 +21,59 @@ data Rung { mb: Int, price: Money, below: Size, added: Size }
 // The first rung is the empty set, and each later one is the cheapest set that holds more than the
 // rung before. So the first rung that holds enough is the cheapest set that does. Rungs are only
 // built when they're asked for.
-type Ladder { top_ups: List<TopUp>, rungs: List<Rung> }
-
-fn Ladder.new(take top_ups: List<TopUp>) -> Ladder {
-  Ladder { top_ups, rungs: [Rung { mb: 0, price: 0, below: 0, added: 0 }] }
+type Ladder {
+  top_ups: List<TopUp>,  // The best value for money is first.
+  largest_mb: Int,
+  rungs: List<Rung> = [Rung { mb: 0, price: 0, below: 0, added: 0 }],
+  regular_from_mb: Int = 0,  // Every rung that holds more than this added the first top-up.
 }
 
-// Returns the first rung that holds this much, or none if there are no top-ups to reach it with.
-fn Ladder.reach(edit self, mb: Int) -> Size? {
-  while @rungs[@rungs.size - 1].mb < mb { @rungs.push(try @next_rung()) }
-  @rungs.partition_point(rung => rung.mb < mb)
+fn Ladder.new(take top_ups: List<TopUp>) -> Ladder {
+  // Of two that are as good, the larger goes first, since that leaves less to activate.
+  top_ups.sort_by(top_up => -top_up.data_mb)
+  top_ups.sort_with((a, b) => i128(a.price.units) * b.data_mb < i128(b.price.units) * a.data_mb)
+  largest_mb = top_ups.map(top_up => top_up.data_mb).max() else 0
+  Ladder { top_ups, largest_mb }
+}
+
+// The set on a rung, and `extra` more of the ladder's first top-up.
+data Pick { rung: Size, extra: Int, mb: Int, price: Money }
+
+// Returns the cheapest set that holds this much, or none if there are no top-ups to reach it with.
+fn Ladder.reach(edit self, mb: Int) -> Pick? {
+  while @top().mb < mb and not @is_settled() {
+    rung = try @next_rung()
+    if rung.added != 0 { @regular_from_mb = rung.mb }
+    @rungs.push(rung)
+  }
+
+  if mb <= @top().mb { return @pick(mb) }
+
+  best_value = @top_ups[0]
+  extra = (mb - @top().mb).ceil_div(best_value.data_mb)
+  rest = @pick(mb - extra * best_value.data_mb)
+  Pick {
+    ..rest,
+    extra,
+    mb: rest.mb + extra * best_value.data_mb,
+    price: rest.price + Money(best_value.price) * extra,
+  }
+}
+
+fn Ladder.top(self) -> Rung { @rungs[@rungs.size - 1] }
+
+// Each new rung stands on one that's less than the largest top-up below it. Once all of those have
+// added the first top-up, the new one can too, and so on for ever. So there's no need to build
+// more, which keeps a huge need from filling the memory.
+fn Ladder.is_settled(self) -> Bool { @top().mb - @regular_from_mb > @largest_mb }
+
+fn Ladder.pick(self, mb: Int) -> Pick {
+  rung = @rungs.partition_point(each => each.mb < mb)
+  Pick { rung, extra: 0, mb: @rungs[rung].mb, price: @rungs[rung].price }
 }
 
 fn Ladder.next_rung(self) -> Rung? {
-  top = @rungs[@rungs.size - 1]
+  top = @top()
   var best: Rung? = none
   for added, top_up in @top_ups {
     below = @rungs.partition_point(rung => rung.mb + top_up.data_mb <= top.mb)
@@ -49,8 +88,9 @@ fn Ladder.next_rung(self) -> Rung? {
 
 data Stock { top_up: TopUp, count: Int }
 
-fn Ladder.contents(self, rung: Size) -> List<Stock> {
-  var stock = @top_ups.map(top_up => Stock { top_up, count: 0 }), at = rung
+fn Ladder.contents(self, pick: Pick) -> List<Stock> {
+  var stock = @top_ups.map(top_up => Stock { top_up, count: 0 }), at = pick.rung
+  if pick.extra > 0 { stock[0].count = pick.extra }
   while at > 0 {
     stock[@rungs[at].added].count += 1
     at = @rungs[at].below
@@ -63,21 +103,18 @@ fn Ladder.contents(self, rung: Size) -> List<Stock> {
 pub type Shelf { abroad: Ladder, whole: Ladder }
 
 pub fn Shelf.new(plan: Plan) -> Shelf {
-  // The largest come first, so that a tie goes to the set with less to activate.
-  usable = plan.top_ups
-    .filter(top_up => plan.accepts(top_up) and top_up.data_mb > 0)
-    .sorted_by(top_up => -top_up.data_mb)
+  usable = plan.top_ups.filter(top_up => plan.accepts(top_up) and top_up.data_mb > 0)
   Shelf { abroad: Ladder(usable.filter(top_up => top_up.works_abroad)), whole: Ladder(usable) }
 }
 
-// A rung from each of a shelf's ladders.
-pub type Bundle { pub readonly price: Money, abroad: Size, whole: Size }
+// A set from each of a shelf's ladders.
+pub type Bundle { pub readonly price: Money, abroad: Pick, whole: Pick }
 
 // No more than the price of `cheapest`, and much quicker to find. It's none in the same cases.
 pub fn Shelf.lower_bound(edit self, short: Shortfall) -> Money? {
   abroad = try @abroad.reach(short.abroad_mb)
   whole = try @whole.reach(short.mb)
-  max(@abroad.rungs[abroad].price, @whole.rungs[whole].price)
+  max(abroad.price, whole.price)
 }
 
 // Returns none if no top-ups make up the shortfall.
@@ -87,13 +124,11 @@ pub fn Shelf.cheapest(edit self, short: Shortfall) -> Bundle? {
 
   // Any answer has a part that just makes up what's short abroad, and so exceeds that by less than
   // one top-up. The rest can be of either kind. So try each size that this part could have.
-  largest = (try @abroad.top_ups.first()).data_mb
-  var best = try @bundle(short.abroad_mb, short.mb), tried = best.abroad
+  var best = try @bundle(short.abroad_mb, short.mb), held = best.abroad.mb
   while best.price > unrestricted.price {
-    held = @abroad.rungs[tried].mb
-    if held >= short.mb or held + 1 >= short.abroad_mb + largest { break }
+    if held >= short.mb or held + 1 >= short.abroad_mb + @abroad.largest_mb { break }
     next = try @bundle(held + 1, short.mb)
-    tried = next.abroad
+    held = next.abroad.mb
     if next.price < best.price { best = next }
   }
 
@@ -103,8 +138,8 @@ pub fn Shelf.cheapest(edit self, short: Shortfall) -> Bundle? {
 // The cheapest top-ups for `abroad_mb`, and then the cheapest for what's left of `mb`.
 fn Shelf.bundle(edit self, abroad_mb: Int, mb: Int) -> Bundle? {
   abroad = try @abroad.reach(abroad_mb)
-  whole = try @whole.reach(mb - @abroad.rungs[abroad].mb)
-  Bundle { price: @abroad.rungs[abroad].price + @whole.rungs[whole].price, abroad, whole }
+  whole = try @whole.reach(mb - abroad.mb)
+  Bundle { price: abroad.price + whole.price, abroad, whole }
 }
 
 // Puts each of the bundle's top-ups on the first day that can't do without it.

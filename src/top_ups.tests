@@ -57,6 +57,27 @@ test "no set of top-ups is cheaper" (offers: [Offer; 3], shortfalls: [(Short, Sh
   }
 }
 
+// These needs go well past the rung where a ladder settles.
+test "large needs cost what a plain table says" (offers: [Offer; 4]) {
+  top_ups = offers.map(offer => top_up(offer.mb + 1, Money(offer.price)))
+  var shelf = Shelf(week_with(top_ups)), lowest: List<Money> = [0]
+  for mb in 1..300 {
+    prices = top_ups.map(each => each.price + lowest[max(mb - each.data_mb, 0)])
+    lowest.push(prices.min() else panic("there are four"))
+    bundle = shelf.cheapest(Shortfall { mb, abroad_mb: 0 }) else panic("there are top-ups")
+    stock = shelf.whole.contents(bundle.whole)
+    expect bundle.price == lowest[mb]
+    expect stock.sum(held => Money(held.top_up.price) * held.count) == lowest[mb]
+    expect stock.sum(held => held.top_up.data_mb * held.count) >= mb
+  }
+}
+
+test "a petabyte takes only a few rungs" {
+  var shelf = Shelf(week_with([top_up(500, 3), top_up(1000, 5)]))
+  expect shelf.cheapest(Shortfall { mb: 1_000_000_001, abroad_mb: 7 })?.price == 5_000_003
+  expect shelf.whole.rungs.size < 10
+}
+
 test "each top-up is activated on the day that needs it" {
   week = Plan { ..week_with([top_up(300, 1, works_abroad: false), top_up(500, 4)]), abroad_mb: 0 }
   days = trip_of([stay("FR", 1, 3, 500), stay("IT", 4, 4, 500)]).days
