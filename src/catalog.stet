@@ -5,7 +5,7 @@ import ./trip { Band, CardKind, Country, Phone, Provider }
 
 // These ranges are far beyond any real offer, and keep every total within an Int.
 pub type Money = Decimal(2)
-pub type Price = Money where 0 <= it <= 100_000_000
+pub type Price = Money where 0 <= it <= 10_000_000
 pub type Megabytes = Int where 0 <= it <= 1_000_000_000
 pub type Days = Int where 1 <= it <= 100_000
 

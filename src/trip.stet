@@ -46,16 +46,20 @@ fn read_use(text: Str) -> DailyUse? {
 // One day in one country. A day on which she crosses a border is two of these, with one date.
 pub data TravelDay { date: Date, country: Country, mb: DailyUse }
 
-pub type TripError = already_begun(Leg) | overlap(Leg, Leg)
+pub type TripError = already_begun(Leg) | overlap(Leg, Leg) | too_much_data
 
 pub TripError is Shown {
   fn text(self) -> LogLine {
     match self {
       :already_begun(leg) => "{leg} begins before today"
       :overlap(earlier, later) => "{earlier} and {later} share more than the day of the crossing"
+      :too_much_data => "the trip needs more than a million gigabytes"
     }
   }
 }
+
+// Even at the highest price for each megabyte, this much has a total that fits in an Int.
+const max_trip_mb = 1_000_000_000
 
 // Lists the days of these legs in order. The legs may be in any order, and may have gaps.
 pub fn travel_days(legs: [Leg], today: Date) -> List<TravelDay> {
@@ -72,6 +76,7 @@ pub fn travel_days(legs: [Leg], today: Date) -> List<TravelDay> {
     }
   }
 
+  if days.sum(day => day.mb) > max_trip_mb { fail TripError.too_much_data }
   days
 }
 

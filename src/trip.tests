@@ -48,3 +48,4 @@ expect days_of(["FR:2027-03-01:2027-03-03:1MB", "IT:2027-03-02:2027-03-02:1MB"])
 
 expect Band.read("n78") == Band.read("N78")
 expect Band.read(each("", "B3 B7", "B3,B7")) is none
+expect days_of(["FR:2027-03-01:2030-03-01:1000GB"]) fails :too_much_data
