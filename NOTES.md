@@ -12,3 +12,16 @@
 4. I have a card for every plan, and every card fits my phone.
 5. No sequence of plans that keeps these rules is cheaper than the one that I'm offered.
 6. Every price that I'm shown has just been reconfirmed. If one changed, the choice was worked out again.
+
+## Other rules that a user would notice
+- Everything is bought at the counter on the day of the sale, so a plan that counts from its purchase counts from then. A leg can't begin before that day.
+- Dates are calendar days, with no time zones. A plan's first day counts whole, and so do days between legs.
+- Legs may come in any order and leave gaps. Two may share only the day of a crossing. That day needs each leg's full daily use, and she may change plans at the border.
+- A day in one country is served by one plan and its top-ups, and is never split between two plans.
+- A gigabyte is 1,000 MB. A day takes 1 MB to 1,000 GB, and a trip at most a million GB. A price is 0 to 10,000,000, with at most two decimals.
+- A country that's in both of a plan's zones counts as home, unless the phone only has a band of the network abroad.
+- Of two choices with one price, the one with fewer plans wins. A top-up is activated on the first day that needs it.
+- Both providers have to price in one currency.
+- A reconfirmed price overrides the catalog's old one for the rest of the run, whether it rose or fell. Each change is reported, both catalogs are read again, and the whole new bill is reconfirmed. After 20 rounds the command gives up. Only what's on the bill is reconfirmed, so a fall in another price counts only once its catalog shows it.
+- A call has 5 seconds and is tried three times. Redirects aren't followed. A catalog has two minutes in all, and is read up to three times if a link has gone or its pages don't agree.
+- One damaged document refuses the whole catalog. Bands and top-ups that the trip can't use aren't read.
