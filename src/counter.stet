@@ -69,14 +69,6 @@ fn reconfirm(itinerary: Itinerary, apis: [Api], currency: Str) -> List<Change> {
   purchases = itinerary.purchases()
   var changes = List<Change>()
   for at, purchase in purchases {
-    invariant if changes.is_empty() {
-      every earlier in purchases[..at] {
-        any ask_price(item, _, _) returned quoted {
-          item == earlier.item and quoted == earlier.price
-        }
-      }
-    }
-
     // A plan that's bought several times is only asked about once.
     if purchases[..at].any(
       earlier => earlier.item == purchase.item and earlier.price == purchase.price

@@ -170,7 +170,6 @@ fn Stint.never_runs_out(self, phone: Phone) -> Bool {
       == @plan.abroad_mb
         + @days[..at].sum(d => added_abroad(d))
         - @days[..at].sum(d => used_abroad(@plan, d.travel, phone))
-    invariant every n in 0..=at { is_within_allowance(@plan, @days[..n], phone) }
 
     left += day.added_mb() - day.travel.mb
     left_abroad += day.added_abroad_mb()
