@@ -1,10 +1,10 @@
 // Compares the search with a model that tries every sequence of plans, cards and top-ups. The model
 // is written from the rules in README.md, and calls none of the program's functions.
-import random { Rng }
-import ./catalog { Card, Catalog, Money, Network, Plan, Price, TopUp }
-import ./samples
+import random
+import ./catalog { Catalog, Money, Network, Plan, TopUp }
 import ./search
 import ./trip { Provider, TravelDay, Trip }
+import ./worlds
 
 // ## The model
 
@@ -63,68 +63,14 @@ fn price_of_top_ups(top_ups: [TopUp], mb: Int, abroad_mb: Int) -> Money? {
   min(first.price + rest, without else first.price + rest)
 }
 
-// ## Small random worlds
-
-const countries: List<Text> = ["FR", "IT", "CH"]
-
-fn any_price(edit rng: Rng, below: Int) -> Price { Money(rng.below(below)) }
-
-fn any_trip(edit rng: Rng) -> Trip {
-  var days = List<TravelDay>(), date = 1
-  for _ in 0..=rng.below(6) {
-    date += [0, 1, 1, 1, 2][rng.below(5)]
-    days.push(TravelDay {
-      date: samples.march(date),
-      country: countries[rng.below(3)],
-      mb: 1 + rng.below(4),
-    })
-  }
-
-  var phone = samples.phone()
-  if rng.below(3) == 0 { phone.takes.swap_remove(rng.below(2)) }
-  phone.cards = Provider.all.filter(_ => rng.below(4) == 0)
-  Trip { bought_on: samples.march(1), phone, days }
-}
-
-fn any_zone(edit rng: Rng) -> List<Network> {
-  List.filled_by(
-    rng.below(5),
-    _ => samples.network(countries[rng.below(3)], ["B3", "B20", "B28"][rng.below(3)]),
-  )
-}
-
-fn any_catalog(edit rng: Rng, provider: Provider) -> Catalog {
-  top_ups = List.filled_by(rng.below(5), _ => {
-    samples.top_up(1 + rng.below(5), any_price(edit rng, 5), rng.below(2) == 0, "{rng.below(2)}")
-  })
-
-  plans = List.filled_by(1 + rng.below(3), at => Plan {
-    ..samples.plan("{at}", any_price(edit rng, 12)),
-    days: 1 + rng.below(8),
-    starts: if rng.below(3) == 0 { :purchase } else { :activation },
-    needs_new_card: rng.below(3) == 0,
-    data_mb: rng.below(10),
-    abroad_mb: rng.below(7),
-    home: any_zone(edit rng),
-    abroad: any_zone(edit rng),
-    top_ups,
-  })
-
-  cards = List.filled_by(1 + rng.below(2), at => Card {
-    id: "{at}",
-    kind: if rng.below(2) == 0 { :sim } else { :esim },
-    price: any_price(edit rng, 6),
-  })
-
-  Catalog { ..samples.catalog_of(provider, plans), cards }
-}
+// ## The comparison
 
 test "no sequence is cheaper, and one is found whenever there is one" {
   var refused = 0, mixed = 0, topped_up = 0
   for seed in 0..5000 {
     var rng = random.new(u64(seed))
-    journey = any_trip(edit rng)
-    catalogs = Provider.all.map(provider => any_catalog(edit rng, provider))
+    journey = worlds.any_trip(edit rng)
+    catalogs = worlds.any_catalogs(edit rng)
     expected = lowest_price(journey, catalogs, journey.days, journey.phone.cards)
     found = search.cheapest(journey, catalogs) catch search.Uncovered(_) {
       expect (seed, expected) == (seed, none)

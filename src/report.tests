@@ -1,6 +1,9 @@
-import ./catalog { Plan }
+import random
+import ./catalog { Money, Plan }
 import ./samples { network, plan, stay, top_up, trip_of }
 import ./search
+import ./traveler
+import ./worlds
 
 fn sheet_for(legs: [trip.Leg], a: Plan, b: Plan) -> Text {
   catalogs = [
@@ -46,4 +49,51 @@ test "a provider's text can't add lines or control the terminal" {
   sly = Plan { ..plan("week", 10), name: "x\nTotal 0.00\u{1b}[2J" }
   text = sheet_for([stay("FR", 1, 1, 1)], sly, sly)
   expect not text.contains("\nTotal 0.00") and not text.contains("\u{1b}")
+}
+
+test "a traveler who follows the sheet always has data, and uses all that's on the bill" {
+  var two_kinds = 0, own_card_first = 0, switched_back = 0
+  for seed in 0..5000 {
+    var rng = random.new(u64(seed))
+    journey = worlds.any_trip(edit rng, max_days: 14, max_mb: if seed % 2 == 0 { 4 } else { 12 })
+    catalogs = worlds.any_catalogs(edit rng)
+    chosen = search.cheapest(journey, catalogs) catch search.Uncovered(_) { continue }
+    text = sheet(chosen, catalogs)
+    paid = traveler.follow(text, journey, catalogs) catch mishap {
+      panic("with seed {seed}, {mishap} on this sheet:\n{text}")
+    }
+
+    expect (seed, paid) == (seed, chosen.total())
+    if chosen.stints.any(stint => stint.days.any(day => day.refills.size > 1)) { two_kinds += 1 }
+    own_card = if chosen.stints[0].card is none { 1 } else { 0 }
+    own_card_first += own_card
+    if text.count("Switch to") > own_card { switched_back += 1 }
+  }
+
+  // The worlds have to be varied enough to show something.
+  expect two_kinds > 50 and own_card_first > 100 and switched_back > 100
+}
+
+// Follows a good sheet, which costs 25.00, after one slip has been made in it.
+fn follow_with_slip(from: Str, to: Str) -> Money {
+  top_ups = [top_up(300, 1, works_abroad: false), top_up(500, 4)]
+  week = Plan { ..plan("week", 10), days: 2, abroad_mb: 0, top_ups }
+  catalogs = [samples.catalog_of(:a, [week]), samples.catalog_of(:b, [])]
+  var journey = trip_of([stay("FR", 1, 1, 1300), stay("IT", 2, 2, 500), stay("FR", 3, 3, 1)])
+  journey.phone.cards = [:a]
+  text = sheet(search.cheapest(journey, catalogs), catalogs)
+  traveler.follow(text.replace(from, to), journey, catalogs)
+}
+
+// The test above only counts if she notices a bad sheet.
+test "the traveler notices a slip in the sheet" {
+  expect follow_with_slip("Total", "Total") == 25
+  expect follow_with_slip("Switch to your a card.", "") fails :no_card
+  expect follow_with_slip("your a card", "your b card") fails :no_card
+  expect follow_with_slip("Top up with 1 x 300 MB.", "") fails :out_of_data
+  expect follow_with_slip("1 x 300 MB", "2 x 300 MB") fails :not_bought(_)
+  expect follow_with_slip("is 2027-03-02", "is 2027-03-03") fails :wrong_last_day
+  expect follow_with_slip("Activate the plan. Its last day is 2027-03-04.", "") fails :expired
+  expect follow_with_slip("4.00", "3.00") fails :not_on_sale(_)
+  expect follow_with_slip("25.00", "24.00") fails :wrong_sum
 }

@@ -1,0 +1,199 @@
+// A traveler who pays the printed bill, and then does what the sheet says and nothing else. She
+// never sees the itinerary. What happens to her is written from the rules in README.md, and calls
+// none of the program's functions.
+import time { Date }
+import ./catalog { Catalog, Money, Network, Plan }
+import ./trip { CardKind, Provider, TravelDay, Trip }
+
+pub type Mishap =
+  | unreadable(Text)
+  | not_on_sale(Text)
+  | wrong_sum
+  | not_bought(Text)
+  | never_used(Text)
+  | wrong_days
+  | wrong_plan_shown
+  | wrong_last_day
+  | no_card
+  | no_plan
+  | no_base_plan
+  | no_signal
+  | expired
+  | out_of_data
+  | early_top_up
+
+// Returns what she paid. The catalogs are what the providers really sell, at their real prices.
+pub fn follow(sheet: Str, trip: Trip, catalogs: [Catalog]) -> Money {
+  [date, bill, "Day by day", diary] =
+    sheet.split_text("\n\n").list() else fail Mishap.unreadable(sheet)
+
+  if date != "Buy today, {trip.bought_on}" { fail Mishap.unreadable(date) }
+  var traveler = Traveler { trip, catalogs, cards: trip.phone.cards }
+  paid = traveler.pay(bill)
+
+  entries = read_diary(diary)
+  if entries.map(entry => entry.day) != trip.days.map(day => "{day.date} {day.country} {day.mb}") {
+    fail Mishap.wrong_days
+  }
+
+  for at, entry in entries { traveler.live(trip.days[at], entry) }
+  if traveler.bag.first() is some(left) { fail Mishap.never_used(left) }
+  paid
+}
+
+// ## Reading
+
+fn cells(line: Str) -> List<Text> {
+  line.split_text("  ").filter(cell => not cell.is_blank()).map(cell => Text(cell.trim()))
+}
+
+data Entry { day: Text, plan: Text, steps: List<Text> }
+
+fn read_diary(diary: Str) -> List<Entry> {
+  var entries = List<Entry>()
+  for line in diary.lines()[1..] {
+    row = cells(line)
+    if line.starts_with(" ") and entries.size > 0 {
+      entries[entries.size - 1].steps.extend(row)
+    } else {
+      [date, country, mb, plan, ..] = row else fail Mishap.unreadable(line)
+      entries.push(Entry { day: "{date} {country} {mb}", plan, steps: copy row[4..] })
+    }
+  }
+
+  entries
+}
+
+// ## Traveling
+
+data Active { plan: Plan, last_day: Date, mb: Int, abroad_mb: Int }
+
+type Traveler {
+  trip: Trip,
+  catalogs: [Catalog],
+  bag: List<Text> = [],  // What she has paid for and not yet used, as in "Aurora plan Week".
+  cards: List<Provider>,
+  in_use: Size? = none,  // The catalog of the card that's in use. At first it's her home network's.
+  is_card_new: Bool = false,
+  active: Active? = none,
+}
+
+fn Traveler.pay(edit self, bill: Str) -> Money {
+  var total: Money = 0
+  rows = bill.lines().map(cells)
+  for row in rows[1..rows.size - 1] {
+    [from, kind, name, count_text, price, amount] = row else fail Mishap.unreadable(bill)
+    item = "{from} {kind} {name}"
+    if not @catalogs.any(seller => price_list(seller).has("{item} {price}")) {
+      fail Mishap.not_on_sale("{item} {price}")
+    }
+
+    count = count_text.to_int() else fail Mishap.unreadable(count_text)
+    cost = (Money.read(price) else fail Mishap.unreadable(price)) * count
+    if amount != "{cost}" { fail Mishap.wrong_sum }
+    total += cost
+    @bag.grow_by(count, item)
+  }
+
+  if rows[rows.size - 1] != ["Total", "{total}"] { fail Mishap.wrong_sum }
+  total
+}
+
+fn price_list(seller: Catalog) -> List<Text> {
+  top_ups = seller.plans.flat_map(plan => plan.top_ups)
+  seller.cards.map(card => "{seller.name} card {card.kind.title} {card.price}")
+    + seller.plans.map(plan => "{seller.name} plan {plan.name} {plan.price}")
+    + top_ups.map(top_up => "{seller.name} top-up {top_up.name} {top_up.price}")
+}
+
+fn Traveler.unpack(edit self, item: Str) {
+  _ = @bag.remove(@bag.find_where(held => held == item) else fail Mishap.not_bought(item))
+}
+
+fn Traveler.live(edit self, day: TravelDay, entry: Entry) {
+  var before_top_ups: Active? = none
+  for step in entry.steps {
+    if step.strip_prefix("Top up with ") is some(rest) {
+      if before_top_ups is none { before_top_ups = @active }
+      @top_up(rest.trim_suffix("."))
+    } else if step.strip_prefix("Activate the plan. Its last day is ") is some(rest) {
+      @activate(entry.plan.trim_suffix(" (abroad)"), day.date, rest.trim_suffix("."))
+    } else {
+      @change_card(step)
+    }
+  }
+
+  edit active = @active else fail Mishap.no_plan
+  if day.date > active.last_day { fail Mishap.expired }
+  is_abroad = not has_network(active.plan.home, @trip, day)
+  if is_abroad and not has_network(active.plan.abroad, @trip, day) { fail Mishap.no_signal }
+  if entry.plan != "{active.plan.name}{if is_abroad { " (abroad)" } else { "" }}" {
+    fail Mishap.wrong_plan_shown
+  }
+
+  abroad_mb = if is_abroad { day.mb } else { 0 }
+  if before_top_ups is some(had) and had.mb >= day.mb and had.abroad_mb >= abroad_mb {
+    fail Mishap.early_top_up
+  }
+
+  active.mb -= day.mb
+  active.abroad_mb -= abroad_mb
+  if active.mb < 0 or active.abroad_mb < 0 { fail Mishap.out_of_data }
+}
+
+fn has_network(networks: [Network], trip: Trip, day: TravelDay) -> Bool {
+  bands = networks.filter(each => each.country == day.country).flat_map(each => each.bands)
+  trip.phone.bands.any(band => bands.has(band))
+}
+
+fn Traveler.change_card(edit self, step: Str) {
+  @active = none
+  for at, seller in @catalogs {
+    if step == "Switch to your {seller.name} card." {
+      if not @cards.has(seller.provider) { fail Mishap.no_card }
+      @in_use = at
+      @is_card_new = false
+      return
+    }
+
+    for kind in CardKind.all {
+      if step != "Install a new {seller.name} {kind.title}." { continue }
+      if not @trip.phone.takes.has(kind) { fail Mishap.no_card }
+      @unpack("{seller.name} card {kind.title}")
+      @cards.push(seller.provider)
+      @in_use = at
+      @is_card_new = true
+      return
+    }
+  }
+
+  fail Mishap.unreadable(step)
+}
+
+fn Traveler.activate(edit self, name: Str, today: Date, printed_last_day: Str) {
+  seller = @catalogs[@in_use else fail Mishap.no_card]
+  @unpack("{seller.name} plan {name}")
+  plan = seller.plans.first_where(each => each.name == name) else panic("it was on sale")
+  if plan.needs_new_card and not @is_card_new { fail Mishap.no_card }
+  @is_card_new = false
+
+  first_day = if plan.starts is :purchase { @trip.bought_on } else { today }
+  last_day = first_day.plus_days(plan.days - 1) else panic("no test goes past the year 9999")
+  if printed_last_day != "{last_day}" { fail Mishap.wrong_last_day }
+  @active = Active { plan, last_day, mb: plan.data_mb, abroad_mb: plan.abroad_mb }
+}
+
+// `order` is as in "2 x Roam 1 GB".
+fn Traveler.top_up(edit self, order: Str) {
+  (count, some(name)) = order.cut_text(" x ") else fail Mishap.unreadable(order)
+  seller = @catalogs[@in_use else fail Mishap.no_card]
+  for _ in 0..(count.to_int() else fail Mishap.unreadable(order)) {
+    @unpack("{seller.name} top-up {name}")
+    edit active = @active else fail Mishap.no_base_plan
+    top_up =
+      active.plan.top_ups.first_where(each => each.name == name) else fail Mishap.no_base_plan
+    if not top_up.base_plans.has(active.plan.id) { fail Mishap.no_base_plan }
+    active.mb += top_up.data_mb
+    if top_up.works_abroad { active.abroad_mb += top_up.data_mb }
+  }
+}

@@ -1,0 +1,70 @@
+// Small random trips and catalogs. Each card, plan and top-up has an id of its own within its kind
+// and its provider, but the other kinds and the other provider use the same ones.
+import random { Rng }
+import ./catalog { Card, Catalog, Money, Network, Plan, Price, TopUp }
+import ./samples
+import ./trip { Provider, TravelDay, Trip }
+
+const countries: List<Text> = ["FR", "IT", "CH"]
+
+fn any_price(edit rng: Rng, below: Int) -> Price { Money(rng.below(below)) }
+
+pub fn any_trip(edit rng: Rng, max_days: Int = 6, max_mb: Int = 4) -> Trip {
+  var days = List<TravelDay>(), date = 1
+  for _ in 0..=rng.below(max_days) {
+    date += [0, 1, 1, 1, 2][rng.below(5)]
+    days.push(TravelDay {
+      date: samples.march(date),
+      country: countries[rng.below(3)],
+      mb: 1 + rng.below(max_mb),
+    })
+  }
+
+  var phone = samples.phone()
+  if rng.below(3) == 0 { phone.takes.swap_remove(rng.below(2)) }
+  phone.cards = Provider.all.filter(_ => rng.below(4) == 0)
+  Trip { bought_on: samples.march(1), phone, days }
+}
+
+fn any_zone(edit rng: Rng) -> List<Network> {
+  List.filled_by(
+    rng.below(5),
+    _ => samples.network(countries[rng.below(3)], ["B3", "B20", "B28"][rng.below(3)]),
+  )
+}
+
+fn any_catalog(edit rng: Rng, provider: Provider) -> Catalog {
+  top_ups = List.filled_by(rng.below(5), at => TopUp {
+    id: "{at}",
+    name: "Extra {at}",
+    data_mb: 1 + rng.below(5),
+    price: any_price(edit rng, 5),
+    works_abroad: rng.below(2) == 0,
+    base_plans: ["{rng.below(2)}"],
+  })
+
+  plans = List.filled_by(1 + rng.below(3), at => Plan {
+    ..samples.plan("{at}", any_price(edit rng, 12)),
+    name: "Plan {at}",
+    days: 1 + rng.below(8),
+    starts: if rng.below(3) == 0 { :purchase } else { :activation },
+    needs_new_card: rng.below(3) == 0,
+    data_mb: rng.below(10),
+    abroad_mb: rng.below(7),
+    home: any_zone(edit rng),
+    abroad: any_zone(edit rng),
+    top_ups,
+  })
+
+  cards = List.filled_by(1 + rng.below(2), at => Card {
+    id: "{at}",
+    kind: if rng.below(2) == 0 { :sim } else { :esim },
+    price: any_price(edit rng, 6),
+  })
+
+  Catalog { ..samples.catalog_of(provider, plans), cards }
+}
+
+pub fn any_catalogs(edit rng: Rng) -> List<Catalog> {
+  Provider.all.map(provider => any_catalog(edit rng, provider))
+}
