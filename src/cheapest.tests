@@ -8,6 +8,11 @@ import ./worlds
 
 // ## The model
 
+// Returns none if no sequence covers the trip.
+pub fn lowest_total(trip: Trip, catalogs: [Catalog]) -> Money? {
+  lowest_price(trip, catalogs, trip.days, trip.phone.cards)
+}
+
 // The lowest price for `days`, when she already has cards from the providers in `held`.
 fn lowest_price(trip: Trip, catalogs: [Catalog], days: [TravelDay], held: [Provider]) -> Money? {
   if days.is_empty() { return 0 }
@@ -71,7 +76,7 @@ test "no sequence is cheaper, and one is found whenever there is one" {
     var rng = random.new(u64(seed))
     journey = worlds.any_trip(edit rng)
     catalogs = worlds.any_catalogs(edit rng)
-    expected = lowest_price(journey, catalogs, journey.days, journey.phone.cards)
+    expected = lowest_total(journey, catalogs)
     found = search.cheapest(journey, catalogs) catch search.Uncovered(_) {
       expect (seed, expected) == (seed, none)
       refused += 1

@@ -1,8 +1,14 @@
 // These tests run the real main against two fake providers, on a simulated machine whose date is
 // 2027-03-01.
+import random
 import server/scenarios {
   CommandResult, FakeResponse, PeerRequest, Peers, peer_address, run_command, set_peer,
 }
+import ./catalog { Catalog, Money }
+import ./cheapest
+import ./publishing
+import ./traveler
+import ./worlds
 
 with scenarios
 
@@ -148,6 +154,13 @@ test "it follows the links that matter, each once, and prints the cheapest choic
   at_counter(() => {
     expect ask() == CommandResult { stdout: usual_sheet }
     expect Peers.calls["a/bands/eu"] == 1 and not Peers.calls.has("a/bands/jp")
+  })
+}
+
+test "a plan is offered even if she's never in its home zone" {
+  at_counter(() => {
+    run = run_command("-b B3 --takes sim --takes esim IT:2027-03-02:2027-03-02:500MB")
+    expect total(run) == "11.00" and run.stdout.contains("Week (abroad)")
   })
 }
 
@@ -354,5 +367,63 @@ test "a damaged catalog is refused" {
     damage = each(Damage.all)
     rewrite(damage.key, damage.from, damage.to)
     expect_refusal(ask(), 3, damage.words)
+  })
+}
+
+// ## Random worlds, from the command line to the printed sheet
+
+fn arguments(journey: Trip) -> Text {
+  words = journey.phone.bands.map(band => "-b {band}")
+    + journey.phone.takes.map(kind => "--takes {kind.name}")
+    + journey.phone.cards.map(seller => "--has-card {seller.name}")
+    + journey.days.map(day => "{day.country}:{day.date}:{day.date}:{day.mb}MB")
+  words.join(" ")
+}
+
+// Has the fake providers list these catalogs, and reconfirm every price in them.
+fn publish(edit rng: random.Rng, catalogs: [Catalog]) {
+  Peers.documents = Map()
+  Peers.prices = Map()
+  Peers.quoted = []
+  for seller in catalogs {
+    for path, document in publishing.documents(edit rng, seller) {
+      Peers.documents["{seller.provider.name}/{path}"] = document
+    }
+
+    for item, price in worlds.prices(seller) { Peers.prices[item] = [price.to_int(:down)] }
+  }
+}
+
+// Expects the model's lowest price on a sheet that can be followed, or else a refusal.
+fn expect_cheapest(run: CommandResult, journey: Trip, catalogs: [Catalog], seed: Int) {
+  expected: Money = cheapest.lowest_total(journey, catalogs) else {
+    expect (seed, run.exit_code, run.stdout) == (seed, 1, "")
+    return
+  }
+
+  expect (seed, run.exit_code) == (seed, 0)
+  paid = traveler.follow(run.stdout, journey, catalogs) catch mishap {
+    panic("with seed {seed}, {mishap} on this sheet:\n{run.stdout}")
+  }
+
+  expect (seed, paid) == (seed, expected)
+}
+
+test "nothing that a provider lists is lost on the way to the sheet" {
+  at_counter(() => {
+    var sold = 0, never_at_home = 0
+    for seed in 0..1500 {
+      var rng = random.new(u64(seed))
+      journey = worlds.any_trip(edit rng)
+      catalogs = worlds.any_catalogs(edit rng)
+      publish(edit rng, catalogs)
+      run = run_command(arguments(journey))
+      expect_cheapest(run, journey, catalogs, seed)
+      if run.exit_code == 0 { sold += 1 }
+      if run.stdout.count("(abroad)") == journey.days.size { never_at_home += 1 }
+    }
+
+    // The worlds have to be varied enough to show something.
+    expect sold > 500 and never_at_home > 100
   })
 }

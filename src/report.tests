@@ -53,7 +53,7 @@ test "a provider's text can't add lines or control the terminal" {
 
 test "a traveler who follows the sheet always has data, and uses all that's on the bill" {
   var two_kinds = 0, own_card_first = 0, switched_back = 0
-  for seed in 0..5000 {
+  for seed in 0..10_000 {
     var rng = random.new(u64(seed))
     journey = worlds.any_trip(edit rng, max_days: 14, max_mb: if seed % 2 == 0 { 4 } else { 12 })
     catalogs = worlds.any_catalogs(edit rng)

@@ -3,7 +3,7 @@
 import random { Rng }
 import ./catalog { Card, Catalog, Money, Network, Plan, Price, TopUp }
 import ./samples
-import ./trip { Provider, TravelDay, Trip }
+import ./trip { Band, Provider, TravelDay, Trip }
 
 const countries: List<Text> = ["FR", "IT", "CH"]
 
@@ -26,11 +26,13 @@ pub fn any_trip(edit rng: Rng, max_days: Int = 6, max_mb: Int = 4) -> Trip {
   Trip { bought_on: samples.march(1), phone, days }
 }
 
+fn any_band(edit rng: Rng) -> Band { samples.band(["B3", "B20", "B28"][rng.below(3)]) }
+
 fn any_zone(edit rng: Rng) -> List<Network> {
-  List.filled_by(
-    rng.below(5),
-    _ => samples.network(countries[rng.below(3)], ["B3", "B20", "B28"][rng.below(3)]),
-  )
+  List.filled_by(rng.below(5), _ => Network {
+    country: countries[rng.below(3)],
+    bands: List.filled_by([0, 1, 1, 1, 1, 2][rng.below(6)], _ => any_band(edit rng)),
+  })
 }
 
 fn any_catalog(edit rng: Rng, provider: Provider) -> Catalog {
@@ -40,7 +42,7 @@ fn any_catalog(edit rng: Rng, provider: Provider) -> Catalog {
     data_mb: 1 + rng.below(5),
     price: any_price(edit rng, 5),
     works_abroad: rng.below(2) == 0,
-    base_plans: ["{rng.below(2)}"],
+    base_plans: List.filled_by(1 + rng.below(2), _ => "{rng.below(3)}"),
   })
 
   plans = List.filled_by(1 + rng.below(3), at => Plan {
@@ -53,7 +55,7 @@ fn any_catalog(edit rng: Rng, provider: Provider) -> Catalog {
     abroad_mb: rng.below(7),
     home: any_zone(edit rng),
     abroad: any_zone(edit rng),
-    top_ups,
+    top_ups: if rng.below(4) == 0 { top_ups.filter(_ => rng.below(2) == 0) } else { top_ups },
   })
 
   cards = List.filled_by(1 + rng.below(2), at => Card {
@@ -67,4 +69,21 @@ fn any_catalog(edit rng: Rng, provider: Provider) -> Catalog {
 
 pub fn any_catalogs(edit rng: Rng) -> List<Catalog> {
   Provider.all.map(provider => any_catalog(edit rng, provider))
+}
+
+// Each price in the catalog, by a name such as "a top_up 2".
+pub fn prices(seller: Catalog) -> Map<Text, Money> {
+  var by_item = Map<Text, Money>()
+  for card in seller.cards {
+    by_item["{seller.provider.name} card {card.id}"] = card.price
+  }
+
+  for plan in seller.plans {
+    by_item["{seller.provider.name} plan {plan.id}"] = plan.price
+    for top_up in plan.top_ups {
+      by_item["{seller.provider.name} top_up {top_up.id}"] = top_up.price
+    }
+  }
+
+  by_item
 }
