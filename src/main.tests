@@ -4,7 +4,7 @@ import random
 import server/scenarios {
   CommandResult, FakeResponse, PeerRequest, Peers, peer_address, run_command, set_peer,
 }
-import ./catalog { Catalog, Money }
+import ./catalog { Card, Catalog, Money, Plan, Price, TopUp }
 import ./cheapest
 import ./publishing
 import ./traveler
@@ -244,6 +244,17 @@ test "the second choice is reconfirmed too, and the first can win again" {
   })
 }
 
+test "provider b's cards and top-ups are corrected as provider a's are" {
+  at_counter(() => {
+    rewrite("b/catalog", `"data_mb":5000`, `"data_mb":1000,"top_ups":"more"`)
+    Peers.documents["b/more"] = Peers.documents["a/top-ups/all"]
+    Peers.prices["b card s"] = [4]
+    Peers.prices["b top_up more"] = [1]
+    run = ask("-b n78 --takes sim")
+    expect total(run) == "19.00" and run.stderr.lines().size == 2
+  })
+}
+
 test "a price that held in one round is asked for again in the next" {
   at_counter(() => {
     Peers.prices["a plan week"] = [8]
@@ -425,5 +436,76 @@ test "nothing that a provider lists is lost on the way to the sheet" {
 
     // The worlds have to be varied enough to show something.
     expect sold > 500 and never_at_home > 100
+  })
+}
+
+// Gives some items a price that their catalog doesn't show, and withdraws a few.
+fn reprice(edit rng: random.Rng) {
+  for item in Peers.prices.keys() {
+    match rng.below(8) {
+      0 => Peers.prices[item] = [none]
+      1 | 2 => Peers.prices[item] = [rng.below(15)]
+      else => {}
+    }
+  }
+}
+
+// The price of an item to someone who has asked about these. It's none if that's withdrawn.
+fn known_price(item: Str, listed: Price, asked: [Text]) -> Price? {
+  if not asked.has(item) { return listed }
+  Money(try Peers.prices[item][0])
+}
+
+fn as_known(seller: Catalog, asked: [Text]) -> Catalog {
+  name = seller.provider.name
+  var known = Catalog { ..seller, cards: [], plans: [] }
+  for card in seller.cards {
+    price = known_price("{name} card {card.id}", card.price, asked) else continue
+    known.cards.push(Card { ..card, price })
+  }
+
+  for plan in seller.plans {
+    price = known_price("{name} plan {plan.id}", plan.price, asked) else continue
+    top_ups = plan.top_ups.filter_map(top_up => {
+      TopUp { ..top_up, price: try known_price("{name} top_up {top_up.id}", top_up.price, asked) }
+    })
+
+    known.plans.push(Plan { ..plan, price, top_ups })
+  }
+
+  known
+}
+
+test "whichever prices change, the sheet is the cheapest at the prices that were quoted" {
+  at_counter(() => {
+    var changes = Map<Text, Int>()
+    for seed in 0..1500 {
+      var rng = random.new(u64(seed))
+      journey = worlds.any_trip(edit rng)
+      listed = worlds.any_catalogs(edit rng)
+      publish(edit rng, listed)
+      reprice(edit rng)
+      run = run_command(arguments(journey))
+      expect_cheapest(run, journey, listed.map(seller => as_known(seller, Peers.quoted)), seed)
+      if run.exit_code == 0 {
+        real = listed.map(seller => as_known(seller, Peers.prices.keys()))
+        expect traveler.follow(run.stdout, journey, real) succeeds
+      }
+
+      // A price only changes once here, so a second report would mean that it was forgotten.
+      reports = run.stderr.lines().filter(line => line.ends_with("worked out again"))
+      changed = Set.of(Peers.quoted).filter(item => {
+        listed.any(seller => {
+          worlds.prices(seller).get(item) is some(price)
+            and known_price(item, price, [item]) != price
+        })
+      })
+
+      expect (seed, reports.size) == (seed, changed.size)
+      for item in changed { changes.increment(item.cut_last(' ').0) }
+    }
+
+    // Each provider's cards, plans and top-ups have to change often enough to show something.
+    expect changes.size == 6 and changes.all((_, count) => count > 50)
   })
 }
