@@ -34,6 +34,15 @@ Options is cli.Cli {
 }
 
 fn trip_of(options: Options) -> Trip {
+  claim if succeeds { trip.are_days_of(result.days, options.legs) }
+  claim if succeeds {
+    result.phone.bands == options.bands
+      and result.phone.takes == options.takes
+      and result.phone.cards == options.cards
+  }
+
+  claim if succeeds and options.today is some(today) { result.bought_on == today }
+
   bought_on = options.today else zone.local(system.time_zone()).to_local(Clock.now()).date
   phone = Phone { bands: options.bands, takes: options.takes, cards: options.cards }
   Trip { bought_on, phone, days: trip.travel_days(options.legs, bought_on) }

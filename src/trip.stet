@@ -61,23 +61,80 @@ pub TripError is Shown {
 // Even at the highest price for each megabyte, this much has a total that fits in an Int.
 const max_trip_mb = 1_000_000_000
 
+// Whether this is one of the leg's days, with its full daily use.
+pub spec fn is_day_of(day: TravelDay, leg: Leg) -> Bool {
+  day.country == leg.country
+    and day.mb == leg.daily_mb
+    and leg.first.day_number() <= day.date.day_number() <= leg.last.day_number()
+}
+
+// The days are in order, and each is there once for each leg that has it.
+pub spec fn are_days_of(days: [TravelDay], legs: [Leg]) -> Bool {
+  (every day: TravelDay { days.count_of(day) == legs.count(leg => is_day_of(day, leg)) })
+    and every at in 1..days.size { days[at - 1].date <= days[at].date }
+}
+
+// Each leg begins today or later, no two share more than a crossing, and they need at most a
+// million gigabytes.
+spec fn is_possible(legs: [Leg], today: Date) -> Bool {
+  (every leg in legs { today <= leg.first })
+    and (every at, one in legs {
+      every other in legs[..at] { one.last <= other.first or other.last <= one.first }
+    })
+    and legs.sum(leg => total_mb(leg)) <= 1_000_000_000
+}
+
+spec fn total_mb(leg: Leg) -> Int {
+  (leg.last.day_number() - leg.first.day_number() + 1) * leg.daily_mb
+}
+
 // Lists the days of these legs in order. The legs may be in any order, and may have gaps.
 pub fn travel_days(legs: [Leg], today: Date) -> List<TravelDay> {
+  claim if succeeds { are_days_of(result, legs) }
+  claim succeeds == is_possible(legs, today)
+
   in_order = legs.sorted_by(leg => (leg.first, leg.last))
   var days = List<TravelDay>()
   for at, leg in in_order {
+    invariant every day: TravelDay {
+      days.count_of(day) == in_order[..at].count(each => is_day_of(day, each))
+    }
+
+    invariant every i in 1..days.size { days[i - 1].date <= days[i].date }
+    invariant if at == 0 {
+      days.size == 0
+    } else {
+      every day in days { day.date <= in_order[at - 1].last }
+    }
+
+    invariant days.sum(day => day.mb) == in_order[..at].sum(each => total_mb(each))
+    invariant every i in 0..at { today <= in_order[i].first }
+    invariant every i in 0..at {
+      every j in 0..i { in_order[j].last <= in_order[i].first }
+    }
+
     if leg.first < today { fail TripError.already_begun(leg) }
     if at > 0 and leg.first < in_order[at - 1].last {
       fail TripError.overlap(in_order[at - 1], leg)
     }
 
-    for date in leg.first.through(leg.last) {
-      days.push(TravelDay { date, country: leg.country, mb: leg.daily_mb })
-    }
+    days.append(leg.days())
   }
 
   if days.sum(day => day.mb) > max_trip_mb { fail TripError.too_much_data }
   days
+}
+
+fn Leg.days(self) -> List<TravelDay> {
+  claim every day: TravelDay {
+    result.count_of(day) == if is_day_of(day, self) { 1 } else { 0 }
+  }
+
+  claim every day in result { @first <= day.date <= @last }
+  claim every at in 1..result.size { result[at - 1].date <= result[at].date }
+  claim result.sum(day => day.mb) == total_mb(self)
+
+  @first.through(@last).map(date => TravelDay { date, country: @country, mb: @daily_mb })
 }
 
 // The two providers that the counter sells for.
