@@ -3,7 +3,7 @@
 import tasks
 import ./catalog { Catalog, Item, Price }
 import ./corrections { Change, Corrections }
-import ./itinerary { Itinerary }
+import ./itinerary { Itinerary, is_on_sale }
 import ./provider { Api }
 import ./search
 import ./trip { Provider, Trip }
@@ -29,23 +29,24 @@ pub Trouble is Shown {
 }
 
 // `catalogs` are the ones that the itinerary was chosen from.
-pub data Offer { itinerary: Itinerary, catalogs: List<Catalog> }
+pub type Offer { pub readonly itinerary: Itinerary, pub readonly catalogs: List<Catalog> }
+  claim is_on_sale(@itinerary.stints, @catalogs)
 
 pub fn make_offer(trip: Trip, apis: [Api]) -> Offer {
   claim if succeeds { result.itinerary.trip == trip }
   claim if succeeds {
-    last reconfirm(chosen, _, _) returned found
+    last reconfirm(confirmed, _, _) returned found
       and found.is_empty()
-      and identical(chosen, result.itinerary)
+      and identical(confirmed, result.itinerary)
   }
 
   var corrections = Corrections()
   for _ in 0..max_rounds {
     // One new price suggests others, so each round reads the catalogs again.
     catalogs = read_catalogs(trip, apis).map(listed => corrections.apply(listed))
-    itinerary = search.cheapest(trip, catalogs)
-    changes = reconfirm(itinerary, apis, catalogs[0].currency)
-    if changes.is_empty() { return Offer { itinerary, catalogs } }
+    chosen = search.cheapest(trip, catalogs)
+    changes = reconfirm(chosen, apis, catalogs[0].currency)
+    if changes.is_empty() { return Offer { itinerary: chosen, catalogs } }
 
     for change in changes {
       Log.line("dataplans: {change}, so the choice is worked out again")

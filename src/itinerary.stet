@@ -1,6 +1,6 @@
 // A sequence of plans for a trip, and the rules that it has to keep. Every Itinerary has passed the
 // checks here, so the search that proposes one doesn't have to be trusted.
-import ./catalog { Card, Item, Money, Plan, Price, TopUp }
+import ./catalog { Card, Catalog, Item, Money, Plan, Price, TopUp }
 import ./trip { Phone, Provider, TravelDay, Trip }
 
 // A top-up holds at least a megabyte, so a day never takes more of them than it has megabytes.
@@ -17,12 +17,13 @@ pub data Stint { provider: Provider, plan: Plan, card: Card?, days: List<Planned
 pub type Itinerary { pub readonly trip: Trip, pub readonly stints: List<Stint> }
   claim keeps_rules(@trip, @stints)
 
-// Returns none if these stints break a rule.
-pub fn Itinerary.of(trip: Trip, take stints: List<Stint>) -> Itinerary? {
+// Returns none if these stints break a rule, or have something that the catalogs don't sell.
+pub fn Itinerary.of(trip: Trip, catalogs: [Catalog], take stints: List<Stint>) -> Itinerary? {
   claim if result is some(checked) { checked.trip == trip and checked.stints == old stints }
-  claim (result is not none) == keeps_rules(trip, old stints)
+  claim (result is not none) == (keeps_rules(trip, old stints) and is_on_sale(old stints, catalogs))
 
   if stints.flat_map(stint => stint.days.map(day => day.travel)) != trip.days { return none }
+  if not stints.all(stint => catalogs.any(seller => stint.is_from(seller))) { return none }
   for at, stint in stints {
     if not (stint.fits(trip) and card_fits(stints, at, trip.phone)) { return none }
   }
@@ -139,7 +140,24 @@ spec fn has_card(stints: [Stint], at: Int, phone: Phone) -> Bool {
     })
 }
 
+// Each plan and its card are in their own provider's catalog, with the same terms and prices. A
+// plan's terms include its top-ups.
+pub spec fn is_on_sale(stints: [Stint], catalogs: [Catalog]) -> Bool {
+  every stint in stints {
+    any seller in catalogs {
+      seller.provider == stint.provider
+        and seller.plans.has(stint.plan)
+        and if stint.card is some(card) { seller.cards.has(card) }
+    }
+  }
+}
+
 // ## The checks
+
+fn Stint.is_from(self, seller: Catalog) -> Bool {
+  if seller.provider != @provider or not seller.plans.has(@plan) { return false }
+  seller.cards.has(@card else return true)
+}
 
 fn Stint.fits(self, trip: Trip) -> Bool {
   claim result

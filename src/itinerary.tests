@@ -1,4 +1,4 @@
-import ./samples { network, plan, sim_card, stay, top_up, trip_of }
+import ./samples { catalog_of, network, plan, sim_card, stay, top_up, trip_of }
 
 // 800 MB at home on the 2nd and 3rd, and 400 MB abroad on the 8th, which is the week's last day.
 fn journey() -> Trip { trip_of([stay("FR", 2, 3, 400), stay("IT", 8, 8, 400)]) }
@@ -12,8 +12,14 @@ fn tight_stint() -> Stint {
   Stint { provider: :a, plan: week, card: sim_card(), days }
 }
 
+// Checks the stints against catalogs that sell each of their plans.
+fn check(travel: Trip, stints: List<Stint>) -> Itinerary? {
+  catalogs = Provider.all.map(seller => catalog_of(seller, stints.map(stint => stint.plan)))
+  Itinerary.of(travel, catalogs, stints)
+}
+
 test "the total has the card, the plan and each top-up" {
-  expect Itinerary.of(journey(), [tight_stint()])?.total() == 19
+  expect check(journey(), [tight_stint()])?.total() == 19
 }
 
 test "a stint that breaks any one rule is refused" {
@@ -36,26 +42,43 @@ test "a stint that breaks any one rule is refused" {
     }
   }
 
-  expect Itinerary.of(travel, [stint]) is none
+  expect check(travel, [stint]) is none
 }
 
 test "a top-up is no use on the days before it's activated" {
   var stint = tight_stint()
   stint.plan.data_mb = 799
   stint.days[2].refills[0].count = 9
-  expect Itinerary.of(journey(), [stint]) is none
+  expect check(journey(), [stint]) is none
 
   stint.days[1].refills = replace(edit stint.days[2].refills, [])
-  expect Itinerary.of(journey(), [stint]) is not none
+  expect check(journey(), [stint]) is not none
 }
 
 test "a card serves later plans from its provider, unless they need a new one" {
   days = journey().days.map(travel => PlannedDay { travel })
   first = Stint { provider: :a, plan: plan("week", 10), card: sim_card(), days: copy days[..2] }
   second = Stint { ..first, card: none, days: copy days[2..] }
-  expect Itinerary.of(journey(), [first, second]) is not none
-  expect Itinerary.of(journey(), [first, Stint { ..second, provider: :b }]) is none
+  expect check(journey(), [first, second]) is not none
+  expect check(journey(), [first, Stint { ..second, provider: :b }]) is none
 
   starter_pack = Plan { ..second.plan, needs_new_card: true }
-  expect Itinerary.of(journey(), [first, Stint { ..second, plan: starter_pack }]) is none
+  expect check(journey(), [first, Stint { ..second, plan: starter_pack }]) is none
+}
+
+test "a plan or a card that its provider doesn't sell is refused" {
+  var stint = tight_stint()
+  catalogs = [catalog_of(:a, [stint.plan]), catalog_of(:b, [])]
+  expect Itinerary.of(journey(), catalogs, [stint]) is not none
+
+  match each(0..6) {
+    0 => stint.provider = :b
+    1 => stint.plan.price = 9
+    2 => stint.plan.data_mb += 1
+    3 => stint.plan.top_ups.push(top_up(9000, 0))
+    4 => stint.card = Card { ..sim_card(), price: 4 }
+    else => stint.card = Card { ..sim_card(), kind: :esim }
+  }
+
+  expect Itinerary.of(journey(), catalogs, [stint]) is none
 }

@@ -48,7 +48,9 @@ data Way { cost: Cost, last: Step? }
 type Ways = [Way?; 4]
 
 pub fn cheapest(trip: Trip, catalogs: [Catalog]) -> Itinerary {
-  claim if succeeds { result.trip == trip }
+  claim if succeeds {
+    result.trip == trip and itinerary.is_on_sale(result.stints, catalogs)
+  }
 
   var candidates = candidates_of(trip, catalogs)
   var held: Cards = 0
@@ -71,7 +73,8 @@ pub fn cheapest(trip: Trip, catalogs: [Catalog]) -> Itinerary {
     best.push(ways)
   }
 
-  Itinerary.of(trip, trace_back(best, trip, candidates)) else panic("the search keeps every rule")
+  stints = trace_back(best, trip, candidates)
+  Itinerary.of(trip, catalogs, stints) else panic("the search keeps every rule")
 }
 
 fn candidates_of(trip: Trip, catalogs: [Catalog]) -> List<Candidate> {
