@@ -1,7 +1,7 @@
 // What happens at the counter: read both catalogs, choose, and reconfirm the prices, until they
 // hold.
 import tasks
-import ./catalog { Catalog, Item, Price }
+import ./catalog { Catalog, Item, ItemKind, Price }
 import ./corrections { Change, Corrections }
 import ./itinerary { Itinerary, is_on_sale }
 import ./provider { Api }
@@ -67,6 +67,19 @@ fn reconfirm(itinerary: Itinerary, apis: [Api], currency: Str) -> List<Change> {
     }
   }
 
+  // The same, in terms of what she'll use and not of the bill.
+  claim if succeeds and result.is_empty() {
+    every stint in itinerary.stints {
+      was_quoted(stint.provider, :plan, stint.plan.id, stint.plan.price)
+        and (if stint.card is some(card) { was_quoted(stint.provider, :card, card.id, card.price) })
+        and every day in stint.days {
+          every refill in day.refills {
+            was_quoted(stint.provider, :top_up, refill.top_up.id, refill.top_up.price)
+          }
+        }
+    }
+  }
+
   purchases = itinerary.purchases()
   var changes = List<Change>()
   for at, purchase in purchases {
@@ -82,6 +95,12 @@ fn reconfirm(itinerary: Itinerary, apis: [Api], currency: Str) -> List<Change> {
   }
 
   changes
+}
+
+spec fn was_quoted(seller: Provider, kind: ItemKind, id: Text, price: Price) -> Bool {
+  any ask_price(item, _, _) returned quoted {
+    item == Item { provider: seller, kind, id } and quoted == price
+  }
 }
 
 fn ask_price(item: Item, apis: [Api], currency: Str) -> Price? {

@@ -1,6 +1,8 @@
 // A sequence of plans for a trip, and the rules that it has to keep. Every Itinerary has passed the
 // checks here, so the search that proposes one doesn't have to be trusted.
-import ./catalog { Card, Catalog, Item, Money, Plan, Price, TopUp }
+part bill
+
+import ./catalog { Card, Catalog, Item, ItemKind, Money, Plan, Price, TopUp }
 import ./trip { Phone, Provider, TravelDay, Trip }
 
 // A top-up holds at least a megabyte, so a day never takes more of them than it has megabytes.
@@ -29,40 +31,6 @@ pub fn Itinerary.of(trip: Trip, catalogs: [Catalog], take stints: List<Stint>) -
   }
 
   Itinerary { trip, stints }
-}
-
-// ## What it costs
-
-pub data Purchase { item: Item, name: Text, price: Price, count: Int }
-
-pub fn Purchase.amount(self) -> Money { Money(@price) * @count }
-
-// Lists what to buy, in the order that it's used. A plan's top-ups come straight after it.
-pub fn Itinerary.purchases(self) -> List<Purchase> { @stints.flat_map(stint => stint.purchases()) }
-
-pub fn Itinerary.total(self) -> Money { @purchases().sum(purchase => purchase.amount()) }
-
-fn Stint.purchases(self) -> List<Purchase> {
-  var purchases = List<Purchase>()
-  if @card is some(card) {
-    item = Item { provider: @provider, kind: :card, id: card.id }
-    purchases.push(Purchase { item, name: card.kind.title, price: card.price, count: 1 })
-  }
-
-  plan_item = Item { provider: @provider, kind: :plan, id: @plan.id }
-  purchases.push(Purchase { item: plan_item, name: @plan.name, price: @plan.price, count: 1 })
-
-  var counts = Map<TopUp, Int>()
-  for day in @days {
-    for refill in day.refills { counts.get_or_insert(refill.top_up, 0) += refill.count }
-  }
-
-  for top_up, count in counts {
-    item = Item { provider: @provider, kind: :top_up, id: top_up.id }
-    purchases.push(Purchase { item, name: top_up.name, price: top_up.price, count })
-  }
-
-  purchases
 }
 
 // ## The rules
