@@ -41,7 +41,7 @@ pub fn Corrections.new() -> Corrections {
 }
 
 pub fn Corrections.add(edit self, change: Change) {
-  claim @changes == old @changes + [change]
+  claim identical(@changes, old @changes + [change])
 
   // If the catalog goes on listing what it did, the next choice has the reconfirmed price.
   claim every listed: Price {

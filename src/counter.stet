@@ -2,7 +2,7 @@
 // hold.
 import tasks
 import ./catalog { Catalog, Item, ItemKind, Price }
-import ./corrections { Change, Corrections }
+import ./corrections { Change, Corrections, is_corrected }
 import ./itinerary { Itinerary, is_on_sale }
 import ./provider { Api }
 import ./search
@@ -40,15 +40,35 @@ pub fn make_offer(trip: Trip, apis: [Api]) -> Offer {
       and identical(confirmed, result.itinerary)
   }
 
+  // Each choice is made from the catalogs just read, corrected by every change found so far.
+  claim before search.cheapest(_, catalogs) {
+    last read_catalogs returned listed
+      and catalogs.size == listed.size
+      and every at, each in catalogs { is_corrected(each, listed[at], changes_found()) }
+  }
+
+  claim before search.cheapest(_, _) { read_catalogs.calls.size == reconfirm.calls.size + 1 }
+  claim if succeeds {
+    last search.cheapest(_, catalogs) returned chosen
+      and identical(chosen, result.itinerary)
+      and identical(catalogs, result.catalogs)
+  }
+
   var corrections = Corrections()
   for _ in 0..max_rounds {
+    invariant identical(corrections.changes, changes_found())
+    invariant read_catalogs.calls.size == reconfirm.calls.size
+
     // One new price suggests others, so each round reads the catalogs again.
     catalogs = read_catalogs(trip, apis).map(listed => corrections.apply(listed))
     chosen = search.cheapest(trip, catalogs)
     changes = reconfirm(chosen, apis, catalogs[0].currency)
     if changes.is_empty() { return Offer { itinerary: chosen, catalogs } }
 
-    for change in changes {
+    spec earlier = corrections.changes
+    for at, change in changes {
+      invariant identical(corrections.changes, earlier + changes[..at])
+
       Log.line("dataplans: {change}, so the choice is worked out again")
       corrections.add(change)
     }
@@ -56,6 +76,8 @@ pub fn make_offer(trip: Trip, apis: [Api]) -> Offer {
 
   fail Trouble.unsettled
 }
+
+spec fn changes_found() -> [Change] { reconfirm.calls.flat_map(call => call.result else []) }
 
 // Asks for the price of everything on the bill, and returns those that differ.
 fn reconfirm(itinerary: Itinerary, apis: [Api], currency: Str) -> List<Change> {
@@ -77,6 +99,27 @@ fn reconfirm(itinerary: Itinerary, apis: [Api], currency: Str) -> List<Change> {
             was_quoted(stint.provider, :top_up, refill.top_up.id, refill.top_up.price)
           }
         }
+    }
+  }
+
+  // Each change is to a price on the bill, and has what its provider quoted.
+  claim if succeeds {
+    every change in result {
+      itinerary.purchases().has(change.purchase)
+        and change.now != change.purchase.price
+        and any ask_price(item, _, _) returned quoted {
+          item == change.purchase.item and quoted == change.now
+        }
+    }
+  }
+
+  // No price on the bill is passed over, even once another has changed.
+  claim if succeeds {
+    every purchase in itinerary.purchases() {
+      item = purchase.item
+      was_quoted(item.provider, item.kind, item.id, purchase.price) or any change in result {
+        change.purchase.item == item and change.purchase.price == purchase.price
+      }
     }
   }
 
@@ -104,6 +147,14 @@ spec fn was_quoted(seller: Provider, kind: ItemKind, id: Text, price: Price) -> 
 }
 
 fn ask_price(item: Item, apis: [Api], currency: Str) -> Price? {
+  claim if succeeds {
+    last Api.price(api, asked, asked_in) returned quoted
+      and api.provider == item.provider
+      and asked == item
+      and asked_in == currency
+      and quoted == result
+  }
+
   api = apis.first_where(each => each.provider == item.provider) else panic("it came from an API")
   api.price(item, currency) catch e { fail Trouble.unconfirmed(item, "{e}") }
 }
