@@ -143,6 +143,18 @@ fn Api.read_steadily(self, countries: Set<Text>) -> Catalog {
 }
 
 fn Api.read_once(self, countries: Set<Text>) -> Catalog {
+  claim if succeeds { result.provider == @provider }
+
+  // A listed plan is kept, on its own terms, if either of its zones has a network on the trip.
+  claim if succeeds {
+    last Api.read_pages returned (_, listed)
+      and last Api.read_zones returned zones
+      and every each in listed {
+        networks_in(zones, each.home).size + networks_in(zones, each.abroad).size == 0
+          or any plan in result.plans { has_terms_of(plan, each, zones) }
+      }
+  }
+
   (front, listed) = @read_pages()
   zones =
     @read_zones(listed.map(each => each.home) + listed.filter_map(each => each.abroad), countries)
@@ -176,6 +188,25 @@ fn Api.read_once(self, countries: Set<Text>) -> Catalog {
     cards: front.cards,
     plans,
   }
+}
+
+spec fn networks_in(zones: Map<Address, List<Network>>, zone: Address?) -> [Network] {
+  address = zone else return []
+  zones.get(address) else []
+}
+
+spec fn has_terms_of(plan: Plan, linked: Linked, zones: Map<Address, List<Network>>) -> Bool {
+  listing = linked.listing
+  plan.id == listing.id
+    and plan.name == listing.name
+    and plan.price == listing.price
+    and plan.days == listing.days
+    and plan.starts == listing.starts
+    and plan.needs_new_card == listing.needs_new_card
+    and plan.data_mb == listing.data_mb
+    and plan.abroad_mb == (if listing.abroad is some(terms) { terms.max_mb } else { 0 })
+    and plan.home == networks_in(zones, linked.home)
+    and plan.abroad == networks_in(zones, linked.abroad)
 }
 
 // Returns the first page with the cards of all of them, and the plans of all of them.
