@@ -49,6 +49,22 @@ fn trip_of(options: Options) -> Trip {
 }
 
 fn main() -> u8 {
+  // The offer is for the trip that the clerk typed, and the sheet is for that offer.
+  claim before counter.make_offer(journey, _) {
+    last cli.read<Options> returned typed
+      and last trip_of(options) returned described
+      and options == typed
+      and described == journey
+  }
+
+  claim before io.write_stdout(text) {
+    last counter.make_offer returned offer
+      and last report.sheet(chosen, catalogs) returned sheet
+      and identical(chosen, offer.itinerary)
+      and identical(catalogs, offer.catalogs)
+      and text == sheet.bytes
+  }
+
   options = cli.read<Options>("dataplans") catch e { return cli.report(e) }
   journey = trip_of(options) catch e { return cli.report(cli.invalid("dataplans", "{e}")) }
   apis = provider.configured() catch e { return io.report(2, "dataplans: {e}") }
