@@ -10,13 +10,14 @@ import ./worlds
 
 // Returns none if no sequence covers the trip.
 pub fn lowest_total(trip: Trip, catalogs: [Catalog]) -> Money? {
-  lowest_price(trip, catalogs, trip.days, trip.phone.cards)
+  (try best(trip, catalogs, trip.days, trip.phone.cards)).0
 }
 
-// The lowest price for `days`, when she already has cards from the providers in `held`.
-fn lowest_price(trip: Trip, catalogs: [Catalog], days: [TravelDay], held: [Provider]) -> Money? {
-  if days.is_empty() { return 0 }
-  var totals = List<Money>()
+// The lowest price for `days`, and the fewest plans at that price, when she already has cards from
+// the providers in `held`.
+fn best(trip: Trip, catalogs: [Catalog], days: [TravelDay], held: [Provider]) -> (Money, Int)? {
+  if days.is_empty() { return (0, 0) }
+  var totals = List<(Money, Int)>()
   for seller in catalogs {
     for plan in seller.plans {
       var card_prices: List<Money> =
@@ -26,13 +27,21 @@ fn lowest_price(trip: Trip, catalogs: [Catalog], days: [TravelDay], held: [Provi
 
       for n in 1..=days.size {
         price = price_with_top_ups(trip, plan, days[..n]) else continue
-        rest = lowest_price(trip, catalogs, days[n..], held + [seller.provider]) else continue
-        totals.push(card_price + price + rest)
+        (rest, plans) = best(trip, catalogs, days[n..], held + [seller.provider]) else continue
+        totals.push((card_price + price + rest, plans + 1))
       }
     }
   }
 
   totals.min()
+}
+
+fn first_uncovered(trip: Trip, catalogs: [Catalog]) -> TravelDay {
+  for at, day in trip.days {
+    if best(trip, catalogs, trip.days[..at + 1], trip.phone.cards) is none { return day }
+  }
+
+  panic("every day can be covered")
 }
 
 fn price_with_top_ups(trip: Trip, plan: Plan, days: [TravelDay]) -> Money? {
@@ -76,14 +85,15 @@ test "no sequence is cheaper, and one is found whenever there is one" {
     var rng = random.new(u64(seed))
     journey = worlds.any_trip(edit rng)
     catalogs = worlds.any_catalogs(edit rng)
-    expected = lowest_total(journey, catalogs)
-    found = search.cheapest(journey, catalogs) catch search.Uncovered(_) {
+    expected = best(journey, catalogs, journey.days, journey.phone.cards)
+    found = search.cheapest(journey, catalogs) catch search.Uncovered(gap) {
       expect (seed, expected) == (seed, none)
+      expect (seed, gap.day) == (seed, first_uncovered(journey, catalogs))
       refused += 1
       continue
     }
 
-    expect (seed, found.total()) == (seed, expected else -1)
+    expect (seed, (found.total(), found.stints.size)) == (seed, expected else (-1, 0))
     if found.stints.any(stint => stint.provider != found.stints[0].provider) { mixed += 1 }
     if found.stints.any(stint => stint.days.any(day => day.refills.size > 0)) { topped_up += 1 }
   }
