@@ -22,6 +22,8 @@ shared type Providers {
   // The prices that each item is reconfirmed at, in turn. The last one stays. None is withdrawn.
   prices: Map<Text, List<Int?>>,
   quoted: List<Text> = [],
+  // What the next calls for a document get, in turn, before it's served as usual.
+  mishaps: Map<Text, List<FakeResponse>> = Map(),
 }
 
 // A change to the document `key`, which is made once the document `after` has been served.
@@ -30,8 +32,10 @@ data Edit { after: Text, key: Text, from: Text, to: Text }
 Providers is Peers {
   fn respond(edit self, request: PeerRequest) -> FakeResponse {
     expect request.route[0] == "GET"
+    expect request.header("cache-control") == "no-cache"  // A cached price isn't a reconfirmed one.
     key = "{request.peer}/{request.route[1..].join("/")}"
     @calls.increment(key)
+    if edit @mishaps.get(key) is some(due) and due.size > 0 { return due.remove(0) }
     if request.route[1] == "price" { return @quote(request) }
 
     response = FakeResponse { body: @documents.get(key) else return FakeResponse { status: 404 } }
@@ -196,6 +200,17 @@ test "a mistake at the counter is refused before any call" {
   })
 }
 
+test "the sale is on the counter's own date" {
+  settings: [Str] = [
+    "PROVIDER_A_URL={peer_address("a")}",
+    "PROVIDER_B_URL={peer_address("b")}",
+    "TZ=HST10",
+  ]
+  scenarios.run(main, autostart: false, settings: settings, () => {
+    expect ask().stdout.starts_with("Buy today, 2027-02-28\n")
+  })
+}
+
 test "both providers have to be named" {
   scenarios.run(main, autostart: false, () => expect_refusal(ask(), 2, "PROVIDER_A_URL"))
 }
@@ -227,6 +242,13 @@ test "a new price has the choice worked out again" {
     Peers.prices[repricing.item] = [repricing.now]
     run = ask()
     expect total(run) == repricing.total and run.stderr.lines().size == 1
+  })
+}
+
+test "the clerk is told of an item that's withdrawn" {
+  at_counter(() => {
+    Peers.prices["a top_up more"] = [none]
+    expect ask().stderr.contains(`provider a's top-up "500 MB" is no longer sold`)
   })
 }
 
@@ -322,6 +344,21 @@ test "a link that has gone starts the reading over" {
   })
 }
 
+test "a withdrawn link, a repeated plan or a new currency starts the reading over" {
+  at_counter(() => {
+    page = Peers.documents["a/pages/2"]
+    Peers.mishaps["a/pages/2"] = [
+      each(
+        FakeResponse { status: 410 },
+        FakeResponse { body: page.replace(`"week"`, `"japan"`) },
+        FakeResponse { body: page.replace("EUR", "USD") },
+      ),
+    ]
+    expect ask() == CommandResult { stdout: usual_sheet }
+    expect Peers.calls["a/catalog"] == 2
+  })
+}
+
 test "pages from two editions aren't mixed" {
   at_counter(() => {
     rewrite("a/catalog", `"provider":"Aurora"`, `"edition":"1","provider":"Dawn"`)
@@ -341,6 +378,36 @@ test "pages from two editions aren't mixed" {
 }
 
 // ## Providers that misbehave
+
+test "a call is tried three times" {
+  at_counter(() => {
+    key = each("a/zones/fr", "a/price")
+    Peers.mishaps[key] = List.filled(2, FakeResponse { status: 503 })
+    expect ask() == CommandResult { stdout: usual_sheet }
+
+    Peers.mishaps[key] = List.filled(3, FakeResponse { status: 503 })
+    expect_refusal(ask(), 3, "503")
+  })
+}
+
+test "a call has five seconds" {
+  at_counter(() => {
+    set_peer("b", :slow(4900ms))
+    expect ask() == CommandResult { stdout: usual_sheet }
+
+    set_peer("b", :slow(5100ms))
+    expect_refusal(ask(), 3, "can't read provider b's catalog")
+  })
+}
+
+test "a redirect isn't followed" {
+  at_counter(() => {
+    Peers.mishaps["a/zones/fr"] = [
+      FakeResponse { status: 302, headers: [("location", "/zones/fr")] },
+    ]
+    expect_refusal(ask(), 3, "302")
+  })
+}
 
 test "a catalog that goes on and on is given up" {
   at_counter(() => {

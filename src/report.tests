@@ -1,4 +1,5 @@
 import random
+import time
 import ./catalog { Money, Plan }
 import ./samples { network, plan, stay, top_up, trip_of }
 import ./search
@@ -43,6 +44,19 @@ test "the sheet has every purchase, and what to do on each day" {
                                         Activate the plan. Its last day is 2027-03-15.
 
     """
+}
+
+test "the bill is in the providers' currency" {
+  catalogs = [Catalog { ..samples.catalog_of(:a, [plan("week", 10)]), currency: "CHF" }]
+  text = sheet(search.cheapest(trip_of([stay("FR", 1, 1, 1)]), catalogs), catalogs)
+  expect text.lines()[2].ends_with(" CHF")
+}
+
+test "a plan that outlasts the calendar is still activated" {
+  day = time.Date.of(9999, 12, 31) else panic("that's a date")
+  week = plan("week", 10)
+  text = sheet_for([trip.Leg { country: "FR", first: day, last: day, daily_mb: 1 }], week, week)
+  expect text.ends_with("Activate the plan.\n")
 }
 
 test "a provider's text can't add lines or control the terminal" {
