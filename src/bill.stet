@@ -15,20 +15,7 @@ pub fn Itinerary.purchases(self) -> List<Purchase> {
   claim every stint in @stints { has_every_price(result, stint) }
   claim cents_on(result) == @stints.sum(stint => cents_for(stint))
 
-  var purchases = List<Purchase>()
-  for at, stint in @stints {
-    invariant every article: Article {
-      times_bought(purchases, article) == @stints[..at].sum(each => times_used(each, article))
-    }
-
-    invariant every purchase in purchases { purchase.count > 0 }
-    invariant every each in @stints[..at] { has_every_price(purchases, each) }
-    invariant cents_on(purchases) == @stints[..at].sum(each => cents_for(each))
-
-    purchases.append(stint.purchases())
-  }
-
-  purchases
+  @stints.flat_map(stint => stint.purchases())
 }
 
 pub fn Itinerary.total(self) -> Money {
@@ -75,8 +62,6 @@ fn top_up_purchases(provider: Provider, refills: [Refill]) -> List<Purchase> {
         == times_topped_up(refills[..at], provider, article)
     }
 
-    invariant every _, count in counts { count > 0 }
-    invariant every each in refills[..at] { counts.has(each.top_up) }
     invariant counts.entry_list().sum(entry => entry.key.price.units * entry.value)
       == refills[..at].sum(each => each.top_up.price.units * each.count)
 

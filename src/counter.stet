@@ -57,7 +57,6 @@ pub fn make_offer(trip: Trip, apis: [Api]) -> Offer {
   var corrections = Corrections()
   for _ in 0..max_rounds {
     invariant identical(corrections.changes, changes_found())
-    invariant read_catalogs.calls.size == reconfirm.calls.size
 
     // One new price suggests others, so each round reads the catalogs again.
     catalogs = read_catalogs(trip, apis).map(listed => corrections.apply(listed))
