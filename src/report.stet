@@ -1,6 +1,6 @@
 // The sheet that the clerk hands over: what to buy now, and what to activate on each day.
 import unicode
-import ./catalog { Catalog }
+import ./catalog { Catalog, ItemKind }
 import ./itinerary { Itinerary, Stint }
 import ./trip { Provider }
 
@@ -13,13 +13,27 @@ fn catalog_of(provider: Provider, catalogs: [Catalog]) -> read Catalog {
   catalogs.first_where(each => each.provider == provider) else panic("it came from a catalog")
 }
 
+// Adds the id if the provider has another plan or top-up by this name, so that she can tell which
+// one is meant. Cards of one kind are all alike to her.
+fn label(seller: Catalog, kind: ItemKind, id: Str, name: Str) -> Text {
+  has_namesake = match kind {
+    :card => false
+    :plan => seller.plans.any(other => other.name == name and other.id != id)
+    :top_up =>
+      seller.plans.any(plan => plan.top_ups.any(other => other.name == name and other.id != id))
+  }
+
+  if has_namesake { "{name} [{id}]" } else { name }
+}
+
 fn bill(chosen: Itinerary, catalogs: [Catalog]) -> Text {
   var rows: List<List<Text>> = [["From", "Kind", "Item", "Count", "Each", catalogs[0].currency]]
   for purchase in chosen.purchases() {
+    seller = catalog_of(purchase.item.provider, catalogs)
     rows.push([
-      catalog_of(purchase.item.provider, catalogs).name,
+      seller.name,
       purchase.item.kind.title,
-      purchase.name,
+      label(seller, purchase.item.kind, purchase.item.id, purchase.name),
       "{purchase.count}",
       "{purchase.price}",
       "{purchase.amount()}",
@@ -33,25 +47,27 @@ fn bill(chosen: Itinerary, catalogs: [Catalog]) -> Text {
 fn diary(chosen: Itinerary, catalogs: [Catalog]) -> Text {
   var rows: List<List<Text>> = [["Date", "In", "MB", "Plan", "To do"]]
   for at, stint in chosen.stints {
+    seller = catalog_of(stint.provider, catalogs)
+    plan_name = label(seller, :plan, stint.plan.id, stint.plan.name)
     for day_number, day in stint.days {
       var steps = List<Text>()
       if day_number == 0 {
-        seller = catalog_of(stint.provider, catalogs).name
         if stint.card is some(card) {
-          steps.push("Install a new {seller} {card.kind.title}.")
+          steps.push("Install a new {seller.name} {card.kind.title}.")
         } else if at == 0 or chosen.stints[at - 1].provider != stint.provider {
-          steps.push("Switch to your {seller} card.")
+          steps.push("Switch to your {seller.name} card.")
         }
 
         steps.push(activation(stint, chosen))
       }
 
       for refill in day.refills {
-        steps.push("Top up with {refill.count} x {refill.top_up.name}.")
+        name = label(seller, :top_up, refill.top_up.id, refill.top_up.name)
+        steps.push("Top up with {refill.count} x {name}.")
       }
 
       is_abroad = stint.plan.coverage(day.travel.country, chosen.trip.phone) == :abroad
-      plan = if is_abroad { "{stint.plan.name} (abroad)" } else { stint.plan.name }
+      plan = if is_abroad { "{plan_name} (abroad)" } else { plan_name }
       rows.push([
         "{day.travel.date}",
         day.travel.country,

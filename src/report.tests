@@ -1,6 +1,6 @@
 import random
 import time
-import ./catalog { Money, Plan }
+import ./catalog { Money, Plan, TopUp }
 import ./samples { network, plan, stay, top_up, trip_of }
 import ./search
 import ./traveler
@@ -42,6 +42,36 @@ test "the sheet has every purchase, and what to do on each day" {
     2027-03-05  CH  100  swiss
     2027-03-09  IT  100  week (abroad)  Switch to your Aurora card.
                                         Activate the plan. Its last day is 2027-03-15.
+
+    """
+}
+
+// With the names alone, she might activate the top-up that's no use abroad on her day in Italy.
+test "two plans or top-ups with one name are told apart by their ids" {
+  top_ups = [
+    TopUp { ..top_up(500, 1, works_abroad: false), id: "home", name: "Extra" },
+    TopUp { ..top_up(500, 4), id: "roam", name: "Extra" },
+  ]
+  week = Plan { ..plan("week", 10), name: "France", data_mb: 0, abroad_mb: 0, top_ups }
+  catalogs = [samples.catalog_of(:a, [week, Plan { ..plan("month", 30), name: "France" }])]
+  journey = trip_of([stay("IT", 1, 1, 500), stay("FR", 2, 2, 500)])
+  expect sheet(search.cheapest(journey, catalogs), catalogs) == """
+    Buy today, 2027-03-01
+
+    From   Kind    Item           Count   Each    EUR
+    a      card    SIM                1   5.00   5.00
+    a      plan    France [week]      1  10.00  10.00
+    a      top-up  Extra [roam]       1   4.00   4.00
+    a      top-up  Extra [home]       1   1.00   1.00
+    Total                                       20.00
+
+    Day by day
+
+    Date        In   MB  Plan                    To do
+    2027-03-01  IT  500  France [week] (abroad)  Install a new a SIM.
+                                                 Activate the plan. Its last day is 2027-03-07.
+                                                 Top up with 1 x Extra [roam].
+    2027-03-02  FR  500  France [week]           Top up with 1 x Extra [home].
 
     """
 }
