@@ -12,6 +12,7 @@
 4. I have a card for every plan, and every card fits my phone.
 5. No sequence of plans that keeps these rules is cheaper than the one that I'm offered.
 6. Every price that I'm shown has just been reconfirmed. If one changed, the choice was worked out again.
+7. The bill has exactly what the sheet tells me to use, and all of it is sold by the provider that it names.
 
 ## Other rules that a user would notice
 - Everything is bought at the counter on the day of the sale, so a plan that counts from its purchase counts from then. A leg can't begin before that day.

@@ -79,10 +79,23 @@ Every call is a GET that returns JSON. A link is resolved against the document t
 - No plan or top-up is used after the plan's last day.
 - Each top-up is on a plan that lists it, and that it names as a base plan.
 - Each plan has a new card that the phone takes, or may go on a card that she has by then.
+- Each plan, with its top-ups, and each card is in its own provider's catalog, on those terms and at that price.
 
-**Proved** (src/counter.stet): an offer is only made if its last reconfirmation found no change, and that only happens if each item on its bill was asked about and came back at the price on the bill.
+If the search ever broke one of these, the command would stop with no sheet.
+
+**Proved,** for runs that don't panic:
+
+| What's proved | Where the proof stops |
+|-|-|
+| The trip has each day of each leg, in order and with its full daily use, and no other day. Legs are refused only if one has begun, two overlap or they need too much data. The offer is for that trip and the phone that was given. (src/trip.stet, src/main.stet) | It starts from the command line once that's parsed. |
+| One reading of a catalog keeps each listed plan that has a network on the trip, at home or abroad, with its price and terms. (src/provider.stet) | It starts from the pages and zones that were read, and leaves out cards and top-ups. |
+| The bill has each card, plan and top-up of the itinerary, under its provider, at its price and as often as it's used. It has nothing else, and the total is their sum. (src/bill.stet) | It's about the list of purchases, and not the printed table. |
+| An offer is only made if, in the last round, each of its cards, plans and top-ups was asked about at its own provider and came back at the price in the offer. (src/counter.stet) | It doesn't cover the HTTP call that asks for a price. |
+| Each choice is made from catalogs that were read in that round. In them, a listed price that reconfirming has found wrong gives way to the latest changed quote, or the item is left out if it was withdrawn. Nothing else is altered. (src/counter.stet, src/corrections.stet) | It doesn't say that the choice is the cheapest, or that the prices ever settle. |
+| The sheet that's written is the one laid out for that offer. (src/main.stet) | It says nothing about what the layout contains. |
 
 **Only tested:**
-- That the choice is the cheapest, and that one is found whenever there is one. It's compared with a model that tries every sequence, on 5,000 small random trips.
-- Turning legs into travel days, reading catalogs and prices from HTTP, using the new prices after a change, and making the bill and the sheet from an itinerary. The tests include providers that change, stall, fail and send damaged documents.
-- Size: a year's trip through 40 countries, with 1,000 plans, takes about 3 seconds.
+- That the choice is the cheapest, that a tie goes to fewer plans, and that a refusal is right and names the right day. It's compared with a model that tries every sequence, on 5,000 small random trips.
+- The printed bill and sheet. For 10,000 random trips, whenever there's an offer, a test traveler pays the bill and does only what the sheet says. She has to have data on each day, and use all that she paid for.
+- Parsing the command line, and reading pages, zones, bands, cards, top-ups and prices over HTTP. The whole command is compared with the model, and its sheet is followed, on 1,500 random pairs of catalogs, and on 1,500 where prices change or items are withdrawn. Other tests have providers that change, stall, fail and send damaged documents.
+- Size: a year's trip through 40 countries, with 1,000 plans, takes about 3 seconds. Nothing checks that the choice is the cheapest at that size.
