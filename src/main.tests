@@ -215,6 +215,13 @@ test "both providers have to be named" {
   scenarios.run(main, autostart: false, () => expect_refusal(ask(), 2, "PROVIDER_A_URL"))
 }
 
+test "provider a alone isn't enough" {
+  settings: [Str] = ["PROVIDER_A_URL={peer_address("a")}"]
+  scenarios.run(main, autostart: false, settings: settings, () => {
+    expect_refusal(ask(), 2, "PROVIDER_B_URL")
+  })
+}
+
 // ## Reconfirming
 
 test "everything on the bill is reconfirmed, and nothing else" {
