@@ -177,6 +177,31 @@ test "the choice depends on the phone" {
   })
 }
 
+test "the bill says which plan is meant, even if its namesake is for another country" {
+  at_counter(() => {
+    rewrite("a/catalog", `"name":"Japan"`, `"name":"Week"`)
+    expect ask().stdout.contains("plan    Week [week]")
+  })
+}
+
+test "two providers with one name are told apart by their letters" {
+  at_counter(() => {
+    rewrite("b/catalog", "Boreal", each("Aurora", "AURORA "))
+    sheet = ask().stdout
+    expect sheet.contains("Aurora [a]  plan") and sheet.contains("Install a new Aurora [a] eSIM.")
+  })
+}
+
+test "two top-ups whose names only look alike are told apart" {
+  at_counter(() => {
+    rewrite("a/top-ups/all", "9 GB", each("500 MB ", "500 MB\u{200e}"))
+    rewrite("a/top-ups/all", `9000,"works_abroad":true`, `9000,"works_abroad":false`)
+    rewrite("a/top-ups/all", `["japan"]`, `["week"]`)
+    expect run_command("-b B20 --takes sim IT:2027-03-02:2027-03-02:1GB").stdout
+      .contains("Top up with 1 x 500 MB [more].")
+  })
+}
+
 test "a day that nothing covers is named" {
   at_counter(() => {
     expect_refusal(
