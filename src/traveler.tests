@@ -3,11 +3,12 @@
 // none of the program's functions.
 import time { Date }
 import ./catalog { Catalog, Money, Network, Plan }
-import ./trip { CardKind, Provider, TravelDay, Trip }
+import ./trip { Provider, TravelDay, Trip }
 
 pub type Mishap =
   | unreadable(Text)
   | not_on_sale(Text)
+  | ambiguous(Text)
   | wrong_sum
   | not_bought(Text)
   | never_used(Text)
@@ -37,7 +38,7 @@ pub fn follow(sheet: Str, trip: Trip, catalogs: [Catalog]) -> Money {
   }
 
   for at, entry in entries { traveler.live(trip.days[at], entry) }
-  if traveler.bag.first() is some(left) { fail Mishap.never_used(left) }
+  if traveler.bag.first() is some(left) { fail Mishap.never_used(left.name) }
   paid
 }
 
@@ -64,14 +65,57 @@ fn read_diary(diary: Str) -> List<Entry> {
   entries
 }
 
+// ## Telling what's meant
+
+data Ware { provider: Provider, kind: Text, id: Text, name: Text, price: Money }
+
+fn wares(seller: Catalog) -> List<Ware> {
+  provider = seller.provider
+  cards = seller.cards.map(card => {
+    Ware { provider, kind: "card", id: card.id, name: card.kind.title, price: card.price }
+  })
+
+  plans = seller.plans.map(plan => {
+    Ware { provider, kind: "plan", id: plan.id, name: plan.name, price: plan.price }
+  })
+
+  top_ups = seller.plans.flat_map(plan => plan.top_ups).map(top_up => {
+    Ware { provider, kind: "top-up", id: top_up.id, name: top_up.name, price: top_up.price }
+  })
+
+  cards + plans + top_ups
+}
+
+// Capitals alone don't tell her which of two things is meant.
+fn could_mean(label: Str, name: Str, id: Str) -> Bool {
+  label == "{name} [{id}]" or label.equals_no_case_ascii(name)
+}
+
+fn ware_called(label: Str, kind: Str, seller: Catalog) -> Ware {
+  meant = wares(seller).filter(ware => ware.kind == kind and could_mean(label, ware.name, ware.id))
+  first = meant.first() else fail Mishap.not_on_sale(label)
+  if meant.any(other => other != first) { fail Mishap.ambiguous(label) }
+  first
+}
+
+// Returns the position of its catalog.
+fn seller_called(label: Str, catalogs: [Catalog]) -> Size {
+  if catalogs.count(seller => could_mean(label, seller.name, seller.provider.name)) > 1 {
+    fail Mishap.ambiguous(label)
+  }
+
+  catalogs.find_where(seller => could_mean(label, seller.name, seller.provider.name))
+    else fail Mishap.not_on_sale(label)
+}
+
 // ## Traveling
 
-data Active { plan: Plan, last_day: Date, mb: Int, abroad_mb: Int }
+data Active { plan: Plan, label: Text, last_day: Date, mb: Int, abroad_mb: Int }
 
 type Traveler {
   trip: Trip,
   catalogs: [Catalog],
-  bag: List<Text> = [],  // What she has paid for and not yet used, as in "Aurora plan Week".
+  bag: List<Ware> = [],  // What she has paid for and not yet used.
   cards: List<Provider>,
   in_use: Size? = none,  // The catalog of the card that's in use. At first it's her home network's.
   is_card_new: Bool = false,
@@ -83,31 +127,22 @@ fn Traveler.pay(edit self, bill: Str) -> Money {
   rows = bill.lines().map(cells)
   for row in rows[1..rows.size - 1] {
     [from, kind, name, count_text, price, amount] = row else fail Mishap.unreadable(bill)
-    item = "{from} {kind} {name}"
-    if not @catalogs.any(seller => price_list(seller).has("{item} {price}")) {
-      fail Mishap.not_on_sale("{item} {price}")
-    }
+    ware = ware_called(name, kind, @catalogs[seller_called(from, @catalogs)])
+    if price != "{ware.price}" { fail Mishap.not_on_sale("{name} {price}") }
 
     count = count_text.to_int() else fail Mishap.unreadable(count_text)
-    cost = (Money.read(price) else fail Mishap.unreadable(price)) * count
+    cost = ware.price * count
     if amount != "{cost}" { fail Mishap.wrong_sum }
     total += cost
-    @bag.grow_by(count, item)
+    @bag.grow_by(count, ware)
   }
 
   if rows[rows.size - 1] != ["Total", "{total}"] { fail Mishap.wrong_sum }
   total
 }
 
-fn price_list(seller: Catalog) -> List<Text> {
-  top_ups = seller.plans.flat_map(plan => plan.top_ups)
-  seller.cards.map(card => "{seller.name} card {card.kind.title} {card.price}")
-    + seller.plans.map(plan => "{seller.name} plan {plan.name} {plan.price}")
-    + top_ups.map(top_up => "{seller.name} top-up {top_up.name} {top_up.price}")
-}
-
-fn Traveler.unpack(edit self, item: Str) {
-  _ = @bag.remove(@bag.find_where(held => held == item) else fail Mishap.not_bought(item))
+fn Traveler.unpack(edit self, ware: Ware) {
+  _ = @bag.remove(@bag.find(ware) else fail Mishap.not_bought(ware.name))
 }
 
 fn Traveler.live(edit self, day: TravelDay, entry: Entry) {
@@ -127,7 +162,7 @@ fn Traveler.live(edit self, day: TravelDay, entry: Entry) {
   if day.date > active.last_day { fail Mishap.expired }
   is_abroad = not has_network(active.plan.home, @trip, day)
   if is_abroad and not has_network(active.plan.abroad, @trip, day) { fail Mishap.no_signal }
-  if entry.plan != "{active.plan.name}{if is_abroad { " (abroad)" } else { "" }}" {
+  if entry.plan != "{active.label}{if is_abroad { " (abroad)" } else { "" }}" {
     fail Mishap.wrong_plan_shown
   }
 
@@ -148,50 +183,53 @@ fn has_network(networks: [Network], trip: Trip, day: TravelDay) -> Bool {
 
 fn Traveler.change_card(edit self, step: Str) {
   @active = none
-  for at, seller in @catalogs {
-    if step == "Switch to your {seller.name} card." {
-      if not @cards.has(seller.provider) { fail Mishap.no_card }
-      @in_use = at
-      @is_card_new = false
-      return
-    }
-
-    for kind in CardKind.all {
-      if step != "Install a new {seller.name} {kind.title}." { continue }
-      if not @trip.phone.takes.has(kind) { fail Mishap.no_card }
-      @unpack("{seller.name} card {kind.title}")
-      @cards.push(seller.provider)
-      @in_use = at
-      @is_card_new = true
-      return
-    }
+  if step.strip_prefix("Switch to your ") is some(rest) {
+    at = seller_called(rest.trim_suffix(" card."), @catalogs)
+    if not @cards.has(@catalogs[at].provider) { fail Mishap.no_card }
+    @in_use = at
+    @is_card_new = false
+    return
   }
 
-  fail Mishap.unreadable(step)
+  order = step.strip_prefix("Install a new ") else fail Mishap.unreadable(step)
+  (from, some(title)) = order.trim_suffix(".").cut_last(' ') else fail Mishap.unreadable(step)
+  if not @trip.phone.takes.any(kind => kind.title == title) { fail Mishap.no_card }
+  at = seller_called(from, @catalogs)
+  provider = @catalogs[at].provider
+  card = @bag.find_where(held => {
+    held.provider == provider and held.kind == "card" and held.name == title
+  })
+
+  _ = @bag.remove(card else fail Mishap.not_bought(title))
+  @cards.push(provider)
+  @in_use = at
+  @is_card_new = true
 }
 
-fn Traveler.activate(edit self, name: Str, today: Date, printed_last_day: Str) {
+fn Traveler.activate(edit self, label: Str, today: Date, printed_last_day: Str) {
   seller = @catalogs[@in_use else fail Mishap.no_card]
-  @unpack("{seller.name} plan {name}")
-  plan = seller.plans.first_where(each => each.name == name) else panic("it was on sale")
+  ware = ware_called(label, "plan", seller)
+  @unpack(ware)
+  plan = seller.plans.first_where(each => each.id == ware.id) else panic("it was on sale")
   if plan.needs_new_card and not @is_card_new { fail Mishap.no_card }
   @is_card_new = false
 
   first_day = if plan.starts is :purchase { @trip.bought_on } else { today }
   last_day = first_day.plus_days(plan.days - 1) else panic("no test goes past the year 9999")
   if printed_last_day != "{last_day}" { fail Mishap.wrong_last_day }
-  @active = Active { plan, last_day, mb: plan.data_mb, abroad_mb: plan.abroad_mb }
+  @active = Active { plan, label, last_day, mb: plan.data_mb, abroad_mb: plan.abroad_mb }
 }
 
 // `order` is as in "2 x Roam 1 GB".
 fn Traveler.top_up(edit self, order: Str) {
-  (count, some(name)) = order.cut_text(" x ") else fail Mishap.unreadable(order)
+  (count, some(label)) = order.cut_text(" x ") else fail Mishap.unreadable(order)
   seller = @catalogs[@in_use else fail Mishap.no_card]
+  ware = ware_called(label, "top-up", seller)
   for _ in 0..(count.to_int() else fail Mishap.unreadable(order)) {
-    @unpack("{seller.name} top-up {name}")
+    @unpack(ware)
     edit active = @active else fail Mishap.no_base_plan
     top_up =
-      active.plan.top_ups.first_where(each => each.name == name) else fail Mishap.no_base_plan
+      active.plan.top_ups.first_where(each => each.id == ware.id) else fail Mishap.no_base_plan
     if not top_up.base_plans.has(active.plan.id) { fail Mishap.no_base_plan }
     active.mb += top_up.data_mb
     if top_up.works_abroad { active.abroad_mb += top_up.data_mb }

@@ -1,5 +1,6 @@
 // Small random trips and catalogs. Each card, plan and top-up has an id of its own within its kind
-// and its provider, but the other kinds and the other provider use the same ones.
+// and its provider, but the other kinds and the other provider use the same ones. Names may be
+// shared, even by the two providers.
 import random { Rng }
 import ./catalog { Card, Catalog, Money, Network, Plan, Price, TopUp }
 import ./samples
@@ -8,6 +9,10 @@ import ./trip { Band, Provider, TravelDay, Trip }
 const countries: List<Text> = ["FR", "IT", "CH"]
 
 fn any_price(edit rng: Rng, below: Int) -> Price { Money(rng.below(below)) }
+
+fn any_name(edit rng: Rng, word: Str) -> Text {
+  "{if rng.below(4) == 0 { word.upper_ascii() } else { Text(word) }} {rng.below(3)}"
+}
 
 pub fn any_trip(edit rng: Rng, max_days: Int = 6, max_mb: Int = 4) -> Trip {
   var days = List<TravelDay>(), date = 1
@@ -38,7 +43,7 @@ fn any_zone(edit rng: Rng) -> List<Network> {
 fn any_catalog(edit rng: Rng, provider: Provider) -> Catalog {
   top_ups = List.filled_by(rng.below(5), at => TopUp {
     id: "{at}",
-    name: "Extra {at}",
+    name: any_name(edit rng, "Extra"),
     data_mb: 1 + rng.below(5),
     price: any_price(edit rng, 5),
     works_abroad: rng.below(2) == 0,
@@ -47,7 +52,7 @@ fn any_catalog(edit rng: Rng, provider: Provider) -> Catalog {
 
   plans = List.filled_by(1 + rng.below(3), at => Plan {
     ..samples.plan("{at}", any_price(edit rng, 12)),
-    name: "Plan {at}",
+    name: any_name(edit rng, "Plan"),
     days: 1 + rng.below(8),
     starts: if rng.below(3) == 0 { :purchase } else { :activation },
     needs_new_card: rng.below(3) == 0,
@@ -64,7 +69,7 @@ fn any_catalog(edit rng: Rng, provider: Provider) -> Catalog {
     price: any_price(edit rng, 6),
   })
 
-  Catalog { ..samples.catalog_of(provider, plans), cards }
+  Catalog { ..samples.catalog_of(provider, plans), name: any_name(edit rng, "Mobile"), cards }
 }
 
 pub fn any_catalogs(edit rng: Rng) -> List<Catalog> {
