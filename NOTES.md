@@ -22,7 +22,7 @@
 - A gigabyte is 1,000 MB. A day takes 1 MB to 1,000 GB, and a trip at most a million GB. A price is 0 to 10,000,000, with at most two decimals.
 - A country that's in both of a plan's zones counts as home, unless the phone only has a band of the network abroad.
 - Of two choices with one price, the one with fewer plans wins. A top-up is activated on the first day that needs it.
-- If a provider has two plans or two top-ups with one name, among those that were read for the trip, the bill and the sheet add the id, as in `Extra [roam]`.
+- Everything on the bill has its id after its name, as in `Extra [roam]`, and so do the sheet's plans and top-ups. If both providers have one name, each gets its letter, as in `Aurora [b]`.
 - Both providers have to price in one currency.
 - A reconfirmed price overrides the catalog's old one for the rest of the run, whether it rose or fell. Each change is reported, both catalogs are read again, and the whole new bill is reconfirmed. After 20 rounds the command gives up. Only what's on the bill is reconfirmed, so a fall in another price counts only once its catalog shows it.
 - A call has 5 seconds and is tried three times. Redirects aren't followed. A catalog has two minutes in all, and is read up to three times if a link has gone or its pages don't agree.

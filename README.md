@@ -18,28 +18,28 @@ It prints this, with the first line on standard error:
     dataplans: provider b's plan "Alps 2 GB" has gone from 6.00 to 7.50, so the choice is worked out again
     Buy today, 2027-03-01
 
-    From    Kind    Item         Count  Each    EUR
-    Aurora  card    eSIM             1  1.00   1.00
-    Aurora  plan    France 3 GB      1  8.00   8.00
-    Aurora  top-up  Roam 1 GB        1  3.50   3.50
-    Boreal  card    SIM              1  2.00   2.00
-    Boreal  plan    Alps 2 GB        1  7.50   7.50
-    Total                                     22.00
+    From    Kind    Item              Count  Each    EUR
+    Aurora  card    eSIM [esim]           1  1.00   1.00
+    Aurora  plan    France 3 GB [fr]      1  8.00   8.00
+    Aurora  top-up  Roam 1 GB [roam]      1  3.50   3.50
+    Boreal  card    SIM [sim]             1  2.00   2.00
+    Boreal  plan    Alps 2 GB [alps]      1  7.50   7.50
+    Total                                          22.00
 
     Day by day
 
-    Date        In   MB  Plan                  To do
-    2027-03-01  FR  600  France 3 GB           Install a new Aurora eSIM.
-                                               Activate the plan. Its last day is 2027-03-07.
-    2027-03-02  FR  600  France 3 GB
-    2027-03-03  FR  600  France 3 GB
-    2027-03-04  FR  600  France 3 GB
-    2027-03-05  IT  800  France 3 GB (abroad)  Top up with 1 x Roam 1 GB.
-    2027-03-06  IT  800  France 3 GB (abroad)
-    2027-03-06  CH  500  Alps 2 GB             Install a new Boreal SIM.
-                                               Activate the plan. Its last day is 2027-03-10.
-    2027-03-07  CH  500  Alps 2 GB
-    2027-03-08  CH  500  Alps 2 GB
+    Date        In   MB  Plan                       To do
+    2027-03-01  FR  600  France 3 GB [fr]           Install a new Aurora eSIM.
+                                                    Activate the plan. Its last day is 2027-03-07.
+    2027-03-02  FR  600  France 3 GB [fr]
+    2027-03-03  FR  600  France 3 GB [fr]
+    2027-03-04  FR  600  France 3 GB [fr]
+    2027-03-05  IT  800  France 3 GB [fr] (abroad)  Top up with 1 x Roam 1 GB [roam].
+    2027-03-06  IT  800  France 3 GB [fr] (abroad)
+    2027-03-06  CH  500  Alps 2 GB [alps]           Install a new Boreal SIM.
+                                                    Activate the plan. Its last day is 2027-03-10.
+    2027-03-07  CH  500  Alps 2 GB [alps]
+    2027-03-08  CH  500  Alps 2 GB [alps]
 
 Each leg is `COUNTRY:FIRST:LAST:DAILY`. Give `-b` for each of the phone's radio bands, and `--takes` for each kind of card that it takes. If it already has a provider's card, add `--has-card a` or `--has-card b`. Without `--today`, the sale is on the machine's date.
 

@@ -136,19 +136,19 @@ fn expect_refusal(run: CommandResult, exit_code: Int, words: Str) {
 const usual_sheet = """
   Buy today, 2027-03-01
 
-  From    Kind    Item    Count   Each    EUR
-  Aurora  card    eSIM        1   1.00   1.00
-  Aurora  plan    Week        1  10.00  10.00
-  Aurora  top-up  500 MB      1   3.00   3.00
-  Total                                 14.00
+  From    Kind    Item           Count   Each    EUR
+  Aurora  card    eSIM [e]           1   1.00   1.00
+  Aurora  plan    Week [week]        1  10.00  10.00
+  Aurora  top-up  500 MB [more]      1   3.00   3.00
+  Total                                        14.00
 
   Day by day
 
-  Date        In   MB  Plan           To do
-  2027-03-02  FR  500  Week           Install a new Aurora eSIM.
-                                      Activate the plan. Its last day is 2027-03-08.
-  2027-03-03  FR  500  Week
-  2027-03-04  IT  500  Week (abroad)  Top up with 1 x 500 MB.
+  Date        In   MB  Plan                  To do
+  2027-03-02  FR  500  Week [week]           Install a new Aurora eSIM.
+                                             Activate the plan. Its last day is 2027-03-08.
+  2027-03-03  FR  500  Week [week]
+  2027-03-04  IT  500  Week [week] (abroad)  Top up with 1 x 500 MB [more].
 
   """
 
@@ -164,7 +164,7 @@ test "it follows the links that matter, each once, and prints the cheapest choic
 test "a plan is offered even if she's never in its home zone" {
   at_counter(() => {
     run = run_command("-b B3 --takes sim --takes esim IT:2027-03-02:2027-03-02:500MB")
-    expect total(run) == "11.00" and run.stdout.contains("Week (abroad)")
+    expect total(run) == "11.00" and run.stdout.contains("Week [week] (abroad)")
   })
 }
 

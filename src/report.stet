@@ -1,6 +1,6 @@
 // The sheet that the clerk hands over: what to buy now, and what to activate on each day.
 import unicode
-import ./catalog { Catalog, ItemKind }
+import ./catalog { Catalog }
 import ./itinerary { Itinerary, Stint }
 import ./trip { Provider }
 
@@ -9,31 +9,28 @@ pub fn sheet(chosen: Itinerary, catalogs: [Catalog]) -> Text {
   "Buy today, {chosen.trip.bought_on}\n\n{bill(chosen, catalogs)}\nDay by day\n\n{diary(chosen, catalogs)}"
 }
 
-fn catalog_of(provider: Provider, catalogs: [Catalog]) -> read Catalog {
-  catalogs.first_where(each => each.provider == provider) else panic("it came from a catalog")
-}
-
-// Adds the id if the provider has another plan or top-up by this name, so that she can tell which
-// one is meant. Cards of one kind are all alike to her.
-fn label(seller: Catalog, kind: ItemKind, id: Str, name: Str) -> Text {
-  has_namesake = match kind {
-    :card => false
-    :plan => seller.plans.any(other => other.name == name and other.id != id)
-    :top_up =>
-      seller.plans.any(plan => plan.top_ups.any(other => other.name == name and other.id != id))
+// Adds the provider's letter if both go by one name.
+fn seller_name(provider: Provider, catalogs: [Catalog]) -> Text {
+  seller = catalogs.first_where(each => each.provider == provider) else panic("it has a catalog")
+  key = unicode.name_key(seller.name)
+  if catalogs.count(each => unicode.name_key(each.name) == key) > 1 {
+    label(seller.name, provider.name)
+  } else {
+    seller.name
   }
-
-  if has_namesake { "{name} [{id}]" } else { name }
 }
+
+// A provider may sell several things by one name, and not all of them are read for a trip. So only
+// the id says which one is meant.
+fn label(name: Str, id: Str) -> Text { "{name} [{id}]" }
 
 fn bill(chosen: Itinerary, catalogs: [Catalog]) -> Text {
   var rows: List<List<Text>> = [["From", "Kind", "Item", "Count", "Each", catalogs[0].currency]]
   for purchase in chosen.purchases() {
-    seller = catalog_of(purchase.item.provider, catalogs)
     rows.push([
-      seller.name,
+      seller_name(purchase.item.provider, catalogs),
       purchase.item.kind.title,
-      label(seller, purchase.item.kind, purchase.item.id, purchase.name),
+      label(purchase.name, purchase.item.id),
       "{purchase.count}",
       "{purchase.price}",
       "{purchase.amount()}",
@@ -47,22 +44,22 @@ fn bill(chosen: Itinerary, catalogs: [Catalog]) -> Text {
 fn diary(chosen: Itinerary, catalogs: [Catalog]) -> Text {
   var rows: List<List<Text>> = [["Date", "In", "MB", "Plan", "To do"]]
   for at, stint in chosen.stints {
-    seller = catalog_of(stint.provider, catalogs)
-    plan_name = label(seller, :plan, stint.plan.id, stint.plan.name)
+    seller = seller_name(stint.provider, catalogs)
+    plan_name = label(stint.plan.name, stint.plan.id)
     for day_number, day in stint.days {
       var steps = List<Text>()
       if day_number == 0 {
         if stint.card is some(card) {
-          steps.push("Install a new {seller.name} {card.kind.title}.")
+          steps.push("Install a new {seller} {card.kind.title}.")
         } else if at == 0 or chosen.stints[at - 1].provider != stint.provider {
-          steps.push("Switch to your {seller.name} card.")
+          steps.push("Switch to your {seller} card.")
         }
 
         steps.push(activation(stint, chosen))
       }
 
       for refill in day.refills {
-        name = label(seller, :top_up, refill.top_up.id, refill.top_up.name)
+        name = label(refill.top_up.name, refill.top_up.id)
         steps.push("Top up with {refill.count} x {name}.")
       }
 

@@ -21,27 +21,27 @@ test "the sheet has every purchase, and what to do on each day" {
   expect sheet_for(legs, week, swiss) == """
     Buy today, 2027-03-01
 
-    From    Kind    Item    Count   Each    EUR
-    Aurora  card    SIM         1   5.00   5.00
-    Aurora  plan    week        1  10.00  10.00
-    Aurora  top-up  200 MB      4   1.25   5.00
-    Boreal  card    SIM         1   5.00   5.00
-    Boreal  plan    swiss       1   3.00   3.00
-    Aurora  plan    week        1  10.00  10.00
-    Total                                 38.00
+    From    Kind    Item           Count   Each    EUR
+    Aurora  card    SIM [sim]          1   5.00   5.00
+    Aurora  plan    week [week]        1  10.00  10.00
+    Aurora  top-up  200 MB [200]       4   1.25   5.00
+    Boreal  card    SIM [sim]          1   5.00   5.00
+    Boreal  plan    swiss [swiss]      1   3.00   3.00
+    Aurora  plan    week [week]        1  10.00  10.00
+    Total                                        38.00
 
     Day by day
 
-    Date        In   MB  Plan           To do
-    2027-03-02  FR  600  week           Install a new Aurora SIM.
-                                        Activate the plan. Its last day is 2027-03-08.
-    2027-03-03  FR  600  week           Top up with 1 x 200 MB.
-    2027-03-04  FR  600  week           Top up with 3 x 200 MB.
-    2027-03-04  CH  100  swiss          Install a new Boreal SIM.
-                                        Activate the plan. Its last day is 2027-03-07.
-    2027-03-05  CH  100  swiss
-    2027-03-09  IT  100  week (abroad)  Switch to your Aurora card.
-                                        Activate the plan. Its last day is 2027-03-15.
+    Date        In   MB  Plan                  To do
+    2027-03-02  FR  600  week [week]           Install a new Aurora SIM.
+                                               Activate the plan. Its last day is 2027-03-08.
+    2027-03-03  FR  600  week [week]           Top up with 1 x 200 MB [200].
+    2027-03-04  FR  600  week [week]           Top up with 3 x 200 MB [200].
+    2027-03-04  CH  100  swiss [swiss]         Install a new Boreal SIM.
+                                               Activate the plan. Its last day is 2027-03-07.
+    2027-03-05  CH  100  swiss [swiss]
+    2027-03-09  IT  100  week [week] (abroad)  Switch to your Aurora card.
+                                               Activate the plan. Its last day is 2027-03-15.
 
     """
 }
@@ -59,7 +59,7 @@ test "two plans or top-ups with one name are told apart by their ids" {
     Buy today, 2027-03-01
 
     From   Kind    Item           Count   Each    EUR
-    a      card    SIM                1   5.00   5.00
+    a      card    SIM [sim]          1   5.00   5.00
     a      plan    France [week]      1  10.00  10.00
     a      top-up  Extra [roam]       1   4.00   4.00
     a      top-up  Extra [home]       1   1.00   1.00
@@ -134,10 +134,11 @@ test "the traveler notices a slip in the sheet" {
   expect follow_with_slip("Total", "Total") == 25
   expect follow_with_slip("Switch to your a card.", "") fails :no_card
   expect follow_with_slip("your a card", "your b card") fails :no_card
-  expect follow_with_slip("Top up with 1 x 300 MB.", "") fails :out_of_data
+  expect follow_with_slip("Top up with 1 x 300 MB [300].", "") fails :out_of_data
   expect follow_with_slip("1 x 300 MB", "2 x 300 MB") fails :not_bought(_)
   expect follow_with_slip("is 2027-03-02", "is 2027-03-03") fails :wrong_last_day
   expect follow_with_slip("Activate the plan. Its last day is 2027-03-04.", "") fails :expired
+  expect follow_with_slip("week [week]", "week [month]") fails :not_on_sale(_)
   expect follow_with_slip("4.00", "3.00") fails :not_on_sale(_)
   expect follow_with_slip("25.00", "24.00") fails :wrong_sum
 }
