@@ -480,6 +480,20 @@ test "a damaged catalog is refused" {
   })
 }
 
+// The provider takes each id for its first meaning, and quotes that one's price.
+test "a card or a top-up isn't sold at the price of another with its id" {
+  at_counter(() => {
+    rewrite("a/catalog", `"id":"s"`, `"id":"e"`)
+    expect_refusal(ask("-b B20 --takes sim"), 3, "gives the id e to two different cards")
+
+    rewrite("a/catalog", `"id":"e","kind":"sim"`, `"id":"s","kind":"sim"`)
+    rewrite("a/top-ups/all", `"id":"bait"`, `"id":"more"`)
+    rewrite("a/top-ups/all", `["japan"]`, `["week"]`)
+    run = run_command("-b B20 --takes sim FR:2027-03-02:2027-03-02:9GB")
+    expect_refusal(run, 3, "gives the id more to two different top-ups")
+  })
+}
+
 // ## Random worlds, from the command line to the printed sheet
 
 fn arguments(journey: Trip) -> Text {
