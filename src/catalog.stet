@@ -62,6 +62,26 @@ pub table ItemKind | title: Str {
 // Names one thing that has a price.
 pub data Item { provider: Provider, kind: ItemKind, id: Text }
 
+// An item is reconfirmed and bought by its id, so whatever has that id has to give her the same.
+pub spec fn has_clear_ids(seller: Catalog) -> Bool {
+  (every one in seller.cards {
+    every other in seller.cards { one.id != other.id or one.kind == other.kind }
+  })
+    and every at, one in seller.plans {
+      (every other in seller.plans[..at] { one.id != other.id })
+        and every other in seller.plans { are_in_agreement(one.top_ups, other.top_ups) }
+    }
+}
+
+spec fn are_in_agreement(these: [TopUp], those: [TopUp]) -> Bool {
+  every one in these {
+    every other in those {
+      one.id != other.id
+        or (one.data_mb == other.data_mb and one.works_abroad == other.works_abroad)
+    }
+  }
+}
+
 // Whether any of these networks is in the country, on a band that the phone has.
 pub spec fn has_signal(networks: [Network], country: Str, phone: Phone) -> Bool {
   any network in networks {

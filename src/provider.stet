@@ -115,6 +115,8 @@ fn Linked.new(take listing: Listing, page: Address) -> Linked {
 
 // Returns the plans that have a network in any of these countries, with only those networks.
 pub fn Api.catalog(self, countries: Set<Text>) -> Catalog {
+  claim if succeeds { catalog.has_clear_ids(result) }
+
   deadline = Clock.monotonic() + reading_limit
   tasks.limit_waits(reading_limit, () => @read_steadily(countries)) catch e {
     if Clock.monotonic() >= deadline { fail BadCatalog.too_slow }
@@ -144,6 +146,7 @@ fn Api.read_steadily(self, countries: Set<Text>) -> Catalog {
 
 fn Api.read_once(self, countries: Set<Text>) -> Catalog {
   claim if succeeds { result.provider == @provider }
+  claim if succeeds { catalog.has_clear_ids(result) }
 
   // A listed plan is kept, on its own terms, if either of its zones has a network on the trip.
   claim if succeeds {
