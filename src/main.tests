@@ -494,6 +494,21 @@ test "a card or a top-up isn't sold at the price of another with its id" {
   })
 }
 
+test "two lists may have one top-up, but only on the same terms" {
+  at_counter(() => {
+    rewrite("a/catalog", "/zones/jp", "/zones/fr")
+    rewrite("a/catalog", `"data_mb":9000`, `"data_mb":0`)
+    Peers.documents["a/top-ups/jp"] = `
+      {"top_ups":[{"id":"more","name":"Half","price":4,"data_mb":500,"works_abroad":true,"base_plans":[]}]}
+      `
+    expect ask() == CommandResult { stdout: usual_sheet }
+
+    (from, to) = each(("500", "501"), ("true", "false"))
+    rewrite("a/top-ups/jp", from, to)
+    expect_refusal(ask(), 3, "gives the id more to two different top-ups")
+  })
+}
+
 // ## Random worlds, from the command line to the printed sheet
 
 fn arguments(journey: Trip) -> Text {

@@ -4,7 +4,9 @@ import json { Json }
 import settings
 import tasks
 import web
-import ./catalog { Card, Catalog, Days, Item, Megabytes, Network, Plan, Price, Start, TopUp }
+import ./catalog {
+  Card, Catalog, Days, Item, ItemKind, Megabytes, Network, Plan, Price, Start, TopUp,
+}
 import ./links { Address }
 import ./trip { Band, Country, Provider }
 
@@ -90,13 +92,19 @@ pub fn Api.price(self, item: Item, currency: Str) -> Price? {
 const max_readings = 3
 const reading_limit: Duration = 2m
 
-pub type BadCatalog = pages_loop | repeated_plan(Text) | changing | too_slow
+pub type BadCatalog =
+  | pages_loop
+  | repeated_plan(Text)
+  | shared_id(ItemKind, Text)
+  | changing
+  | too_slow
 
 pub BadCatalog is Shown {
   fn text(self) -> LogLine {
     match self {
       :pages_loop => "its pages go round in a circle"
       :repeated_plan(id) => "it lists the plan {id} twice"
+      :shared_id(kind, id) => "it gives the id {id} to two different {kind.title}s"
       :changing => "it keeps changing while it's read"
       :too_slow => "it wasn't read within {reading_limit}"
     }
@@ -166,6 +174,9 @@ fn Api.read_once(self, countries: Set<Text>) -> Catalog {
   })
 
   top_up_lists = links.fetch_all<TopUps>(@client, useful.filter_map(each => each.top_ups))
+  check_ids(:card, front.cards.map(card => (card.id, card.kind)))
+  for_sale = top_up_lists.values().flat_map(list => list.top_ups)
+  check_ids(:top_up, for_sale.map(each => (each.id, (each.data_mb, each.works_abroad))))
 
   plans = useful.map(each => {
     Listing { id, name, price, days, starts, needs_new_card, data_mb, abroad, .. } = each.listing
@@ -184,12 +195,33 @@ fn Api.read_once(self, countries: Set<Text>) -> Catalog {
     }
   })
 
+  prove every plan in plans {
+    every top_up in plan.top_ups { for_sale.has(top_up) }
+  }
+
   Catalog {
     provider: @provider,
     name: front.provider,
     currency: front.currency,
     cards: front.cards,
     plans,
+  }
+}
+
+// Each pair is an id and its terms. An item may be listed again, but only on the same terms.
+fn check_ids<T: Equal + Copy + Owned>(kind: ItemKind, listed: [(Text, T)]) {
+  claim succeeds == every one in listed {
+    every other in listed { one.0 != other.0 or one.1 == other.1 }
+  }
+
+  var terms_by_id = Map<Text, T>()
+  for at, (id, terms) in listed {
+    invariant every one in listed[..at] { terms_by_id.get(one.0) == one.1 }
+    invariant every key, value in terms_by_id {
+      any one in listed[..at] { one.0 == key and one.1 == value }
+    }
+
+    if terms_by_id.get_or_insert(id, terms) != terms { fail BadCatalog.shared_id(kind, id) }
   }
 }
 
@@ -214,13 +246,21 @@ spec fn has_terms_of(plan: Plan, linked: Linked, zones: Map<Address, List<Networ
 
 // Returns the first page with the cards of all of them, and the plans of all of them.
 fn Api.read_pages(self) -> (Page, List<Linked>) {
+  claim if succeeds { are_distinct(result.1) }
+
   var address = links.start(@client, "/catalog")
   var page = links.fetch<Page>(@client, address)
   var front = Page { ..page, cards: [], plans: [] }
   var listed = List<Linked>(), visited = Set.of([address]), ids = Set<Text>()
   loop {
+    invariant every each in listed { ids.has(each.listing.id) }
+    invariant are_distinct(listed)
+
     front.cards.extend(page.cards)
     for listing in page.plans {
+      invariant every each in listed { ids.has(each.listing.id) }
+      invariant are_distinct(listed)
+
       // Top-ups name their base plans by id, so with two alike, one might get the other's.
       if not ids.add(listing.id) { fail BadCatalog.repeated_plan(listing.id) }
       listed.push(Linked(listing, address))
@@ -230,6 +270,12 @@ fn Api.read_pages(self) -> (Page, List<Linked>) {
     if not visited.add(address) { fail BadCatalog.pages_loop }
     page = links.fetch<Page>(@client, address)
     if page.edition != front.edition or page.currency != front.currency { fail BadCatalog.changing }
+  }
+}
+
+spec fn are_distinct(listed: [Linked]) -> Bool {
+  every at, one in listed {
+    every other in listed[..at] { one.listing.id != other.listing.id }
   }
 }
 
