@@ -7,6 +7,7 @@ import server/scenarios {
 import ./catalog { Card, Catalog, Money, Plan, Price, TopUp }
 import ./cheapest
 import ./publishing
+import ./samples
 import ./traveler
 import ./worlds
 
@@ -635,5 +636,17 @@ test "whichever prices change, the sheet is the cheapest at the prices that were
 
     // Each provider's cards, plans and top-ups have to change often enough to show something.
     expect changes.size == 6 and changes.all((_, count) => count > 50)
+  })
+}
+
+// ## Catalogs that are far behind their prices
+
+test "a rise in every one of 25 prices still ends in a sale" {
+  at_counter(() => {
+    var rng = random.new(0)
+    plans = List.filled_by(25, at => samples.plan("{at}", 10))
+    publish(edit rng, [samples.catalog_of(:a, plans), samples.catalog_of(:b, [])])
+    for plan in plans { Peers.prices["a plan {plan.id}"] = [11] }
+    expect total(run_command("-b B3 --takes sim FR:2027-03-01:2027-03-01:1GB")) == "16.00"
   })
 }
