@@ -9,6 +9,7 @@ import ./cheapest
 import ./publishing
 import ./samples
 import ./traveler
+import ./trip { Provider }
 import ./worlds
 
 with scenarios
@@ -648,5 +649,47 @@ test "a rise in every one of 25 prices still ends in a sale" {
     publish(edit rng, [samples.catalog_of(:a, plans), samples.catalog_of(:b, [])])
     for plan in plans { Peers.prices["a plan {plan.id}"] = [11] }
     expect total(run_command("-b B3 --takes sim FR:2027-03-01:2027-03-01:1GB")) == "16.00"
+  })
+}
+
+fn long_catalog(edit rng: random.Rng, seller: Provider) -> Catalog {
+  plans = List.filled_by(rng.below(30), at => Plan {
+    ..samples.plan("{at}", Money(rng.below(10))),
+    days: 1 + rng.below(3),
+    data_mb: rng.below(8),
+    home: ["FR", "IT", "CH"].map(country => samples.network(country)),
+  })
+
+  top_ups = List.filled_by(rng.below(15), at => TopUp {
+    ..samples.top_up(1 + at, Money(rng.below(10))),
+    base_plans: plans.map(plan => plan.id),
+  })
+
+  cards = List.filled_by(1 + rng.below(10), at => Card { ..samples.sim_card(), id: "{at}" })
+  Catalog { ..samples.catalog_of(seller, plans.map(plan => Plan { ..plan, top_ups })), cards }
+}
+
+// No price falls here, so nothing that she wasn't quoted can be cheaper than it's listed.
+test "if prices are steady, the sheet is the cheapest however many the catalogs have wrong" {
+  at_counter(() => {
+    var long_runs = 0
+    for seed in 0..30 {
+      var rng = random.new(u64(seed))
+      journey = worlds.any_trip(edit rng, max_days: 2)
+      listed = Provider.all.map(seller => long_catalog(edit rng, seller))
+      publish(edit rng, listed)
+      for item in Peers.prices.keys() {
+        Peers.prices[item] = [if rng.below(5) == 0 { none } else { 10 + rng.below(10) }]
+      }
+
+      Peers.calls = Map()
+      run = run_command(arguments(journey))
+      real = listed.map(seller => as_known(seller, Peers.prices.keys()))
+      expect_cheapest(run, journey, real, seed)
+      if Peers.calls["a/catalog"] > 25 { long_runs += 1 }
+    }
+
+    // The worlds have to take enough rounds to show something.
+    expect long_runs > 5
   })
 }
