@@ -24,6 +24,6 @@
 - Of two choices with one price, the one with fewer plans wins. A top-up is activated on the first day that needs it.
 - Everything on the bill has its id after its name, as in `Extra [roam]`, and so do the sheet's plans and top-ups. If both providers have one name, each gets its letter, as in `Aurora [b]`.
 - Both providers have to price in one currency.
-- A reconfirmed price overrides the catalog's old one for the rest of the run, whether it rose or fell. Each change is reported, both catalogs are read again, and the whole new bill is reconfirmed. After 20 rounds the command gives up. Only what's on the bill is reconfirmed, so a fall in another price counts only once its catalog shows it.
+- A reconfirmed price overrides the catalog's old one for the rest of the run, whether it rose or fell. Each change is reported, both catalogs are read again, and the whole new bill is reconfirmed. That goes on for as many items as the catalogs have wrong. The command gives up after 20 rounds in which all that changed had changed before, or was new since the first reading. Only what's on the bill is reconfirmed, so a fall in another price counts only once its catalog shows it.
 - A call has 5 seconds and is tried three times. Redirects aren't followed. A catalog has two minutes in all, and is read up to three times if a link has gone or its pages don't agree.
 - One damaged document refuses the whole catalog. So does one id on two kinds of card, or on two top-ups that differ in their data or in working abroad. Bands and top-ups that the trip can't use aren't read.

@@ -62,6 +62,15 @@ pub table ItemKind | title: Str {
 // Names one thing that has a price.
 pub data Item { provider: Provider, kind: ItemKind, id: Text }
 
+// A top-up is there once for each plan that has it.
+pub fn Catalog.items(self) -> List<Item> {
+  provider = @provider
+  top_ups = @plans.flat_map(plan => plan.top_ups.map(top_up => top_up.id))
+  @cards.map(card => Item { provider, kind: :card, id: card.id })
+    + @plans.map(plan => Item { provider, kind: :plan, id: plan.id })
+    + top_ups.map(id => Item { provider, kind: :top_up, id })
+}
+
 // An item is reconfirmed and bought by its id, so whatever has that id has to give her the same.
 pub spec fn has_clear_ids(seller: Catalog) -> Bool {
   (every one in seller.cards {

@@ -8,9 +8,6 @@ import ./provider { Api }
 import ./search
 import ./trip { Provider, Trip }
 
-// Prices that never hold would otherwise keep the clerk waiting forever.
-const max_rounds = 20
-
 pub type Trouble =
   | unreadable(Provider, LogLine)
   | two_currencies(Text, Text)
@@ -23,7 +20,7 @@ pub Trouble is Shown {
       :unreadable(seller, why) => "can't read provider {seller.name}'s catalog: {why}"
       :two_currencies(one, other) => "can't compare prices in {one} with prices in {other}"
       :unconfirmed(item, why) => "can't reconfirm the price of provider {item.provider.name}'s {item.kind.title} {item.id}: {why}"
-      :unsettled => "prices were still changing after {max_rounds} tries"
+      :unsettled => "prices were still changing after {max_restless_rounds} tries"
     }
   }
 }
@@ -54,8 +51,8 @@ pub fn make_offer(trip: Trip, apis: [Api]) -> Offer {
       and identical(catalogs, result.catalogs)
   }
 
-  var corrections = Corrections()
-  for _ in 0..max_rounds {
+  var corrections = Corrections(), patience = Patience {}
+  loop {
     invariant identical(corrections.changes, changes_found())
 
     // One new price suggests others, so each round reads the catalogs again.
@@ -63,6 +60,7 @@ pub fn make_offer(trip: Trip, apis: [Api]) -> Offer {
     chosen = search.cheapest(trip, catalogs)
     changes = reconfirm(chosen, apis, catalogs[0].currency)
     if changes.is_empty() { return Offer { itinerary: chosen, catalogs } }
+    patience.spend(catalogs, changes)
 
     spec earlier = corrections.changes
     for at, change in changes {
@@ -72,11 +70,28 @@ pub fn make_offer(trip: Trip, apis: [Api]) -> Offer {
       corrections.add(change)
     }
   }
-
-  fail Trouble.unsettled
 }
 
 spec fn changes_found() -> [Change] { reconfirm.calls.flat_map(call => call.result else []) }
+
+// Prices that never hold would otherwise keep the clerk waiting forever.
+const max_restless_rounds = 20
+
+// A catalog that lags can take a round for each item that it has wrong, though every price is
+// steady. So a round only counts as restless if all that changed had changed before, or is new
+// since the first reading.
+type Patience {
+  unchanged: Set<Item>? = none,  // What's left of the first reading's items.
+  restless_rounds: Int = 0,
+}
+
+fn Patience.spend(edit self, catalogs: [Catalog], changes: [Change]) {
+  var unchanged = @unchanged.take() else Set.of(catalogs.flat_map(each => each.items()))
+  if not changes.any(change => unchanged.has(change.purchase.item)) { @restless_rounds += 1 }
+  for change in changes { _ = unchanged.swap_remove(change.purchase.item) }
+  @unchanged = unchanged
+  if @restless_rounds == max_restless_rounds { fail Trouble.unsettled }
+}
 
 // Asks for the price of everything on the bill, and returns those that differ.
 fn reconfirm(itinerary: Itinerary, apis: [Api], currency: Str) -> List<Change> {

@@ -343,6 +343,27 @@ test "nothing is offered at a price that doesn't hold" {
   })
 }
 
+test "a price may change twenty times, and no more" {
+  at_counter(() => {
+    Peers.prices["a plan week"] = List.filled_by(20, turn => some(1 + turn % 2))
+    expect total(ask()) == "5.00"
+
+    Peers.prices["a plan week"] = List.filled_by(21, turn => some(1 + turn % 2))
+    expect_refusal(ask(), 3, "prices were still changing")
+  })
+}
+
+test "a catalog that has a new bait at each reading is given up" {
+  at_counter(() => {
+    page = Peers.documents["a/pages/2"].replace(`"price":10`, `"price":1`)
+    Peers.mishaps["a/pages/2"] =
+      List.filled_by(100, turn => FakeResponse { body: page.replace(`"week"`, "\"{turn}\"") })
+    for turn in 0..100 { Peers.prices["a plan {turn}"] = [none] }
+    expect_refusal(ask(), 3, "prices were still changing")
+    expect Peers.calls["a/catalog"] == 21
+  })
+}
+
 test "a price in another currency doesn't reconfirm one" {
   at_counter(() => {
     for key in ["a/catalog", "a/pages/2", "b/catalog"] { rewrite(key, "EUR", "USD") }
