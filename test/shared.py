@@ -16,6 +16,10 @@ ids = [f"plan-{number}" for number in range(1000)]
 SHAPES = {
     "common-top-ups": {"top-ups": {"top_ups": [
         providers.top_up(f"{n}", f"{n} GB", n, 1000 * n, True, ids) for n in range(1, 21)]}},
+    "own-top-ups": {"top-ups": {"top_ups": [
+        providers.top_up(f"{id}-{n}", f"{n} GB", n, 1000 * n, True, [id]) for id in ids for n in range(1, 4)]}},
+    "many-networks": {"zone": providers.zone("bands", *["FR"] * 2000)},
+    "many-bands": {"bands": {"bands": [f"B{n}" for n in range(1, 5000)]}},
 }
 
 documents = {"/empty/catalog": {"provider": "Empty", "currency": "EUR", "plans": []}}
