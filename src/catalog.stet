@@ -20,12 +20,15 @@ pub data TopUp {
   price: Price,
   data_mb: Megabytes,
   works_abroad: Bool,
-  base_plans: List<Text>,
+  base_plans: Frozen<List<Text>>,  // It may name every plan, so they share it.
 }
 
 pub TopUp is Json
 
 pub data Network { country: Country, bands: List<Band> }
+
+// Many plans have the same zone, so they share it.
+pub type Networks = Frozen<List<Network>>
 
 // What makes a plan's days start counting.
 pub type Start = purchase | activation
@@ -40,9 +43,9 @@ pub data Plan {
   needs_new_card: Bool,  // If not, it can go on any card from its provider.
   data_mb: Megabytes,
   abroad_mb: Megabytes,  // This much of the data may be used on the networks in `abroad`.
-  home: List<Network>,
-  abroad: List<Network>,
-  top_ups: List<TopUp>,  // Plans may share a list, so some of these may be for other plans.
+  home: Networks,
+  abroad: Networks,
+  top_ups: List<TopUp>,
 }
 
 pub data Catalog {

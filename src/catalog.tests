@@ -3,8 +3,8 @@ import ./samples { march, network, phone, plan }
 test "a plan is of use only where it has a band that the phone has" {
   week = Plan {
     ..plan("week", 10),
-    home: [network("FR", "b20"), network("CH", "B28")],
-    abroad: [network("FR"), network("CH"), network("IT", "n78")],
+    home: Frozen.of([network("FR", "b20"), network("CH", "B28")]),
+    abroad: Frozen.of([network("FR"), network("CH"), network("IT", "n78")]),
   }
 
   expect week.coverage("FR", phone()) == :home

@@ -29,7 +29,7 @@ test "a stint that breaks any one rule is refused" {
     1 => stint.plan.abroad_mb -= 1
     2 => stint.plan.days -= 1
     3 => stint.plan.starts = :purchase
-    4 => stint.plan.abroad = [network("IT", "B28")]
+    4 => stint.plan.abroad = Frozen.of([network("IT", "B28")])
     5 => stint.plan.id = "another"
     6 => stint.plan.top_ups = []
     7 => stint.card = none

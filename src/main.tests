@@ -678,12 +678,12 @@ fn long_catalog(edit rng: random.Rng, seller: Provider) -> Catalog {
     ..samples.plan("{at}", Money(rng.below(10))),
     days: 1 + rng.below(3),
     data_mb: rng.below(8),
-    home: ["FR", "IT", "CH"].map(country => samples.network(country)),
+    home: Frozen.of(["FR", "IT", "CH"].map(country => samples.network(country))),
   })
 
   top_ups = List.filled_by(rng.below(15), at => TopUp {
     ..samples.top_up(1 + at, Money(rng.below(10))),
-    base_plans: plans.map(plan => plan.id),
+    base_plans: Frozen.of(plans.map(plan => plan.id)),
   })
 
   cards = List.filled_by(1 + rng.below(10), at => Card { ..samples.sim_card(), id: "{at}" })

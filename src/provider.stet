@@ -5,7 +5,7 @@ import settings
 import tasks
 import web
 import ./catalog {
-  Card, Catalog, Days, Item, ItemKind, Megabytes, Network, Plan, Price, Start, TopUp,
+  Card, Catalog, Days, Item, ItemKind, Megabytes, Network, Networks, Plan, Price, Start, TopUp,
 }
 import ./links { Address }
 import ./trip { Band, Country, Provider }
@@ -190,8 +190,8 @@ fn Api.read_once(self, countries: Set<Text>) -> Catalog {
       data_mb,
       abroad_mb: abroad?.max_mb else 0,
       home: zones[each.home],
-      abroad: if each.abroad is some(zone) { zones[zone] } else { [] },
-      top_ups: if each.top_ups is some(list) { top_up_lists[list].top_ups } else { [] },
+      abroad: if each.abroad is some(zone) { zones[zone] } else { Frozen.of([]) },
+      top_ups: if each.top_ups is some(list) { top_up_lists[list].for_plan(id) } else { [] },
     }
   })
 
@@ -206,6 +206,11 @@ fn Api.read_once(self, countries: Set<Text>) -> Catalog {
     cards: front.cards,
     plans,
   }
+}
+
+// One list may have the top-ups of every plan.
+fn TopUps.for_plan(self, id: Text) -> List<TopUp> {
+  @top_ups.filter(top_up => top_up.base_plans.has(id))
 }
 
 // Each pair is an id and its terms. An item may be listed again, but only on the same terms.
@@ -225,12 +230,12 @@ fn check_ids<T: Equal + Copy + Owned>(kind: ItemKind, listed: [(Text, T)]) {
   }
 }
 
-spec fn networks_in(zones: Map<Address, List<Network>>, zone: Address?) -> [Network] {
+spec fn networks_in(zones: Map<Address, Networks>, zone: Address?) -> [Network] {
   address = zone else return []
   zones.get(address) else []
 }
 
-spec fn has_terms_of(plan: Plan, linked: Linked, zones: Map<Address, List<Network>>) -> Bool {
+spec fn has_terms_of(plan: Plan, linked: Linked, zones: Map<Address, Networks>) -> Bool {
   listing = linked.listing
   plan.id == listing.id
     and plan.name == listing.name
@@ -280,7 +285,7 @@ spec fn are_distinct(listed: [Linked]) -> Bool {
 }
 
 // Returns the networks that each zone has in these countries.
-fn Api.read_zones(self, addresses: [Address], countries: Set<Text>) -> Map<Address, List<Network>> {
+fn Api.read_zones(self, addresses: [Address], countries: Set<Text>) -> Map<Address, Networks> {
   var entries = Map<Address, List<(Country, Address)>>(), band_links = List<Address>()
   for address, zone in links.fetch_all<Zone>(@client, addresses) {
     edit wanted = entries.get_or_insert(address, [])
@@ -294,6 +299,7 @@ fn Api.read_zones(self, addresses: [Address], countries: Set<Text>) -> Map<Addre
 
   band_lists = links.fetch_all<Bands>(@client, band_links)
   Map.of_pairs(entries.map((address, wanted) => {
-    (address, wanted.map(((country, link)) => Network { country, bands: band_lists[link].bands }))
+    networks = wanted.map(((country, link)) => Network { country, bands: band_lists[link].bands })
+    (address, Frozen.of(networks))
   }))
 }

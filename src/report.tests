@@ -16,7 +16,13 @@ fn sheet_for(legs: [trip.Leg], a: Plan, b: Plan) -> Text {
 
 test "the sheet has every purchase, and what to do on each day" {
   week = Plan { ..plan("week", 10), top_ups: [top_up(200, 1.25)] }
-  swiss = Plan { ..plan("swiss", 3), home: [network("CH")], abroad: [], starts: :purchase }
+  swiss = Plan {
+    ..plan("swiss", 3),
+    home: Frozen.of([network("CH")]),
+    abroad: Frozen.of([]),
+    starts: :purchase,
+  }
+
   legs = [stay("FR", 2, 4, 600), stay("CH", 4, 5, 100), stay("IT", 9, 9, 100)]
   expect sheet_for(legs, week, swiss) == """
     Buy today, 2027-03-01

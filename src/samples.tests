@@ -26,8 +26,8 @@ pub fn plan(id: Str, price: Price) -> Plan {
     needs_new_card: false,
     data_mb: 1000,
     abroad_mb: 1000,
-    home: [network("FR")],
-    abroad: [network("IT")],
+    home: Frozen.of([network("FR")]),
+    abroad: Frozen.of([network("IT")]),
     top_ups: [],
   }
 }
@@ -38,7 +38,14 @@ pub fn top_up(
   works_abroad: Bool = true,
   base: Str = "week",
 ) -> TopUp {
-  TopUp { id: "{data_mb}", name: "{data_mb} MB", price, data_mb, works_abroad, base_plans: [base] }
+  TopUp {
+    id: "{data_mb}",
+    name: "{data_mb} MB",
+    price,
+    data_mb,
+    works_abroad,
+    base_plans: Frozen.of([base]),
+  }
 }
 
 pub fn sim_card() -> Card { Card { id: "sim", kind: :sim, price: 5 } }

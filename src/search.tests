@@ -12,7 +12,7 @@ fn choice(trip: Trip, a: [Plan], b: [Plan] = []) -> Text {
 }
 
 fn italian(price: catalog.Price) -> Plan {
-  Plan { ..plan("italy", price), home: [network("IT")], abroad: [] }
+  Plan { ..plan("italy", price), home: Frozen.of([network("IT")]), abroad: Frozen.of([]) }
 }
 
 test "data that's left doesn't outlast its plan" {
@@ -42,7 +42,7 @@ test "the price of a card can make it worth staying with a provider" {
 
 test "she can change plans at the border" {
   trip = trip_of([stay("FR", 1, 2, 100), stay("IT", 2, 3, 100)])
-  french = Plan { ..plan("france", 3), abroad: [] }
+  french = Plan { ..plan("france", 3), abroad: Frozen.of([]) }
   expect choice(trip, [french, italian(4)]) == "12.00: france+ 2, italy 2"
 }
 

@@ -47,7 +47,7 @@ fn any_catalog(edit rng: Rng, provider: Provider) -> Catalog {
     data_mb: 1 + rng.below(5),
     price: any_price(edit rng, 5),
     works_abroad: rng.below(2) == 0,
-    base_plans: List.filled_by(1 + rng.below(2), _ => "{rng.below(3)}"),
+    base_plans: Frozen.of(List.filled_by(1 + rng.below(2), _ => "{rng.below(3)}")),
   })
 
   plans = List.filled_by(1 + rng.below(3), at => Plan {
@@ -58,8 +58,8 @@ fn any_catalog(edit rng: Rng, provider: Provider) -> Catalog {
     needs_new_card: rng.below(3) == 0,
     data_mb: rng.below(10),
     abroad_mb: rng.below(7),
-    home: any_zone(edit rng),
-    abroad: any_zone(edit rng),
+    home: Frozen.of(any_zone(edit rng)),
+    abroad: Frozen.of(any_zone(edit rng)),
     top_ups: if rng.below(4) == 0 { top_ups.filter(_ => rng.below(2) == 0) } else { top_ups },
   })
 
