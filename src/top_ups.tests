@@ -1,3 +1,4 @@
+import random
 import ./samples { phone, plan, stay, top_up, trip_of }
 
 fn week_with(take top_ups: List<TopUp>) -> Plan { Plan { ..plan("week", 10), top_ups } }
@@ -69,6 +70,34 @@ test "large needs cost what a plain table says" (offers: [Offer; 4]) {
     expect bundle.price == lowest[mb]
     expect stock.sum(held => Money(held.top_up.price) * held.count) == lowest[mb]
     expect stock.sum(held => held.top_up.data_mb * held.count) >= mb
+  }
+}
+
+// Here the part for abroad can have dozens of sizes, and the best of them is often not the least.
+test "top-ups of very different sizes cost what a plain table says" {
+  for seed in 0..200 {
+    var rng = random.new(u64(seed))
+    top_ups = List.filled_by(2 + rng.below(4), _ => {
+      mb = 1 + rng.below([2, 10, 60][rng.below(3)])
+      works_abroad = rng.below(3) > 0
+      top_up(mb, Money(mb * (if works_abroad { 4 } else { 3 }) + rng.below(mb * 3)), works_abroad)
+    })
+
+    // lowest[mb][abroad_mb] is the lowest price of top-ups that make up both.
+    var shelf = Shelf(week_with(top_ups)), lowest = List.filled(90, List<Money?>.filled(30, none))
+    lowest[0][0] = 0
+    for mb in 0..90 {
+      for abroad_mb in 0..30 {
+        for last in top_ups {
+          abroad_left = if last.works_abroad { max(abroad_mb - last.data_mb, 0) } else { abroad_mb }
+          price = last.price + (lowest[max(mb - last.data_mb, 0)][abroad_left] else continue)
+          lowest[mb][abroad_mb] = min(price, lowest[mb][abroad_mb] else price)
+        }
+
+        expect (seed, shelf.cheapest(Shortfall { mb, abroad_mb })?.price)
+          == (seed, lowest[mb][abroad_mb])
+      }
+    }
   }
 }
 

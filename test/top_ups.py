@@ -11,7 +11,7 @@ import time
 sys.path.insert(0, str(pathlib.Path(__file__).resolve().parent.parent / "demo"))
 import providers
 
-TIME_LIMIT = 20  # In seconds. The slowest takes about 2.
+TIME_LIMIT = 45  # In seconds. The slowest takes about 5.
 LEGS = ["IT:2027-03-01:2027-05-20:500MB", "FR:2027-05-21:2027-11-30:2GB", "IT:2027-12-01:2028-02-28:300MB"]
 rng = random.Random(1)
 ids = [f"{number}" for number in range(50)]
@@ -19,6 +19,11 @@ ids = [f"{number}" for number in range(50)]
 # A menu has each top-up's megabytes and price, and whether it works abroad.
 menus = [[(1, 0.01, False), (50, 0.87, True), (100, 0.91, False), (3000, 18.79, False), (5120, 30.29, False),
           (20000, 59.83, False), (102400, 1282.98, True)]]
+for _ in range(12):
+    sizes = rng.sample([1, 10, 50, 100, 250, 500, 1000, 1024, 2048, 3000, 5120, 10240, 20000, 51200, 102400], 7)
+    kinds = [(mb, rng.random() < 0.6) for mb in sizes]
+    menus.append([(mb, max(round(mb ** rng.choice([0.9, 1]) * rng.uniform(0.5, 1) * (1 + abroad)), 1) / 100, abroad)
+                  for mb, abroad in kinds])
 
 documents = {"/empty/catalog": {"provider": "Empty", "currency": "EUR", "plans": []}}
 for number, menu in enumerate(menus):
