@@ -123,13 +123,19 @@ pub fn Shelf.cheapest(edit self, short: Shortfall) -> Bundle? {
   if short.abroad_mb <= 0 { return unrestricted }
 
   // Any answer has a part that just makes up what's short abroad, and so exceeds that by less than
-  // one top-up. The rest can be of either kind. So try each size that this part could have.
-  var best = try @bundle(short.abroad_mb, short.mb), held = best.abroad.mb
-  while best.price > unrestricted.price {
-    if held >= short.mb or held + 1 >= short.abroad_mb + @abroad.largest_mb { break }
-    next = try @bundle(held + 1, short.mb)
-    held = next.abroad.mb
+  // one top-up. The rest can be of either kind. So look among the sizes that this part could have.
+  var best = try @bundle(short.abroad_mb, short.mb)
+  largest_part = min(short.mb, short.abroad_mb + @abroad.largest_mb - 1)
+  var untried: List<(Int, Int)> = [(best.abroad.mb + 1, largest_part)]
+  while best.price > unrestricted.price and untried.pop() is some((low, high)) {
+    if low > high { continue }
+    next = try @bundle(low, short.mb)
     if next.price < best.price { best = next }
+
+    // No size in the range has a cheaper part than the lowest, or a cheaper rest than the highest.
+    if next.abroad.price + (try @whole.reach(short.mb - high)).price >= best.price { continue }
+    middle = (next.abroad.mb + high + 1) / 2
+    untried.extend([(middle + 1, high), (next.abroad.mb + 1, min(middle, high))])
   }
 
   best
