@@ -89,6 +89,10 @@ test "no sequence is cheaper, and one is found whenever there is one" {
     found = search.cheapest(journey, catalogs) catch search.Uncovered(gap) {
       expect (seed, expected) == (seed, none)
       expect (seed, gap.day) == (seed, first_uncovered(journey, catalogs))
+      networks = catalogs
+        .flat_map(seller => seller.plans)
+        .flat_map(plan => plan.home.value + plan.abroad.value)
+      expect (seed, gap.has_signal) == (seed, works(networks, journey, gap.day))
       refused += 1
       continue
     }

@@ -673,6 +673,23 @@ test "a rise in every one of 25 prices still ends in a sale" {
   })
 }
 
+test "so does a rise in every one of 25 cards or top-ups" {
+  at_counter(() => {
+    var rng = random.new(0)
+    cards = List.filled_by(25, at => Card { ..samples.sim_card(), id: "{at}" })
+    top_ups = List.filled_by(25, at => TopUp { ..samples.top_up(1000, 5), id: "{at}" })
+    seller = Catalog {
+      ..samples.catalog_of(:a, [Plan { ..samples.plan("week", 10), top_ups }]),
+      cards,
+    }
+
+    publish(edit rng, [seller, samples.catalog_of(:b, [])])
+    kind = each("card", "top_up")
+    for at in 0..25 { Peers.prices["a {kind} {at}"] = [6] }
+    expect total(run_command("-b B3 --takes sim FR:2027-03-01:2027-03-01:2GB")) == "21.00"
+  })
+}
+
 fn long_catalog(edit rng: random.Rng, seller: Provider) -> Catalog {
   plans = List.filled_by(rng.below(30), at => Plan {
     ..samples.plan("{at}", Money(rng.below(10))),
