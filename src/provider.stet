@@ -166,6 +166,15 @@ fn Api.read_once(self, countries: Set<Text>) -> Catalog {
       }
   }
 
+  // No plan is made up, or kept on other terms.
+  claim if succeeds {
+    last Api.read_pages returned (_, listed)
+      and last Api.read_zones returned zones
+      and every plan in result.plans {
+        any each in listed { has_terms_of(plan, each, zones) }
+      }
+  }
+
   (front, listed) = @read_pages()
   zones =
     @read_zones(listed.map(each => each.home) + listed.filter_map(each => each.abroad), countries)
