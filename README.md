@@ -69,7 +69,7 @@ Every call is a GET that returns JSON. A link is resolved against the document t
 - Its data can all be used in `zone`, and up to `max_mb` of it in the zone that's `abroad`.
 - A plan that `needs_new_card` takes a card of its own. Any other goes on a card that she has from that provider, and one is bought if she has none.
 - A top-up adds to its base plan's data, and expires with that plan. If it `works_abroad`, it also raises the limit abroad by as much. It can be bought any number of times.
-- An id stands for fixed terms: only its price changes. `edition` is text that changes whenever the list of plans does.
+- An id stands for fixed terms: only its price changes. A card or a top-up may be listed more than once, but never on other terms. `edition` is text that changes whenever the list of plans does.
 
 ## What's proved, and what's tested
 
@@ -88,14 +88,16 @@ If the search ever broke one of these, the command would stop with no sheet.
 | What's proved | Where the proof stops |
 |-|-|
 | The trip has each day of each leg, in order and with its full daily use, and no other day. Legs are refused only if one has begun, two overlap or they need too much data. The offer is for that trip and the phone that was given. (src/trip.stet, src/main.stet) | It starts from the command line once that's parsed. |
-| One reading of a catalog keeps each listed plan that has a network on the trip, at home or abroad, with its price and terms. (src/provider.stet) | It starts from the pages and zones that were read, and leaves out cards and top-ups. |
+| One reading of a catalog keeps each listed plan that has a network on the trip, at home or abroad, with its price and terms, and makes up no other. (src/provider.stet) | It starts from the pages and zones that were read, and leaves out cards and top-ups. |
+| In a catalog that's been read, no two plans have one id. Cards with one id are of one kind, and top-ups with one id add the same data, at home and abroad. (src/provider.stet) | It's about one reading, and says nothing of top-ups that weren't read. That a good catalog is accepted is only tested. |
 | The bill has each card, plan and top-up of the itinerary, under its provider, at its price and as often as it's used. It has nothing else, and the total is their sum. (src/bill.stet) | It's about the list of purchases, and not the printed table. |
 | An offer is only made if, in the last round, each of its cards, plans and top-ups was asked about at its own provider and came back at the price in the offer. (src/counter.stet) | It doesn't cover the HTTP call that asks for a price. |
-| Each choice is made from catalogs that were read in that round. In them, a listed price that reconfirming has found wrong gives way to the latest changed quote, or the item is left out if it was withdrawn. Nothing else is altered. (src/counter.stet, src/corrections.stet) | It doesn't say that the choice is the cheapest, or that the prices ever settle. |
+| Each choice is made from catalogs that were read in that round. In them, a listed price that reconfirming has found wrong gives way to the latest changed quote, or the item is left out if it was withdrawn. Nothing else is altered. (src/counter.stet, src/corrections.stet) | It doesn't say that the choice is the cheapest, or when the command gives up. |
 | The sheet that's written is the one laid out for that offer. (src/main.stet) | It says nothing about what the layout contains. |
 
 **Only tested:**
 - That the choice is the cheapest, that a tie goes to fewer plans, and that a refusal is right and names the right day. It's compared with a model that tries every sequence, on 5,000 small random trips.
-- The printed bill and sheet. For 10,000 random trips, whenever there's an offer, a test traveler pays the bill and does only what the sheet says. She has to have data on each day, and use all that she paid for.
+- The printed bill and sheet. For 10,000 random trips, whenever there's an offer, a test traveler pays the bill and does only what the sheet says. She has to have data on each day, use all that she paid for, and never meet a name that could mean two things.
 - Parsing the command line, and reading pages, zones, bands, cards, top-ups and prices over HTTP. The whole command is compared with the model, and its sheet is followed, on 1,500 random pairs of catalogs, and on 1,500 where prices change or items are withdrawn. Other tests have providers that change, stall, fail and send damaged documents.
-- Size: a year's trip through 40 countries, with 1,000 plans, takes about 3 seconds. Nothing checks that the choice is the cheapest at that size.
+- That steady prices end in a sale however many the catalogs have wrong, and that prices that never hold end in a refusal.
+- Size: a year's trip through 40 countries, with 1,000 plans, takes a few seconds. So does one with 50 plans whose top-ups run from 1 MB to 100 GB. No test checks that the choice is the cheapest at those sizes. A catalog of 1,000 plans that share one large zone or list of top-ups takes under 200 MB.
