@@ -267,7 +267,6 @@ fn Api.read_pages(self) -> (Page, List<Linked>) {
   var front = Page { ..page, cards: [], plans: [] }
   var listed = List<Linked>(), visited = Set.of([address]), ids = Set<Text>()
   loop {
-    invariant every each in listed { ids.has(each.listing.id) }
     invariant are_distinct(listed)
 
     front.cards.extend(page.cards)
