@@ -227,6 +227,34 @@ test "a mistake at the counter is refused before any call" {
   })
 }
 
+// With no provider named, a trip that's accepted gets as far as the message about that.
+fn expect_verdict(legs: Str, words: Str) {
+  scenarios.run(main, autostart: false, () => {
+    expect_refusal(run_command("--today 2027-03-01 -b B3 --takes esim {legs}"), 2, words)
+  })
+}
+
+test "two legs in one country can't share a day" {
+  expect_verdict(
+    "CH:2027-03-03:2027-03-05:1GB CH:2027-03-01:2027-03-03:1GB",
+    each("twice", "CH:2027-03-01:2027-03-03", "CH:2027-03-03:2027-03-05"),
+  )
+}
+
+test "a one-day leg can't be given twice" {
+  expect_verdict(
+    "FR:2027-03-01:2027-03-04:1GB IT:2027-03-05:2027-03-05:500MB IT:2027-03-05:2027-03-05:500MB",
+    "twice",
+  )
+}
+
+test "a day out may come between two legs in one country" {
+  expect_verdict(
+    "FR:2027-03-01:2027-03-05:1GB FR:2027-03-05:2027-03-10:1GB CH:2027-03-05:2027-03-05:300MB",
+    "PROVIDER_A_URL",
+  )
+}
+
 test "the sale is on the counter's own date" {
   settings: [Str] = [
     "PROVIDER_A_URL={peer_address("a")}",
