@@ -74,6 +74,13 @@ pub spec fn are_days_of(days: [TravelDay], legs: [Leg]) -> Bool {
     and every at in 1..days.size { days[at - 1].date <= days[at].date }
 }
 
+// Of days that are in order, whether she crosses a border each time that a date comes again.
+pub spec fn repeats_only_at_borders(days: [TravelDay]) -> Bool {
+  every at in 1..days.size {
+    if days[at - 1].date == days[at].date { days[at - 1].country != days[at].country }
+  }
+}
+
 // Each leg begins today or later, no two share more than a crossing, and they need at most a
 // million gigabytes.
 spec fn is_possible(legs: [Leg], today: Date) -> Bool {
@@ -91,6 +98,7 @@ spec fn total_mb(leg: Leg) -> Int {
 // Lists the days of these legs in order. The legs may be in any order, and may have gaps.
 pub fn travel_days(legs: [Leg], today: Date) -> List<TravelDay> {
   claim if succeeds { are_days_of(result, legs) }
+  claim if succeeds { repeats_only_at_borders(result) }
   claim succeeds == is_possible(legs, today)
 
   in_order = legs.sorted_by(leg => (leg.first, leg.last))
