@@ -1,7 +1,7 @@
 # Notes
 
 ## Open questions
-- **Is it a mistake if two legs in one country share a day?** It's taken as a crossing, so that day gets both legs' data, and a one-day leg that's typed twice counts twice. Refusing it would catch the slip.
+None.
 
 ## Rules that must always hold
 1. Every day of my trip has enough data, on a network that my phone supports, within what the plan allows abroad.
@@ -11,12 +11,14 @@
 5. No sequence of plans that keeps these rules is cheaper than the one that I'm offered, at the prices that were listed or quoted.
 6. Every price that I'm shown has just been reconfirmed. If one changed, the choice was worked out again.
 7. The bill has exactly what the sheet tells me to use, and all of it is sold by the provider that it names.
+8. A date counts more than once only when I cross a border on it.
 
 ## Other rules that a user would notice
 - Both providers speak the API in README.md, and top-ups expire with their base plan.
 - Everything is bought at the counter on the day of the sale, so a plan that counts from its purchase counts from then. A leg can't begin before that day.
 - Dates are calendar days, with no time zones. A plan's first day counts whole, and so do days between legs.
 - Legs may come in any order and leave gaps, and one-day legs with one date stay in the order that they're typed. Two may share only the day of a crossing. That day needs each leg's full daily use, and she may change plans at the border.
+- Two legs in one country that follow each other and share a day are refused, since the day would count twice. They may share it if a leg in another country comes between them.
 - She changes plans within a day only at a border. So a day in one country is served by one plan and its top-ups.
 - For now, she doesn't go back to a plan that she has left, even if it has days and data to spare.
 - A gigabyte is 1,000 MB. A day takes 1 MB to 1,000 GB, and a trip at most a million GB. A price is 0 to 10,000,000, with at most two decimals.

@@ -87,7 +87,7 @@ If the search ever broke one of these, the command would stop with no sheet.
 
 | What's proved | Where the proof stops |
 |-|-|
-| The trip has each day of each leg, in order and with its full daily use, and no other day. Legs are refused only if one has begun, two overlap or they need too much data. The offer is for that trip and the phone that was given. (src/trip.stet, src/main.stet) | It starts from the command line once that's parsed. |
+| The trip has each day of each leg, in order and with its full daily use, and no other day. A date comes again only in another country than the one that she was just in. Legs are refused only if one has begun, two overlap, two in a row share a day in one country, or they need too much data. The offer is for that trip and the phone that was given. (src/trip.stet, src/main.stet) | It starts from the command line once that's parsed. |
 | One reading of a catalog keeps each listed plan that has a network on the trip, at home or abroad, with its price and terms, and makes up no other. (src/provider.stet) | It starts from the pages and zones that were read, and leaves out cards and top-ups. |
 | In a catalog that's been read, no two plans have one id. Cards with one id are of one kind, and top-ups with one id add the same data, at home and abroad. (src/provider.stet) | It's about one reading, and says nothing of top-ups that weren't read. That a good catalog is accepted is only tested. |
 | The bill has each card, plan and top-up of the itinerary, under its provider, at its price and as often as it's used. It has nothing else, and the total is their sum. (src/bill.stet) | It's about the list of purchases, and not the printed table. |

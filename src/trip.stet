@@ -46,13 +46,15 @@ fn read_use(text: Str) -> DailyUse? {
 // One day in one country. A day on which she crosses a border is two of these, with one date.
 pub data TravelDay { date: Date, country: Country, mb: DailyUse }
 
-pub type TripError = already_begun(Leg) | overlap(Leg, Leg) | too_much_data
+pub type TripError = already_begun(Leg) | overlap(Leg, Leg) | doubled_day(Leg, Leg) | too_much_data
 
 pub TripError is Shown {
   fn text(self) -> LogLine {
     match self {
       :already_begun(leg) => "{leg} begins before today"
       :overlap(earlier, later) => "{earlier} and {later} share more than the day of the crossing"
+      :doubled_day(earlier, later) =>
+        "{earlier} and {later} share a day in one country, so it would count twice"
       :too_much_data => "the trip needs more than a million gigabytes"
     }
   }
@@ -81,14 +83,22 @@ pub spec fn repeats_only_at_borders(days: [TravelDay]) -> Bool {
   }
 }
 
-// Each leg begins today or later, no two share more than a crossing, and they need at most a
-// million gigabytes.
+// Each leg begins today or later, no two share a day unless it's a crossing, and they need at most
+// a million gigabytes.
 spec fn is_possible(legs: [Leg], today: Date) -> Bool {
   (every leg in legs { today <= leg.first })
     and (every at, one in legs {
       every other in legs[..at] { one.last <= other.first or other.last <= one.first }
     })
+    and meet_only_at_borders(in_travel_order(legs))
     and legs.sum(leg => total_mb(leg)) <= 1_000_000_000
+}
+
+// Of legs that are in order, whether any two in a row that share a day are in different countries.
+spec fn meet_only_at_borders(legs: [Leg]) -> Bool {
+  every at in 1..legs.size {
+    if legs[at - 1].last == legs[at].first { legs[at - 1].country != legs[at].country }
+  }
 }
 
 spec fn total_mb(leg: Leg) -> Int {
@@ -101,7 +111,7 @@ pub fn travel_days(legs: [Leg], today: Date) -> List<TravelDay> {
   claim if succeeds { repeats_only_at_borders(result) }
   claim succeeds == is_possible(legs, today)
 
-  in_order = legs.sorted_by(leg => (leg.first, leg.last))
+  in_order = in_travel_order(legs)
   var days = List<TravelDay>()
   for at, leg in in_order {
     invariant every day: TravelDay {
@@ -121,9 +131,21 @@ pub fn travel_days(legs: [Leg], today: Date) -> List<TravelDay> {
       every j in 0..i { in_order[j].last <= in_order[i].first }
     }
 
+    invariant meet_only_at_borders(in_order[..at])
+    invariant repeats_only_at_borders(days)
+    invariant if at > 0 {
+      days.size > 0
+        and days[days.size - 1].date == in_order[at - 1].last
+        and days[days.size - 1].country == in_order[at - 1].country
+    }
+
     if leg.first < today { fail TripError.already_begun(leg) }
-    if at > 0 and leg.first < in_order[at - 1].last {
-      fail TripError.overlap(in_order[at - 1], leg)
+    if at > 0 {
+      previous = in_order[at - 1]
+      if leg.first < previous.last { fail TripError.overlap(previous, leg) }
+      if leg.first == previous.last and leg.country == previous.country {
+        fail TripError.doubled_day(previous, leg)
+      }
     }
 
     days.append(leg.days())
@@ -133,13 +155,18 @@ pub fn travel_days(legs: [Leg], today: Date) -> List<TravelDay> {
   days
 }
 
+// One-day legs with one date stay in the order that they were given.
+fn in_travel_order(legs: [Leg]) -> List<Leg> { legs.sorted_by(leg => (leg.first, leg.last)) }
+
 fn Leg.days(self) -> List<TravelDay> {
   claim every day: TravelDay {
     result.count_of(day) == if is_day_of(day, self) { 1 } else { 0 }
   }
 
   claim every day in result { @first <= day.date <= @last }
-  claim every at in 1..result.size { result[at - 1].date <= result[at].date }
+  claim result.size > 0 and result[0].date == @first and result[result.size - 1].date == @last
+  claim every day in result { day.country == @country }
+  claim every at in 1..result.size { result[at - 1].date < result[at].date }
   claim result.sum(day => day.mb) == total_mb(self)
 
   @first.through(@last).map(date => TravelDay { date, country: @country, mb: @daily_mb })

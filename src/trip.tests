@@ -40,6 +40,21 @@ test "the day of a crossing counts in each country" {
   expect days_of(legs) == ["1 FR 1", "2 FR 1", "2 CH 2", "2 IT 3", "3 IT 3"]
 }
 
+test "one-day legs with one date are traveled in the order that they're typed" {
+  france = "FR:2027-03-02:2027-03-02:1MB"
+  swiss = "CH:2027-03-02:2027-03-02:2MB"
+  expect days_of([france, swiss, france]) == ["2 FR 1", "2 CH 2", "2 FR 1"]
+  expect days_of([france, france, swiss]) fails :doubled_day(_, _)
+}
+
+test "a stay may be split between two days, but not within one" {
+  start = "FR:2027-03-01:2027-03-02:1MB"
+  expect days_of([start, "FR:2027-03-03:2027-03-03:2MB"]) == ["1 FR 1", "2 FR 1", "3 FR 2"]
+
+  clash = each("FR:2027-03-01:2027-03-01:2MB", "FR:2027-03-02:2027-03-02:2MB")
+  expect days_of([start, clash]) fails :doubled_day(_, _)
+}
+
 expect days_of(["FR:2027-02-28:2027-03-02:1MB"]) fails :already_begun(_)
 
 expect days_of(["FR:2027-03-01:2027-03-03:1MB", "IT:2027-03-02:2027-03-02:1MB"]) fails :overlap(

@@ -18,9 +18,13 @@ pub fn any_trip(edit rng: Rng, max_days: Int = 6, max_mb: Int = 4) -> Trip {
   var days = List<TravelDay>(), date = 1
   for _ in 0..=rng.below(max_days) {
     date += [0, 1, 1, 1, 2][rng.below(5)]
+
+    // A date only comes again across a border.
+    left = days.last_where(day => day.date == samples.march(date))?.country
+    choices = countries.filter(country => country != left)
     days.push(TravelDay {
       date: samples.march(date),
-      country: countries[rng.below(3)],
+      country: choices[rng.below(choices.size)],
       mb: 1 + rng.below(max_mb),
     })
   }
