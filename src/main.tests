@@ -114,8 +114,14 @@ fn rewrite(key: Str, from: Str, to: Str) {
 
 // ## Running the command
 
-fn at_counter(story: fn()) {
-  settings: [Str] = ["PROVIDER_A_URL={peer_address("a")}", "PROVIDER_B_URL={peer_address("b")}"]
+fn at_counter(story: fn()) { at_counter_with("", story) }
+
+// `ending` comes after the host in provider a's URL.
+fn at_counter_with(ending: Str, story: fn()) {
+  settings: [Str] = [
+    "PROVIDER_A_URL={peer_address("a")}{ending}",
+    "PROVIDER_B_URL={peer_address("b")}",
+  ]
   scenarios.run(main, autostart: false, settings: settings, story)
 }
 
@@ -557,6 +563,31 @@ test "two lists may have one top-up, but only on the same terms" {
     (from, to) = each(("500", "501"), ("true", "false"))
     rewrite("a/top-ups/jp", from, to)
     expect_refusal(ask(), 3, "gives the id more to two different top-ups")
+  })
+}
+
+// ## Keys in queries
+
+fn expect_discreet_refusal(run: CommandResult, exit_code: Int, words: Str) {
+  expect_refusal(run, exit_code, words)
+  expect not run.stderr.contains("SECRET") and not run.stderr.contains("?")
+}
+
+test "a zone that fails, or a link that leaves the provider, is named without the key" {
+  at_counter_with("/a?key=SECRET123", () => {
+    Peers.documents["a/a/catalog"] = `
+      {"provider":"Aurora","currency":"EUR",
+       "plans":[{"id":"week","name":"Week","price":10,"days":7,"starts":"activation",
+         "needs_new_card":false,"data_mb":2000,"zone":"zones/fr?key=SECRET123"}]}
+      `
+    Peers.mishaps["a/a/zones/fr"] = List.filled(3, FakeResponse { status: 500 })
+    command = "--today 2027-03-01 -b B3 --takes esim FR:2027-03-01:2027-03-02:1GB"
+    run = run_command(command)
+    expect_discreet_refusal(run, 3, "zones/fr")
+    expect run.stderr.contains("responded with 500")
+
+    rewrite("a/a/catalog", "zones/fr", "/elsewhere/fr")
+    expect_discreet_refusal(run_command(command), 3, "/elsewhere/fr")
   })
 }
 
