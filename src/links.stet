@@ -5,10 +5,12 @@ import tasks
 import url
 import web
 
-// Where a link leads, in full, so that two spellings of one link are equal.
-pub type Address = distinct Text
+// Where a link leads, in full, so that two spellings of one link are equal. Its query may hold a
+// key, so other modules can't read or print it.
+pub type Address { text: Text }
 
-pub data Unreadable { address: Text, cause: error.Error }
+pub type Unreadable { address: Text, cause: error.Error }
+  claim not @address.has('?')
 
 pub fn Unreadable.is_gone(self) -> Bool { @cause.code == "404" or @cause.code == "410" }
 
@@ -17,24 +19,25 @@ pub Unreadable is Shown {
 }
 
 // A link that can't be followed, because it's malformed or leaves the provider's URL.
-pub data BadLink { link: Text }
+pub type BadLink { link: Text }
+  claim not @link.has('?')
 
 pub BadLink is Shown {
   fn text(self) -> LogLine { "the link {@link} doesn't lead to one of its own addresses" }
 }
 
 pub fn start(api: web.Client, path: Url) -> Address {
-  Address(api.site.address_of(path) else panic("the path is a literal"))
+  Address { text: api.site.address_of(path) else panic("the path is a literal") }
 }
 
 // Resolves a link that was found in the document at this address.
 pub fn Address.follow(self, link: Str) -> Address {
-  Address(url.resolve(Str(self), link) else fail BadLink { link })
+  Address { text: url.resolve(@text, link) else fail BadLink { link } }
 }
 
 pub fn fetch<T: Json + Owned>(api: web.Client, address: Address) -> T {
-  path = api.site.path_to(Str(address)) else fail BadLink { link: Str(address) }
-  api.get_json<T>(path) catch cause { fail Unreadable { address: Str(address), cause } }
+  path = api.site.path_to(address.text) else fail BadLink { link: address.text }
+  api.get_json<T>(path) catch cause { fail Unreadable { address: address.text, cause } }
 }
 
 // Fetches each document once, however many links lead to it.

@@ -24,6 +24,7 @@ shared type Providers {
   // The prices that each item is reconfirmed at, in turn. The last one stays. None is withdrawn.
   prices: Map<Text, List<Int?>>,
   quoted: List<Text> = [],
+  queries: Map<Text, Map<Text, Text>> = Map(),  // The query of the last call for each document.
   // What the next calls for a document get, in turn, before it's served as usual.
   mishaps: Map<Text, List<FakeResponse>> = Map(),
 }
@@ -37,6 +38,7 @@ Providers is Peers {
     expect request.header("cache-control") == "no-cache"  // A cached price isn't a reconfirmed one.
     key = "{request.peer}/{request.route[1..].join("/")}"
     @calls.increment(key)
+    @queries[key] = request.query
     if edit @mishaps.get(key) is some(due) and due.size > 0 { return due.remove(0) }
     if request.route[1] == "price" { return @quote(request) }
 
@@ -589,6 +591,84 @@ test "a zone that fails, or a link that leaves the provider, is named without th
     rewrite("a/a/catalog", "zones/fr", "/elsewhere/fr")
     expect_discreet_refusal(run_command(command), 3, "/elsewhere/fr")
   })
+}
+
+// Each kind of link that provider a has, with the document that it's in and where it leads.
+table Link | key: Str     | text: Str        | path: Str {
+  page     | "a/catalog"  | "pages/2"        | "/pages/2"
+  home     | "a/pages/2"  | "../zones/fr"    | "/zones/fr"
+  abroad   | "a/pages/2"  | "/zones/eu"      | "/zones/eu"
+  top_ups  | "a/pages/2"  | "../top-ups/all" | "/top-ups/all"
+  bands    | "a/zones/fr" | "../bands/eu"    | "/bands/eu"
+}
+
+// Provider a's URL has a key, and each of its links repeats that and adds a secret of its own.
+fn with_keys(story: fn()) {
+  at_counter_with("?key=SECRET1", () => {
+    query = "?key=SECRET1&token=SECRET2"
+    for link in Link.all { rewrite(link.key, link.text, "{link.text}{query}") }
+    rewrite("a/zones/eu", "/bands/eu", "/bands/eu{query}")
+    story()
+  })
+}
+
+test "the calls carry their queries, and the sheet doesn't" {
+  with_keys(() => {
+    expect ask() == CommandResult { stdout: usual_sheet }
+    for key, query in Peers.queries {
+      if key.starts_with("a/") { expect query["key"] == "SECRET1" }
+    }
+
+    for link in Link.all { expect Peers.queries["a{link.path}"]["token"] == "SECRET2" }
+  })
+}
+
+test "whichever call fails, and however, it's named without its query" {
+  with_keys(() => {
+    path = each(Link.all.map(link => link.path) + ["/catalog", "/price"])
+    echo = "{path}?key=SECRET1"
+    response = each(
+      FakeResponse { status: 0 },
+      FakeResponse { delay_ms: 6000 },
+      FakeResponse { status: 302, headers: [("location", echo)] },
+      FakeResponse { status: 403, body: "\{\"error\":\"{echo}\"\}" },
+      FakeResponse { status: 404, body: echo },
+      FakeResponse { status: 500, body: echo },
+      FakeResponse { body: echo },
+      FakeResponse { body: "\{\"{echo}\":\"{echo}\"\}" },
+    )
+    Peers.mishaps["a{path}"] = List.filled(9, response)
+    expect_discreet_refusal(ask(), 3, if path == "/price" { "can't reconfirm" } else { path })
+  })
+}
+
+test "whichever link is bad, and however, it's named without its query" {
+  with_keys(() => {
+    link = each(Link.all)
+    bad = each(
+      "http://elsewhere.example/astray",
+      "//elsewhere.example/astray",
+      "http://[astray",
+      " /astray",
+      "mailto:astray",
+      "/astray?key=SECRET3&",
+      "/astray?next=/a?SECRET3&",
+      "/astray?SECRET 3#",
+      "/astray#top",
+    )
+    rewrite(link.key, link.text, bad)
+    expect_discreet_refusal(ask(), 3, "astray")
+  })
+}
+
+test "a provider's URL that's wrong isn't shown with its query" {
+  (ending, exit_code, words) = each(
+    ("?key=SECRET 1", 2, "PROVIDER_A_URL"),
+    ("?key=SECRET1#top", 2, "PROVIDER_A_URL"),
+    ("/../a?key=SECRET1", 2, "segment"),
+    ("/astray?key=SECRET1", 3, "/astray/catalog"),
+  )
+  at_counter_with(ending, () => expect_discreet_refusal(ask(), exit_code, words))
 }
 
 // ## Random worlds, from the command line to the printed sheet
