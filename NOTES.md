@@ -12,6 +12,7 @@ None.
 6. Every price that I'm shown has just been reconfirmed. If one changed, the choice was worked out again.
 7. The bill has exactly what the sheet tells me to use, and all of it is sold by the provider that it names.
 8. A date counts more than once only when I cross a border on it.
+9. Nothing that the command prints shows the query of a provider's address.
 
 ## Other rules that a user would notice
 - Both providers speak the API in README.md, and top-ups expire with their base plan.

@@ -55,6 +55,8 @@ Each leg is `COUNTRY:FIRST:LAST:DAILY`. Give `-b` for each of the phone's radio 
 
 Every call is a GET that returns JSON. A link is resolved against the document that it's in, and has to stay under the provider's URL. Fields marked ? may be left out. demo/providers.py has a whole example.
 
+A provider's URL and its links may have a query, such as a key. The calls carry it, but a message names an address only as far as its first `?`.
+
 | Document | Fields |
 |-|-|
 | `/catalog`, and its later pages | `provider`, `currency`, `edition`?, `cards`?, `plans`, `next`? (a link to the next page) |
@@ -93,11 +95,13 @@ If the search ever broke one of these, the command would stop with no sheet.
 | The bill has each card, plan and top-up of the itinerary, under its provider, at its price and as often as it's used. It has nothing else, and the total is their sum. (src/bill.stet) | It's about the list of purchases, and not the printed table. |
 | An offer is only made if, in the last round, each of its cards, plans and top-ups was asked about at its own provider and came back at the price in the offer. (src/counter.stet) | It doesn't cover the HTTP call that asks for a price. |
 | Each choice is made from catalogs that were read in that round. In them, a listed price that reconfirming has found wrong gives way to the latest changed quote, or the item is left out if it was withdrawn. Nothing else is altered. (src/counter.stet, src/corrections.stet) | It doesn't say that the choice is the cheapest, or when the command gives up. |
+| The address that's kept for the message about a failed call or a bad link has no `?`, and so no query. (src/links.stet) | It doesn't cover the rest of the message, or that the address is the right one. |
 | The sheet that's written is the one laid out for that offer. (src/main.stet) | It says nothing about what the layout contains. |
 
 **Only tested:**
 - That the choice is the cheapest, that a tie goes to fewer plans, and that a refusal is right and names the right day. It's compared with a model that tries every sequence, on 5,000 small random trips.
 - The printed bill and sheet. For 10,000 random trips, whenever there's an offer, a test traveler pays the bill and does only what the sheet says. She has to have data on each day, use all that she paid for, and never meet a name that could mean two things.
 - Parsing the command line, and reading pages, zones, bands, cards, top-ups and prices over HTTP. The whole command is compared with the model, and its sheet is followed, on 1,500 random pairs of catalogs, and on 1,500 where prices change or items are withdrawn. Other tests have providers that change, stall, fail and send damaged documents.
+- That no message shows a query, and that the calls still carry theirs. Each kind of link and call is tried with keys, and made to fail in several ways. A provider's own names, ids, currency and paths are printed as it sent them, so a key that it put in one of those would show.
 - That steady prices end in a sale however many the catalogs have wrong, and that prices that never hold end in a refusal.
 - Size: a year's trip through 40 countries, with 1,000 plans, takes a few seconds. So does one with 50 plans whose top-ups run from 1 MB to 100 GB. No test checks that the choice is the cheapest at those sizes. A catalog of 1,000 plans that share one large zone or list of top-ups takes under 200 MB.

@@ -26,18 +26,22 @@ pub BadLink is Shown {
   fn text(self) -> LogLine { "the link {@link} doesn't lead to one of its own addresses" }
 }
 
+// The link isn't parsed, since a malformed one can hold a key too.
+fn without_query(link: Str) -> Str { link.cut('?').0 }
+
 pub fn start(api: web.Client, path: Url) -> Address {
   Address { text: api.site.address_of(path) else panic("the path is a literal") }
 }
 
 // Resolves a link that was found in the document at this address.
 pub fn Address.follow(self, link: Str) -> Address {
-  Address { text: url.resolve(@text, link) else fail BadLink { link } }
+  Address { text: url.resolve(@text, link) else fail BadLink { link: without_query(link) } }
 }
 
 pub fn fetch<T: Json + Owned>(api: web.Client, address: Address) -> T {
-  path = api.site.path_to(address.text) else fail BadLink { link: address.text }
-  api.get_json<T>(path) catch cause { fail Unreadable { address: address.text, cause } }
+  shown = without_query(address.text)
+  path = api.site.path_to(address.text) else fail BadLink { link: shown }
+  api.get_json<T>(path) catch cause { fail Unreadable { address: shown, cause } }
 }
 
 // Fetches each document once, however many links lead to it.
