@@ -212,6 +212,39 @@ test "two top-ups whose names only look alike are told apart" {
   })
 }
 
+test "top-ups for home are activated at home, and those for abroad when they're needed there" {
+  at_counter(() => {
+    top_ups = [
+      TopUp {
+        ..samples.top_up(1000, 2, works_abroad: false, base: "month"),
+        id: "h",
+        name: "Home",
+      },
+      TopUp { ..samples.top_up(1000, 5, base: "month"), id: "r", name: "Roam" },
+    ]
+    month = Plan { ..samples.plan("month", 30), days: 30, data_mb: 3000, top_ups }
+    seller = Catalog {
+      ..samples.catalog_of(:a, [month]),
+      cards: [Card { id: "e", kind: :esim, price: 1 }],
+    }
+
+    var rng = random.new(0)
+    publish(edit rng, [seller, Catalog { ..samples.catalog_of(:b, []), cards: [] }])
+    run = run_command(
+      "--today 2027-03-01 -b B3 --takes esim FR:2027-03-01:2027-03-04:1GB IT:2027-03-05:2027-03-06:1GB"
+    )
+    expect total(run) == "40.00"
+    expect run.stdout.cut_text("2027-03-30.\n").1 == """
+      2027-03-02  FR  1000  month [month]
+      2027-03-03  FR  1000  month [month]
+      2027-03-04  FR  1000  month [month]           Top up with 2 x Home [h].
+      2027-03-05  IT  1000  month [month] (abroad)
+      2027-03-06  IT  1000  month [month] (abroad)  Top up with 1 x Roam [r].
+
+      """
+  })
+}
+
 test "a day that nothing covers is named" {
   at_counter(() => {
     expect_refusal(
