@@ -124,6 +124,42 @@ test "a traveler who follows the sheet always has data, and uses all that's on t
   expect two_kinds > 50 and own_card_first > 100 and switched_back > 100
 }
 
+// The worlds above seldom have one plan with both kinds of top-up, at home and abroad.
+test "however a plan's days at home and abroad are mixed, each top-up comes when it's due" {
+  var both_kinds = 0, never_at_home_yet = 0
+  for seed in 0..3000 {
+    var rng = random.new(u64(seed))
+    journey = worlds.any_trip(edit rng, max_days: 10, max_mb: 8)
+    top_ups = List.filled_by(4, at => {
+      works_abroad = at < 2
+      price = Money(rng.below(if works_abroad { 12 } else { 6 }))
+      TopUp { ..top_up(1 + rng.below(8), price, works_abroad), id: "{at}" }
+    })
+
+    week = Plan {
+      ..plan("week", 50),
+      data_mb: rng.below(10),
+      abroad_mb: rng.below(20),
+      abroad: Frozen.of([network("IT"), network("CH")]),
+      top_ups,
+    }
+
+    catalogs = [samples.catalog_of(:a, [week])]
+    text = sheet(search.cheapest(journey, catalogs), catalogs)
+    _ = traveler.follow(text, journey, catalogs) catch mishap {
+      panic("with seed {seed}, {mishap} on this sheet:\n{text}")
+    }
+
+    if text.contains("[0].") and text.contains("[2].") { both_kinds += 1 }
+    if text.lines().any(line => line.contains("(abroad)") and line.ends_with("[2].")) {
+      never_at_home_yet += 1
+    }
+  }
+
+  // The worlds have to be varied enough to show something.
+  expect both_kinds > 200 and never_at_home_yet > 100
+}
+
 // Follows a good sheet, which costs 25.00, after one slip has been made in it.
 fn follow_with_slip(from: Str, to: Str) -> Money {
   top_ups = [top_up(300, 1, works_abroad: false), top_up(500, 4)]

@@ -107,6 +107,37 @@ test "a petabyte takes only a few rungs" {
   expect shelf.whole.rungs.size < 10
 }
 
+// Even free top-ups, which could be left out at no cost.
+test "the days have exactly the top-ups that were chosen, with each named once a day" (
+  offers: [Offer; 4],
+  data_mb: Small,
+  abroad_mb: Small,
+  uses: [(Small, Bool); 6],
+) {
+  top_ups = offers.map(offer => top_up(offer.mb, Money(offer.price), offer.works_abroad))
+  week = Plan { ..week_with(top_ups), data_mb, abroad_mb }
+  var shelf = Shelf(week), short = Shortfall.at_start(week), days = List<TravelDay>()
+  for at, (mb, is_abroad) in uses {
+    days.push(TravelDay {
+      date: samples.march(1 + at),
+      country: if is_abroad { "IT" } else { "FR" },
+      mb: mb + 1,
+    })
+
+    short.use(mb + 1, is_abroad)
+  }
+
+  bundle = shelf.cheapest(short) else return
+  chosen = shelf.whole.contents(bundle.whole) + shelf.abroad.contents(bundle.abroad)
+  planned = shelf.schedule(bundle, week, days, phone())
+  for kind in top_ups {
+    by_day = planned.map(day => day.refills.filter(refill => refill.top_up == kind))
+    expect by_day.all(refills => refills.size <= 1)
+    expect by_day.sum(refills => refills.sum(refill => refill.count))
+      == chosen.filter(held => held.top_up == kind).sum(held => held.count)
+  }
+}
+
 test "each top-up is activated on the day that needs it" {
   week = Plan { ..week_with([top_up(300, 1, works_abroad: false), top_up(500, 4)]), abroad_mb: 0 }
   days = trip_of([stay("FR", 1, 3, 500), stay("IT", 4, 4, 500)]).days

@@ -2,7 +2,7 @@
 // never sees the itinerary. What happens to her is written from the rules in README.md, and calls
 // none of the program's functions.
 import time { Date }
-import ./catalog { Catalog, Money, Network, Plan }
+import ./catalog { Catalog, Money, Network, Plan, TopUp }
 import ./trip { Provider, TravelDay, Trip }
 
 pub type Mishap =
@@ -21,7 +21,7 @@ pub type Mishap =
   | no_signal
   | expired
   | out_of_data
-  | early_top_up
+  | mistimed_top_up
 
 // Returns what she paid. The catalogs are what the providers really sell, at their real prices.
 pub fn follow(sheet: Str, trip: Trip, catalogs: [Catalog]) -> Money {
@@ -39,6 +39,7 @@ pub fn follow(sheet: Str, trip: Trip, catalogs: [Catalog]) -> Money {
 
   for at, entry in entries { traveler.live(trip.days[at], entry) }
   if traveler.bag.first() is some(left) { fail Mishap.never_used(left.name) }
+  for (plan, days) in traveler.history { check_timing(plan, days) }
   paid
 }
 
@@ -120,6 +121,7 @@ type Traveler {
   in_use: Size? = none,  // The catalog of the card that's in use. At first it's her home network's.
   is_card_new: Bool = false,
   active: Active? = none,
+  history: List<(Plan, List<Day>)> = [],  // Each plan that she has activated, with its days.
 }
 
 fn Traveler.pay(edit self, bill: Str) -> Money {
@@ -146,11 +148,10 @@ fn Traveler.unpack(edit self, ware: Ware) {
 }
 
 fn Traveler.live(edit self, day: TravelDay, entry: Entry) {
-  var before_top_ups: Active? = none
+  var top_ups = List<TopUp>()
   for step in entry.steps {
     if step.strip_prefix("Top up with ") is some(rest) {
-      if before_top_ups is none { before_top_ups = @active }
-      @top_up(rest.trim_suffix("."))
+      top_ups.append(@top_up(rest.trim_suffix(".")))
     } else if step.strip_prefix("Activate the plan. Its last day is ") is some(rest) {
       @activate(entry.plan.trim_suffix(" (abroad)"), day.date, rest.trim_suffix("."))
     } else {
@@ -166,14 +167,10 @@ fn Traveler.live(edit self, day: TravelDay, entry: Entry) {
     fail Mishap.wrong_plan_shown
   }
 
-  abroad_mb = if is_abroad { day.mb } else { 0 }
-  if before_top_ups is some(had) and had.mb >= day.mb and had.abroad_mb >= abroad_mb {
-    fail Mishap.early_top_up
-  }
-
   active.mb -= day.mb
-  active.abroad_mb -= abroad_mb
+  if is_abroad { active.abroad_mb -= day.mb }
   if active.mb < 0 or active.abroad_mb < 0 { fail Mishap.out_of_data }
+  @history[@history.size - 1].1.push(Day { mb: day.mb, is_abroad, top_ups })
 }
 
 fn has_network(networks: [Network], trip: Trip, day: TravelDay) -> Bool {
@@ -218,13 +215,15 @@ fn Traveler.activate(edit self, label: Str, today: Date, printed_last_day: Str) 
   last_day = first_day.plus_days(plan.days - 1) else panic("no test goes past the year 9999")
   if printed_last_day != "{last_day}" { fail Mishap.wrong_last_day }
   @active = Active { plan, label, last_day, mb: plan.data_mb, abroad_mb: plan.abroad_mb }
+  @history.push((plan, []))
 }
 
-// `order` is as in "2 x Roam 1 GB".
-fn Traveler.top_up(edit self, order: Str) {
+// `order` is as in "2 x Roam 1 GB". Returns each top-up that she activated.
+fn Traveler.top_up(edit self, order: Str) -> List<TopUp> {
   (count, some(label)) = order.cut_text(" x ") else fail Mishap.unreadable(order)
   seller = @catalogs[@in_use else fail Mishap.no_card]
   ware = ware_called(label, "top-up", seller)
+  var activated = List<TopUp>()
   for _ in 0..(count.to_int() else fail Mishap.unreadable(order)) {
     @unpack(ware)
     edit active = @active else fail Mishap.no_base_plan
@@ -233,5 +232,44 @@ fn Traveler.top_up(edit self, order: Str) {
     if not top_up.base_plans.has(active.plan.id) { fail Mishap.no_base_plan }
     active.mb += top_up.data_mb
     if top_up.works_abroad { active.abroad_mb += top_up.data_mb }
+    activated.push(top_up)
+  }
+
+  activated
+}
+
+// ## Looking back
+
+data Day { mb: Int, is_abroad: Bool, top_ups: List<TopUp> }
+
+// Works out when each of a plan's top-ups was due, one at a time, by the rules in NOTES.md. They
+// don't say which size comes first, so within each kind she keeps the sheet's order.
+fn check_timing(plan: Plan, days: [Day]) {
+  activated = days.flat_map(day => day.top_ups)
+  var roaming = activated.filter(top_up => top_up.works_abroad)
+  var home = activated.filter(top_up => not top_up.works_abroad)
+  var due = List.filled(days.size, List<Text>())
+  var mb: Int = plan.data_mb, abroad_mb: Int = plan.abroad_mb
+  for at, day in days {
+    mb -= day.mb
+    if day.is_abroad { abroad_mb -= day.mb }
+    while mb < 0 or abroad_mb < 0 {
+      if abroad_mb < 0 or home.is_empty() {
+        top_up = roaming.remove(0)
+        mb += top_up.data_mb
+        abroad_mb += top_up.data_mb
+        due[at].push(top_up.id)
+      } else {
+        top_up = home.remove(0)
+        mb += top_up.data_mb
+        due[days[..at + 1].find_last_where(each => not each.is_abroad) else at].push(top_up.id)
+      }
+    }
+  }
+
+  for at, day in days {
+    if day.top_ups.map(top_up => top_up.id).sorted() != due[at].sorted() {
+      fail Mishap.mistimed_top_up
+    }
   }
 }
