@@ -13,6 +13,7 @@ None.
 7. The bill has exactly what the sheet tells me to use, and all of it is sold by the provider that it names.
 8. A date counts more than once only when I cross a border on it.
 9. Nothing that the command prints shows the query of a provider's address.
+10. Whenever my top-ups are activated, every day has enough data, in all and abroad, and their timing never makes me pay more.
 
 ## Other rules that a user would notice
 - Both providers speak the API in README.md, and top-ups expire with their base plan.
@@ -24,7 +25,8 @@ None.
 - For now, she doesn't go back to a plan that she has left, even if it has days and data to spare.
 - A gigabyte is 1,000 MB. A day takes 1 MB to 1,000 GB, and a trip at most a million GB. A price is 0 to 10,000,000, with at most two decimals.
 - A country that's in both of a plan's zones counts as home, unless the phone only has a band of the network abroad.
-- Of two choices with one price, the one with fewer plans wins. A top-up is activated on the first day that needs it.
+- Of two choices with one price, the one with fewer plans wins.
+- Each day, she first activates any top-ups that work abroad and that the limit abroad calls for. If data is still short, she activates those that don't work abroad, and only when they're all gone, more that do. One that doesn't work abroad, and that this puts on a day abroad, moves back to that plan's last day at home before it. If the plan has no such day, it stays. The timing doesn't change what's bought.
 - Everything on the bill has its id after its name, as in `Extra [roam]`, and so do the sheet's plans and top-ups. If both providers have one name, each gets its letter, as in `Aurora [b]`.
 - Both providers have to price in one currency. One provider's outage stops the sale.
 - A reconfirmed price overrides the catalog's old one for the rest of the run, whether it rose or fell. Each change is reported, both catalogs are read again, and the whole new bill is reconfirmed. That goes on for as many items as the catalogs have wrong. The command gives up after 20 rounds in which all that changed had changed before, or was new since the first reading.

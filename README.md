@@ -101,6 +101,7 @@ If the search ever broke one of these, the command would stop with no sheet.
 **Only tested:**
 - That the choice is the cheapest, that a tie goes to fewer plans, and that a refusal is right and names the right day. It's compared with a model that tries every sequence, on 5,000 small random trips.
 - The printed bill and sheet. For 10,000 random trips, whenever there's an offer, a test traveler pays the bill and does only what the sheet says. She has to have data on each day, use all that she paid for, and never meet a name that could mean two things.
+- When each top-up is activated. The traveler works out each one's day by the rule in NOTES.md, on those sheets and on 3,000 more whose plan has both kinds. Another test checks that the days have exactly the top-ups that were chosen.
 - Parsing the command line, and reading pages, zones, bands, cards, top-ups and prices over HTTP. The whole command is compared with the model, and its sheet is followed, on 1,500 random pairs of catalogs, and on 1,500 where prices change or items are withdrawn. Other tests have providers that change, stall, fail and send damaged documents.
 - That no message shows a query, and that the calls still carry theirs. Each kind of link and call is tried with keys, and made to fail in several ways. A provider's own names, ids, currency and paths are printed as it sent them, so a key that it put in one of those would show.
 - That steady prices end in a sale however many the catalogs have wrong, and that prices that never hold end in a refusal.

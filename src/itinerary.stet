@@ -5,8 +5,8 @@ part bill
 import ./catalog { Card, Catalog, Item, ItemKind, Money, Plan, Price, TopUp }
 import ./trip { Phone, Provider, TravelDay, Trip }
 
-// A top-up holds at least a megabyte, so a day never takes more of them than it has megabytes.
-pub type Count = Int where 1 <= it <= 1_000_000
+// A top-up holds at least a megabyte, so a day never takes more of them than a trip has megabytes.
+pub type Count = Int where 1 <= it <= 1_000_000_000
 
 pub data Refill { top_up: TopUp, count: Count }
 

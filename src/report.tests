@@ -129,7 +129,8 @@ test "however a plan's days at home and abroad are mixed, each top-up comes when
   var both_kinds = 0, never_at_home_yet = 0
   for seed in 0..3000 {
     var rng = random.new(u64(seed))
-    journey = worlds.any_trip(edit rng, max_days: 10, max_mb: 8)
+    var journey = worlds.any_trip(edit rng, max_days: 10, max_mb: 8)
+    journey.phone.takes.push_unique(:sim)  // That's the only card on sale.
     top_ups = List.filled_by(4, at => {
       works_abroad = at < 2
       price = Money(rng.below(if works_abroad { 12 } else { 6 }))
@@ -183,4 +184,8 @@ test "the traveler notices a slip in the sheet" {
   expect follow_with_slip("week [week]", "week [month]") fails :not_on_sale(_)
   expect follow_with_slip("4.00", "3.00") fails :not_on_sale(_)
   expect follow_with_slip("25.00", "24.00") fails :wrong_sum
+
+  italy = "\n2027-03-02  IT   500  week [week] (abroad)"
+  roam = "  Top up with 1 x 500 MB [500]."
+  expect follow_with_slip("{italy}{roam}", "{roam}{italy}") fails :mistimed_top_up
 }

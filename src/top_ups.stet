@@ -148,7 +148,9 @@ fn Shelf.bundle(edit self, abroad_mb: Int, mb: Int) -> Bundle? {
   Bundle { price: abroad.price + whole.price, abroad, whole }
 }
 
-// Puts each of the bundle's top-ups on the first day that can't do without it.
+// Puts each of the bundle's top-ups on the first day that can't do without it. Those that work
+// abroad are kept for the limit abroad while any others are left. One that doesn't work abroad
+// would look like a mistake there, so it goes on the last day at home, if there has been one.
 pub fn Shelf.schedule(
   self,
   bundle: Bundle,
@@ -162,31 +164,38 @@ pub fn Shelf.schedule(
     stock[at].count += part.count
   }
 
-  // Those that work abroad are used first, since one of them makes up both shortfalls.
-  stock.sort_by(held => not held.top_up.works_abroad)
-
-  var short = Shortfall.at_start(plan), planned = List<PlannedDay>()
-  for travel in days {
-    short.use(travel.mb, plan.coverage(travel.country, phone) == :abroad)
-    planned.push(PlannedDay { travel, refills: make_up(edit short, edit stock) })
+  var roaming = stock.filter(held => held.top_up.works_abroad)
+  var home = stock.filter(held => not held.top_up.works_abroad)
+  var short = Shortfall.at_start(plan), last_at_home: Size? = none
+  var planned = days.map(travel => PlannedDay { travel })
+  for at, travel in days {
+    is_abroad = plan.coverage(travel.country, phone) == :abroad
+    if not is_abroad { last_at_home = at }
+    short.use(travel.mb, is_abroad)
+    short.make_up(short.abroad_mb, edit roaming, edit planned[at])
+    short.make_up(short.mb, edit home, edit planned[last_at_home else at])
+    short.make_up(short.mb, edit roaming, edit planned[at])
   }
 
   planned
 }
 
-fn make_up(edit short: Shortfall, edit stock: List<Stock>) -> List<Refill> {
-  var refills = List<Refill>()
+// Moves top-ups from the stock to this day, until they hold `mb` or there are none left.
+fn Shortfall.make_up(edit self, mb: Int, edit stock: List<Stock>, edit day: PlannedDay) {
+  var wanted = mb
   for edit held in stock {
-    top_up = held.top_up
-    wanted = if top_up.works_abroad { max(short.mb, short.abroad_mb) } else { short.mb }
     if wanted <= 0 or held.count == 0 { continue }
 
+    top_up = held.top_up
     refill = Refill { top_up, count: min(held.count, wanted.ceil_div(top_up.data_mb)) }
     held.count -= refill.count
-    short.mb -= refill.mb()
-    if top_up.works_abroad { short.abroad_mb -= refill.mb() }
-    refills.push(refill)
+    wanted -= refill.mb()
+    @mb -= refill.mb()
+    if top_up.works_abroad { @abroad_mb -= refill.mb() }
+    if edit day.refills.first_where(each => each.top_up == top_up) is some(earlier) {
+      earlier.count += refill.count
+    } else {
+      day.refills.push(refill)
+    }
   }
-
-  refills
 }

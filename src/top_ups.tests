@@ -138,7 +138,7 @@ test "the days have exactly the top-ups that were chosen, with each named once a
   }
 }
 
-test "each top-up is activated on the day that needs it" {
+test "a top-up for home is activated on the last day at home before it's needed" {
   week = Plan { ..week_with([top_up(300, 1, works_abroad: false), top_up(500, 4)]), abroad_mb: 0 }
   days = trip_of([stay("FR", 1, 3, 500), stay("IT", 4, 4, 500)]).days
   var shelf = Shelf(week)
@@ -147,5 +147,14 @@ test "each top-up is activated on the day that needs it" {
 
   planned = shelf.schedule(bundle, week, days, phone())
   expect planned.map(day => day.refills.map(refill => (refill.top_up.data_mb, refill.count)))
-    == [[], [], [(500, 1)], [(300, 2)]]
+    == [[], [], [(300, 2)], [(500, 1)]]
+}
+
+test "one day at home can take the top-ups for many heavy days abroad" {
+  week = Plan { ..week_with([top_up(1, 1, works_abroad: false)]), data_mb: 1, abroad_mb: 3_000_000 }
+  days = trip_of([stay("FR", 1, 1, 1), stay("IT", 2, 4, 1_000_000)]).days
+  var shelf = Shelf(week)
+  bundle = shelf.cheapest(Shortfall { mb: 3_000_000, abroad_mb: 0 }) else panic("there are top-ups")
+  planned = shelf.schedule(bundle, week, days, phone())
+  expect planned.map(day => day.refills.map(refill => refill.count)) == [[3_000_000], [], [], []]
 }
