@@ -296,6 +296,15 @@ test "a day out may come between two legs in one country" {
   )
 }
 
+test "a leg may end 730 days after the sale" {
+  expect_verdict("FR:2027-03-01:2027-03-03:250MB FR:2027-03-04:2029-02-28:500MB", "PROVIDER_A_URL")
+}
+
+test "a leg that ends any later is refused" {
+  leg = each("FR:2029-02-27:2029-03-01:500MB", "FR:2027-03-01:9999-03-05:100MB")
+  expect_verdict(leg, each("730", leg))
+}
+
 test "the sale is on the counter's own date" {
   settings: [Str] = [
     "PROVIDER_A_URL={peer_address("a")}",
