@@ -83,6 +83,11 @@ pub spec fn repeats_only_at_borders(days: [TravelDay]) -> Bool {
   }
 }
 
+// No day is before the day of the sale, or more than 730 days after it.
+pub spec fn are_within_reach(days: [TravelDay], today: Date) -> Bool {
+  every day in days { 0 <= day.date.day_number() - today.day_number() <= 730 }
+}
+
 // Each leg begins today or later, no two share a day unless it's a crossing, and they need at most
 // a million gigabytes.
 spec fn is_possible(legs: [Leg], today: Date) -> Bool {
@@ -109,6 +114,7 @@ spec fn total_mb(leg: Leg) -> Int {
 pub fn travel_days(legs: [Leg], today: Date) -> List<TravelDay> {
   claim if succeeds { are_days_of(result, legs) }
   claim if succeeds { repeats_only_at_borders(result) }
+  claim if succeeds { are_within_reach(result, today) }
   claim succeeds == is_possible(legs, today)
 
   in_order = in_travel_order(legs)
