@@ -41,7 +41,7 @@ It prints this, with the first line on standard error:
     2027-03-07  CH  500  Alps 2 GB [alps]
     2027-03-08  CH  500  Alps 2 GB [alps]
 
-Each leg is `COUNTRY:FIRST:LAST:DAILY`. Give `-b` for each of the phone's radio bands, and `--takes` for each kind of card that it takes. If it already has a provider's card, add `--has-card a` or `--has-card b`. Without `--today`, the sale is on the machine's date.
+Each leg is `COUNTRY:FIRST:LAST:DAILY`. Give `-b` for each of the phone's radio bands, and `--takes` for each kind of card that it takes. If it already has a provider's card, add `--has-card a` or `--has-card b`. Without `--today`, the sale is on the machine's date. A leg can't end more than 730 days after the day of the sale.
 
 | Exit code | Meaning |
 |-|-|
@@ -89,7 +89,7 @@ If the search ever broke one of these, the command would stop with no sheet.
 
 | What's proved | Where the proof stops |
 |-|-|
-| The trip has each day of each leg, in order and with its full daily use, and no other day. A date comes again only in another country than the one that she was just in. Legs are refused only if one has begun, two overlap, two in a row share a day in one country, or they need too much data. The offer is for that trip and the phone that was given. (src/trip.stet, src/main.stet) | It starts from the command line once that's parsed. |
+| The trip has each day of each leg, in order and with its full daily use, and no other day. A date comes again only in another country than the one that she was just in. No day is before the sale, or more than 730 days after it. Legs are refused only if one has begun or ends later than that, two overlap, two in a row share a day in one country, or they need too much data. The offer is for that trip and the phone that was given. (src/trip.stet, src/main.stet) | It starts from the command line once that's parsed. Which legs are in a row comes from the program's own sorting, so the order of one-day legs with one date is only tested. |
 | One reading of a catalog keeps each listed plan that has a network on the trip, at home or abroad, with its price and terms, and makes up no other. (src/provider.stet) | It starts from the pages and zones that were read, and leaves out cards and top-ups. |
 | In a catalog that's been read, no two plans have one id. Cards with one id are of one kind, and top-ups with one id add the same data, at home and abroad. (src/provider.stet) | It's about one reading, and says nothing of top-ups that weren't read. That a good catalog is accepted is only tested. |
 | The bill has each card, plan and top-up of the itinerary, under its provider, at its price and as often as it's used. It has nothing else, and the total is their sum. (src/bill.stet) | It's about the list of purchases, and not the printed table. |

@@ -62,3 +62,16 @@ pub fn stay(country: Country, first: Int, last: Int, daily_mb: DailyUse) -> Leg 
 pub fn trip_of(legs: [Leg]) -> Trip {
   Trip { bought_on: march(1), phone: phone(), days: trip.travel_days(legs, march(1)) }
 }
+
+// The most data that a trip may have: 1,000 GB in each of two countries, on each of 500 days.
+pub fn heaviest_legs() -> List<Leg> {
+  List.filled_by(1000, at => {
+    date = march(1).plus_days(at / 2) else panic("that's a date")
+    Leg {
+      country: if at % 2 == 0 { "IT" } else { "CH" },
+      first: date,
+      last: date,
+      daily_mb: 1_000_000,
+    }
+  })
+}

@@ -1,5 +1,5 @@
 import ./samples { catalog_of, network, plan, stay, top_up, trip_of }
-import ./trip { Leg, Phone }
+import ./trip { Phone }
 
 // The total, and each stint's plan and number of days, with a + if a card is bought for it.
 fn choice(trip: Trip, a: [Plan], b: [Plan] = []) -> Text {
@@ -74,9 +74,17 @@ test "the first day that can't be covered is named" {
 }
 
 test "the most data at the highest price has an exact total" {
-  last = samples.march(1).plus_days(999) else panic("that's a date")
-  longest = trip_of([Leg { country: "IT", first: samples.march(1), last, daily_mb: 1_000_000 }])
+  heaviest = trip_of(samples.heaviest_legs())
+  abroad: catalog.Networks = Frozen.of([network("IT"), network("CH")])
   top_ups: List<catalog.TopUp> = [top_up(1, 10_000_000)]
-  dear = Plan { ..plan("week", 10_000_000), days: 100_000, data_mb: 0, abroad_mb: 0, top_ups }
-  expect choice(longest, [dear]) == "10000000010000005.00: week+ 1000"
+  dear = Plan {
+    ..plan("week", 10_000_000),
+    days: 100_000,
+    data_mb: 0,
+    abroad_mb: 0,
+    abroad,
+    top_ups,
+  }
+
+  expect choice(heaviest, [dear]) == "10000000010000005.00: week+ 1000"
 }

@@ -46,12 +46,18 @@ fn read_use(text: Str) -> DailyUse? {
 // One day in one country. A day on which she crosses a border is two of these, with one date.
 pub data TravelDay { date: Date, country: Country, mb: DailyUse }
 
-pub type TripError = already_begun(Leg) | overlap(Leg, Leg) | doubled_day(Leg, Leg) | too_much_data
+pub type TripError =
+  | already_begun(Leg)
+  | too_far_off(Leg)
+  | overlap(Leg, Leg)
+  | doubled_day(Leg, Leg)
+  | too_much_data
 
 pub TripError is Shown {
   fn text(self) -> LogLine {
     match self {
       :already_begun(leg) => "{leg} begins before today"
+      :too_far_off(leg) => "{leg} ends more than {max_days_ahead} days after today"
       :overlap(earlier, later) => "{earlier} and {later} share more than the day of the crossing"
       :doubled_day(earlier, later) =>
         "{earlier} and {later} share a day in one country, so it would count twice"
@@ -59,6 +65,9 @@ pub TripError is Shown {
     }
   }
 }
+
+// A leg that ends later than this after the sale is taken to have a mistyped year.
+const max_days_ahead = 730
 
 // Even at the highest price for each megabyte, this much has a total that fits in an Int.
 const max_trip_mb = 1_000_000_000
@@ -88,10 +97,12 @@ pub spec fn are_within_reach(days: [TravelDay], today: Date) -> Bool {
   every day in days { 0 <= day.date.day_number() - today.day_number() <= 730 }
 }
 
-// Each leg begins today or later, no two share a day unless it's a crossing, and they need at most
-// a million gigabytes.
+// Each leg begins today or later and ends within 730 days, no two share a day unless it's a
+// crossing, and they need at most a million gigabytes.
 spec fn is_possible(legs: [Leg], today: Date) -> Bool {
-  (every leg in legs { today <= leg.first })
+  (every leg in legs {
+    today <= leg.first and leg.last.day_number() <= today.day_number() + 730
+  })
     and (every at, one in legs {
       every other in legs[..at] { one.last <= other.first or other.last <= one.first }
     })
@@ -146,6 +157,7 @@ pub fn travel_days(legs: [Leg], today: Date) -> List<TravelDay> {
     }
 
     if leg.first < today { fail TripError.already_begun(leg) }
+    if time.days_between(today, leg.last) > max_days_ahead { fail TripError.too_far_off(leg) }
     if at > 0 {
       previous = in_order[at - 1]
       if leg.first < previous.last { fail TripError.overlap(previous, leg) }

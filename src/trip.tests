@@ -63,4 +63,9 @@ expect days_of(["FR:2027-03-01:2027-03-03:1MB", "IT:2027-03-02:2027-03-02:1MB"])
 
 expect Band.read("n78") == Band.read("N78")
 expect Band.read(each("", "B3 B7", "B3,B7")) is none
-expect days_of(["FR:2027-03-01:2030-03-01:1000GB"]) fails :too_much_data
+
+test "a trip may need a million gigabytes, and no more" {
+  legs = samples.heaviest_legs()
+  expect travel_days(legs, march(1)).sum(day => day.mb) == 1_000_000_000
+  expect travel_days(legs + [samples.stay("FR", 1, 1, 1)], march(1)) fails :too_much_data
+}
