@@ -105,4 +105,4 @@ If the search ever broke one of these, the command would stop with no sheet.
 - Parsing the command line, and reading pages, zones, bands, cards, top-ups and prices over HTTP. The whole command is compared with the model, and its sheet is followed, on 1,500 random pairs of catalogs, and on 1,500 where prices change or items are withdrawn. Other tests have providers that change, stall, fail and send damaged documents.
 - That no message shows a query, and that the calls still carry theirs. Each kind of link and call is tried with keys, and made to fail in several ways. A provider's own names, ids, currency and paths are printed as it sent them, so a key that it put in one of those would show.
 - That steady prices end in a sale however many the catalogs have wrong, and that prices that never hold end in a refusal.
-- Size: a year's trip through 40 countries, with 1,000 plans, takes a few seconds. So does one with 50 plans whose top-ups run from 1 MB to 100 GB. No test checks that the choice is the cheapest at those sizes. A catalog of 1,000 plans that share one large zone or list of top-ups takes under 200 MB.
+- Size: the longest trip, of two years through 40 countries, with 1,000 plans, takes a few seconds. So does a year's trip with 50 plans whose top-ups run from 1 MB to 100 GB. No test checks that the choice is the cheapest at those sizes. A catalog of 1,000 plans that share one large zone or list of top-ups takes under 200 MB.

@@ -1,5 +1,5 @@
 #!/usr/bin/env python3
-# Runs the built program on a year's trip through 40 countries, with 1,000 plans and their top-ups.
+# Runs the built program on the longest trip, through 40 countries, with 1,000 plans and their top-ups.
 import datetime
 import os
 import pathlib
@@ -39,13 +39,13 @@ for name in ["aurora", "boreal"]:
 
 port = int(os.environ["PORT"])
 providers.serve(port, documents, {})
-dates = [datetime.date(2027, 3, 1) + datetime.timedelta(days=9 * n) for n in range(41)]
+dates = [datetime.date(2027, 3, 1) + datetime.timedelta(days=730 * n // 40) for n in range(41)]
 legs = [f"{country}:{dates[n]}:{dates[n + 1]}:{rng.randrange(200, 3000)}MB" for n, country in enumerate(countries)]
 urls = {"PROVIDER_A_URL": f"http://127.0.0.1:{port}/aurora", "PROVIDER_B_URL": f"http://127.0.0.1:{port}/boreal"}
 
 started = time.monotonic()
 run = subprocess.run([os.environ["PROGRAM"], "--today", "2027-03-01", "-b", "B3", "--takes", "sim", *legs],
                      env={**os.environ, **urls}, capture_output=True, text=True, timeout=120)
-print(f"a year's trip took {time.monotonic() - started:.1f} s")
+print(f"the longest trip took {time.monotonic() - started:.1f} s")
 assert (run.returncode, run.stderr) == (0, ""), run.stderr
-assert sum(line.startswith("202") for line in run.stdout.splitlines()) == 400, run.stdout
+assert sum(line.startswith("202") for line in run.stdout.splitlines()) == 731 + 39, run.stdout
