@@ -1,7 +1,7 @@
 # Notes
 
 ## Open questions
-None.
+- **Should a key be hidden where it isn't in a query?** Each address is cut at its first `?`. But a provider's names, ids, currency and paths are printed as it sent them, so a key in a link such as `zones/fr%3Fkey=…` would show if that link failed.
 
 ## Rules that must always hold
 1. Every day of my trip has enough data, on a network that my phone supports, within what the plan allows abroad.
