@@ -1,19 +1,21 @@
 # Notes
 
 ## Open questions
-- **Should a key be hidden where it isn't in a query?** Each address is cut at its first `?`. But a provider's names, ids, currency and paths are printed as it sent them, so a key in a link such as `zones/fr%3Fkey=…` would show if that link failed.
+None.
 
 ## Rules that must always hold
 1. Every day of my trip has enough data, on a network that my phone supports, within what the plan allows abroad.
 2. I never rely on data after it has expired.
 3. I'm never offered a top-up without its base plan.
 4. I have a card for every plan, and every card fits my phone.
-5. No sequence of plans that keeps these rules is cheaper than the one that I'm offered, at the prices that were listed or quoted.
+5. Nothing that keeps these rules and README.md's limits on waiting is cheaper than what I'm offered, at the prices that were listed or quoted. So at those prices, I never pay more than with `--no-going-back`.
 6. Every price that I'm shown has just been reconfirmed. If one changed, the choice was worked out again.
 7. The bill has exactly what the sheet tells me to use, and all of it is sold by the provider that it names.
 8. A date counts more than once only when I cross a border on it.
 9. Nothing that the command prints shows the query of a provider's address.
 10. Whenever my top-ups are activated, every day has enough data, in all and abroad, and their timing never makes me pay more.
+11. When I go back to a plan, it's still on its card and in date, and I rely on no more data than I left in it or top up, in all and abroad.
+12. I pay for a plan once for each time that I activate it, however often I go back to it.
 
 ## Other rules that a user would notice
 - Both providers speak the API in README.md, and top-ups expire with their base plan.
@@ -22,12 +24,16 @@
 - Legs may come in any order and leave gaps, and one-day legs with one date stay in the order that they're typed. Two may share only the day of a crossing. That day needs each leg's full daily use, and she may change plans at the border.
 - Two legs in one country that follow each other and share a day are refused, since the day would count twice. They may share it if a leg in another country comes between them.
 - She changes plans within a day only at a border. So a day in one country is served by one plan and its top-ups.
-- For now, she doesn't go back to a plan that she has left, even if it has days and data to spare.
+- For the limits on waiting, a plan would work abroad wherever it has a network abroad for her phone, even if its limit abroad is used up. Each side of a border on the day of a crossing counts by itself, and a plan doesn't wait on days between legs.
+- A plan that needs no new card stays on the card in use, if that's its provider's and free. Otherwise it takes that provider's free card with the highest number. A card is only bought for it if none is free. `--has-card` gives her one card, even if it names a provider twice.
+- If she ends up with several cards from a provider, the sheet numbers those in the order that she gets them, with `--no-going-back` too. Her own is card 1, even if she never uses it. Every change of card has its step.
+- Each time that a plan begins to wait, that row first tells her to keep its card, and when she next uses it. The row on which she goes back gives all the data that's left before that row's top-ups.
 - A gigabyte is 1,000 MB. A day takes 1 MB to 1,000 GB, and a trip at most a million GB. A price is 0 to 10,000,000, with at most two decimals.
 - A country that's in both of a plan's zones counts as home, unless the phone only has a band of the network abroad.
-- Of two choices with one price, the one with fewer plans wins.
-- Each day, she first activates any top-ups that work abroad and that the limit abroad calls for. If data is still short, she activates those that don't work abroad, and only when they're all gone, more that do. One that doesn't work abroad, and that this puts on a day abroad, moves back to that plan's last day at home before it. If the plan has no such day, it stays. The timing doesn't change what's bought.
+- Of two choices with one price, the one with fewer plans wins, and then the one that goes back fewer times. If going back gains nothing, the choice is the same as with `--no-going-back`.
+- A plan's top-ups are timed over the days that it serves. Each day, she first activates any top-ups that work abroad and that the limit abroad calls for. If data is still short, she activates those that don't work abroad, and only when they're all gone, more that do. One that doesn't work abroad, and that this puts on a day abroad, moves back to that plan's last day at home before it. If the plan has no such day, it stays. The timing doesn't change what's bought.
 - Everything on the bill has its id after its name, as in `Extra [roam]`, and so do the sheet's plans and top-ups. If both providers have one name, each gets its letter, as in `Aurora [b]`.
+- The bill has the plans in the order that they're activated. All of a plan's top-ups come straight after it, even those for after she goes back.
 - Both providers have to price in one currency. One provider's outage stops the sale.
 - A reconfirmed price overrides the catalog's old one for the rest of the run, whether it rose or fell. Each change is reported, both catalogs are read again, and the whole new bill is reconfirmed. That goes on for as many items as the catalogs have wrong. The command gives up after 20 rounds in which all that changed had changed before, or was new since the first reading.
 - Only the prices on the bill are reconfirmed, so a fall in another price counts only once its catalog shows it.
