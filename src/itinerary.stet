@@ -14,7 +14,13 @@ pub data Refill { top_up: TopUp, count: Count }
 pub data PlannedDay { travel: TravelDay, refills: List<Refill> = [] }
 
 // The days that one plan serves. It's activated on the first, on `card` if one is bought for it.
-pub data Stint { provider: Provider, plan: Plan, card: Card?, days: List<PlannedDay> }
+pub data Stint {
+  provider: Provider,
+  plan: Plan,
+  card: Card?,
+  card_number: Int,  // Each provider's cards count from 1, in the order that she gets them.
+  days: List<PlannedDay>,
+}
 
 pub type Itinerary { pub readonly trip: Trip, pub readonly stints: List<Stint> }
   claim keeps_rules(@trip, @stints)
@@ -101,11 +107,13 @@ spec fn has_base_plans(stint: Stint) -> Bool {
 // A plan comes with a card that fits the phone, or else can go on one that she has by then.
 spec fn has_card(stints: [Stint], at: Int, phone: Phone) -> Bool {
   stint = stints.get(at) else return false
-  if stint.card is some(card) { return phone.takes.has(card.kind) }
-  not stint.plan.needs_new_card
-    and (phone.cards.has(stint.provider) or any earlier in stints[..at] {
-      earlier.provider == stint.provider and earlier.card is not none
-    })
+  held = Int(phone.cards.has(stint.provider))
+    + stints[..at].count(earlier => earlier.provider == stint.provider and earlier.card is not none)
+  if stint.card is some(card) {
+    return phone.takes.has(card.kind) and stint.card_number == held + 1
+  }
+
+  not stint.plan.needs_new_card and 1 <= stint.card_number <= held
 }
 
 // Each plan and its card are in their own provider's catalog, with the same terms and prices. A
@@ -184,8 +192,20 @@ fn card_fits(stints: [Stint], at: Size, phone: Phone) -> Bool {
   claim result == has_card(stints, at, phone)
 
   stint = stints[at]
-  if stint.card is some(card) { return phone.takes.has(card.kind) }
-  if stint.plan.needs_new_card { return false }
-  phone.cards.has(stint.provider)
-    or stints[..at].any(earlier => earlier.provider == stint.provider and earlier.card is not none)
+  held = cards_held(stints[..at], stint.provider, phone)
+  if stint.card is some(card) {
+    return phone.takes.has(card.kind) and stint.card_number == held + 1
+  }
+
+  not stint.plan.needs_new_card and 1 <= stint.card_number <= held
+}
+
+// How many of a provider's cards she has after these stints.
+pub fn cards_held(stints: [Stint], provider: Provider, phone: Phone) -> Int {
+  Int(phone.cards.has(provider))
+    + stints.count(stint => stint.provider == provider and stint.card is not none)
+}
+
+pub fn Stint.shares_card(self, other: Stint) -> Bool {
+  @provider == other.provider and @card_number == other.card_number
 }

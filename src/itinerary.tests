@@ -9,7 +9,7 @@ fn tight_stint() -> Stint {
   var days = journey().days.map(travel => PlannedDay { travel })
   days[2].refills.push(refill)
   week = Plan { ..plan("week", 10), abroad_mb: 200, top_ups: [refill.top_up] }
-  Stint { provider: :a, plan: week, card: sim_card(), days }
+  Stint { provider: :a, plan: week, card: sim_card(), card_number: 1, days }
 }
 
 // Checks the stints against catalogs that sell each of their plans.
@@ -57,13 +57,29 @@ test "a top-up is no use on the days before it's activated" {
 
 test "a card serves later plans from its provider, unless they need a new one" {
   days = journey().days.map(travel => PlannedDay { travel })
-  first = Stint { provider: :a, plan: plan("week", 10), card: sim_card(), days: copy days[..2] }
+  first = Stint {
+    provider: :a,
+    plan: plan("week", 10),
+    card: sim_card(),
+    card_number: 1,
+    days: copy days[..2],
+  }
+
   second = Stint { ..first, card: none, days: copy days[2..] }
   expect check(journey(), [first, second]) is not none
   expect check(journey(), [first, Stint { ..second, provider: :b }]) is none
 
   starter_pack = Plan { ..second.plan, needs_new_card: true }
   expect check(journey(), [first, Stint { ..second, plan: starter_pack }]) is none
+}
+
+test "a new card takes the next number, and no plan goes on a card that she doesn't have" {
+  var travel = journey()
+  travel.phone.cards = [:a, :a, :b]
+  card_number = each(0..4)
+  on_new = Stint { ..tight_stint(), card_number }
+  expect (check(travel, [on_new]) is not none) == (card_number == 2)
+  expect (check(travel, [Stint { ..on_new, card: none }]) is not none) == (card_number == 1)
 }
 
 test "a plan or a card that its provider doesn't sell is refused" {

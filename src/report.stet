@@ -44,15 +44,17 @@ fn bill(chosen: Itinerary, catalogs: [Catalog]) -> Text {
 fn diary(chosen: Itinerary, catalogs: [Catalog]) -> Text {
   var rows: List<List<Text>> = [["Date", "In", "MB", "Plan", "To do"]]
   for at, stint in chosen.stints {
-    seller = seller_name(stint.provider, catalogs)
     plan_name = label(stint.plan.name, stint.plan.id)
     for day_number, day in stint.days {
       var steps = List<Text>()
       if day_number == 0 {
         if stint.card is some(card) {
-          steps.push("Install a new {seller} {card.kind.title}.")
-        } else if at == 0 or chosen.stints[at - 1].provider != stint.provider {
-          steps.push("Switch to your {seller} card.")
+          number = if is_numbered(stint, chosen) { " as card {stint.card_number}" } else { "" }
+          steps.push(
+            "Install a new {seller_name(stint.provider, catalogs)} {card.kind.title}{number}."
+          )
+        } else if at == 0 or not chosen.stints[at - 1].shares_card(stint) {
+          steps.push("Switch to your {card_name(stint, chosen, catalogs)}.")
         }
 
         steps.push(activation(stint, chosen))
@@ -77,6 +79,16 @@ fn diary(chosen: Itinerary, catalogs: [Catalog]) -> Text {
   }
 
   unicode.format_table(rows, [:left, :left, :right])
+}
+
+// A card's number is only shown if she ends up with several from its provider.
+fn is_numbered(stint: Stint, chosen: Itinerary) -> Bool {
+  itinerary.cards_held(chosen.stints, stint.provider, chosen.trip.phone) > 1
+}
+
+fn card_name(stint: Stint, chosen: Itinerary, catalogs: [Catalog]) -> Text {
+  name = "{seller_name(stint.provider, catalogs)} card"
+  if is_numbered(stint, chosen) { "{name} {stint.card_number}" } else { name }
 }
 
 fn activation(stint: Stint, chosen: Itinerary) -> Text {

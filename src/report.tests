@@ -82,6 +82,22 @@ test "two plans or top-ups with one name are told apart by their ids" {
     """
 }
 
+test "a provider's cards are numbered if she ends up with several, and her own is the first" {
+  starter_pack = Plan { ..plan("week", 10), needs_new_card: true }
+  swiss = Plan { ..plan("swiss", 3), home: Frozen.of([network("CH")]) }
+  catalogs = [samples.catalog_of(:a, [starter_pack]), samples.catalog_of(:b, [swiss])]
+  var journey = trip_of([stay("FR", 1, 2, 1000), stay("CH", 3, 3, 1)])
+  journey.phone.cards = List.filled(each(0..3), Provider.a)
+  first = if journey.phone.cards.is_empty() { 1 } else { 2 }
+  text = sheet(search.cheapest(journey, catalogs), catalogs)
+  expect text.lines().filter_map(line => line.cut_text("Install a new ").1).join(" ")
+    == "a SIM as card {first}. a SIM as card {first + 1}. b SIM."
+
+  expect traveler.follow(text, journey, catalogs) == 38
+  (from, to) = each((" as card 2", ""), ("card 2", "card 4"), ("b SIM.", "b SIM as card 1."))
+  expect traveler.follow(text.replace(from, to), journey, catalogs) fails :wrong_card_number
+}
+
 test "the bill is in the providers' currency" {
   catalogs = [Catalog { ..samples.catalog_of(:a, [plan("week", 10)]), currency: "CHF" }]
   text = sheet(search.cheapest(trip_of([stay("FR", 1, 1, 1)]), catalogs), catalogs)

@@ -120,16 +120,26 @@ fn improve(edit ways: Ways, best: [Ways], trip: Trip, edit candidate: Candidate,
 }
 
 fn trace_back(best: [Ways], trip: Trip, candidates: [Candidate]) -> List<Stint> {
-  var stints = List<Stint>(), end = trip.days.size
+  var steps = List<(Step, Size)>(), end = trip.days.size
   var way: Way =
     best[end].filter_map(each => each).min_by(each => each.cost) else panic("the end was reached")
   while way.last is some(step) {
-    Candidate { provider, plan, card, shelf, .. } = candidates[step.candidate]
-    days = shelf.schedule(step.bundle, plan, trip.days[step.from..end], trip.phone)
-    stints.push(Stint { provider, plan, card: if step.buys_card { card } else { none }, days })
+    steps.push((step, end))
     end = step.from
     way = best[end][step.cards_before] else panic("a step starts from a way")
   }
 
-  stints.reversed()
+  var stints = List<Stint>()
+  for (step, to) in reverse steps {
+    Candidate { provider, plan, card, shelf, .. } = candidates[step.candidate]
+    stints.push(Stint {
+      provider,
+      plan,
+      card: if step.buys_card { card } else { none },
+      card_number: itinerary.cards_held(stints, provider, trip.phone) + Int(step.buys_card),
+      days: shelf.schedule(step.bundle, plan, trip.days[step.from..to], trip.phone),
+    })
+  }
+
+  stints
 }

@@ -16,6 +16,8 @@ pub type Mishap =
   | wrong_plan_shown
   | wrong_last_day
   | no_card
+  | wrong_card
+  | wrong_card_number
   | no_plan
   | no_base_plan
   | no_signal
@@ -29,7 +31,12 @@ pub fn follow(sheet: Str, trip: Trip, catalogs: [Catalog]) -> Money {
     sheet.split_text("\n\n").list() else fail Mishap.unreadable(sheet)
 
   if date != "Buy today, {trip.bought_on}" { fail Mishap.unreadable(date) }
-  var traveler = Traveler { trip, catalogs, cards: trip.phone.cards }
+  var traveler = Traveler {
+    trip,
+    catalogs,
+    cards: Provider.all.filter(own => trip.phone.cards.has(own)),
+  }
+
   paid = traveler.pay(bill)
 
   entries = read_diary(diary)
@@ -40,6 +47,10 @@ pub fn follow(sheet: Str, trip: Trip, catalogs: [Catalog]) -> Money {
   for at, entry in entries { traveler.live(trip.days[at], entry) }
   if traveler.bag.first() is some(left) { fail Mishap.never_used(left.name) }
   for (plan, days) in traveler.history { check_timing(plan, days) }
+  for (provider, had_number) in traveler.mentions {
+    if had_number != (traveler.cards_from(provider) > 1) { fail Mishap.wrong_card_number }
+  }
+
   paid
 }
 
@@ -113,12 +124,16 @@ fn seller_called(label: Str, catalogs: [Catalog]) -> Size {
 
 data Active { plan: Plan, label: Text, last_day: Date, mb: Int, abroad_mb: Int }
 
+// `seller` is the position of its provider's catalog.
+data HeldCard { seller: Size, number: Int }
+
 type Traveler {
   trip: Trip,
   catalogs: [Catalog],
-  bag: List<Ware> = [],  // What she has paid for and not yet used.
-  cards: List<Provider>,
-  in_use: Size? = none,  // The catalog of the card that's in use. At first it's her home network's.
+  bag: List<Ware> = [],                   // What she has paid for and not yet used.
+  cards: List<Provider>,                  // Has an entry for each card.
+  mentions: List<(Provider, Bool)> = [],  // Whether each step that named a card gave its number.
+  in_use: HeldCard? = none,               // At first it's her home network's.
   is_card_new: Bool = false,
   active: Active? = none,
   history: List<(Plan, List<Day>)> = [],  // Each plan that she has activated, with its days.
@@ -149,11 +164,12 @@ fn Traveler.unpack(edit self, ware: Ware) {
 
 fn Traveler.live(edit self, day: TravelDay, entry: Entry) {
   var top_ups = List<TopUp>()
+  card_before = @in_use
   for step in entry.steps {
     if step.strip_prefix("Top up with ") is some(rest) {
       top_ups.append(@top_up(rest.trim_suffix(".")))
     } else if step.strip_prefix("Activate the plan. Its last day is ") is some(rest) {
-      @activate(entry.plan.trim_suffix(" (abroad)"), day.date, rest.trim_suffix("."))
+      @activate(entry.plan.trim_suffix(" (abroad)"), day.date, rest.trim_suffix("."), card_before)
     } else {
       @change_card(step)
     }
@@ -181,15 +197,16 @@ fn has_network(networks: [Network], trip: Trip, day: TravelDay) -> Bool {
 fn Traveler.change_card(edit self, step: Str) {
   @active = none
   if step.strip_prefix("Switch to your ") is some(rest) {
-    at = seller_called(rest.trim_suffix(" card."), @catalogs)
-    if not @cards.has(@catalogs[at].provider) { fail Mishap.no_card }
-    @in_use = at
+    card = @card_called(rest.trim_suffix("."))
+    if card == @in_use { fail Mishap.wrong_card }
+    @in_use = card
     @is_card_new = false
     return
   }
 
   order = step.strip_prefix("Install a new ") else fail Mishap.unreadable(step)
-  (from, some(title)) = order.trim_suffix(".").cut_last(' ') else fail Mishap.unreadable(step)
+  (what, number) = order.trim_suffix(".").cut_text(" as card ")
+  (from, some(title)) = what.cut_last(' ') else fail Mishap.unreadable(step)
   if not @trip.phone.takes.any(kind => kind.title == title) { fail Mishap.no_card }
   at = seller_called(from, @catalogs)
   provider = @catalogs[at].provider
@@ -199,16 +216,50 @@ fn Traveler.change_card(edit self, step: Str) {
 
   _ = @bag.remove(card else fail Mishap.not_bought(title))
   @cards.push(provider)
-  @in_use = at
+  count = @cards_from(provider)
+  if number is some(digits) and digits != "{count}" { fail Mishap.wrong_card_number }
+  @mentions.push((provider, number is not none))
+  @in_use = HeldCard { seller: at, number: count }
   @is_card_new = true
 }
 
-fn Traveler.activate(edit self, label: Str, today: Date, printed_last_day: Str) {
-  seller = @catalogs[@in_use else fail Mishap.no_card]
+fn Traveler.cards_from(self, provider: Provider) -> Int { @cards.count(each => each == provider) }
+
+// `name` is as in "Aurora card" or "Aurora card 2".
+fn Traveler.card_called(edit self, name: Str) -> HeldCard {
+  (from, some(digits)) = name.cut_text(" card") else fail Mishap.unreadable(name)
+  seller = seller_called(from, @catalogs)
+  provider = @catalogs[seller].provider
+  number = if digits == "" { 1 } else { digits.trim().to_int() else fail Mishap.unreadable(name) }
+  if not (1 <= number <= @cards_from(provider)) { fail Mishap.no_card }
+  @mentions.push((provider, digits != ""))
+  HeldCard { seller, number }
+}
+
+// The card that NOTES.md gives a plan that needs no new one, of those that she had before this row.
+fn Traveler.free_card(self, seller: Size, card_before: HeldCard?) -> HeldCard? {
+  count = @cards_from(@catalogs[seller].provider) - Int(@is_card_new)
+  free = List.filled_by(count, at => HeldCard { seller, number: at + 1 })
+  if card_before is some(card) and free.has(card) { card } else { free.last() }
+}
+
+fn Traveler.activate(
+  edit self,
+  label: Str,
+  today: Date,
+  printed_last_day: Str,
+  card_before: HeldCard?,
+) {
+  card = @in_use else fail Mishap.no_card
+  seller = @catalogs[card.seller]
   ware = ware_called(label, "plan", seller)
   @unpack(ware)
   plan = seller.plans.first_where(each => each.id == ware.id) else panic("it was on sale")
   if plan.needs_new_card and not @is_card_new { fail Mishap.no_card }
+  if not plan.needs_new_card and @free_card(card.seller, card_before) is some(due) and card != due {
+    fail Mishap.wrong_card
+  }
+
   @is_card_new = false
 
   first_day = if plan.starts is :purchase { @trip.bought_on } else { today }
@@ -221,7 +272,7 @@ fn Traveler.activate(edit self, label: Str, today: Date, printed_last_day: Str) 
 // `order` is as in "2 x Roam 1 GB". Returns each top-up that she activated.
 fn Traveler.top_up(edit self, order: Str) -> List<TopUp> {
   (count, some(label)) = order.cut_text(" x ") else fail Mishap.unreadable(order)
-  seller = @catalogs[@in_use else fail Mishap.no_card]
+  seller = @catalogs[@in_use?.seller else fail Mishap.no_card]
   ware = ware_called(label, "top-up", seller)
   var activated = List<TopUp>()
   for _ in 0..(count.to_int() else fail Mishap.unreadable(order)) {
