@@ -13,15 +13,18 @@ pub data Refill { top_up: TopUp, count: Count }
 // The refills are activated before the day's data is used.
 pub data PlannedDay { travel: TravelDay, refills: List<Refill> = [] }
 
-// The days that one plan serves. It's activated on the first, on `card` if one is bought for it.
+// The days that one purchase of a plan serves. It's activated on the first, on `card` if one is
+// bought for it, and it waits through any travel days between them.
 pub data Stint {
   provider: Provider,
   plan: Plan,
   card: Card?,
   card_number: Int,  // Each provider's cards count from 1, in the order that she gets them.
   days: List<PlannedDay>,
+  positions: List<Int>,  // Where each of those is in the trip's days.
 }
 
+// The stints are in the order that she activates them.
 pub type Itinerary { pub readonly trip: Trip, pub readonly stints: List<Stint> }
   claim keeps_rules(@trip, @stints)
 
@@ -30,10 +33,15 @@ pub fn Itinerary.of(trip: Trip, catalogs: [Catalog], take stints: List<Stint>) -
   claim if result is some(checked) { checked.trip == trip and checked.stints == old stints }
   claim (result is not none) == (keeps_rules(trip, old stints) and is_on_sale(old stints, catalogs))
 
-  if stints.flat_map(stint => stint.days.map(day => day.travel)) != trip.days { return none }
+  for position in 0..trip.days.size {
+    if stints.count(stint => stint.positions.has(position)) != 1 { return none }
+  }
+
   if not stints.all(stint => catalogs.any(seller => stint.is_from(seller))) { return none }
   for at, stint in stints {
     if not (stint.fits(trip) and card_fits(stints, at, trip.phone)) { return none }
+    if not (stint.fits_days(trip) and stint.fits_waits(trip)) { return none }
+    if not stints[..at].all(earlier => stint.can_follow(earlier, trip)) { return none }
   }
 
   Itinerary { trip, stints }
@@ -43,14 +51,27 @@ pub fn Itinerary.of(trip: Trip, catalogs: [Catalog], take stints: List<Stint>) -
 
 // Each travel day is in exactly one stint, and each stint keeps every rule.
 spec fn keeps_rules(trip: Trip, stints: [Stint]) -> Bool {
-  stints.flat_map(stint => stint.days.map(day => day.travel)) == trip.days
+  (every position in 0..trip.days.size {
+    stints.count(stint => stint.positions.has(position)) == 1
+  })
     and every at, stint in stints {
-      is_connected(stint, trip.phone)
+      is_on_trip(stint, trip)
+        and is_connected(stint, trip.phone)
         and has_enough_data(stint, trip.phone)
         and is_in_date(stint, trip)
         and has_base_plans(stint)
         and has_card(stints, at, trip.phone)
+        and waits_within_limits(stint, trip)
+        and every earlier in stints[..at] { may_follow(stint, earlier, trip) }
     }
+}
+
+// Its days are the trip's days at its positions, in the trip's order.
+spec fn is_on_trip(stint: Stint, trip: Trip) -> Bool {
+  stint.positions.size == stint.days.size and every at, position in stint.positions {
+    trip.days.get(position) == stint.days[at].travel
+      and every earlier in stint.positions[..at] { earlier < position }
+  }
 }
 
 spec fn is_connected(stint: Stint, phone: Phone) -> Bool {
@@ -116,6 +137,39 @@ spec fn has_card(stints: [Stint], at: Int, phone: Phone) -> Bool {
   not stint.plan.needs_new_card and 1 <= stint.card_number <= held
 }
 
+// She uses the plan before this day and after it, but not on it.
+spec fn is_waiting(stint: Stint, position: Int) -> Bool {
+  (any earlier in stint.positions { earlier < position })
+    and (any later in stint.positions { position < later })
+    and not stint.positions.has(position)
+}
+
+// It never waits at home, and only waits where it would work abroad if it's never used abroad.
+spec fn waits_within_limits(stint: Stint, trip: Trip) -> Bool {
+  every position, day in trip.days {
+    if is_waiting(stint, position) {
+      trip.may_go_back
+        and not catalog.has_signal(stint.plan.home, day.country, trip.phone)
+        and if catalog.has_signal(stint.plan.abroad, day.country, trip.phone) {
+          every served in stint.days {
+            catalog.has_signal(stint.plan.home, served.travel.country, trip.phone)
+          }
+        }
+    }
+  }
+}
+
+// A plan that's activated while another waits is on another card, and never waits itself. So it's
+// finished by the time that she goes back.
+spec fn may_follow(stint: Stint, earlier: Stint, trip: Trip) -> Bool {
+  start = stint.positions.first() else return false
+  (any position in earlier.positions { position < start })
+    and if is_waiting(earlier, start) {
+      (stint.provider != earlier.provider or stint.card_number != earlier.card_number)
+        and every position in 0..trip.days.size { not is_waiting(stint, position) }
+    }
+}
+
 // Each plan and its card are in their own provider's catalog, with the same terms and prices. A
 // plan's terms include its top-ups.
 pub spec fn is_on_sale(stints: [Stint], catalogs: [Catalog]) -> Bool {
@@ -151,6 +205,53 @@ fn Stint.fits(self, trip: Trip) -> Bool {
       )
     )
     and @never_runs_out(trip.phone)
+}
+
+fn Stint.fits_days(self, trip: Trip) -> Bool {
+  claim result == is_on_trip(self, trip)
+
+  if @positions.size != @days.size { return false }
+  for at, position in @positions {
+    if trip.days.get(position) != @days[at].travel { return false }
+    if not @positions[..at].all(earlier => earlier < position) { return false }
+  }
+
+  true
+}
+
+fn Stint.waits_at(self, position: Int) -> Bool {
+  claim result == is_waiting(self, position)
+
+  @positions.any(later => position < later)
+    and @positions.any(earlier => earlier < position)
+    and not @positions.has(position)
+}
+
+fn Stint.fits_waits(self, trip: Trip) -> Bool {
+  claim result == waits_within_limits(self, trip)
+
+  stays_home = @days.all(day => @plan.coverage(day.travel.country, trip.phone) == :home)
+  for position, day in trip.days {
+    if not @waits_at(position) { continue }
+    coverage = @plan.coverage(day.country, trip.phone)
+    if not trip.may_go_back or coverage == :home { return false }
+    if coverage == :abroad and not stays_home { return false }
+  }
+
+  true
+}
+
+fn Stint.can_follow(self, earlier: Stint, trip: Trip) -> Bool {
+  claim result == may_follow(self, earlier, trip)
+
+  start = @positions.first() else return false
+  if not earlier.positions.any(position => position < start) { return false }
+  if not earlier.waits_at(start) { return true }
+  for position in 0..trip.days.size {
+    if @waits_at(position) { return false }
+  }
+
+  not @shares_card(earlier)
 }
 
 fn Stint.never_runs_out(self, phone: Phone) -> Bool {

@@ -1,6 +1,7 @@
 // Values for tests to start from. Every date is in March 2027.
 import time { Date }
 import ./catalog { Card, Catalog, Megabytes, Network, Plan, Price, TopUp }
+import ./itinerary { PlannedDay, Stint }
 import ./trip { Band, Country, DailyUse, Leg, Phone, Provider, Trip }
 
 pub fn march(day: Int) -> Date { Date.of(2027, 3, day) else panic("March has that day") }
@@ -74,4 +75,16 @@ pub fn heaviest_legs() -> List<Leg> {
       daily_mb: 1_000_000,
     }
   })
+}
+
+// A day and 100 MB in each of these countries, as in "FR CH FR".
+pub fn tour(countries: Str) -> Trip {
+  codes = countries.words().map(word => Country.of(word) else panic("that's a country"))
+  trip_of(List.filled_by(codes.size, at => stay(codes[at], at + 1, at + 1, 100)))
+}
+
+// It's from provider a, on a new card.
+pub fn stint_on(journey: Trip, bought: Plan, card_number: Int, take positions: List<Int>) -> Stint {
+  days = positions.map(position => PlannedDay { travel: journey.days[position] })
+  Stint { provider: :a, plan: bought, card: sim_card(), card_number, days, positions }
 }

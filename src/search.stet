@@ -138,6 +138,7 @@ fn trace_back(best: [Ways], trip: Trip, candidates: [Candidate]) -> List<Stint> 
       card: if step.buys_card { card } else { none },
       card_number: itinerary.cards_held(stints, provider, trip.phone) + Int(step.buys_card),
       days: shelf.schedule(step.bundle, plan, trip.days[step.from..to], trip.phone),
+      positions: List.filled_by(to - step.from, at => step.from + at),
     })
   }
 

@@ -220,5 +220,5 @@ pub Band is FromText {
 // `cards` lists the providers whose card the phone already has.
 pub data Phone { bands: List<Band>, takes: List<CardKind>, cards: List<Provider> = [] }
 
-// Everything is bought at the counter, on `bought_on`.
-pub data Trip { bought_on: Date, phone: Phone, days: List<TravelDay> }
+// Everything is bought at the counter, on `bought_on`. Unless she `may_go_back`, no plan waits.
+pub data Trip { bought_on: Date, phone: Phone, days: List<TravelDay>, may_go_back: Bool = true }
