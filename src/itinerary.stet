@@ -47,6 +47,18 @@ pub fn Itinerary.of(trip: Trip, catalogs: [Catalog], take stints: List<Stint>) -
   Itinerary { trip, stints }
 }
 
+// All the data that the stint at `at` has left once it has served `count` days.
+pub fn Itinerary.mb_left(self, at: Size, count: Size) -> Int {
+  claim result
+    == @stints[at].plan.data_mb
+      + @stints[at].days[..count].sum(day => added(day))
+      - @stints[at].days[..count].sum(day => day.travel.mb)
+  claim result >= 0
+
+  served = @stints[at].days[..count]
+  @stints[at].plan.data_mb + served.sum(day => day.added_mb()) - served.sum(day => day.travel.mb)
+}
+
 // ## The rules
 
 // Each travel day is in exactly one stint, and each stint keeps every rule.

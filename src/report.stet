@@ -1,4 +1,5 @@
 // The sheet that the clerk hands over: what to buy now, and what to activate on each day.
+import time { Date }
 import unicode
 import ./catalog { Catalog }
 import ./itinerary { Itinerary, Stint }
@@ -43,42 +44,64 @@ fn bill(chosen: Itinerary, catalogs: [Catalog]) -> Text {
 
 fn diary(chosen: Itinerary, catalogs: [Catalog]) -> Text {
   var rows: List<List<Text>> = [["Date", "In", "MB", "Plan", "To do"]]
-  for at, stint in chosen.stints {
-    plan_name = label(stint.plan.name, stint.plan.id)
-    for day_number, day in stint.days {
-      var steps = List<Text>()
-      if day_number == 0 {
-        if stint.card is some(card) {
-          number = if is_numbered(stint, chosen) { " as card {stint.card_number}" } else { "" }
-          steps.push(
-            "Install a new {seller_name(stint.provider, catalogs)} {card.kind.title}{number}."
-          )
-        } else if at == 0 or not chosen.stints[at - 1].shares_card(stint) {
-          steps.push("Switch to your {card_name(stint, chosen, catalogs)}.")
-        }
-
-        steps.push(activation(stint, chosen))
-      }
-
-      for refill in day.refills {
-        name = label(refill.top_up.name, refill.top_up.id)
-        steps.push("Top up with {refill.count} x {name}.")
-      }
-
-      is_abroad = stint.plan.coverage(day.travel.country, chosen.trip.phone) == :abroad
-      plan = if is_abroad { "{plan_name} (abroad)" } else { plan_name }
-      rows.push([
-        "{day.travel.date}",
-        day.travel.country,
-        "{day.travel.mb}",
-        plan,
-        steps.first() else "",
-      ])
-      for step in steps.last_items(max(steps.size - 1, 0)) { rows.push(["", "", "", "", step]) }
+  var previous: Size? = none
+  for position, travel in chosen.trip.days {
+    at = chosen.stints.find_where(each => each.positions.has(position))
+      else panic("each day has a plan")
+    stint = chosen.stints[at]
+    day_number = stint.positions.find(position) else panic("it has that position")
+    var steps = List<Text>()
+    if at != previous {
+      steps = change_of_plan(chosen, previous, at, day_number, catalogs)
     }
+
+    previous = at
+
+    for refill in stint.days[day_number].refills {
+      name = label(refill.top_up.name, refill.top_up.id)
+      steps.push("Top up with {refill.count} x {name}.")
+    }
+
+    plan_name = label(stint.plan.name, stint.plan.id)
+    is_abroad = stint.plan.coverage(travel.country, chosen.trip.phone) == :abroad
+    plan = if is_abroad { "{plan_name} (abroad)" } else { plan_name }
+    rows.push(["{travel.date}", travel.country, "{travel.mb}", plan, steps.first() else ""])
+    for step in steps.last_items(max(steps.size - 1, 0)) { rows.push(["", "", "", "", step]) }
   }
 
   unicode.format_table(rows, [:left, :left, :right])
+}
+
+// What she does to get from the stint at `previous` to the one at `at`, on that one's `day_number`.
+fn change_of_plan(
+  chosen: Itinerary,
+  previous: Size?,
+  at: Size,
+  day_number: Size,
+  catalogs: [Catalog],
+) -> List<Text> {
+  stint = chosen.stints[at]
+  var steps = List<Text>(), changes_card = true
+  if previous is some(before) {
+    left = chosen.stints[before]
+    changes_card = not left.shares_card(stint)
+    if left.positions.find_where(position => position > stint.positions[day_number]) is some(next) {
+      date = left.days[next].travel.date
+      steps.push("Keep your {card_name(left, chosen, catalogs)}. You go back to it on {date}.")
+    }
+  }
+
+  if day_number == 0 and stint.card is some(card) {
+    number = if is_numbered(stint, chosen) { " as card {stint.card_number}" } else { "" }
+    steps.push("Install a new {seller_name(stint.provider, catalogs)} {card.kind.title}{number}.")
+  } else if changes_card {
+    steps.push("Switch to your {card_name(stint, chosen, catalogs)}.")
+  }
+
+  steps.push(
+    if day_number == 0 { activation(stint, chosen) } else { going_back(chosen, at, day_number) }
+  )
+  steps
 }
 
 // A card's number is only shown if she ends up with several from its provider.
@@ -92,7 +115,18 @@ fn card_name(stint: Stint, chosen: Itinerary, catalogs: [Catalog]) -> Text {
 }
 
 fn activation(stint: Stint, chosen: Itinerary) -> Text {
+  date = last_day(stint, chosen) else return "Activate the plan."
+  "Activate the plan. Its last day is {date}."
+}
+
+fn going_back(chosen: Itinerary, at: Size, day_number: Size) -> Text {
+  step = "Go back to the plan. It has {chosen.mb_left(at, day_number)} MB left"
+  date = last_day(chosen.stints[at], chosen) else return "{step}."
+  "{step}, and its last day is {date}."
+}
+
+// Returns none if the plan outlasts the calendar.
+fn last_day(stint: Stint, chosen: Itinerary) -> Date? {
   first_day = stint.plan.first_day(chosen.trip.bought_on, stint.days[0].travel.date)
-  last_day = first_day.plus_days(stint.plan.days - 1) else return "Activate the plan."
-  "Activate the plan. Its last day is {last_day}."
+  first_day.plus_days(stint.plan.days - 1)
 }

@@ -1,7 +1,7 @@
 import random
 import time
 import ./catalog { Money, Plan, TopUp }
-import ./samples { network, plan, stay, top_up, trip_of }
+import ./samples { network, plan, stay, stint_on, top_up, trip_of }
 import ./search
 import ./traveler
 import ./worlds
@@ -205,4 +205,77 @@ test "the traveler notices a slip in the sheet" {
   italy = "\n2027-03-02  IT   500  week [week] (abroad)"
   roam = "  Top up with 1 x 500 MB [500]."
   expect follow_with_slip("{italy}{roam}", "{roam}{italy}") fails :mistimed_top_up
+}
+
+// ## Going back
+
+// The week serves the first and last of three days, and needs a top-up on each.
+fn side_trip(journey: trip.Trip) -> (Text, List<Catalog>) {
+  week = Plan { ..plan("week", 10), data_mb: 40, top_ups: [top_up(90, 1)] }
+  swiss = Plan { ..plan("swiss", 3), home: Frozen.of([network("CH")]) }
+  catalogs: List<Catalog> = [samples.catalog_of(:a, [week, swiss])]
+  var kept = stint_on(journey, week, 1, [0, 2])
+  for edit day in kept.days {
+    day.refills = [itinerary.Refill { top_up: top_up(90, 1), count: 1 }]
+  }
+
+  chosen = Itinerary.of(journey, catalogs, [kept, stint_on(journey, swiss, 2, [1])])
+  (sheet(chosen else panic("it keeps the rules"), catalogs), catalogs)
+}
+
+test "she's told to keep a card, and what its plan has left before that day's top-ups" {
+  expect side_trip(samples.tour("FR CH FR")).0 == """
+    Buy today, 2027-03-01
+
+    From   Kind    Item           Count   Each    EUR
+    a      card    SIM [sim]          1   5.00   5.00
+    a      plan    week [week]        1  10.00  10.00
+    a      top-up  90 MB [90]         2   1.00   2.00
+    a      card    SIM [sim]          1   5.00   5.00
+    a      plan    swiss [swiss]      1   3.00   3.00
+    Total                                       25.00
+
+    Day by day
+
+    Date        In   MB  Plan           To do
+    2027-03-01  FR  100  week [week]    Install a new a SIM as card 1.
+                                        Activate the plan. Its last day is 2027-03-07.
+                                        Top up with 1 x 90 MB [90].
+    2027-03-02  CH  100  swiss [swiss]  Keep your a card 1. You go back to it on 2027-03-03.
+                                        Install a new a SIM as card 2.
+                                        Activate the plan. Its last day is 2027-03-08.
+    2027-03-03  FR  100  week [week]    Switch to your a card 1.
+                                        Go back to the plan. It has 30 MB left, and its last day is 2027-03-07.
+                                        Top up with 1 x 90 MB [90].
+
+    """
+}
+
+test "she can go back to a plan that outlasts the calendar" {
+  var journey = samples.tour("FR CH FR")
+  journey.bought_on = time.Date.of(9999, 12, 31) else panic("that's a date")
+  for edit day in journey.days { day.date = journey.bought_on }
+  expect side_trip(journey).0.contains("Go back to the plan. It has 30 MB left.\n")
+}
+
+fn go_back_with_slip(from: Str, to: Str) -> Money {
+  journey = samples.tour("FR CH FR")
+  (text, catalogs) = side_trip(journey)
+  traveler.follow(text.replace(from, to), journey, catalogs)
+}
+
+test "the traveler notices a slip in going back" {
+  expect go_back_with_slip("Total", "Total") == 25
+  expect go_back_with_slip(
+    "Keep your a card 1. You go back to it on 2027-03-03.",
+    "",
+  ) fails :wrong_card
+  expect go_back_with_slip("on 2027-03-03", "on 2027-03-02") fails :wrong_day_back
+  expect go_back_with_slip("Install a new a SIM as card 2.", "") fails :wiped
+  expect go_back_with_slip("Switch to your a card 1.", "") fails :wrong_card
+  expect go_back_with_slip("30 MB left", "120 MB left") fails :wrong_data_left
+  expect go_back_with_slip(
+    "its last day is 2027-03-07",
+    "its last day is 2027-03-09",
+  ) fails :wrong_last_day
 }

@@ -24,6 +24,12 @@ pub type Mishap =
   | expired
   | out_of_data
   | mistimed_top_up
+  | steps_out_of_order
+  | not_kept
+  | wiped
+  | wrong_day_back
+  | wrong_data_left
+  | may_not_wait
 
 // Returns what she paid. The catalogs are what the providers really sell, at their real prices.
 pub fn follow(sheet: Str, trip: Trip, catalogs: [Catalog]) -> Money {
@@ -46,7 +52,12 @@ pub fn follow(sheet: Str, trip: Trip, catalogs: [Catalog]) -> Money {
 
   for at, entry in entries { traveler.live(trip.days[at], entry) }
   if traveler.bag.first() is some(left) { fail Mishap.never_used(left.name) }
-  for (plan, days) in traveler.history { check_timing(plan, days) }
+  if traveler.kept is not none { fail Mishap.wrong_day_back }
+  for used in traveler.history {
+    if used.waited_abroad and used.days.any(day => day.is_abroad) { fail Mishap.may_not_wait }
+    check_timing(used.plan, used.days)
+  }
+
   for (provider, had_number) in traveler.mentions {
     if had_number != (traveler.cards_from(provider) > 1) { fail Mishap.wrong_card_number }
   }
@@ -122,7 +133,13 @@ fn seller_called(label: Str, catalogs: [Catalog]) -> Size {
 
 // ## Traveling
 
-data Active { plan: Plan, label: Text, last_day: Date, mb: Int, abroad_mb: Int }
+// `record` is its position in her history.
+data Active { plan: Plan, label: Text, last_day: Date, mb: Int, abroad_mb: Int, record: Size }
+
+data Record { plan: Plan, days: List<Day> = [], waited_abroad: Bool = false }
+
+// A plan that waits, and the date that the sheet gave for going back to it.
+data Kept { active: Active, card: HeldCard, until: Text }
 
 // `seller` is the position of its provider's catalog.
 data HeldCard { seller: Size, number: Int }
@@ -136,7 +153,8 @@ type Traveler {
   in_use: HeldCard? = none,               // At first it's her home network's.
   is_card_new: Bool = false,
   active: Active? = none,
-  history: List<(Plan, List<Day>)> = [],  // Each plan that she has activated, with its days.
+  kept: Kept? = none,
+  history: List<Record> = [],  // Each plan that she has activated.
 }
 
 fn Traveler.pay(edit self, bill: Str) -> Money {
@@ -165,13 +183,25 @@ fn Traveler.unpack(edit self, ware: Ware) {
 fn Traveler.live(edit self, day: TravelDay, entry: Entry) {
   var top_ups = List<TopUp>()
   card_before = @in_use
-  for step in entry.steps {
+  for at, step in entry.steps {
     if step.strip_prefix("Top up with ") is some(rest) {
       top_ups.append(@top_up(rest.trim_suffix(".")))
     } else if step.strip_prefix("Activate the plan. Its last day is ") is some(rest) {
       @activate(entry.plan.trim_suffix(" (abroad)"), day.date, rest.trim_suffix("."), card_before)
+    } else if step.strip_prefix("Keep your ") is some(rest) {
+      if at > 0 { fail Mishap.steps_out_of_order }
+      @keep(rest.trim_suffix("."))
+    } else if step.strip_prefix("Go back to the plan. It has ") is some(rest) {
+      @go_back(rest.trim_suffix("."), day.date)
     } else {
       @change_card(step)
+    }
+  }
+
+  if @kept?.active is some(waiting) {
+    if has_network(waiting.plan.home, @trip, day) { fail Mishap.may_not_wait }
+    if has_network(waiting.plan.abroad, @trip, day) {
+      @history[waiting.record].waited_abroad = true
     }
   }
 
@@ -186,7 +216,7 @@ fn Traveler.live(edit self, day: TravelDay, entry: Entry) {
   active.mb -= day.mb
   if is_abroad { active.abroad_mb -= day.mb }
   if active.mb < 0 or active.abroad_mb < 0 { fail Mishap.out_of_data }
-  @history[@history.size - 1].1.push(Day { mb: day.mb, is_abroad, top_ups })
+  @history[active.record].days.push(Day { mb: day.mb, is_abroad, top_ups })
 }
 
 fn has_network(networks: [Network], trip: Trip, day: TravelDay) -> Bool {
@@ -239,7 +269,9 @@ fn Traveler.card_called(edit self, name: Str) -> HeldCard {
 // The card that NOTES.md gives a plan that needs no new one, of those that she had before this row.
 fn Traveler.free_card(self, seller: Size, card_before: HeldCard?) -> HeldCard? {
   count = @cards_from(@catalogs[seller].provider) - Int(@is_card_new)
-  free = List.filled_by(count, at => HeldCard { seller, number: at + 1 })
+  free = List
+    .filled_by(count, at => HeldCard { seller, number: at + 1 })
+    .filter(card => card != @kept?.card)
   if card_before is some(card) and free.has(card) { card } else { free.last() }
 }
 
@@ -251,6 +283,7 @@ fn Traveler.activate(
   card_before: HeldCard?,
 ) {
   card = @in_use else fail Mishap.no_card
+  if card == @kept?.card { fail Mishap.wiped }
   seller = @catalogs[card.seller]
   ware = ware_called(label, "plan", seller)
   @unpack(ware)
@@ -265,8 +298,36 @@ fn Traveler.activate(
   first_day = if plan.starts is :purchase { @trip.bought_on } else { today }
   last_day = first_day.plus_days(plan.days - 1) else panic("no test goes past the year 9999")
   if printed_last_day != "{last_day}" { fail Mishap.wrong_last_day }
-  @active = Active { plan, label, last_day, mb: plan.data_mb, abroad_mb: plan.abroad_mb }
-  @history.push((plan, []))
+  @active = Active {
+    plan,
+    label,
+    last_day,
+    mb: plan.data_mb,
+    abroad_mb: plan.abroad_mb,
+    record: @history.size,
+  }
+
+  @history.push(Record { plan })
+}
+
+// She can only go back to a plan if she was told to keep its card.
+fn Traveler.keep(edit self, order: Str) {
+  (name, some(until)) = order.cut_text(". You go back to it on ") else fail Mishap.unreadable(order)
+  card = @card_called(name)
+  if card != @in_use { fail Mishap.wrong_card }
+  if @kept is not none or not @trip.may_go_back { fail Mishap.may_not_wait }
+  @kept = Kept { active: @active.take() else fail Mishap.no_plan, card, until }
+}
+
+fn Traveler.go_back(edit self, promise: Str, today: Date) {
+  (mb, some(last_day)) =
+    promise.cut_text(" MB left, and its last day is ") else fail Mishap.unreadable(promise)
+  kept = @kept.take() else fail Mishap.not_kept
+  if kept.card != @in_use { fail Mishap.wrong_card }
+  if kept.until != "{today}" { fail Mishap.wrong_day_back }
+  if mb != "{kept.active.mb}" { fail Mishap.wrong_data_left }
+  if last_day != "{kept.active.last_day}" { fail Mishap.wrong_last_day }
+  @active = kept.active
 }
 
 // `order` is as in "2 x Roam 1 GB". Returns each top-up that she activated.
