@@ -1,9 +1,9 @@
-// Finds the cheapest sequence of plans. A stint's price depends only on its plan, its days and
-// which providers' cards she has by then. So it's enough to keep, for each number of days and each
-// set of cards, the best way to get there.
+// Finds the cheapest sequence of plans, a travel day at a time.
+part candidates, routes
+
 import ./catalog { Card, Catalog, Coverage, Money, Plan }
 import ./itinerary { Itinerary, Stint }
-import ./top_ups { Bundle, Shelf, Shortfall }
+import ./top_ups { Shelf, Shortfall }
 import ./trip { Provider, TravelDay, Trip }
 
 // No sequence of plans gets as far as this day. `has_signal` says whether any plan has a network
@@ -22,125 +22,51 @@ pub Uncovered is Shown {
   }
 }
 
-// A set of providers, with a bit for each.
-type Cards = Int where 0 <= it < 4
-
-fn card_bit(provider: Provider) -> Cards { 1 << Int(provider) }
-
-// A plan, with the card to buy if it needs one, and its coverage on each travel day.
-type Candidate {
-  provider: Provider,
-  plan: Plan,
-  card: Card?,
-  coverage: List<Coverage?>,
-  shelf: Shelf,
-}
-
-// Of two ways with one price, the one with fewer plans is better.
-data Cost is Ordered { price: Money, plans: Int }
-
-// The last stint of a way to cover some days. It begins at the day `from`, with `cards_before`.
-data Step { from: Size, cards_before: Cards, candidate: Size, buys_card: Bool, bundle: Bundle }
-
-data Way { cost: Cost, last: Step? }
-
-// The best way to cover some days for each set of cards that she ends up with.
-type Ways = [Way?; 4]
-
 pub fn cheapest(trip: Trip, catalogs: [Catalog]) -> Itinerary {
   claim if succeeds {
     result.trip == trip and itinerary.is_on_sale(result.stints, catalogs)
   }
 
-  var candidates = candidates_of(trip, catalogs)
-  var held: Cards = 0
-  for provider in trip.phone.cards { held |= card_bit(provider) }
+  var candidates =
+    catalogs.flat_map(seller => seller.plans.map(plan => Candidate(seller.provider, plan, trip)))
+  on_sale = Provider.all.map(provider => card_from(provider, trip, catalogs))
+  shop = CardShop { on_sale, most: 1 }
+  var held = Cards { counts: [0; 2] }
+  for provider in trip.phone.cards { held.counts[Int(provider)] = 1 }
 
-  // best[n] is for the first n days.
-  var best: List<Ways> = [[none; 4]]
-  best[0][held] = Way { cost: Cost { price: 0, plans: 0 }, last: none }
+  var route = Route(held)
   for at, day in trip.days {
-    var ways: Ways = [none; 4]
-    for index, edit candidate in candidates {
-      improve(edit ways, best, trip, edit candidate, index)
-    }
+    var bids = Bids(edit candidates, at + 1)
+    ways = route.next_ways(edit bids, edit candidates, shop)
 
     // Any way that goes further could stop here, so if none covers this day, there's none.
     if ways.all(way => way is none) {
       fail Uncovered { day, has_signal: candidates.any(each => each.coverage[at] is not none) }
     }
 
-    best.push(ways)
+    route.add_day(ways, shop)
   }
 
-  stints = trace_back(best, trip, candidates)
+  best = route.best[trip.days.size].min_by(way => way.cost) else panic("the end was reached")
+  var stints = List<Stint>()
+  for (step, end) in route.steps_to(trip.days.size, best.cards) {
+    edit candidate = candidates[step.candidate]
+    provider = candidate.kind.provider
+    bundle =
+      candidate.shelf.cheapest(candidate.shortfall(step.from, end)) else panic("it had a price")
+    stints.push(Stint {
+      provider,
+      plan: candidate.plan,
+      card: if step.buys_card { shop.on_sale[Int(provider)] } else { none },
+      card_number: itinerary.cards_held(stints, provider, trip.phone) + Int(step.buys_card),
+      days: candidate.shelf.schedule(bundle, candidate.plan, trip.days[step.from..end], trip.phone),
+      positions: List.filled_by(end - step.from, at => step.from + at),
+    })
+  }
+
   Itinerary.of(trip, catalogs, stints) else panic("the search keeps every rule")
 }
 
-fn candidates_of(trip: Trip, catalogs: [Catalog]) -> List<Candidate> {
-  catalogs.flat_map(catalog => {
-    card = catalog.cheapest_card(trip.phone)
-    catalog.plans.map(plan => Candidate {
-      provider: catalog.provider,
-      plan,
-      card,
-      coverage: trip.days.map(day => plan.coverage(day.country, trip.phone)),
-      shelf: Shelf(plan),
-    })
-  })
-}
-
-// `ways` are for one more day than `best` has. Tries each stint of this plan that ends on that day.
-fn improve(edit ways: Ways, best: [Ways], trip: Trip, edit candidate: Candidate, index: Size) {
-  Candidate { provider, plan, card, coverage, .. } = candidate
-  last_date = trip.days[best.size - 1].date
-  var short = Shortfall.at_start(plan)
-  for from in reverse 0..best.size {
-    day = trip.days[from]
-    if not plan.is_live(trip.bought_on, day.date, last_date) { return }
-    short.use(day.mb, (coverage[from] else return) is :abroad)
-    least_for_top_ups = candidate.shelf.lower_bound(short) else return
-
-    for cards_before, start in best[from] {
-      before = (start else continue).cost
-      buys_card = plan.needs_new_card or (cards_before & card_bit(provider)) == 0
-      card_price: Money = if buys_card { card?.price else continue } else { 0 }
-      price = before.price + card_price + plan.price
-
-      // Choosing top-ups is the slow part, and most stints are too dear whichever are chosen.
-      edit way = ways[cards_before | card_bit(provider)]
-      if way is some(rival) and rival.cost.price < price + least_for_top_ups { continue }
-
-      bundle = candidate.shelf.cheapest(short) else panic("there's a lower bound")
-      cost = Cost { price: price + bundle.price, plans: before.plans + 1 }
-      if way is some(rival) and rival.cost <= cost { continue }
-      way = Way { cost, last: Step { from, cards_before, candidate: index, buys_card, bundle } }
-    }
-  }
-}
-
-fn trace_back(best: [Ways], trip: Trip, candidates: [Candidate]) -> List<Stint> {
-  var steps = List<(Step, Size)>(), end = trip.days.size
-  var way: Way =
-    best[end].filter_map(each => each).min_by(each => each.cost) else panic("the end was reached")
-  while way.last is some(step) {
-    steps.push((step, end))
-    end = step.from
-    way = best[end][step.cards_before] else panic("a step starts from a way")
-  }
-
-  var stints = List<Stint>()
-  for (step, to) in reverse steps {
-    Candidate { provider, plan, card, shelf, .. } = candidates[step.candidate]
-    stints.push(Stint {
-      provider,
-      plan,
-      card: if step.buys_card { card } else { none },
-      card_number: itinerary.cards_held(stints, provider, trip.phone) + Int(step.buys_card),
-      days: shelf.schedule(step.bundle, plan, trip.days[step.from..to], trip.phone),
-      positions: List.filled_by(to - step.from, at => step.from + at),
-    })
-  }
-
-  stints
+fn card_from(provider: Provider, trip: Trip, catalogs: [Catalog]) -> Card? {
+  (try catalogs.first_where(seller => seller.provider == provider)).cheapest_card(trip.phone)
 }

@@ -1,0 +1,118 @@
+// What each plan would cost for a run of days, with its top-ups, and which is the cheapest.
+part of search
+
+// All that a plan's need for a card depends on.
+data Kind { provider: Provider, needs_new_card: Bool }
+
+fn Kind.slot(self) -> Size { 2 * Int(@provider) + Int(@needs_new_card) }
+
+// Data that she uses where a plan has a network, in all and abroad.
+data Usage { mb: Int, abroad_mb: Int }
+
+// A plan, and how it fits the trip.
+type Candidate {
+  kind: Kind,
+  plan: Plan,
+  shelf: Shelf,
+  coverage: List<Coverage?> = [],
+  used: List<Usage> = [Usage { mb: 0, abroad_mb: 0 }],  // used[n] is for the first n days.
+  earliest: List<Size> = [0],  // It can serve all of the days from..end if from >= earliest[end].
+}
+
+fn Candidate.new(provider: Provider, plan: Plan, trip: Trip) -> Candidate {
+  kind = Kind { provider, needs_new_card: plan.needs_new_card }
+  var candidate = Candidate { kind, plan, shelf: Shelf(plan) }
+  var from: Size = 0, used = Usage { mb: 0, abroad_mb: 0 }
+  for at, day in trip.days {
+    coverage = plan.coverage(day.country, trip.phone)
+    if coverage is none { from = at + 1 } else { used.mb += day.mb }
+    if coverage == :abroad { used.abroad_mb += day.mb }
+    candidate.coverage.push(coverage)
+    candidate.used.push(used)
+
+    while from <= at and not plan.is_live(trip.bought_on, trip.days[from].date, day.date) {
+      from += 1
+    }
+
+    while from <= at and candidate.lower_bound(from, at + 1) is none { from += 1 }
+    candidate.earliest.push(from)
+  }
+
+  candidate
+}
+
+fn Candidate.shortfall(self, from: Size, end: Size) -> Shortfall {
+  Shortfall {
+    mb: @used[end].mb - @used[from].mb - @plan.data_mb,
+    abroad_mb: @used[end].abroad_mb - @used[from].abroad_mb - @plan.abroad_mb,
+  }
+}
+
+// No more than `price`, and much quicker to find. It's none if no top-ups are enough.
+fn Candidate.lower_bound(edit self, from: Size, end: Size) -> Money? {
+  @plan.price + try @shelf.lower_bound(@shortfall(from, end))
+}
+
+fn Candidate.price(edit self, from: Size, end: Size) -> Money {
+  @plan.price + (@shelf.cheapest(@shortfall(from, end)) else panic("it can serve those days")).price
+}
+
+// Of two plans at one price, the one that's listed first is better.
+data Bid is Ordered { price: Money, candidate: Size }
+
+// Until it's exact, the price is only a lower bound.
+data Lowest { kind: Kind, bid: Bid, is_exact: Bool = false }
+
+// The cheapest plan of each kind for each run of days up to `end`. lowest[n] is for n + 1 days.
+type Bids { end: Size, lowest: List<[Lowest?; 4]> }
+
+fn Bids.new(edit candidates: List<Candidate>, end: Size) -> Bids {
+  var lowest = List<[Lowest?; 4]>()
+  for index, edit candidate in candidates {
+    kind = candidate.kind
+    longest = end - candidate.earliest[end]
+    lowest.grow_to(longest, [none; 4])
+
+    // A longer run never costs less, so the last bound will do for as long as it loses.
+    var least: Money = candidate.plan.price
+    for n in 0..longest {
+      edit best = lowest[n][kind.slot()]
+      if best is some(rival) and rival.bid.price <= least { continue }
+      least = candidate.lower_bound(end - 1 - n, end) else panic("it can serve those days")
+      if best is some(rival) and rival.bid.price <= least { continue }
+      best = Lowest { kind, bid: Bid { price: least, candidate: index } }
+    }
+  }
+
+  Bids { end, lowest }
+}
+
+// Makes the bid exact, or else raises it above `limit`. Choosing top-ups is the slow part, and most
+// plans are too dear whichever are chosen.
+fn Lowest.tighten(
+  edit self,
+  edit candidates: List<Candidate>,
+  from: Size,
+  end: Size,
+  limit: Money?,
+) {
+  if @is_exact or not is_within(@bid.price, limit) { return }
+  bound = @bid
+  @bid.price = candidates[bound.candidate].price(from, end)
+  @is_exact = true
+  if @bid == bound { return }
+
+  for index, edit candidate in candidates {
+    if candidate.kind != @kind or index == bound.candidate or from < candidate.earliest[end] {
+      continue
+    }
+
+    least = candidate.lower_bound(from, end) else panic("it can serve those days")
+    var bid = Bid { price: least, candidate: index }
+    is_exact = bid < @bid and is_within(least, limit)
+    if is_exact { bid.price = candidate.price(from, end) }
+    if bid < @bid { self = Lowest { kind: @kind, bid, is_exact } }
+  }
+}
+
+fn is_within(price: Money, limit: Money?) -> Bool { price <= (limit else return true) }

@@ -1,0 +1,116 @@
+// Sequences of plans. What the rest of a trip costs depends only on the cards that she has by then.
+// So it's enough to keep, for each number of days and of cards, the best way to get there.
+part of search
+
+// How many cards she has from each provider, as far as that can matter.
+data Cards { counts: [u8; 2] }
+
+fn Cards.slot(self) -> Size { Int(@counts[0]) + 3 * Int(@counts[1]) }
+
+// `on_sale` has each provider's cheapest card for her phone. Cards are only counted up to `most`.
+type CardShop { on_sale: List<Card?>, most: u8 }
+
+// What it takes to put a plan on a card, and the cards that she has afterward.
+data Fitting { buys_card: Bool, price: Money, cards: Cards }
+
+// Returns none if the plan needs a card that isn't on sale.
+fn CardShop.fit(self, kind: Kind, cards: Cards) -> Fitting? {
+  seller = Int(kind.provider)
+  if cards.counts[seller] > 0 and not kind.needs_new_card {
+    return Fitting { buys_card: false, price: 0, cards }
+  }
+
+  var more = cards
+  more.counts[seller] = min(cards.counts[seller] + 1, @most)
+  Fitting { buys_card: true, price: try @on_sale[seller]?.price, cards: more }
+}
+
+// Whether `way` would be better than `other` even after buying each card that only `other` has.
+fn CardShop.outdoes(self, way: Way, other: Way) -> Bool {
+  var cost = way.cost
+  for seller, card in @on_sale {
+    lacking = Int(other.cards.counts[seller]) - way.cards.counts[seller]
+    if lacking > 0 {
+      cost.price += Money(card?.price else panic("she bought one")) * lacking
+    }
+  }
+
+  cost < other.cost
+}
+
+// Of two ways with one price, the one with fewer plans is better.
+data Cost is Ordered { price: Money, plans: Int }
+
+fn Cost.with_plan(self, price: Money) -> Cost { Cost { price: @price + price, plans: @plans + 1 } }
+
+// The last stint of a way to cover some days. It begins at the day `from`, with `cards_before`.
+data Step { from: Size, cards_before: Cards, candidate: Size, buys_card: Bool }
+
+// Settles a tie in cost, whatever order the steps are tried in.
+fn Step.rank(self) -> (Int, Int, Int) { (@candidate, -@from, @cards_before.slot()) }
+
+data Way { cards: Cards, cost: Cost, last: Step? }
+
+// The best way to cover some days for each number of cards that she ends up with.
+type Ways = [Way?; 9]
+
+// best[n] has the ways to cover the first n days that nothing outdoes.
+type Route { best: List<List<Way>> }
+
+fn Route.new(cards: Cards) -> Route {
+  Route { best: [[Way { cards, cost: Cost { price: 0, plans: 0 }, last: none }]] }
+}
+
+// Tries each run of days that ends one day further than the route has got.
+fn Route.next_ways(
+  self,
+  edit bids: Bids,
+  edit candidates: List<Candidate>,
+  shop: CardShop,
+) -> Ways {
+  var ways: Ways = [none; 9]
+  end = bids.end
+
+  // Where the day before's last stints began is a good guess, which rules out most of the others.
+  guesses = @best[@best.size - 1].filter_map(way => way.last?.from)
+  for from in guesses + List.filled_by(min(@best.size, bids.lowest.size), n => Size(end - 1 - n)) {
+    edit entries = bids.lowest.get(end - 1 - from) else continue
+    for edit entry in entries {
+      edit lowest = entry else continue
+      for before in @best[from] {
+        Fitting { buys_card, price, cards } = shop.fit(lowest.kind, before.cards) else continue
+        edit way = ways[cards.slot()]
+        limit = way.map(rival => rival.cost.price - before.cost.price - price)
+        lowest.tighten(edit candidates, from, end, limit)
+        cost = before.cost.with_plan(price + lowest.bid.price)
+        if way is some(rival) and rival.cost < cost { continue }
+
+        step = Step { from, cards_before: before.cards, candidate: lowest.bid.candidate, buys_card }
+        if way?.cost == cost and way?.last is some(rival) and rival.rank() <= step.rank() {
+          continue
+        }
+
+        way = Way { cards, cost, last: step }
+      }
+    }
+  }
+
+  ways
+}
+
+fn Route.add_day(edit self, ways: Ways, shop: CardShop) {
+  found = ways.filter_map(way => way)
+  @best.push(found.filter(way => not found.any(rival => shop.outdoes(rival, way))))
+}
+
+// The steps of the best way to reach `end` with these cards, in order, each with its own end.
+fn Route.steps_to(self, end: Size, cards: Cards) -> List<(Step, Size)> {
+  var steps = List<(Step, Size)>(), at = end, held = cards
+  loop {
+    way = @best[at].first_where(each => each.cards == held) else panic("a step starts from a way")
+    step = way.last else return steps.reversed()
+    steps.push((step, at))
+    at = step.from
+    held = step.cards_before
+  }
+}
