@@ -14,31 +14,31 @@ type Candidate {
   kind: Kind,
   plan: Plan,
   shelf: Shelf,
-  coverage: List<Coverage?> = [],
+  coverage: List<Coverage?>,
   used: List<Usage> = [Usage { mb: 0, abroad_mb: 0 }],  // used[n] is for the first n days.
   earliest: List<Size> = [0],  // It can serve all of the days from..end if from >= earliest[end].
 }
 
-fn Candidate.new(provider: Provider, plan: Plan, trip: Trip) -> Candidate {
+fn Candidate.new(provider: Provider, plan: Plan, coverage: [Coverage?], trip: Trip) -> Candidate {
   kind = Kind { provider, needs_new_card: plan.needs_new_card }
-  var candidate = Candidate { kind, plan, shelf: Shelf(plan) }
+  var candidate = Candidate { kind, plan, shelf: Shelf(plan), coverage }
   var from: Size = 0, used = Usage { mb: 0, abroad_mb: 0 }
   for at, day in trip.days {
-    coverage = plan.coverage(day.country, trip.phone)
-    if coverage is none { from = at + 1 } else { used.mb += day.mb }
-    if coverage == :abroad { used.abroad_mb += day.mb }
-    candidate.coverage.push(coverage)
+    if coverage[at] is none { from = at + 1 } else { used.mb += day.mb }
+    if coverage[at] == :abroad { used.abroad_mb += day.mb }
     candidate.used.push(used)
 
-    while from <= at and not plan.is_live(trip.bought_on, trip.days[from].date, day.date) {
-      from += 1
-    }
-
+    while from <= at and not candidate.lasts(from, at, trip) { from += 1 }
     while from <= at and candidate.lower_bound(from, at + 1) is none { from += 1 }
     candidate.earliest.push(from)
   }
 
   candidate
+}
+
+// Whether it's in date on the day `at`, if it's activated on the day `from`.
+fn Candidate.lasts(self, from: Size, at: Size, trip: Trip) -> Bool {
+  @plan.is_live(trip.bought_on, trip.days[from].date, trip.days[at].date)
 }
 
 fn Candidate.shortfall(self, from: Size, end: Size) -> Shortfall {
@@ -55,6 +55,18 @@ fn Candidate.lower_bound(edit self, from: Size, end: Size) -> Money? {
 
 fn Candidate.price(edit self, from: Size, end: Size) -> Money {
   @plan.price + (@shelf.cheapest(@shortfall(from, end)) else panic("it can serve those days")).price
+}
+
+// The days that it serves among from..end, by their positions and with their top-ups.
+fn Candidate.schedule(
+  edit self,
+  from: Size,
+  end: Size,
+  trip: Trip,
+) -> (List<Int>, List<PlannedDay>) {
+  positions = List.filled_by(end - from, n => from + n).filter(at => @coverage[at] is not none)
+  bundle = @shelf.cheapest(@shortfall(from, end)) else panic("it can serve those days")
+  (positions, @shelf.schedule(bundle, @plan, positions.map(at => trip.days[at]), trip.phone))
 }
 
 // Of two plans at one price, the one that's listed first is better.

@@ -11,7 +11,7 @@ fn sheet_for(legs: [trip.Leg], a: Plan, b: Plan) -> Text {
     Catalog { ..samples.catalog_of(:a, [a]), name: "Aurora" },
     Catalog { ..samples.catalog_of(:b, [b]), name: "Boreal" },
   ]
-  sheet(search.cheapest(trip_of(legs), catalogs), catalogs)
+  sheet(search.cheapest(trip.Trip { ..trip_of(legs), may_go_back: false }, catalogs), catalogs)
 }
 
 test "the sheet has every purchase, and what to do on each day" {

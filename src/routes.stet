@@ -13,10 +13,11 @@ type CardShop { on_sale: List<Card?>, most: u8 }
 // What it takes to put a plan on a card, and the cards that she has afterward.
 data Fitting { buys_card: Bool, price: Money, cards: Cards }
 
-// Returns none if the plan needs a card that isn't on sale.
-fn CardShop.fit(self, kind: Kind, cards: Cards) -> Fitting? {
+// Returns none if the plan needs a card that isn't on sale. `waiting` is the provider of the plan
+// that waits, whose card is taken.
+fn CardShop.fit(self, kind: Kind, cards: Cards, waiting: Provider? = none) -> Fitting? {
   seller = Int(kind.provider)
-  if cards.counts[seller] > 0 and not kind.needs_new_card {
+  if cards.counts[seller] > Int(waiting == kind.provider) and not kind.needs_new_card {
     return Fitting { buys_card: false, price: 0, cards }
   }
 
@@ -38,13 +39,30 @@ fn CardShop.outdoes(self, way: Way, other: Way) -> Bool {
   cost < other.cost
 }
 
-// Of two ways with one price, the one with fewer plans is better.
-data Cost is Ordered { price: Money, plans: Int }
+// Of two ways with one price, the one with fewer plans is better, and then the one that goes back
+// fewer times.
+data Cost is Ordered { price: Money = 0, plans: Int = 0, returns: Int = 0 }
 
-fn Cost.with_plan(self, price: Money) -> Cost { Cost { price: @price + price, plans: @plans + 1 } }
+fn Cost.with_plan(self, price: Money) -> Cost {
+  Cost { ..self, price: @price + price, plans: @plans + 1 }
+}
 
-// The last stint of a way to cover some days. It begins at the day `from`, with `cards_before`.
-data Step { from: Size, cards_before: Cards, candidate: Size, buys_card: Bool }
+fn Cost.with_side_trip(self, side: Cost) -> Cost {
+  Cost { price: @price + side.price, plans: @plans + side.plans, returns: @returns + 1 }
+}
+
+// The stint that serves the last day of a way. It begins at the day `from`, with `cards_before`.
+data Step {
+  from: Size,
+  cards_before: Cards,
+  candidate: Size,
+  buys_card: Bool,
+  keeper: Size? = none,  // It only has one if it waits.
+  gains: List<Gain> = [],
+}
+
+// She comes back from this gap with more cards than she left with.
+data Gain { gap: Gap, cards: Cards }
 
 // Settles a tie in cost, whatever order the steps are tried in.
 fn Step.rank(self) -> (Int, Int, Int) { (@candidate, -@from, @cards_before.slot()) }
@@ -54,12 +72,15 @@ data Way { cards: Cards, cost: Cost, last: Step? }
 // The best way to cover some days for each number of cards that she ends up with.
 type Ways = [Way?; 9]
 
-// best[n] has the ways to cover the first n days that nothing outdoes.
-type Route { best: List<List<Way>> }
+// best[n] has the ways to cover n days from `start` that nothing outdoes. On a side trip, a plan
+// from the provider `waiting` waits through all of them.
+type Route { start: Size, waiting: Provider?, best: List<List<Way>> }
 
-fn Route.new(cards: Cards) -> Route {
-  Route { best: [[Way { cards, cost: Cost { price: 0, plans: 0 }, last: none }]] }
+fn Route.new(cards: Cards, start: Size = 0, waiting: Provider? = none) -> Route {
+  Route { start, waiting, best: [[Way { cards, cost: Cost {}, last: none }]] }
 }
+
+fn Route.ways_to(self, end: Size) -> [Way] { @best[end - @start] }
 
 // Tries each run of days that ends one day further than the route has got.
 fn Route.next_ways(
@@ -72,13 +93,14 @@ fn Route.next_ways(
   end = bids.end
 
   // Where the day before's last stints began is a good guess, which rules out most of the others.
-  guesses = @best[@best.size - 1].filter_map(way => way.last?.from)
+  guesses = @ways_to(end - 1).filter_map(way => way.last?.from)
   for from in guesses + List.filled_by(min(@best.size, bids.lowest.size), n => Size(end - 1 - n)) {
     edit entries = bids.lowest.get(end - 1 - from) else continue
     for edit entry in entries {
       edit lowest = entry else continue
-      for before in @best[from] {
-        Fitting { buys_card, price, cards } = shop.fit(lowest.kind, before.cards) else continue
+      for before in @ways_to(from) {
+        Fitting { buys_card, price, cards } =
+          shop.fit(lowest.kind, before.cards, @waiting) else continue
         edit way = ways[cards.slot()]
         limit = way.map(rival => rival.cost.price - before.cost.price - price)
         lowest.tighten(edit candidates, from, end, limit)
@@ -107,7 +129,8 @@ fn Route.add_day(edit self, ways: Ways, shop: CardShop) {
 fn Route.steps_to(self, end: Size, cards: Cards) -> List<(Step, Size)> {
   var steps = List<(Step, Size)>(), at = end, held = cards
   loop {
-    way = @best[at].first_where(each => each.cards == held) else panic("a step starts from a way")
+    way = @ways_to(at).first_where(each => each.cards == held)
+      else panic("a step starts from a way")
     step = way.last else return steps.reversed()
     steps.push((step, at))
     at = step.from

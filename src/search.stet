@@ -1,8 +1,8 @@
 // Finds the cheapest sequence of plans, a travel day at a time.
-part candidates, routes
+part candidates, routes, waiting
 
 import ./catalog { Card, Catalog, Coverage, Money, Plan }
-import ./itinerary { Itinerary, Stint }
+import ./itinerary { Itinerary, PlannedDay, Stint }
 import ./top_ups { Shelf, Shortfall }
 import ./trip { Provider, TravelDay, Trip }
 
@@ -27,44 +27,113 @@ pub fn cheapest(trip: Trip, catalogs: [Catalog]) -> Itinerary {
     result.trip == trip and itinerary.is_on_sale(result.stints, catalogs)
   }
 
-  var candidates =
-    catalogs.flat_map(seller => seller.plans.map(plan => Candidate(seller.provider, plan, trip)))
+  var candidates = catalogs.flat_map(seller => seller.plans.map(plan => {
+    coverage = trip.days.map(day => plan.coverage(day.country, trip.phone))
+    Candidate(seller.provider, plan, coverage, trip)
+  }))
+
   on_sale = Provider.all.map(provider => card_from(provider, trip, catalogs))
-  shop = CardShop { on_sale, most: 1 }
+  var best = choose(trip, edit candidates, on_sale, [])
+
+  // Counting more cards could settle a tie another way, so the plain choice stays unless it's
+  // beaten.
+  keepers = if trip.may_go_back { keepers_of(candidates, trip) } else { List<Keeper>() }
+  if not keepers.is_empty() {
+    going_back = choose(trip, edit candidates, on_sale, keepers)
+    if going_back.cost < best.cost { best = going_back }
+  }
+
+  Itinerary.of(trip, catalogs, best.stints) else panic("the search keeps every rule")
+}
+
+type Choice { cost: Cost, stints: List<Stint> }
+
+// Only the plans in `keepers` may wait.
+fn choose(
+  trip: Trip,
+  edit candidates: List<Candidate>,
+  on_sale: [Card?],
+  take keepers: List<Keeper>,
+) -> Choice {
+  // She can only use a second card from one provider while a plan waits, and never a third.
+  shop = CardShop { on_sale, most: if keepers.is_empty() { 1 } else { 2 } }
   var held = Cards { counts: [0; 2] }
   for provider in trip.phone.cards { held.counts[Int(provider)] = 1 }
 
   var route = Route(held)
+  var side_trips = SideTrips { by_first_day: List.filled(trip.days.size, List<SideTrip>()) }
   for at, day in trip.days {
     var bids = Bids(edit candidates, at + 1)
-    ways = route.next_ways(edit bids, edit candidates, shop)
+    var ways = route.next_ways(edit bids, edit candidates, shop)
 
-    // Any way that goes further could stop here, so if none covers this day, there's none.
+    // Any way that goes further could stop here, and one that goes back to a plan could buy it
+    // again. So if none of these covers this day, there's none.
     if ways.all(way => way is none) {
       fail Uncovered { day, has_signal: candidates.any(each => each.coverage[at] is not none) }
     }
 
+    for index, edit keeper in keepers {
+      keeper.reach(at, trip, edit side_trips)
+      if keeper.candidate.coverage[at] is none { continue }
+      keeper.finish(at, trip, edit ways)
+      keeper.activate(index, at, trip, route, shop)
+    }
+
     route.add_day(ways, shop)
+    side_trips.add_day(edit bids, edit candidates, shop)
   }
 
-  best = route.best[trip.days.size].min_by(way => way.cost) else panic("the end was reached")
+  best = route.ways_to(trip.days.size).min_by(way => way.cost) else panic("the end was reached")
   var stints = List<Stint>()
   for (step, end) in route.steps_to(trip.days.size, best.cards) {
-    edit candidate = candidates[step.candidate]
-    provider = candidate.kind.provider
-    bundle =
-      candidate.shelf.cheapest(candidate.shortfall(step.from, end)) else panic("it had a price")
-    stints.push(Stint {
-      provider,
-      plan: candidate.plan,
-      card: if step.buys_card { shop.on_sale[Int(provider)] } else { none },
-      card_number: itinerary.cards_held(stints, provider, trip.phone) + Int(step.buys_card),
-      days: candidate.shelf.schedule(bundle, candidate.plan, trip.days[step.from..end], trip.phone),
-      positions: List.filled_by(end - step.from, at => step.from + at),
-    })
+    if step.keeper is some(index) {
+      stints.push(next_stint(stints, edit keepers[index].candidate, step, end, trip, shop))
+      for (side, side_end) in keepers[index].side_steps(step, end, side_trips, shop) {
+        stints.push(next_stint(stints, edit candidates[side.candidate], side, side_end, trip, shop))
+      }
+    } else {
+      stints.push(next_stint(stints, edit candidates[step.candidate], step, end, trip, shop))
+    }
   }
 
-  Itinerary.of(trip, catalogs, stints) else panic("the search keeps every rule")
+  Choice { cost: best.cost, stints }
+}
+
+fn next_stint(
+  earlier: [Stint],
+  edit candidate: Candidate,
+  step: Step,
+  end: Size,
+  trip: Trip,
+  shop: CardShop,
+) -> Stint {
+  provider = candidate.kind.provider
+  held = itinerary.cards_held(earlier, provider, trip.phone)
+  (positions, days) = candidate.schedule(step.from, end, trip)
+  Stint {
+    provider,
+    plan: candidate.plan,
+    card: if step.buys_card { shop.on_sale[Int(provider)] } else { none },
+    card_number: if step.buys_card {
+      held + 1
+    } else {
+      free_card(earlier, provider, held, step.from)
+    },
+    days,
+    positions,
+  }
+}
+
+// Of the provider's cards on which no plan waits on the day `at`, the one that's in use, or else
+// the one with the highest number.
+fn free_card(earlier: [Stint], provider: Provider, held: Int, at: Size) -> Int {
+  in_use = earlier.first_where(stint => stint.provider == provider and stint.positions.has(at - 1))
+  waiting = earlier.first_where(
+    stint => stint.provider == provider and stint.positions.any(later => later > at)
+  )
+  taken = waiting?.card_number
+  if in_use?.card_number is some(number) and number != taken { return number }
+  if held == taken { held - 1 } else { held }
 }
 
 fn card_from(provider: Provider, trip: Trip, catalogs: [Catalog]) -> Card? {
