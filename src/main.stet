@@ -1,4 +1,4 @@
-// dataplans --band BAND... --takes KIND... [--has-card PROVIDER]... LEG...
+// dataplans --band BAND... --takes KIND... [--has-card PROVIDER]... [--no-going-back] LEG...
 //
 // PROVIDER_A_URL and PROVIDER_B_URL say where the two providers are.
 import cli
@@ -20,6 +20,7 @@ data Options {
   takes: List<CardKind>,  // a kind of card that the phone takes
   cards: List<Provider>,  // a provider whose card the phone already has
   today: Date?,           // the day of the sale, if it isn't this machine's date
+  no_going_back: Bool,    // never leave a plan waiting, for a traveler who won't keep cards
 }
   where legs.size > 0, "give at least one LEG",
     bands.size > 0, "give at least one --band",
@@ -43,11 +44,13 @@ fn trip_of(options: Options) -> Trip {
       and result.phone.cards == options.cards
   }
 
+  claim if succeeds { result.may_go_back != options.no_going_back }
   claim if succeeds and options.today is some(today) { result.bought_on == today }
 
   bought_on = options.today else zone.local(system.time_zone()).to_local(Clock.now()).date
   phone = Phone { bands: options.bands, takes: options.takes, cards: options.cards }
-  Trip { bought_on, phone, days: trip.travel_days(options.legs, bought_on) }
+  days = trip.travel_days(options.legs, bought_on)
+  Trip { bought_on, phone, days, may_go_back: not options.no_going_back }
 }
 
 fn main() -> u8 {

@@ -327,6 +327,190 @@ test "provider a alone isn't enough" {
   })
 }
 
+// ## Going back to a plan
+
+// Legs of 1 GB a day in March, as in "FR 1-3, CH 4-5".
+fn march_legs(stays: Str) -> Text {
+  legs = stays.split_text(", ").map(stay => {
+    [country, first, last] =
+      stay.replace("-", " ").words().map(word => word.pad_start(2, '0')) else panic("that's a stay")
+    "{country}:2027-03-{first}:2027-03-{last}:1GB"
+  })
+
+  legs.join(" ")
+}
+
+const side_trip = "FR 1-3, CH 4-5, FR 6-8"
+
+fn alps() -> Plan {
+  Plan {
+    ..samples.plan("ch", 6),
+    name: "Alps",
+    data_mb: 3000,
+    abroad_mb: 0,
+    home: Frozen.of([samples.network("CH")]),
+    abroad: Frozen.of([]),
+  }
+}
+
+fn france_and_alps() -> List<Catalog> {
+  extra = TopUp {
+    ..samples.top_up(1000, 3, works_abroad: false, base: "fr"),
+    id: "x",
+    name: "Extra",
+  }
+
+  france = Plan {
+    ..samples.plan("fr", 20),
+    name: "France",
+    days: 14,
+    data_mb: 10_000,
+    abroad_mb: 0,
+    abroad: Frozen.of([]),
+    top_ups: [extra],
+  }
+
+  [
+    Catalog {
+      ..samples.catalog_of(:a, [france]),
+      name: "Aurora",
+      cards: [Card { id: "e", kind: :esim, price: 2 }],
+    },
+    Catalog {
+      ..samples.catalog_of(:b, [alps()]),
+      name: "Boreal",
+      cards: [Card { id: "e", kind: :esim, price: 1 }],
+    },
+  ]
+}
+
+fn sell(catalogs: [Catalog], stays: Str, options: Str = "") -> CommandResult {
+  var rng = random.new(0)
+  publish(edit rng, catalogs)
+  run_command("--today 2027-03-01 -b B3 --takes esim {options} {march_legs(stays)}")
+}
+
+// The items on the bill, in order.
+fn bought(run: CommandResult) -> Text {
+  rows = run.stdout.lines().filter(line => line.starts_with("Aurora") or line.starts_with("Boreal"))
+  rows.map(row => Text(row.words().list()[2])).join(" ")
+}
+
+// The steps on the row for this day in March.
+fn steps_on(run: CommandResult, day: Int) -> Text {
+  diary = run.stdout.cut_text("Day by day\n\n").1 else return run.stderr
+  entries =
+    traveler.read_diary(diary).filter(entry => entry.day.starts_with("{samples.march(day)}"))
+  entries.flat_map(entry => entry.steps).join(" ")
+}
+
+test "--no-going-back may come anywhere, and the trip is checked as usual" {
+  match each(1..=4) {
+    1 => expect_verdict("--no-going-back {march_legs(side_trip)}", "PROVIDER_A_URL")
+    2 => expect_verdict("--has-card a {march_legs(side_trip)} --no-going-back", "PROVIDER_A_URL")
+    3 => expect_verdict("--no-going-back", "LEG")
+    else => expect_verdict("--no-going-back {march_legs("FR 1-3, FR 3-5")}", "twice")
+  }
+}
+
+test "she goes back to a plan after a side trip, unless she won't keep cards" {
+  at_counter(() => {
+    run = sell(france_and_alps(), side_trip)
+    expect (total(run), bought(run)) == ("29.00", "eSIM France eSIM Alps")
+    expect run.stdout.cut_text("Day by day\n\n").1 == """
+      Date        In    MB  Plan         To do
+      2027-03-01  FR  1000  France [fr]  Install a new Aurora eSIM.
+                                         Activate the plan. Its last day is 2027-03-14.
+      2027-03-02  FR  1000  France [fr]
+      2027-03-03  FR  1000  France [fr]
+      2027-03-04  CH  1000  Alps [ch]    Keep your Aurora card. You go back to it on 2027-03-06.
+                                         Install a new Boreal eSIM.
+                                         Activate the plan. Its last day is 2027-03-10.
+      2027-03-05  CH  1000  Alps [ch]
+      2027-03-06  FR  1000  France [fr]  Switch to your Aurora card.
+                                         Go back to the plan. It has 7000 MB left, and its last day is 2027-03-14.
+      2027-03-07  FR  1000  France [fr]
+      2027-03-08  FR  1000  France [fr]
+
+      """
+
+    plain = sell(france_and_alps(), side_trip, "--no-going-back")
+    expect (total(plain), bought(plain)) == ("49.00", "eSIM France eSIM Alps France")
+    expect not plain.stdout.contains("back")
+  })
+}
+
+test "a plan's data goes on from what she left, and its days count while it waits" {
+  at_counter(() => {
+    run = sell(france_and_alps(), "FR 1-6, CH 7-8, FR 9-14")
+    expect total(run) == "35.00"
+    expect steps_on(run, 9).contains("Go back to the plan. It has 4000 MB left")
+    for day in [13, 14] { expect steps_on(run, day) == "Top up with 1 x Extra [x]." }
+
+    longer = sell(france_and_alps(), "FR 1-6, CH 7-8, FR 9-15")
+    expect (total(longer), bought(longer)) == ("49.00", "eSIM France eSIM Alps France")
+    expect not longer.stdout.contains("back")
+  })
+}
+
+test "a plan from the provider of one that waits needs another card" {
+  at_counter(() => {
+    var catalogs = france_and_alps()
+    catalogs[0].plans.push(alps())
+    catalogs[1].plans = []
+    run = sell(catalogs, side_trip)
+    expect (total(run), bought(run)) == ("30.00", "eSIM France eSIM Alps")
+    expect steps_on(run, 1).starts_with("Install a new Aurora eSIM as card 1.")
+    expect steps_on(run, 4).starts_with(
+      "Keep your Aurora card 1. You go back to it on 2027-03-06. Install a new Aurora eSIM as card 2."
+    )
+    expect steps_on(run, 6).starts_with("Switch to your Aurora card 1.")
+
+    with_card = sell(catalogs, side_trip, each("--has-card a", "--has-card a --has-card a"))
+    expect total(with_card) == "28.00"
+    expect steps_on(with_card, 1).starts_with("Switch to your Aurora card 1.")
+
+    catalogs[0].cards[0].price = 25
+    dear = sell(catalogs, side_trip)
+    expect (total(dear), bought(dear)) == ("71.00", "eSIM France Alps France")
+    expect steps_on(dear, 1).starts_with("Install a new Aurora eSIM.")
+    expect not dear.stdout.contains("back")
+  })
+}
+
+test "a plan that waits where it would work abroad is never used abroad" {
+  at_counter(() => {
+    var catalogs = france_and_alps()
+    catalogs[0].plans[0].abroad = alps().home
+    catalogs[0].plans[0].abroad_mb = 1000
+    run = sell(catalogs, side_trip)
+    expect total(run) == "29.00" and not run.stdout.contains("(abroad)")
+
+    twice = sell(catalogs, "FR 1-2, CH 3-3, FR 4-5, CH 6-6, FR 7-8")
+    expect (total(twice), bought(twice)) == ("35.00", "eSIM France eSIM Alps Alps")
+    for day in [4, 7] {
+      expect steps_on(twice, day - 1)
+        .starts_with("Keep your Aurora card. You go back to it on 2027-03-0{day}.")
+      expect steps_on(twice, day).contains("Go back to the plan.")
+    }
+
+    catalogs[0].plans[0].abroad_mb = 2000
+    roaming = sell(catalogs, side_trip)
+    expect (total(roaming), bought(roaming)) == ("22.00", "eSIM France")
+  })
+}
+
+test "a new price for a card can make going back too dear" {
+  at_counter(() => {
+    var rng = random.new(0), catalogs = france_and_alps()
+    catalogs[0].plans.push(alps())
+    catalogs[1].plans = []
+    publish(edit rng, catalogs)
+    Peers.prices["a card e"] = [25]
+    expect total(run_command("-b B3 --takes esim {march_legs(side_trip)}")) == "71.00"
+  })
+}
+
 // ## Reconfirming
 
 test "everything on the bill is reconfirmed, and nothing else" {

@@ -71,9 +71,9 @@ fn cells(line: Str) -> List<Text> {
   line.split_text("  ").filter(cell => not cell.is_blank()).map(cell => Text(cell.trim()))
 }
 
-data Entry { day: Text, plan: Text, steps: List<Text> }
+pub data Entry { day: Text, plan: Text, steps: List<Text> }
 
-fn read_diary(diary: Str) -> List<Entry> {
+pub fn read_diary(diary: Str) -> List<Entry> {
   var entries = List<Entry>()
   for line in diary.lines()[1..] {
     row = cells(line)
