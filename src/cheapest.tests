@@ -177,3 +177,44 @@ test "no sequence is cheaper, and one is found whenever there is one" {
   // The worlds have to be varied enough to show something.
   expect refused > 500 and mixed > 500 and topped_up > 500
 }
+
+test "where going back often pays, nothing within the limits on waiting is better" {
+  set_time_limit(120s)
+  var went_back = 0, twice = 0, two_kept = 0, kept_and_roamed = 0, only_fewer_plans = 0
+  for seed in 0..8000 {
+    var rng = random.new(u64(seed))
+    journey = worlds.any_trip(edit rng, max_days: 10)
+    catalogs = worlds.local_catalogs(edit rng)
+    expected = best(journey, catalogs, journey.days.size)
+    plain = search.cheapest(
+      Trip { ..journey, may_go_back: false },
+      catalogs,
+    ) catch search.Uncovered(gap) {
+      expect (seed, expected, gap.day) == (seed, none, first_uncovered(journey, catalogs))
+      expect search.cheapest(journey, catalogs) fails search.Uncovered { .. }
+      continue
+    }
+
+    found = search.cheapest(journey, catalogs)
+    expect (seed, some(score_of(found))) == (seed, expected)
+    expect found.total() <= plain.total()
+    kept = found.stints.filter(stint => returns_to(stint) > 0)
+    if kept.is_empty() {
+      expect (seed, found.stints) == (seed, plain.stints)
+      continue
+    }
+
+    went_back += 1
+    if kept.any(stint => returns_to(stint) > 1) { twice += 1 }
+    if kept.size > 1 { two_kept += 1 }
+    if kept.any(stint => stint.days.any(day => not works(stint.plan.home, journey, day.travel))) {
+      kept_and_roamed += 1
+    }
+
+    if found.total() == plain.total() { only_fewer_plans += 1 }
+  }
+
+  // The worlds have to be varied enough to show something.
+  expect went_back > 1000 and twice > 200 and two_kept > 100 and kept_and_roamed > 200
+  expect only_fewer_plans > 50
+}

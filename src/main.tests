@@ -904,7 +904,7 @@ fn arguments(journey: Trip) -> Text {
     + journey.phone.takes.map(kind => "--takes {kind.name}")
     + journey.phone.cards.map(seller => "--has-card {seller.name}")
     + journey.days.map(day => "{day.country}:{day.date}:{day.date}:{day.mb}MB")
-  words.join(" ")
+  "{words.join(" ")}{if journey.may_go_back { "" } else { " --no-going-back" }}"
 }
 
 // Has the fake providers list these catalogs, and reconfirm every price in them.
@@ -952,6 +952,25 @@ test "nothing that a provider lists is lost on the way to the sheet" {
 
     // The worlds have to be varied enough to show something.
     expect sold > 500 and never_at_home > 100
+  })
+}
+
+test "the whole command goes back where that's cheapest, unless it's told not to" {
+  may_go_back = each(false, true)
+  at_counter(() => {
+    var went_back = 0
+    for seed in 0..300 {
+      var rng = random.new(u64(seed))
+      journey = Trip { ..worlds.any_trip(edit rng, max_days: 8), may_go_back }
+      listed = worlds.local_catalogs(edit rng)
+      publish(edit rng, listed)
+      reprice(edit rng)
+      run = run_command(arguments(journey))
+      expect_cheapest(run, journey, listed.map(seller => as_known(seller, Peers.quoted)), seed)
+      if run.stdout.contains("Go back") { went_back += 1 }
+    }
+
+    expect if may_go_back { went_back > 30 } else { went_back == 0 }
   })
 }
 

@@ -279,3 +279,45 @@ test "the traveler notices a slip in going back" {
     "its last day is 2027-03-09",
   ) fails :wrong_last_day
 }
+
+test "a plan stays on the card in use if that's free, and otherwise takes the highest free one" {
+  french = Plan { ..plan("france", 10), abroad: Frozen.of([]) }
+  swiss = Plan { ..french, id: "swiss", days: 1, home: Frozen.of([network("CH")]) }
+  italian = Plan { ..swiss, id: "italy", home: Frozen.of([network("IT")]) }
+  catalogs = [samples.catalog_of(:a, [french, swiss]), samples.catalog_of(:b, [italian])]
+  text =
+    sheet(search.cheapest(samples.tour("FR CH FR CH CH CH CH CH IT FR CH FR"), catalogs), catalogs)
+  switches = traveler.read_diary(text.cut_text("Day by day\n\n").1 else "").map(entry => {
+    Text(
+      entry.steps.filter_map(step => step.strip_prefix("Switch to your a card ")).first() else "-"
+    )
+  })
+
+  expect switches.join(" ") == "- - 1. - - - - - - 2. 1. 2."
+}
+
+test "a traveler who goes back finds the plan on its card, with the days and data that she's told" {
+  set_time_limit(120s)
+  var went_back = 0, to_a_later_card = 0, then_topped_up = 0
+  for seed in 0..5000 {
+    var rng = random.new(u64(seed))
+    journey = worlds.any_trip(edit rng, max_days: 14, max_mb: if seed % 2 == 0 { 4 } else { 8 })
+    catalogs = worlds.local_catalogs(edit rng)
+    chosen = search.cheapest(journey, catalogs) catch search.Uncovered(_) { continue }
+    text = sheet(chosen, catalogs)
+    paid = traveler.follow(text, journey, catalogs) catch mishap {
+      panic("with seed {seed}, {mishap} on this sheet:\n{text}")
+    }
+
+    expect (seed, paid) == (seed, chosen.total())
+    after = text.cut_text("Go back to the plan.").1 else continue
+    went_back += 1
+    if text.contains("card 2. You go back") { to_a_later_card += 1 }
+    if after.lines().get(1) is some(line) and line.trim().starts_with("Top up") {
+      then_topped_up += 1
+    }
+  }
+
+  // The worlds have to be varied enough to show something.
+  expect went_back > 1000 and to_a_later_card > 200 and then_topped_up > 50
+}

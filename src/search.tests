@@ -58,6 +58,19 @@ test "a tie goes to fewer plans" {
   expect choice(trip_of([stay("FR", 1, 2, 1)]), plans) == "15.00: week+ 2"
 }
 
+// The French plan has data for two days, so keeping the first one saves nothing.
+test "and then to going back fewer times" {
+  french = Plan { ..plan("france", 3), data_mb: 200, abroad: Frozen.of([]) }
+  short = Plan { ..italian(3), days: 2 }
+  var trip = samples.tour("FR IT FR FR")
+  trip.phone.cards = [:a, :b]
+  expect choice(trip, [french], [short]) == "9.00: france 1, italy 1, france 2"
+
+  trip.days = samples.tour("FR IT FR FR IT FR IT FR").days
+  found = cheapest(trip, [catalog_of(:a, [french]), catalog_of(:b, [short])])
+  expect "{found.stints.map(stint => stint.positions)}" == "[[0], [1], [2, 3], [4], [5, 7], [6]]"
+}
+
 test "the first day that can't be covered is named" {
   trip = trip_of([stay("FR", 1, 2, 1), stay("JP", 3, 4, 1)])
   expect choice(trip, [plan("week", 10)]) fails Uncovered {

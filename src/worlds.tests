@@ -80,6 +80,21 @@ pub fn any_catalogs(edit rng: Rng) -> List<Catalog> {
   Provider.all.map(provider => any_catalog(edit rng, provider))
 }
 
+// Here each plan has one country at home and tends to outlast a stay, so going back often pays.
+pub fn local_catalogs(edit rng: Rng) -> List<Catalog> {
+  var catalogs = any_catalogs(edit rng), turn = rng.below(3)
+  for edit seller in catalogs {
+    for edit plan in seller.plans {
+      turn += 1
+      plan.home = Frozen.of([samples.network(countries[turn % 3])])
+      plan.days += rng.below(8)
+      plan.data_mb += rng.below(8)
+    }
+  }
+
+  catalogs
+}
+
 // Each price in the catalog, by a name such as "a top_up 2".
 pub fn prices(seller: Catalog) -> Map<Text, Money> {
   var by_item = Map<Text, Money>()
