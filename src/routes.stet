@@ -82,6 +82,11 @@ fn Route.new(cards: Cards, start: Size = 0, waiting: Provider? = none) -> Route 
 
 fn Route.ways_to(self, end: Size) -> [Way] { @best[end - @start] }
 
+// The best way to cover all of its days so far.
+fn Route.best_way(self) -> Way {
+  @best[@best.size - 1].min_by(way => way.cost) else panic("its last day was covered")
+}
+
 // Tries each run of days that ends one day further than the route has got.
 fn Route.next_ways(
   self,

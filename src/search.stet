@@ -27,65 +27,56 @@ pub fn cheapest(trip: Trip, catalogs: [Catalog]) -> Itinerary {
     result.trip == trip and itinerary.is_on_sale(result.stints, catalogs)
   }
 
+  Itinerary.of(trip, catalogs, propose(trip, catalogs)) else panic("the search keeps every rule")
+}
+
+fn propose(trip: Trip, catalogs: [Catalog]) -> List<Stint> {
   var candidates = catalogs.flat_map(seller => seller.plans.map(plan => {
     coverage = trip.days.map(day => plan.coverage(day.country, trip.phone))
     Candidate(seller.provider, plan, coverage, trip)
   }))
 
-  on_sale = Provider.all.map(provider => card_from(provider, trip, catalogs))
-  var best = choose(trip, edit candidates, on_sale, [])
+  var keepers = if trip.may_go_back { keepers_of(candidates, trip) } else { List<Keeper>() }
+  var side_trips = SideTrips { by_first_day: List.filled(trip.days.size, List<SideTrip>()) }
 
-  // Counting more cards could settle a tie another way, so the plain choice stays unless it's
-  // beaten.
-  keepers = if trip.may_go_back { keepers_of(candidates, trip) } else { List<Keeper>() }
-  if not keepers.is_empty() {
-    going_back = choose(trip, edit candidates, on_sale, keepers)
-    if going_back.cost < best.cost { best = going_back }
-  }
-
-  Itinerary.of(trip, catalogs, best.stints) else panic("the search keeps every rule")
-}
-
-type Choice { cost: Cost, stints: List<Stint> }
-
-// Only the plans in `keepers` may wait.
-fn choose(
-  trip: Trip,
-  edit candidates: List<Candidate>,
-  on_sale: [Card?],
-  take keepers: List<Keeper>,
-) -> Choice {
   // She can only use a second card from one provider while a plan waits, and never a third.
-  shop = CardShop { on_sale, most: if keepers.is_empty() { 1 } else { 2 } }
+  on_sale = Provider.all.map(provider => card_from(provider, trip, catalogs))
+  plain_shop = CardShop { on_sale, most: 1 }
+  shop = CardShop { on_sale, most: 2 }
   var held = Cards { counts: [0; 2] }
   for provider in trip.phone.cards { held.counts[Int(provider)] = 1 }
 
-  var route = Route(held)
-  var side_trips = SideTrips { by_first_day: List.filled(trip.days.size, List<SideTrip>()) }
+  // No plan waits on the plain route. The other is only followed if some plan could.
+  var plain = Route(held), going_back = Route(held)
   for at, day in trip.days {
     var bids = Bids(edit candidates, at + 1)
-    var ways = route.next_ways(edit bids, edit candidates, shop)
+    plain.add_day(plain.next_ways(edit bids, edit candidates, plain_shop), plain_shop)
 
     // Any way that goes further could stop here, and one that goes back to a plan could buy it
-    // again. So if none of these covers this day, there's none.
-    if ways.all(way => way is none) {
+    // again. So if no plain way covers this day, there's none.
+    if plain.ways_to(at + 1).is_empty() {
       fail Uncovered { day, has_signal: candidates.any(each => each.coverage[at] is not none) }
     }
 
+    if keepers.is_empty() { continue }
+    var ways = going_back.next_ways(edit bids, edit candidates, shop)
     for index, edit keeper in keepers {
       keeper.reach(at, trip, edit side_trips)
       if keeper.candidate.coverage[at] is none { continue }
       keeper.finish(at, trip, edit ways)
-      keeper.activate(index, at, trip, route, shop)
+      keeper.activate(index, at, trip, going_back, shop)
     }
 
-    route.add_day(ways, shop)
+    going_back.add_day(ways, shop)
     side_trips.add_day(edit bids, edit candidates, shop)
   }
 
-  best = route.ways_to(trip.days.size).min_by(way => way.cost) else panic("the end was reached")
+  // Counting more cards could settle a tie another way, so the plain route stays unless it's
+  // beaten.
+  is_beaten = not keepers.is_empty() and going_back.best_way().cost < plain.best_way().cost
+  route = if is_beaten { going_back } else { plain }
   var stints = List<Stint>()
-  for (step, end) in route.steps_to(trip.days.size, best.cards) {
+  for (step, end) in route.steps_to(trip.days.size, route.best_way().cards) {
     if step.keeper is some(index) {
       stints.push(next_stint(stints, edit keepers[index].candidate, step, end, trip, shop))
       for (side, side_end) in keepers[index].side_steps(step, end, side_trips, shop) {
@@ -96,7 +87,7 @@ fn choose(
     }
   }
 
-  Choice { cost: best.cost, stints }
+  stints
 }
 
 fn next_stint(
