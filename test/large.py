@@ -1,16 +1,17 @@
 #!/usr/bin/env python3
 # Runs the built program on the longest trip, through 40 countries, with 1,000 plans and their top-ups.
+# She visits each country once, and then again and again, up to a crossing on every day.
 import datetime
 import os
 import pathlib
 import random
 import subprocess
 import sys
-import time
 
 sys.path.insert(0, str(pathlib.Path(__file__).resolve().parent.parent / "demo"))
 import providers
 
+TIME_LIMIT = 15  # In seconds of the processor's time. The slowest takes about 3.
 rng = random.Random(1)
 countries = [first + second for first in "ABCDEFGH" for second in "ABCDE"]
 documents = {}
@@ -39,13 +40,39 @@ for name in ["aurora", "boreal"]:
 
 port = int(os.environ["PORT"])
 providers.serve(port, documents, {})
-dates = [datetime.date(2027, 3, 1) + datetime.timedelta(days=730 * n // 40) for n in range(41)]
-legs = [f"{country}:{dates[n]}:{dates[n + 1]}:{rng.randrange(200, 3000)}MB" for n, country in enumerate(countries)]
 urls = {"PROVIDER_A_URL": f"http://127.0.0.1:{port}/aurora", "PROVIDER_B_URL": f"http://127.0.0.1:{port}/boreal"}
 
-started = time.monotonic()
-run = subprocess.run([os.environ["PROGRAM"], "--today", "2027-03-01", "-b", "B3", "--takes", "sim", *legs],
-                     env={**os.environ, **urls}, capture_output=True, text=True, timeout=120)
-print(f"the longest trip took {time.monotonic() - started:.1f} s")
-assert (run.returncode, run.stderr) == (0, ""), run.stderr
-assert sum(line.startswith("202") for line in run.stdout.splitlines()) == 731 + 39, run.stdout
+
+def ask(legs, *options):
+    """Returns the total, and how often she goes back."""
+    started = os.times().children_user
+    run = subprocess.run([os.environ["PROGRAM"], "--today", "2027-03-01", "-b", "B3", "--takes", "sim", *options, *legs],
+                         env={**os.environ, **urls}, capture_output=True, text=True, timeout=120)
+    seconds = os.times().children_user - started
+    print(f"{len(legs)} legs took {seconds:.1f} s", *options)
+    assert (run.returncode, run.stderr) == (0, ""), run.stderr
+    assert seconds <= TIME_LIMIT
+    lines = run.stdout.splitlines()
+    assert sum(line.startswith("202") for line in lines) == 731 + len(legs) - 1, run.stdout
+    total = next(float(line.split()[1]) for line in lines if line.startswith("Total"))
+    return total, run.stdout.count("Go back to the plan.")
+
+
+def times_back(leg_count, country_count):
+    dates = [datetime.date(2027, 3, 1) + datetime.timedelta(days=730 * n // leg_count) for n in range(leg_count + 1)]
+    legs = [f"{countries[n % country_count]}:{dates[n]}:{dates[n + 1]}:{rng.randrange(200, 3000)}MB"
+            for n in range(leg_count)]
+    total, returns = ask(legs)
+    plain_total, plain_returns = ask(legs, "--no-going-back")
+    assert total <= plain_total and plain_returns == 0, (total, plain_total, plain_returns)
+    return returns
+
+
+SHAPES = [(40, 40), (104, 4), (730, 40)]
+for shape in SHAPES:
+    times_back(*shape)
+
+# Plans that work everywhere are seldom worth leaving, so now each provider lacks some countries.
+documents["/aurora/world"] = providers.zone("bands", *countries[0::2])
+documents["/boreal/world"] = providers.zone("bands", *countries[1::2])
+assert sum(times_back(*shape) for shape in SHAPES) > 100
