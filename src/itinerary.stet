@@ -194,6 +194,61 @@ pub spec fn is_on_sale(stints: [Stint], catalogs: [Catalog]) -> Bool {
   }
 }
 
+// ## What the rules spare her
+
+// While a plan waits, no other plan is used on its card.
+pub proof fn no_plan_is_wiped(chosen: Itinerary, kept_at: Size, other_at: Size, position: Int) {
+  require kept_at < chosen.stints.size, other_at < chosen.stints.size
+  require is_waiting(chosen.stints[kept_at], position)
+  require chosen.stints[other_at].positions.has(position)
+  claim chosen.stints[kept_at].provider != chosen.stints[other_at].provider
+    or chosen.stints[kept_at].card_number != chosen.stints[other_at].card_number
+
+  overlap(chosen, min(kept_at, other_at), max(kept_at, other_at), position)
+}
+
+// She never has two cards to keep at once.
+pub proof fn only_one_waits(chosen: Itinerary, one: Size, other: Size, position: Int) {
+  require one < other < chosen.stints.size
+  claim not (is_waiting(chosen.stints[one], position)
+    and is_waiting(chosen.stints[other], position))
+
+  if is_waiting(chosen.stints[one], position) and is_waiting(chosen.stints[other], position) {
+    overlap(chosen, one, other, position)
+  }
+}
+
+spec fn spans(stint: Stint, position: Int) -> Bool {
+  (any first in stint.positions { first <= position })
+    and any last in stint.positions { position <= last }
+}
+
+// If two plans are under way on one day, the later was activated while the earlier waited.
+proof fn overlap(chosen: Itinerary, one: Size, other: Size, position: Int) {
+  require one < other < chosen.stints.size
+  require spans(chosen.stints[one], position), spans(chosen.stints[other], position)
+  claim chosen.stints[one].provider != chosen.stints[other].provider
+    or chosen.stints[one].card_number != chosen.stints[other].card_number
+  claim not is_waiting(chosen.stints[other], position)
+
+  earlier = chosen.stints[one]
+  later = chosen.stints[other]
+  prove is_on_trip(later, chosen.trip)
+  prove chosen.stints[..other][one] == earlier
+  prove may_follow(later, earlier, chosen.trip)
+  start = later.positions[0]
+  prove 0 <= start <= position < chosen.trip.days.size
+  prove chosen.stints.count(stint => stint.positions.has(start)) == 1
+  served_once(chosen.stints, one, other, start)
+  prove is_waiting(earlier, start)
+}
+
+proof fn served_once(stints: [Stint], one: Size, other: Size, position: Int) {
+  require one < other < stints.size, stints[other].positions.has(position)
+  require stints.count(stint => stint.positions.has(position)) == 1
+  claim not stints[one].positions.has(position)
+}
+
 // ## The checks
 
 fn Stint.is_from(self, seller: Catalog) -> Bool {
