@@ -41,7 +41,7 @@ It prints this, with the first line on standard error:
     2027-03-07  CH  500  Alps 2 GB [alps]
     2027-03-08  CH  500  Alps 2 GB [alps]
 
-Each leg is `COUNTRY:FIRST:LAST:DAILY`. Give `-b` for each of the phone's radio bands, and `--takes` for each kind of card that it takes. If it already has a provider's card, add `--has-card a` or `--has-card b`. Without `--today`, the sale is on the machine's date. A leg can't end more than 730 days after the day of the sale.
+Each leg is `COUNTRY:FIRST:LAST:DAILY`. Give `-b` for each of the phone's radio bands, and `--takes` for each kind of card that it takes. If it already has a provider's card, add `--has-card a` or `--has-card b`. If she won't keep cards, add `--no-going-back`. Without `--today`, the sale is on the machine's date. A leg can't end more than 730 days after the day of the sale.
 
 | Exit code | Meaning |
 |-|-|
@@ -50,6 +50,27 @@ Each leg is `COUNTRY:FIRST:LAST:DAILY`. Give `-b` for each of the phone's radio 
 | 2 | The command line or a setting is wrong. |
 | 3 | A catalog couldn't be read or compared, or the prices couldn't be reconfirmed. |
 | 4 | The sheet couldn't be written. |
+
+## Going back to a plan
+
+She may leave a plan waiting, use others meanwhile, and go back to it, as often as she likes and at no cost. The choice is the cheapest within these limits, cards included. Each purchase of a plan counts separately.
+
+- Its days keep counting while it waits. Its data, its limit abroad and its top-ups go on from what she left.
+- It never waits through a travel day on which it would be at home.
+- It may wait where it has no network for her phone. It may also wait where it would work abroad, but only if she never uses that purchase abroad.
+- Only one plan waits at a time. A plan that she activates meanwhile is finished once she goes back.
+- It stays on the card that it was activated on, so another plan from that provider needs another card: a free one that she has, or else a new one.
+
+The sheet says which card to keep, and numbers a provider's cards if she ends up with several:
+
+    2027-03-04  CH  1000  Alps [ch]    Keep your Aurora card 1. You go back to it on 2027-03-06.
+                                       Install a new Aurora eSIM as card 2.
+                                       Activate the plan. Its last day is 2027-03-10.
+    2027-03-05  CH  1000  Alps [ch]
+    2027-03-06  FR  1000  France [fr]  Switch to your Aurora card 1.
+                                       Go back to the plan. It has 7000 MB left, and its last day is 2027-03-14.
+
+With `--no-going-back`, no plan waits.
 
 ## The providers' API
 
@@ -69,7 +90,7 @@ A provider's URL and its links may have a query, such as a key. The calls carry 
 
 - A plan lasts `days` calendar days. `starts` says whether the first is the day of its `purchase` or of its `activation`.
 - Its data can all be used in `zone`, and up to `max_mb` of it in the zone that's `abroad`.
-- A plan that `needs_new_card` takes a card of its own. Any other goes on a card that she has from that provider, and one is bought if she has none.
+- A plan that `needs_new_card` takes a card of its own. Any other goes on a free card that she has from that provider, and one is bought if she has none.
 - A top-up adds to its base plan's data, and expires with that plan. If it `works_abroad`, it also raises the limit abroad by as much. It can be bought any number of times.
 - An id stands for fixed terms: only its price changes. A card or a top-up may be listed more than once, but never on other terms. `edition` is text that changes whenever the list of plans does.
 
@@ -77,10 +98,11 @@ A provider's URL and its links may have a query, such as a key. The calls carry 
 
 **Checked on every run, by a check that's proved** to accept exactly the itineraries that keep these rules (src/itinerary.stet):
 - Each travel day has one plan, which has a network in that country on one of the phone's bands.
-- By the end of each day she has used no more data than she has activated on that plan, in all and abroad.
-- No plan or top-up is used after the plan's last day.
+- By the end of each day she has used no more data than she has activated on that purchase of a plan, in all and abroad. That counts its days both before and after any wait.
+- No plan or top-up is used after the plan's last day, however long it has waited.
 - Each top-up is on a plan that lists it, and that it names as a base plan.
 - Each plan has a new card that the phone takes, or may go on a card that she has by then.
+- A plan only waits where the limits above let it, and never with `--no-going-back`. One that's activated meanwhile is on another card, and doesn't wait.
 - Each plan, with its top-ups, and each card is in its own provider's catalog, on those terms and at that price.
 
 If the search ever broke one of these, the command would stop with no sheet.
@@ -89,20 +111,21 @@ If the search ever broke one of these, the command would stop with no sheet.
 
 | What's proved | Where the proof stops |
 |-|-|
-| The trip has each day of each leg, in order and with its full daily use, and no other day. A date comes again only in another country than the one that she was just in. No day is before the sale, or more than 730 days after it. Legs are refused only if one has begun or ends later than that, two overlap, two in a row share a day in one country, or they need too much data. The offer is for that trip and the phone that was given. (src/trip.stet, src/main.stet) | It starts from the command line once that's parsed. Which legs are in a row comes from the program's own sorting, so the order of one-day legs with one date is only tested. |
+| The trip has each day of each leg, in order and with its full daily use, and no other day. A date comes again only in another country than the one that she was just in. No day is before the sale, or more than 730 days after it. Legs are refused only if one has begun or ends later than that, two overlap, two in a row share a day in one country, or they need too much data. The offer is for that trip and the phone that was given, with `--no-going-back` if that was. (src/trip.stet, src/main.stet) | It starts from the command line once that's parsed. Which legs are in a row comes from the program's own sorting, so the order of one-day legs with one date is only tested. |
 | One reading of a catalog keeps each listed plan that has a network on the trip, at home or abroad, with its price and terms, and makes up no other. (src/provider.stet) | It starts from the pages and zones that were read, and leaves out cards and top-ups. |
 | In a catalog that's been read, no two plans have one id. Cards with one id are of one kind, and top-ups with one id add the same data, at home and abroad. (src/provider.stet) | It's about one reading, and says nothing of top-ups that weren't read. That a good catalog is accepted is only tested. |
-| The bill has each card, plan and top-up of the itinerary, under its provider, at its price and as often as it's used. It has nothing else, and the total is their sum. (src/bill.stet) | It's about the list of purchases, and not the printed table. |
+| While a plan waits, no other plan is used on its card, and no other waits. The data that it has left is its own and its top-ups so far, less what she has used, and is never negative. (src/itinerary.stet) | It's about the itinerary. That the sheet prints the right card, date and figure is only tested. |
+| The bill has each card, plan and top-up of the itinerary, under its provider, at its price and as often as it's used. A plan counts once for each time that it's activated, however often she goes back to it. The bill has nothing else, and the total is their sum. (src/bill.stet) | It's about the list of purchases, and not the printed table. |
 | An offer is only made if, in the last round, each of its cards, plans and top-ups was asked about at its own provider and came back at the price in the offer. (src/counter.stet) | It doesn't cover the HTTP call that asks for a price. |
 | Each choice is made from catalogs that were read in that round. In them, a listed price that reconfirming has found wrong gives way to the latest changed quote, or the item is left out if it was withdrawn. Nothing else is altered. (src/counter.stet, src/corrections.stet) | It doesn't say that the choice is the cheapest, or when the command gives up. |
 | The address that's kept for the message about a failed call or a bad link has no `?`, and so no query. (src/links.stet) | It doesn't cover the rest of the message, or that the address is the right one. |
 | The sheet that's written is the one laid out for that offer. (src/main.stet) | It says nothing about what the layout contains. |
 
 **Only tested:**
-- That the choice is the cheapest, that a tie goes to fewer plans, and that a refusal is right and names the right day. It's compared with a model that tries every sequence, on 5,000 small random trips.
-- The printed bill and sheet. For 10,000 random trips, whenever there's an offer, a test traveler pays the bill and does only what the sheet says. She has to have data on each day, use all that she paid for, and never meet a name that could mean two things.
+- That the choice is the cheapest, that a tie goes to fewer plans and then to going back fewer times, and that a refusal is right and names the right day. It's compared with a model that gives each purchase every set of days, on 5,000 small random trips with and without going back. On 8,000 more, where going back often pays, it also has to cost no more than with `--no-going-back`.
+- The printed bill and sheet. For 15,000 random trips, whenever there's an offer, a test traveler pays the bill and does only what the sheet says. She has to have data on each day, use all that she paid for, and never meet a name that could mean two things. She only goes back to a plan if she was told to keep its card, and she checks the date, the data left, the cards' numbers and which free card each plan takes.
 - When each top-up is activated. The traveler works out each one's day by the rule in NOTES.md, on those sheets and on 3,000 more whose plan has both kinds. Another test checks that the days have exactly the top-ups that were chosen.
-- Parsing the command line, and reading pages, zones, bands, cards, top-ups and prices over HTTP. The whole command is compared with the model, and its sheet is followed, on 1,500 random pairs of catalogs, and on 1,500 where prices change or items are withdrawn. Other tests have providers that change, stall, fail and send damaged documents.
+- Parsing the command line, and reading pages, zones, bands, cards, top-ups and prices over HTTP. The whole command is compared with the model, and its sheet is followed, on 1,500 random pairs of catalogs, and on 1,800 where prices change or items are withdrawn. Other tests have providers that change, stall, fail and send damaged documents.
 - That no message shows a query, and that the calls still carry theirs. Each kind of link and call is tried with keys, and made to fail in several ways. A provider's own names, ids, currency and paths are printed as it sent them, so a key that it put in one of those would show.
 - That steady prices end in a sale however many the catalogs have wrong, and that prices that never hold end in a refusal.
-- Size: the longest trip, of two years through 40 countries, with 1,000 plans, takes a few seconds. So does a year's trip with 50 plans whose top-ups run from 1 MB to 100 GB. No test checks that the choice is the cheapest at those sizes. A catalog of 1,000 plans that share one large zone or list of top-ups takes under 200 MB.
+- Size: the longest trip, of two years through 40 countries, with 1,000 plans, takes a few seconds, even if she crosses a border every day and visits each country again and again. It may take up to 15. A few seconds is also enough for a year's trip of three legs, with 50 plans whose top-ups run from 1 MB to 100 GB. No test checks that the choice is the cheapest at those sizes. A catalog of 1,000 plans that share one large zone or list of top-ups takes under 200 MB.
