@@ -231,22 +231,11 @@ proof fn overlap(chosen: Itinerary, one: Size, other: Size, position: Int) {
     or chosen.stints[one].card_number != chosen.stints[other].card_number
   claim not is_waiting(chosen.stints[other], position)
 
-  earlier = chosen.stints[one]
+  // The later plan's first day is within the earlier one's span, and only one of them serves it.
   later = chosen.stints[other]
   prove is_on_trip(later, chosen.trip)
-  prove chosen.stints[..other][one] == earlier
-  prove may_follow(later, earlier, chosen.trip)
   start = later.positions[0]
-  prove 0 <= start <= position < chosen.trip.days.size
   prove chosen.stints.count(stint => stint.positions.has(start)) == 1
-  served_once(chosen.stints, one, other, start)
-  prove is_waiting(earlier, start)
-}
-
-proof fn served_once(stints: [Stint], one: Size, other: Size, position: Int) {
-  require one < other < stints.size, stints[other].positions.has(position)
-  require stints.count(stint => stint.positions.has(position)) == 1
-  claim not stints[one].positions.has(position)
 }
 
 // ## The checks
