@@ -1,7 +1,7 @@
 # Notes
 
 ## Open questions
-None.
+- Should an outing in its stay's own country be accepted, as in `FR:2027-03-01:2027-03-10:1GB FR:2027-03-05:2027-03-05:3GB`? The ticket on outings doesn't rule it out, but its rows would count a date again with no border crossed, against rule 8. So it's refused for now, as a day that would count twice. Accepting it needs a rule for which daily use that day has.
 
 ## Rules that must always hold
 1. Every day of my trip has enough data, on a network that my phone supports, within what the plan allows abroad.
@@ -16,13 +16,16 @@ None.
 10. Whenever my top-ups are activated, every day has enough data, in all and abroad, and their timing never makes me pay more.
 11. When I go back to a plan, it's still on its card and in date, and I rely on no more data than I left in it or top up, in all and abroad.
 12. I pay for a plan once for each time that I activate it, however often I go back to it.
+13. My sheet has every day of each outing, and every day of the stay that I don't spend wholly away, in the order that I travel them.
 
 ## Other rules that a user would notice
 - Both providers speak the API in README.md, and top-ups expire with their base plan.
 - Everything is bought at the counter on the day of the sale, so a plan that counts from its purchase counts from then. A leg can't begin before that day.
 - Dates are calendar days, with no time zones. A plan's first day counts whole, and so do days between legs.
-- Legs may come in any order and leave gaps, and one-day legs with one date stay in the order that they're typed. Two may share only the day of a crossing. That day needs each leg's full daily use, and she may change plans at the border.
-- Two legs in one country that follow each other and share a day are refused, since the day would count twice. They may share it if a leg in another country comes between them.
+- Legs may come in any order and leave gaps, and one-day legs with one date stay in the order that they're typed. Unless one is an outing from the other, two may share only the day of a crossing. That day needs each leg's full daily use, and she may change plans at the border.
+- A leg that begins after another's first day and ends before its last is an outing from that stay. She's in the stay just before it and just after it, on the same dates, unless she goes straight on from one outing to the next. Each of those rows needs its leg's full daily use, and counts toward the limit on a trip's data. An outing can't have outings.
+- Two legs in one country that follow each other and share a day are refused, since the day would count twice. They may share it if a leg in another country comes between them. That goes for outings too, so one in its stay's own country is only accepted if she comes to it from another outing and goes straight on to a third.
+- A refusal names legs as they were typed, and never a piece of a stay.
 - She changes plans within a day only at a border. So a day in one country is served by one plan and its top-ups.
 - For the limits on waiting, a plan would work abroad wherever it has a network abroad for her phone, even if its limit abroad is used up. Each side of a border on the day of a crossing counts by itself, and a plan doesn't wait on days between legs.
 - A plan that needs no new card stays on the card in use, if that's its provider's and free. Otherwise it takes that provider's free card with the highest number. A card is only bought for it if none is free. `--has-card` gives her one card, even if it names a provider twice.
