@@ -263,7 +263,7 @@ test "a mistake at the counter is refused before any call" {
     expect_refusal(run_command("-b B3 --takes sim"), 2, "LEG")
     expect_refusal(ask("-b B3 --takes sim FR"), 2, "COUNTRY:FIRST:LAST:DAILY")
     expect_refusal(ask("-b B3 --takes sim --today 2027-03-03"), 2, "begins before today")
-    expect_refusal(ask("-b B3 --takes sim CH:2027-03-01:2027-03-09:1GB"), 2, "share more than")
+    expect_refusal(ask("-b B3 --takes sim CH:2027-03-02:2027-03-09:1GB"), 2, "share more than")
     expect Peers.calls.is_empty()
   })
 }

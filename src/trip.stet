@@ -79,10 +79,29 @@ pub spec fn is_day_of(day: TravelDay, leg: Leg) -> Bool {
     and leg.first.day_number() <= day.date.day_number() <= leg.last.day_number()
 }
 
-// The days are in order, and each is there once for each leg that has it.
+spec fn is_during(day: TravelDay, visit: Visit) -> Bool {
+  is_day_of(day, visit.leg) and visit.first <= day.date <= visit.last
+}
+
+spec fn is_outing_from(outing: Leg, stay: Leg) -> Bool {
+  stay.first < outing.first and outing.last < stay.last
+}
+
+// How often a leg has this day. If she's on an outing from it that day, it's once if she wakes on
+// the leg, and once if she goes to sleep on it.
+spec fn times_on(day: TravelDay, leg: Leg, legs: [Leg]) -> Int {
+  if not is_day_of(day, leg) { return 0 }
+  outings = legs.filter(other => is_outing_from(other, leg))
+  if not outings.any(outing => outing.first <= day.date <= outing.last) { return 1 }
+  Int(not outings.any(outing => outing.first < day.date <= outing.last))
+    + Int(not outings.any(outing => outing.first <= day.date < outing.last))
+}
+
+// The days are in order, and each is there as often as the legs have it.
 pub spec fn are_days_of(days: [TravelDay], legs: [Leg]) -> Bool {
-  (every day: TravelDay { days.count_of(day) == legs.count(leg => is_day_of(day, leg)) })
-    and every at in 1..days.size { days[at - 1].date <= days[at].date }
+  (every day: TravelDay {
+    days.count_of(day) == legs.sum(leg => times_on(day, leg, legs))
+  }) and every at in 1..days.size { days[at - 1].date <= days[at].date }
 }
 
 // Of days that are in order, whether she crosses a border each time that a date comes again.
@@ -98,41 +117,60 @@ pub spec fn are_within_reach(days: [TravelDay], today: Date) -> Bool {
 }
 
 // Each leg begins today or later and ends within 730 days, no two share a day unless it's a
-// crossing, and they need at most a million gigabytes.
-spec fn is_possible(legs: [Leg], today: Date) -> Bool {
+// crossing or an outing, and they need at most a million gigabytes.
+spec fn is_possible(legs: [Leg], in_order: [Visit], today: Date) -> Bool {
   (every leg in legs {
     today <= leg.first and leg.last.day_number() <= today.day_number() + 730
   })
-    and (every at, one in legs {
-      every other in legs[..at] { one.last <= other.first or other.last <= one.first }
-    })
-    and meet_only_at_borders(in_travel_order(legs))
-    and legs.sum(leg => total_mb(leg)) <= 1_000_000_000
+    and fit_together(legs)
+    and meet_only_at_borders(in_order)
+    and in_order.sum(visit => total_mb(visit)) <= 1_000_000_000
 }
 
-// Of legs that are in order, whether any two in a row that share a day are in different countries.
-spec fn meet_only_at_borders(legs: [Leg]) -> Bool {
-  every at in 1..legs.size {
-    if legs[at - 1].last == legs[at].first { legs[at - 1].country != legs[at].country }
+// Of any two legs, one ends by the day that the other begins, or is an outing from it. An outing
+// has no outings.
+spec fn fit_together(legs: [Leg]) -> Bool {
+  (every at, one in legs {
+    every other in legs[..at] {
+      one.last <= other.first
+        or other.last <= one.first
+        or is_outing_from(one, other)
+        or is_outing_from(other, one)
+    }
+  })
+    and every leg in legs {
+      not (legs.any(stay => is_outing_from(leg, stay))
+        and legs.any(outing => is_outing_from(outing, leg)))
+    }
+}
+
+// Of visits that are in order, whether any two in a row that share a day are in different
+// countries.
+spec fn meet_only_at_borders(visits: [Visit]) -> Bool {
+  every at in 1..visits.size {
+    if visits[at - 1].last == visits[at].first {
+      visits[at - 1].leg.country != visits[at].leg.country
+    }
   }
 }
 
-spec fn total_mb(leg: Leg) -> Int {
-  (leg.last.day_number() - leg.first.day_number() + 1) * leg.daily_mb
+spec fn total_mb(visit: Visit) -> Int {
+  (visit.last.day_number() - visit.first.day_number() + 1) * visit.leg.daily_mb
 }
 
-// Lists the days of these legs in order. The legs may be in any order, and may have gaps.
+// Lists the days of these legs in order. The legs may be in any order, and may have gaps and
+// outings.
 pub fn travel_days(legs: [Leg], today: Date) -> List<TravelDay> {
   claim if succeeds { are_days_of(result, legs) }
   claim if succeeds { repeats_only_at_borders(result) }
   claim if succeeds { are_within_reach(result, today) }
-  claim succeeds == is_possible(legs, today)
+  claim succeeds == is_possible(legs, in_travel_order(legs), today)
 
   in_order = in_travel_order(legs)
   var days = List<TravelDay>()
-  for at, leg in in_order {
+  for at, visit in in_order {
     invariant every day: TravelDay {
-      days.count_of(day) == in_order[..at].count(each => is_day_of(day, each))
+      days.count_of(day) == in_order[..at].count(each => is_during(day, each))
     }
 
     invariant every i in 1..days.size { days[i - 1].date <= days[i].date }
@@ -143,7 +181,7 @@ pub fn travel_days(legs: [Leg], today: Date) -> List<TravelDay> {
     }
 
     invariant days.sum(day => day.mb) == in_order[..at].sum(each => total_mb(each))
-    invariant every i in 0..at { today <= in_order[i].first }
+    invariant every i in 0..at { today <= in_order[i].leg.first }
     invariant every i in 0..at {
       every j in 0..i { in_order[j].last <= in_order[i].first }
     }
@@ -153,41 +191,66 @@ pub fn travel_days(legs: [Leg], today: Date) -> List<TravelDay> {
     invariant if at > 0 {
       days.size > 0
         and days[days.size - 1].date == in_order[at - 1].last
-        and days[days.size - 1].country == in_order[at - 1].country
+        and days[days.size - 1].country == in_order[at - 1].leg.country
     }
 
+    leg = visit.leg
     if leg.first < today { fail TripError.already_begun(leg) }
     if time.days_between(today, leg.last) > max_days_ahead { fail TripError.too_far_off(leg) }
     if at > 0 {
       previous = in_order[at - 1]
-      if leg.first < previous.last { fail TripError.overlap(previous, leg) }
-      if leg.first == previous.last and leg.country == previous.country {
-        fail TripError.doubled_day(previous, leg)
+      if visit.first < previous.last { fail TripError.overlap(previous.leg, leg) }
+      if visit.first == previous.last and leg.country == previous.leg.country {
+        fail TripError.doubled_day(previous.leg, leg)
       }
     }
 
-    days.append(leg.days())
+    days.append(visit.days())
   }
 
   if days.sum(day => day.mb) > max_trip_mb { fail TripError.too_much_data }
   days
 }
 
-// One-day legs with one date stay in the order that they were given.
-fn in_travel_order(legs: [Leg]) -> List<Leg> { legs.sorted_by(leg => (leg.first, leg.last)) }
+// Days that she spends on one leg without leaving it. That's all of a leg that has no outings.
+data Visit { leg: Leg, first: Date, last: Date } where leg.first <= first <= last <= leg.last
 
-fn Leg.days(self) -> List<TravelDay> {
+// One-day legs with one date stay in the order that they were given.
+fn in_travel_order(legs: [Leg]) -> List<Visit> {
+  legs.flat_map(leg => leg.visits(legs)).sorted_by(visit => (visit.first, visit.last))
+}
+
+// Cuts a stay where its outings take her away.
+fn Leg.visits(self, legs: [Leg]) -> List<Visit> {
+  var visits = List<Visit>(), first = @first
+  for outing in @outings(legs).sorted_by(outing => outing.first) {
+    if first < outing.first { visits.push(Visit { leg: self, first, last: outing.first }) }
+    first = max(first, outing.last)
+  }
+
+  visits + [Visit { leg: self, first, last: @last }]
+}
+
+// An outing has none of its own, so a leg inside one is refused for overlapping it.
+fn Leg.outings(self, legs: [Leg]) -> List<Leg> {
+  if legs.any(stay => stay.surrounds(self)) { return [] }
+  legs.filter(leg => @surrounds(leg))
+}
+
+fn Leg.surrounds(self, other: Leg) -> Bool { @first < other.first and other.last < @last }
+
+fn Visit.days(self) -> List<TravelDay> {
   claim every day: TravelDay {
-    result.count_of(day) == if is_day_of(day, self) { 1 } else { 0 }
+    result.count_of(day) == if is_during(day, self) { 1 } else { 0 }
   }
 
   claim every day in result { @first <= day.date <= @last }
   claim result.size > 0 and result[0].date == @first and result[result.size - 1].date == @last
-  claim every day in result { day.country == @country }
+  claim every day in result { day.country == @leg.country }
   claim every at in 1..result.size { result[at - 1].date < result[at].date }
   claim result.sum(day => day.mb) == total_mb(self)
 
-  @first.through(@last).map(date => TravelDay { date, country: @country, mb: @daily_mb })
+  @first.through(@last).map(date => TravelDay { date, country: @leg.country, mb: @leg.daily_mb })
 }
 
 // The two providers that the counter sells for.

@@ -1,4 +1,4 @@
-import ./samples { march }
+import ./samples { march, stay }
 
 fn days_of(legs: [Str]) -> List<Text> {
   read_legs = legs.map(text => Leg.read(text) else panic("that's a leg"))
@@ -57,7 +57,7 @@ test "a stay may be split between two days, but not within one" {
 
 expect days_of(["FR:2027-02-28:2027-03-02:1MB"]) fails :already_begun(_)
 
-expect days_of(["FR:2027-03-01:2027-03-03:1MB", "IT:2027-03-02:2027-03-02:1MB"]) fails :overlap(
+expect days_of(["FR:2027-03-01:2027-03-03:1MB", "IT:2027-03-02:2027-03-03:1MB"]) fails :overlap(
   _, _,
 )
 
@@ -67,5 +67,80 @@ expect Band.read(each("", "B3 B7", "B3,B7")) is none
 test "a trip may need a million gigabytes, and no more" {
   legs = samples.heaviest_legs()
   expect travel_days(legs, march(1)).sum(day => day.mb) == 1_000_000_000
-  expect travel_days(legs + [samples.stay("FR", 1, 1, 1)], march(1)) fails :too_much_data
+  expect travel_days(legs + [stay("FR", 1, 1, 1)], march(1)) fails :too_much_data
+}
+
+// ## Outings
+
+fn rows(legs: [Leg]) -> Text {
+  travel_days(legs, march(1)).map(day => "{day.country}{day.date.day}").join(" ")
+}
+
+test "a one-day outing gives three rows, each with its own leg's daily use" {
+  expect days_of(["FR:2027-03-01:2027-03-03:1MB", "IT:2027-03-02:2027-03-02:2MB"])
+    == ["1 FR 1", "2 FR 1", "2 IT 2", "2 FR 1", "3 FR 1"]
+}
+
+test "the days in the middle of an outing have only its row" {
+  expect rows([stay("CH", 2, 4, 1), stay("FR", 1, 5, 1)]) == "FR1 FR2 CH2 CH3 CH4 FR4 FR5"
+}
+
+test "she only goes straight on if an outing ends on the day that the next begins" {
+  start = [stay("FR", 1, 5, 1), stay("CH", 2, 3, 1)]
+  expect rows(start + [stay("IT", 3, 4, 1)]) == "FR1 FR2 CH2 CH3 IT3 IT4 FR4 FR5"
+  expect rows(start + [stay("IT", 2, 2, 1)]) == "FR1 FR2 IT2 CH2 CH3 FR3 FR4 FR5"
+  expect rows(start + [stay("IT", 4, 4, 1)]) == "FR1 FR2 CH2 CH3 FR3 FR4 IT4 FR4 FR5"
+}
+
+test "one-day outings with one date are traveled in the order that they're typed" {
+  expect rows([stay("IT", 2, 2, 1), stay("FR", 1, 3, 1), stay("CH", 2, 2, 1)])
+    == "FR1 FR2 IT2 CH2 FR2 FR3"
+}
+
+test "a day on a stay's first or last date isn't an outing" {
+  expect rows([stay("FR", 1, 3, 1), stay("CH", 1, 1, 1), stay("IT", 3, 3, 1)])
+    == "CH1 FR1 FR2 FR3 IT3"
+}
+
+test "any other overlap is refused, and names two legs that clash as they were typed" {
+  france = stay("FR", 1, 10, 1)
+  swiss = stay("CH", 3, 7, 1)
+  (clash, earlier) = each(
+    (stay("IT", 5, 5, 1), swiss),
+    (stay("IT", 6, 8, 1), swiss),
+    (stay("IT", 8, 10, 1), france),
+    (stay("IT", 9, 12, 1), france),
+    (stay("IT", 1, 10, 1), france),
+  )
+  _ = rows([france, swiss, clash]) catch e {
+    expect e == :overlap(earlier, clash)
+    return
+  }
+
+  panic("it was accepted")
+}
+
+test "an outing can't make a date count twice with no border crossed" {
+  france = stay("FR", 1, 6, 1)
+  swiss = stay("CH", 2, 3, 1)
+  inland = stay("FR", 3, 4, 2)
+  expect rows([france, inland]) fails :doubled_day(_, _)
+  expect rows([france, swiss, each(inland, stay("CH", 3, 4, 1))]) fails :doubled_day(_, _)
+  expect rows([france, swiss, inland, stay("IT", 4, 5, 1)])
+    == "FR1 FR2 CH2 CH3 FR3 FR4 IT4 IT5 FR5 FR6"
+}
+
+// Its days count from the first of March, and each takes 1,000 GB.
+fn heavy_leg(country: Country, first: Int, last: Int) -> Leg {
+  [from, to] =
+    [first, last].filter_map(days => march(1).plus_days(days)) else panic("they're dates")
+  Leg { country, first: from, last: to, daily_mb: 1_000_000 }
+}
+
+test "the limit on a trip's data counts every row, and no day of a stay that she spends away" {
+  // The stay and the long outing have 732 rows, and each one-day outing adds two.
+  legs = [heavy_leg("FR", 0, 729), heavy_leg("IT", 200, 700)]
+    + List.filled_by(134, at => heavy_leg("CH", at + 1, at + 1))
+  expect travel_days(legs, march(1)).sum(day => day.mb) == 1_000_000_000
+  expect travel_days(legs + [stay("BE", 1, 1, 1)], march(1)) fails :too_much_data
 }
