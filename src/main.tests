@@ -385,9 +385,13 @@ fn france_and_alps() -> List<Catalog> {
 }
 
 fn sell(catalogs: [Catalog], stays: Str, options: Str = "") -> CommandResult {
+  sell_legs(catalogs, march_legs(stays), options)
+}
+
+fn sell_legs(catalogs: [Catalog], legs: Str, options: Str = "") -> CommandResult {
   var rng = random.new(0)
   publish(edit rng, catalogs)
-  run_command("--today 2027-03-01 -b B3 --takes esim {options} {march_legs(stays)}")
+  run_command("--today 2027-03-01 -b B3 --takes esim {options} {legs}")
 }
 
 // The items on the bill, in order.
@@ -508,6 +512,87 @@ test "a new price for a card can make going back too dear" {
     publish(edit rng, catalogs)
     Peers.prices["a card e"] = [25]
     expect total(run_command("-b B3 --takes esim {march_legs(side_trip)}")) == "71.00"
+  })
+}
+
+// ## Outings
+
+test "outings may be typed before or after their stay" {
+  legs = each(
+    "FR:2027-03-01:2027-03-10:1GB CH:2027-03-05:2027-03-05:300MB",
+    "IT:2027-03-04:2027-03-06:500MB CH:2027-03-03:2027-03-04:500MB FR:2027-03-01:2027-03-10:1GB BE:2027-03-08:2027-03-08:200MB ES:2027-03-10:2027-03-12:1GB",
+  )
+  expect_verdict(legs, "PROVIDER_A_URL")
+}
+
+test "a leg that doesn't end before the stay does, or is inside an outing, is refused" {
+  stays = each("FR 1-10, CH 8-12", "FR 1-10, CH 8-10", "FR 1-10, CH 3-7, IT 5-5")
+  expect_verdict(march_legs(stays), "share more than the day of the crossing")
+}
+
+test "an outing in its stay's own country is refused, and both are named as they were typed" {
+  expect_verdict(
+    march_legs("FR 1-10, FR 5-5"),
+    each("twice", "FR:2027-03-01:2027-03-10", "FR:2027-03-05:2027-03-05"),
+  )
+}
+
+fn without_top_ups() -> List<Catalog> {
+  var catalogs = france_and_alps()
+  catalogs[0].plans[0].top_ups = []
+  catalogs
+}
+
+// Each row's country and day in March, as in "FR1 FR2 CH2".
+fn rows(run: CommandResult) -> Text {
+  lines = run.stdout.lines().filter(line => line.starts_with("2027-03-"))
+  lines.map(line => "{line[12..14]}{line[8..10].trim_prefix("0")}").join(" ")
+}
+
+test "she goes back to a plan on the day of a one-day outing" {
+  at_counter(() => {
+    run = sell_legs(
+      without_top_ups(),
+      "FR:2027-03-01:2027-03-03:1GB CH:2027-03-02:2027-03-02:300MB",
+    )
+    expect total(run) == "29.00"
+    expect run.stdout.cut_text("Day by day\n\n").1 == """
+      Date        In    MB  Plan         To do
+      2027-03-01  FR  1000  France [fr]  Install a new Aurora eSIM.
+                                         Activate the plan. Its last day is 2027-03-14.
+      2027-03-02  FR  1000  France [fr]
+      2027-03-02  CH   300  Alps [ch]    Keep your Aurora card. You go back to it on 2027-03-02.
+                                         Install a new Boreal eSIM.
+                                         Activate the plan. Its last day is 2027-03-08.
+      2027-03-02  FR  1000  France [fr]  Switch to your Aurora card.
+                                         Go back to the plan. It has 8000 MB left, and its last day is 2027-03-14.
+      2027-03-03  FR  1000  France [fr]
+
+      """
+  })
+}
+
+test "a longer outing has the same rows whether or not she goes back" {
+  at_counter(() => {
+    run = sell(without_top_ups(), "CH 3-5, FR 1-8")
+    expect (total(run), rows(run)) == ("29.00", "FR1 FR2 FR3 CH3 CH4 CH5 FR5 FR6 FR7 FR8")
+    expect steps_on(run, 5).contains("Go back to the plan. It has 7000 MB left")
+
+    plain = sell(without_top_ups(), "CH 3-5, FR 1-8", "--no-going-back")
+    expect (total(plain), rows(plain)) == ("49.00", rows(run))
+  })
+}
+
+test "she goes straight on from one outing to the next" {
+  at_counter(() => {
+    var catalogs = without_top_ups()
+    catalogs[1].plans[0].home = Frozen.of([samples.network("CH"), samples.network("IT")])
+    run = sell_legs(
+      catalogs,
+      "FR:2027-03-01:2027-03-06:1GB IT:2027-03-03:2027-03-04:500MB CH:2027-03-02:2027-03-03:500MB",
+    )
+    expect (total(run), rows(run)) == ("29.00", "FR1 FR2 CH2 CH3 IT3 IT4 FR4 FR5 FR6")
+    expect steps_on(run, 4).contains("Go back to the plan. It has 8000 MB left")
   })
 }
 
