@@ -1,3 +1,4 @@
+import random
 import ./samples { march, stay }
 
 fn days_of(legs: [Str]) -> List<Text> {
@@ -105,15 +106,15 @@ test "a day on a stay's first or last date isn't an outing" {
 test "any other overlap is refused, and names two legs that clash as they were typed" {
   france = stay("FR", 1, 10, 1)
   swiss = stay("CH", 3, 7, 1)
-  (clash, earlier) = each(
+  (added, earlier) = each(
     (stay("IT", 5, 5, 1), swiss),
     (stay("IT", 6, 8, 1), swiss),
     (stay("IT", 8, 10, 1), france),
     (stay("IT", 9, 12, 1), france),
     (stay("IT", 1, 10, 1), france),
   )
-  _ = rows([france, swiss, clash]) catch e {
-    expect e == :overlap(earlier, clash)
+  _ = rows([france, swiss, added]) catch e {
+    expect e == :overlap(earlier, added)
     return
   }
 
@@ -143,4 +144,92 @@ test "the limit on a trip's data counts every row, and no day of a stay that she
     + List.filled_by(134, at => heavy_leg("CH", at + 1, at + 1))
   expect travel_days(legs, march(1)).sum(day => day.mb) == 1_000_000_000
   expect travel_days(legs + [stay("BE", 1, 1, 1)], march(1)) fails :too_much_data
+}
+
+// ## A model that lives through each date
+
+fn is_inside(leg: Leg, other: Leg) -> Bool { leg.first > other.first and leg.last < other.last }
+
+// Whether they share more than the day of a crossing, other than as a stay and its outing.
+fn clash(one: Leg, other: Leg, legs: [Leg]) -> Bool {
+  if one.last <= other.first or other.last <= one.first { return false }
+  if is_inside(one, other) { return legs.any(leg => is_inside(other, leg)) }
+  if is_inside(other, one) { return legs.any(leg => is_inside(one, leg)) }
+  true
+}
+
+// The leg on which she spends the night after this day in March. An outing comes before its stay.
+fn night_after(day: Int, legs: [Leg]) -> Leg? {
+  legs.filter(leg => leg.first.day <= day < leg.last.day).max_by(leg => leg.first)
+}
+
+// She wakes on one leg, takes that date's one-day legs as they were typed, and goes to sleep on
+// one.
+fn lived_days(legs: [Leg]) -> List<TravelDay> {
+  var days = List<TravelDay>()
+  for day in 1..=31 {
+    date = march(day)
+    var path = List<Leg>()
+    if night_after(day - 1, legs) is some(leg) { path.push(leg) }
+    path.append(legs.filter(leg => leg.first == date and leg.last == date))
+    if night_after(day, legs) is some(leg) and path != [leg] { path.push(leg) }
+    days.append(path.map(leg => TravelDay { date, country: leg.country, mb: leg.daily_mb }))
+  }
+
+  days
+}
+
+// Each has its own daily use, so that a row shows which leg it's from.
+fn any_legs(edit rng: random.Rng) -> List<Leg> {
+  countries: List<Country> = ["FR", "IT", "CH", "BE", "ES"]
+  List.filled_by(1 + rng.below(6), at => {
+    first = 1 + rng.below(10)
+    nights = [0, 0, 0, 1, 1, 2, 3, 6, 9][rng.below(9)]
+    stay(countries[rng.below(5)], first, first + nights, at + 1)
+  })
+}
+
+test "the days are those that she lives through, and legs are only refused for a true reason" {
+  set_time_limit(120s)
+  var plain = 0, with_outings = 0, straight_on = 0, overlapping = 0, doubled = 0
+  for seed in 0..50_000 {
+    var rng = random.new(u64(seed))
+    legs = any_legs(edit rng)
+    expected = lived_days(legs)
+    days = travel_days(legs, march(1)) catch e {
+      match e {
+        :overlap(one, other) => {
+          expect legs.has(one) and legs.has(other) and one != other and clash(one, other, legs)
+          overlapping += 1
+        }
+        :doubled_day(one, other) => {
+          expect legs.has(one) and legs.has(other) and one != other and one.country == other.country
+          expect has_clash(legs) or has_doubled_day(expected)
+          doubled += 1
+        }
+        else => panic("with seed {seed}, {e}")
+      }
+
+      continue
+    }
+
+    expect (seed, days) == (seed, expected)
+    expect not has_clash(legs) and not has_doubled_day(days)
+    outings = legs.filter(leg => legs.any(other => is_inside(leg, other)))
+    if outings.is_empty() { plain += 1 } else { with_outings += 1 }
+    if outings.any(one => outings.any(next => one != next and one.last == next.first)) {
+      straight_on += 1
+    }
+  }
+
+  // The trips have to be varied enough to show something.
+  expect [plain, with_outings, straight_on, overlapping, doubled].all(count => count > 500)
+}
+
+fn has_clash(legs: [Leg]) -> Bool {
+  legs.any(one => legs.any(other => one != other and clash(one, other, legs)))
+}
+
+fn has_doubled_day(days: [TravelDay]) -> Bool {
+  days.chunks_by(day => (day.date, day.country)).any(run => run.size > 1)
 }
