@@ -233,7 +233,8 @@ fn Leg.visits(self, legs: [Leg]) -> List<Visit> {
 
 // An outing has none of its own, so a leg inside one is refused for overlapping it.
 fn Leg.outings(self, legs: [Leg]) -> List<Leg> {
-  if legs.any(stay => stay.surrounds(self)) { return [] }
+  // Nothing limits the number of one-day legs, so they're spared a search of all the others.
+  if @first == @last or legs.any(stay => stay.surrounds(self)) { return [] }
   legs.filter(leg => @surrounds(leg))
 }
 

@@ -1,6 +1,7 @@
 #!/usr/bin/env python3
 # Runs the built program on the longest trip, through 40 countries, with 1,000 plans and their top-ups.
-# She visits each country once, and then again and again, up to a crossing on every day.
+# She visits each country once, and then again and again, up to a crossing on every day. Last, she
+# stays in one country, with an outing on every day that can have one.
 import datetime
 import os
 import pathlib
@@ -43,7 +44,7 @@ providers.serve(port, documents, {})
 urls = {"PROVIDER_A_URL": f"http://127.0.0.1:{port}/aurora", "PROVIDER_B_URL": f"http://127.0.0.1:{port}/boreal"}
 
 
-def ask(legs, *options):
+def ask(legs, rows, *options):
     """Returns the total, and how often she goes back."""
     started = os.times().children_user
     run = subprocess.run([os.environ["PROGRAM"], "--today", "2027-03-01", "-b", "B3", "--takes", "sim", *options, *legs],
@@ -53,7 +54,7 @@ def ask(legs, *options):
     assert (run.returncode, run.stderr) == (0, ""), run.stderr
     assert seconds <= TIME_LIMIT
     lines = run.stdout.splitlines()
-    assert sum(line.startswith("202") for line in lines) == 731 + len(legs) - 1, run.stdout
+    assert sum(line.startswith("202") for line in lines) == rows, run.stdout
     total = next(float(line.split()[1]) for line in lines if line.startswith("Total"))
     return total, run.stdout.count("Go back to the plan.")
 
@@ -62,8 +63,12 @@ def times_back(leg_count, country_count):
     dates = [datetime.date(2027, 3, 1) + datetime.timedelta(days=730 * n // leg_count) for n in range(leg_count + 1)]
     legs = [f"{countries[n % country_count]}:{dates[n]}:{dates[n + 1]}:{rng.randrange(200, 3000)}MB"
             for n in range(leg_count)]
-    total, returns = ask(legs)
-    plain_total, plain_returns = ask(legs, "--no-going-back")
+    return compare(legs, 731 + len(legs) - 1)
+
+
+def compare(legs, rows):
+    total, returns = ask(legs, rows)
+    plain_total, plain_returns = ask(legs, rows, "--no-going-back")
     assert total <= plain_total and plain_returns == 0, (total, plain_total, plain_returns)
     return returns
 
@@ -76,3 +81,7 @@ for shape in SHAPES:
 documents["/aurora/world"] = providers.zone("bands", *countries[0::2])
 documents["/boreal/world"] = providers.zone("bands", *countries[1::2])
 assert sum(times_back(*shape) for shape in SHAPES) > 100
+
+days = [datetime.date(2027, 3, 1) + datetime.timedelta(days=n) for n in range(731)]
+outings = [f"{countries[1 + n % 39]}:{day}:{day}:{rng.randrange(200, 3000)}MB" for n, day in enumerate(days[1:-1])]
+compare([*outings, f"{countries[0]}:{days[0]}:{days[-1]}:1GB"], 731 + 2 * len(outings))
