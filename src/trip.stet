@@ -87,20 +87,42 @@ spec fn is_outing_from(outing: Leg, stay: Leg) -> Bool {
   stay.first < outing.first and outing.last < stay.last
 }
 
-// How often a leg has this day. If she's on an outing from it that day, it's once if she wakes on
+spec fn is_outing(leg: Leg, legs: [Leg]) -> Bool {
+  any stay in legs { is_outing_from(leg, stay) }
+}
+
+// Whether she spends the night after this date on the leg, and not on an outing from it.
+spec fn sleeps_on(leg: Leg, date: Date, legs: [Leg]) -> Bool {
+  leg.first <= date < leg.last and not any other in legs {
+    is_outing_from(other, leg) and other.first <= date < other.last
+  }
+}
+
+// How often a leg has this date. If she's on an outing from it that day, it's once if she wakes on
 // the leg, and once if she goes to sleep on it.
-spec fn times_on(day: TravelDay, leg: Leg, legs: [Leg]) -> Int {
-  if not is_day_of(day, leg) { return 0 }
-  outings = legs.filter(other => is_outing_from(other, leg))
-  if not outings.any(outing => outing.first <= day.date <= outing.last) { return 1 }
-  Int(not outings.any(outing => outing.first < day.date <= outing.last))
-    + Int(not outings.any(outing => outing.first <= day.date < outing.last))
+spec fn times_on(leg: Leg, date: Date, legs: [Leg]) -> Int {
+  if not (leg.first <= date <= leg.last) { return 0 }
+  if not any other in legs {
+    is_outing_from(other, leg) and other.first <= date <= other.last
+  } {
+    return 1
+  }
+
+  wakes_away = any other in legs {
+    is_outing_from(other, leg) and other.first < date <= other.last
+  }
+
+  Int(not wakes_away) + Int(sleeps_on(leg, date, legs))
+}
+
+spec fn rows_for(day: TravelDay, leg: Leg, legs: [Leg]) -> Int {
+  if is_day_of(day, leg) { times_on(leg, day.date, legs) } else { 0 }
 }
 
 // The days are in order, and each is there as often as the legs have it.
 pub spec fn are_days_of(days: [TravelDay], legs: [Leg]) -> Bool {
   (every day: TravelDay {
-    days.count_of(day) == legs.sum(leg => times_on(day, leg, legs))
+    days.count_of(day) == legs.sum(leg => rows_for(day, leg, legs))
   }) and every at in 1..days.size { days[at - 1].date <= days[at].date }
 }
 
@@ -137,11 +159,17 @@ spec fn fit_together(legs: [Leg]) -> Bool {
         or is_outing_from(one, other)
         or is_outing_from(other, one)
     }
-  })
-    and every leg in legs {
-      not (legs.any(stay => is_outing_from(leg, stay))
-        and legs.any(outing => is_outing_from(outing, leg)))
-    }
+  }) and every leg in legs { not is_nested(leg, legs) }
+}
+
+spec fn is_nested(leg: Leg, legs: [Leg]) -> Bool {
+  is_outing(leg, legs) and any other in legs { is_outing_from(other, leg) }
+}
+
+spec fn are_apart(visits: [Visit]) -> Bool {
+  every at, one in visits {
+    every other in visits[..at] { one.last <= other.first or other.last <= one.first }
+  }
 }
 
 // Of visits that are in order, whether any two in a row that share a day are in different
@@ -181,7 +209,11 @@ pub fn travel_days(legs: [Leg], today: Date) -> List<TravelDay> {
     }
 
     invariant days.sum(day => day.mb) == in_order[..at].sum(each => total_mb(each))
-    invariant every i in 0..at { today <= in_order[i].leg.first }
+    invariant every i in 0..at {
+      today <= in_order[i].leg.first
+        and in_order[i].leg.last.day_number() <= today.day_number() + 730
+    }
+
     invariant every i in 0..at {
       every j in 0..i { in_order[j].last <= in_order[i].first }
     }
@@ -208,6 +240,7 @@ pub fn travel_days(legs: [Leg], today: Date) -> List<TravelDay> {
     days.append(visit.days())
   }
 
+  prove are_apart(in_order)
   if days.sum(day => day.mb) > max_trip_mb { fail TripError.too_much_data }
   days
 }
@@ -217,18 +250,182 @@ data Visit { leg: Leg, first: Date, last: Date } where leg.first <= first <= las
 
 // One-day legs with one date stay in the order that they were given.
 fn in_travel_order(legs: [Leg]) -> List<Visit> {
-  legs.flat_map(leg => leg.visits(legs)).sorted_by(visit => (visit.first, visit.last))
+  claim every leg in legs {
+    any visit in result { visit.leg == leg }
+  }
+
+  claim are_apart(result) == fit_together(legs)
+
+  visits_of(legs).sorted_by(visit => (visit.first, visit.last))
+}
+
+fn visits_of(legs: [Leg]) -> List<Visit> {
+  claim every visit in result { legs.has(visit.leg) }
+  claim every leg in legs {
+    any visit in result { visit.leg == leg }
+  }
+
+  claim are_apart(result) == fit_together(legs)
+  claim if fit_together(legs) {
+    every day: TravelDay {
+      result.count(visit => is_during(day, visit)) == legs.sum(leg => rows_for(day, leg, legs))
+    }
+  }
+
+  spec is_flat = every leg in legs { not is_nested(leg, legs) }
+  var visits = List<Visit>()
+  for at, leg in legs {
+    invariant every visit in visits { legs[..at].has(visit.leg) }
+    invariant every each in legs[..at] {
+      any visit in visits { visit.leg == each }
+    }
+
+    invariant every each in legs[..at] {
+      if is_outing(each, legs) {
+        any visit in visits { visit.first == each.first and visit.last == each.last }
+      }
+    }
+
+    invariant if is_flat {
+      every visit in visits { avoids_outings(visit, legs) }
+    }
+
+    invariant if fit_together(legs) { are_apart(visits) }
+    invariant if is_flat {
+      every day: TravelDay {
+        visits.count(visit => is_during(day, visit))
+          == legs[..at].sum(each => rows_for(day, each, legs))
+      }
+    }
+
+    invariant if is_flat {
+      every date: Date {
+        visits.count(visit => visit.first <= date < visit.last)
+          == legs[..at].count(each => sleeps_on(each, date, legs))
+      }
+    }
+
+    visits.append(leg.visits(legs))
+  }
+
+  prove if are_apart(visits) { is_flat }
+  prove if are_apart(visits) {
+    every date: Date { legs.count(each => sleeps_on(each, date, legs)) <= 1 }
+  } by {
+    one_visit_a_night(visits)
+  }
+
+  prove if are_apart(visits) { fit_together(legs) } by { one_leg_a_night(legs) }
+  visits
+}
+
+spec fn avoids_outings(visit: Visit, legs: [Leg]) -> Bool {
+  every other in legs {
+    if is_outing_from(other, visit.leg) { other.last <= visit.first or visit.last <= other.first }
+  }
+}
+
+proof fn one_visit_a_night(visits: [Visit]) {
+  require are_apart(visits)
+  claim every date: Date { visits.count(visit => visit.first <= date < visit.last) <= 1 }
+}
+
+proof fn one_leg_a_night(legs: [Leg]) {
+  require every leg in legs { not is_nested(leg, legs) }
+  require every date: Date { legs.count(each => sleeps_on(each, date, legs)) <= 1 }
+  claim fit_together(legs)
+
+  prove every i in 0..legs.size {
+    every j in 0..legs.size {
+      if i != j and legs[i].first <= legs[j].first < legs[i].last and legs[j].first < legs[j].last {
+        is_outing_from(legs[j], legs[i])
+      }
+    }
+  } by {
+    night = legs[j].first
+    prove sleeps_on(legs[j], night, legs)
+    prove every k in 0..legs.size {
+      if k != j { not sleeps_on(legs[k], night, legs) }
+    }
+  }
 }
 
 // Cuts a stay where its outings take her away.
 fn Leg.visits(self, legs: [Leg]) -> List<Visit> {
+  claim result.size > 0 and are_apart(result)
+  claim every visit in result { visit.leg == self }
+  claim if is_outing(self, legs) { result[0].first == @first and result[0].last == @last }
+  claim if not is_nested(self, legs) {
+    every visit in result { avoids_outings(visit, legs) }
+  }
+
+  claim if not is_nested(self, legs) {
+    every day: TravelDay {
+      result.count(visit => is_during(day, visit)) == rows_for(day, self, legs)
+    }
+  }
+
+  claim if not is_nested(self, legs) {
+    every date: Date {
+      result.count(visit => visit.first <= date < visit.last) == Int(sleeps_on(self, date, legs))
+    }
+  }
+
+  outings = @outings(legs).sorted_by(outing => outing.first)
   var visits = List<Visit>(), first = @first
-  for outing in @outings(legs).sorted_by(outing => outing.first) {
+  for at, outing in outings {
+    invariant @first <= first <= @last
+    invariant if at == 0 {
+      first == @first
+    } else {
+      any each in outings[..at] { each.last == first }
+    }
+
+    invariant every each in outings[..at] { each.last <= first }
+    invariant every visit in visits { visit.leg == self and visit.last <= first }
+    invariant are_apart(visits)
+    invariant every visit in visits { avoids_outings(visit, outings) }
+    invariant every day: TravelDay {
+      visits.count(visit => is_during(day, visit)) + Int(is_day_of(day, self) and first <= day.date)
+        == rows_for(day, self, outings[..at])
+    }
+
+    invariant every date: Date {
+      visits.count(visit => visit.first <= date < visit.last) + Int(first <= date < @last)
+        == Int(sleeps_on(self, date, outings[..at]))
+    }
+
     if first < outing.first { visits.push(Visit { leg: self, first, last: outing.first }) }
     first = max(first, outing.last)
   }
 
-  visits + [Visit { leg: self, first, last: @last }]
+  prove if not is_nested(self, legs) {
+    every other: Leg {
+      outings.has(other) == (legs.has(other) and is_outing_from(other, self))
+    }
+  }
+
+  prove if not is_nested(self, legs) {
+    every date: Date {
+      sleeps_on(self, date, outings) == sleeps_on(self, date, legs)
+        and times_on(self, date, outings) == times_on(self, date, legs)
+    }
+  } by {
+    only_outings_matter(self, outings, legs)
+  }
+
+  visits.push(Visit { leg: self, first, last: @last })
+  visits
+}
+
+proof fn only_outings_matter(leg: Leg, outings: [Leg], legs: [Leg]) {
+  require every other in outings { legs.has(other) }
+  require every other in legs {
+    if is_outing_from(other, leg) { outings.has(other) }
+  }
+
+  claim every date: Date { sleeps_on(leg, date, outings) == sleeps_on(leg, date, legs) }
+  claim every date: Date { times_on(leg, date, outings) == times_on(leg, date, legs) }
 }
 
 // An outing has none of its own, so a leg inside one is refused for overlapping it.
