@@ -36,6 +36,7 @@ Options is cli.Cli {
 
 fn trip_of(options: Options) -> Trip {
   claim if succeeds { trip.are_days_of(result.days, options.legs) }
+  claim if succeeds { trip.wakes_where_she_slept(result.days, options.legs) }
   claim if succeeds { trip.repeats_only_at_borders(result.days) }
   claim if succeeds { trip.are_within_reach(result.days, result.bought_on) }
   claim if succeeds {

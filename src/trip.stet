@@ -126,6 +126,18 @@ pub spec fn are_days_of(days: [TravelDay], legs: [Leg]) -> Bool {
   }) and every at in 1..days.size { days[at - 1].date <= days[at].date }
 }
 
+// Of days that are in order, whether she ends each date, and begins the next, on the leg where she
+// spends that night. So a day's outings come between its stay's rows.
+pub spec fn wakes_where_she_slept(days: [TravelDay], legs: [Leg]) -> Bool {
+  every at in 1..days.size {
+    every leg in legs {
+      if days[at - 1].date < days[at].date and sleeps_on(leg, days[at - 1].date, legs) {
+        is_day_of(days[at - 1], leg) and is_day_of(days[at], leg)
+      }
+    }
+  }
+}
+
 // Of days that are in order, whether she crosses a border each time that a date comes again.
 pub spec fn repeats_only_at_borders(days: [TravelDay]) -> Bool {
   every at in 1..days.size {
@@ -190,6 +202,7 @@ spec fn total_mb(visit: Visit) -> Int {
 // outings.
 pub fn travel_days(legs: [Leg], today: Date) -> List<TravelDay> {
   claim if succeeds { are_days_of(result, legs) }
+  claim if succeeds { wakes_where_she_slept(result, legs) }
   claim if succeeds { repeats_only_at_borders(result) }
   claim if succeeds { are_within_reach(result, today) }
   claim succeeds == is_possible(legs, in_travel_order(legs), today)
@@ -218,6 +231,7 @@ pub fn travel_days(legs: [Leg], today: Date) -> List<TravelDay> {
       every j in 0..i { in_order[j].last <= in_order[i].first }
     }
 
+    invariant keeps_nights(days, in_order[..at])
     invariant meet_only_at_borders(in_order[..at])
     invariant repeats_only_at_borders(days)
     invariant if at > 0 {
@@ -237,7 +251,9 @@ pub fn travel_days(legs: [Leg], today: Date) -> List<TravelDay> {
       }
     }
 
-    days.append(visit.days())
+    more = visit.days()
+    proof one_more_visit(days, in_order[..at], more, visit)
+    days.append(more)
   }
 
   prove are_apart(in_order)
@@ -255,6 +271,15 @@ fn in_travel_order(legs: [Leg]) -> List<Visit> {
   }
 
   claim are_apart(result) == fit_together(legs)
+  claim if fit_together(legs) {
+    every leg in legs {
+      every date: Date {
+        if sleeps_on(leg, date, legs) {
+          any visit in result { visit.leg == leg and visit.first <= date < visit.last }
+        }
+      }
+    }
+  }
 
   visits_of(legs).sorted_by(visit => (visit.first, visit.last))
 }
@@ -266,6 +291,16 @@ fn visits_of(legs: [Leg]) -> List<Visit> {
   }
 
   claim are_apart(result) == fit_together(legs)
+  claim if fit_together(legs) {
+    every leg in legs {
+      every date: Date {
+        if sleeps_on(leg, date, legs) {
+          any visit in result { visit.leg == leg and visit.first <= date < visit.last }
+        }
+      }
+    }
+  }
+
   claim if fit_together(legs) {
     every day: TravelDay {
       result.count(visit => is_during(day, visit)) == legs.sum(leg => rows_for(day, leg, legs))
@@ -292,6 +327,16 @@ fn visits_of(legs: [Leg]) -> List<Visit> {
 
     invariant if fit_together(legs) { are_apart(visits) }
     invariant if is_flat {
+      every each in legs[..at] {
+        every date: Date {
+          if sleeps_on(each, date, legs) {
+            any visit in visits { visit.leg == each and visit.first <= date < visit.last }
+          }
+        }
+      }
+    }
+
+    invariant if is_flat {
       every day: TravelDay {
         visits.count(visit => is_during(day, visit))
           == legs[..at].sum(each => rows_for(day, each, legs))
@@ -317,6 +362,25 @@ fn visits_of(legs: [Leg]) -> List<Visit> {
 
   prove if are_apart(visits) { fit_together(legs) } by { one_leg_a_night(legs) }
   visits
+}
+
+spec fn keeps_nights(days: [TravelDay], visits: [Visit]) -> Bool {
+  every at in 1..days.size {
+    every visit in visits {
+      if days[at - 1].date < days[at].date and visit.first <= days[at - 1].date < visit.last {
+        is_day_of(days[at - 1], visit.leg) and is_day_of(days[at], visit.leg)
+      }
+    }
+  }
+}
+
+proof fn one_more_visit(days: [TravelDay], visits: [Visit], more: [TravelDay], next: Visit) {
+  require keeps_nights(days, visits)
+  require every day in days { day.date <= next.first }
+  require every visit in visits { days.size > 0 and visit.last <= days[days.size - 1].date }
+  require every day in more { is_during(day, next) }
+  require more.size > 0 and more[0].date == next.first
+  claim keeps_nights(days + more, visits + [next])
 }
 
 spec fn avoids_outings(visit: Visit, legs: [Leg]) -> Bool {
@@ -442,9 +506,8 @@ fn Visit.days(self) -> List<TravelDay> {
     result.count_of(day) == if is_during(day, self) { 1 } else { 0 }
   }
 
-  claim every day in result { @first <= day.date <= @last }
   claim result.size > 0 and result[0].date == @first and result[result.size - 1].date == @last
-  claim every day in result { day.country == @leg.country }
+  claim every day in result { is_during(day, self) }
   claim every at in 1..result.size { result[at - 1].date < result[at].date }
   claim result.sum(day => day.mb) == total_mb(self)
 
