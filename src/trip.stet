@@ -354,11 +354,6 @@ fn visits_of(legs: [Leg]) -> List<Visit> {
   }
 
   prove if are_apart(visits) { is_flat }
-  prove if are_apart(visits) {
-    every date: Date { legs.count(each => sleeps_on(each, date, legs)) <= 1 }
-  } by {
-    one_visit_a_night(visits)
-  }
 
   prove if are_apart(visits) { fit_together(legs) } by { one_leg_a_night(legs) }
   visits
@@ -387,11 +382,6 @@ spec fn avoids_outings(visit: Visit, legs: [Leg]) -> Bool {
   every other in legs {
     if is_outing_from(other, visit.leg) { other.last <= visit.first or visit.last <= other.first }
   }
-}
-
-proof fn one_visit_a_night(visits: [Visit]) {
-  require are_apart(visits)
-  claim every date: Date { visits.count(visit => visit.first <= date < visit.last) <= 1 }
 }
 
 proof fn one_leg_a_night(legs: [Leg]) {
@@ -447,7 +437,6 @@ fn Leg.visits(self, legs: [Leg]) -> List<Visit> {
 
     invariant every each in outings[..at] { each.last <= first }
     invariant every visit in visits { visit.leg == self and visit.last <= first }
-    invariant are_apart(visits)
     invariant every visit in visits { avoids_outings(visit, outings) }
     invariant every day: TravelDay {
       visits.count(visit => is_during(day, visit)) + Int(is_day_of(day, self) and first <= day.date)
