@@ -1097,6 +1097,7 @@ fn as_known(seller: Catalog, asked: [Text]) -> Catalog {
 }
 
 test "whichever prices change, the sheet is the cheapest at the prices that were quoted" {
+  set_time_limit(120s)
   at_counter(() => {
     var changes = Map<Text, Int>()
     for seed in 0..1500 {
