@@ -51,6 +51,34 @@ Each leg is `COUNTRY:FIRST:LAST:DAILY`. Give `-b` for each of the phone's radio 
 | 3 | A catalog couldn't be read or compared, or the prices couldn't be reconfirmed. |
 | 4 | The sheet couldn't be written. |
 
+## Outings
+
+For four days in France with a day in Geneva, type the whole stay and the outing, in either order:
+
+    tmp/main --today 2027-03-01 -b B3 -b B20 --takes sim --takes esim \
+      FR:2027-03-01:2027-03-04:600MB CH:2027-03-02:2027-03-02:300MB
+
+The sheet's days are:
+
+    Date        In   MB  Plan              To do
+    2027-03-01  FR  600  France 3 GB [fr]  Install a new Aurora eSIM.
+                                           Activate the plan. Its last day is 2027-03-07.
+    2027-03-02  FR  600  France 3 GB [fr]
+    2027-03-02  CH  300  Alps Day [day]    Keep your Aurora card. You go back to it on 2027-03-02.
+                                           Install a new Boreal SIM.
+                                           Activate the plan. Its last day is 2027-03-02.
+    2027-03-02  FR  600  France 3 GB [fr]  Switch to your Aurora card.
+                                           Go back to the plan. It has 1800 MB left, and its last day is 2027-03-07.
+    2027-03-03  FR  600  France 3 GB [fr]
+    2027-03-04  FR  600  France 3 GB [fr]
+
+A leg is an outing if it begins after another leg's first day, and ends before that leg's last day.
+
+- Its first day has the stay's row and then its own, and its last day has its own and then the stay's. Days in between have only its own. Each row needs its leg's full daily use.
+- A stay may have any number of outings. If one ends on the day that the next begins, she goes straight on, with no row for the stay between them. One-day outings with one date keep the order in which they're typed.
+- An outing can't have outings of its own. That's refused, like any other overlap of more than the day of a crossing.
+- A date can't come twice in a row in one country, so an outing straight from or back to a stay in the same country is refused.
+
 ## Going back to a plan
 
 She may leave a plan waiting, use others meanwhile, and go back to it, as often as she likes and at no cost. The choice is the cheapest within these limits, cards included. Each purchase of a plan counts separately.
@@ -111,7 +139,7 @@ If the search ever broke one of these, the command would stop with no sheet.
 
 | What's proved | Where the proof stops |
 |-|-|
-| The trip has each day of each leg, in order and with its full daily use, and no other day. A date comes again only in another country than the one that she was just in. No day is before the sale, or more than 730 days after it. Legs are refused only if one has begun or ends later than that, two overlap, two in a row share a day in one country, or they need too much data. The offer is for that trip and the phone that was given, with `--no-going-back` if that was. (src/trip.stet, src/main.stet) | It starts from the command line once that's parsed. Which legs are in a row comes from the program's own sorting, so the order of one-day legs with one date is only tested. |
+| The trip has each day of each leg, but for the days of a stay that she spends wholly on an outing, and no other day. They're in order of date, each with its leg's full daily use. On an outing's day, the stay has one row if she wakes there, and one if she goes to sleep there. The leg where she spends a night has the last row before it and the first row after it. A date comes again only in another country than the one that she was just in. No day is before the sale, or more than 730 days after it. Legs are refused only if one has begun or ends later than that, two overlap other than as a stay and its outing, an outing has an outing, two in a row share a day in one country, or their rows need too much data. The offer is for that trip and the phone that was given, with `--no-going-back` if that was. (src/trip.stet, src/visits.stet, src/main.stet) | It starts from the command line once that's parsed. Which legs are in a row comes from the program's own cutting and sorting, so the order of one-day legs or outings with one date is only tested. So is which legs a refusal names. |
 | One reading of a catalog keeps each listed plan that has a network on the trip, at home or abroad, with its price and terms, and makes up no other. (src/provider.stet) | It starts from the pages and zones that were read, and leaves out cards and top-ups. |
 | In a catalog that's been read, no two plans have one id. Cards with one id are of one kind, and top-ups with one id add the same data, at home and abroad. (src/provider.stet) | It's about one reading, and says nothing of top-ups that weren't read. That a good catalog is accepted is only tested. |
 | While a plan waits, no other plan is used on its card, and no other waits. The data that it has left is its own and its top-ups so far, less what she has used, and is never negative. (src/itinerary.stet) | It's about the itinerary. That the sheet prints the right card, date and figure is only tested. |
@@ -123,9 +151,10 @@ If the search ever broke one of these, the command would stop with no sheet.
 
 **Only tested:**
 - That the choice is the cheapest, that a tie goes to fewer plans and then to going back fewer times, and that a refusal is right and names the right day. It's compared with a model that gives each purchase every set of days, on 5,000 small random trips with and without going back. On 8,000 more, where going back often pays, it also has to cost no more than with `--no-going-back`.
+- The exact order of a trip's rows, and that a refusal for an overlap names two legs that clash. Both are compared with a model that lives through each date, on 50,000 random sets of legs, with and without outings.
 - The printed bill and sheet. For 15,000 random trips, whenever there's an offer, a test traveler pays the bill and does only what the sheet says. She has to have data on each day, use all that she paid for, and never meet a name that could mean two things. She only goes back to a plan if she was told to keep its card, and she checks the date, the data left, the cards' numbers and which free card each plan takes.
 - When each top-up is activated. The traveler works out each one's day by the rule in NOTES.md, on those sheets and on 3,000 more whose plan has both kinds. Another test checks that the days have exactly the top-ups that were chosen.
 - Parsing the command line, and reading pages, zones, bands, cards, top-ups and prices over HTTP. The whole command is compared with the model, and its sheet is followed, on 1,500 random pairs of catalogs, and on 1,800 where prices change or items are withdrawn. Other tests have providers that change, stall, fail and send damaged documents.
 - That no message shows a query, and that the calls still carry theirs. Each kind of link and call is tried with keys, and made to fail in several ways. A provider's own names, ids, currency and paths are printed as it sent them, so a key that it put in one of those would show.
 - That steady prices end in a sale however many the catalogs have wrong, and that prices that never hold end in a refusal.
-- Size: the longest trip, of two years through 40 countries, with 1,000 plans, takes a few seconds, even if she crosses a border every day and visits each country again and again. It may take up to 15. A few seconds is also enough for a year's trip of three legs, with 50 plans whose top-ups run from 1 MB to 100 GB. No test checks that the choice is the cheapest at those sizes. A catalog of 1,000 plans that share one large zone or list of top-ups takes under 200 MB.
+- Size: the longest trip, of two years through 40 countries, with 1,000 plans, takes a few seconds, even if she crosses a border every day and visits each country again and again. It may take up to 15. So may a two-year stay with an outing on every day, which is tested with plans that each lack half of the countries. A few seconds is also enough for a year's trip of three legs, with 50 plans whose top-ups run from 1 MB to 100 GB. No test checks that the choice is the cheapest at those sizes. A catalog of 1,000 plans that share one large zone or list of top-ups takes under 200 MB.

@@ -25,6 +25,10 @@ run = ask("-b B3 -b B20 --takes sim --takes esim "
 assert run.returncode == 0 and "Total" in run.stdout, run
 assert textwrap.indent(run.stderr + run.stdout, "    ") in (project / "README.md").read_text(), run
 
+run = ask("-b B3 -b B20 --takes sim --takes esim FR:2027-03-01:2027-03-04:600MB CH:2027-03-02:2027-03-02:300MB")
+assert run.returncode == 0, run
+assert textwrap.indent(run.stdout.split("Day by day\n\n")[1], "    ") in (project / "README.md").read_text(), run
+
 run = ask("-b B3 --takes sim JP:2027-03-01:2027-03-01:1GB")
 assert (run.returncode, run.stdout) == (1, "") and "no plan covers JP" in run.stderr, run
 
