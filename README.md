@@ -131,23 +131,36 @@ A provider's URL and its links may have a query, such as a key. The calls carry 
 - Each top-up is on a plan that lists it, and that it names as a base plan.
 - Each plan has a new card that the phone takes, or may go on a card that she has by then.
 - A plan only waits where the limits above let it, and never with `--no-going-back`. One that's activated meanwhile is on another card, and doesn't wait.
-- Each plan, with its top-ups, and each card is in its own provider's catalog, on those terms and at that price.
+- Each plan, with its top-ups, and each card is in its own provider's catalog, on those terms and at the listed or reconfirmed price.
 
 If the search ever broke one of these, the command would stop with no sheet.
 
 **Proved,** for runs that don't panic:
 
-| What's proved | Where the proof stops |
-|-|-|
-| The trip has each day of each leg, but for the days of a stay that she spends wholly on an outing, and no other day. They're in order of date, each with its leg's full daily use. On an outing's day, the stay has one row if she wakes there, and one if she goes to sleep there. The leg where she spends a night has the last row before it and the first row after it. A date comes again only in another country than the one that she was just in. No day is before the sale, or more than 730 days after it. Legs are refused only if one has begun or ends later than that, two overlap other than as a stay and its outing, an outing has an outing, two in a row share a day in one country, or their rows need too much data. The offer is for that trip and the phone that was given, with `--no-going-back` if that was. (src/trip.stet, src/visits.stet, src/main.stet) | It starts from the command line once that's parsed. Which legs are in a row comes from the program's own cutting and sorting, so the order of one-day legs or outings with one date is only tested. So is which legs a refusal names. |
-| One reading of a catalog keeps each listed plan that has a network on the trip, at home or abroad, with its price and terms, and makes up no other. (src/provider.stet) | It starts from the pages and zones that were read, and leaves out cards and top-ups. |
-| In a catalog that's been read, no two plans have one id. Cards with one id are of one kind, and top-ups with one id add the same data, at home and abroad. (src/provider.stet) | It's about one reading, and says nothing of top-ups that weren't read. That a good catalog is accepted is only tested. |
-| While a plan waits, no other plan is used on its card, and no other waits. The data that it has left is its own and its top-ups so far, less what she has used, and is never negative. (src/itinerary.stet) | It's about the itinerary. That the sheet prints the right card, date and figure is only tested. |
-| The bill has each card, plan and top-up of the itinerary, under its provider, at its price and as often as it's used. A plan counts once for each time that it's activated, however often she goes back to it. The bill has nothing else, and the total is their sum. (src/bill.stet) | It's about the list of purchases, and not the printed table. |
-| An offer is only made if, in the last round, each of its cards, plans and top-ups was asked about at its own provider and came back at the price in the offer. (src/counter.stet) | It doesn't cover the HTTP call that asks for a price. |
-| Each choice is made from catalogs that were read in that round. In them, a listed price that reconfirming has found wrong gives way to the latest changed quote, or the item is left out if it was withdrawn. Nothing else is altered. (src/counter.stet, src/corrections.stet) | It doesn't say that the choice is the cheapest, or when the command gives up. |
-| The address that's kept for the message about a failed call or a bad link has no `?`, and so no query. (src/links.stet) | It doesn't cover the rest of the message, or that the address is the right one. |
-| The sheet that's written is the one laid out for that offer. (src/main.stet) | It says nothing about what the layout contains. |
+The trip's rows (src/trip.stet, src/visits.stet)
+- The trip has each day of each leg, with that leg's full daily use, and no other day. Only the days of a stay that she spends wholly on an outing are left out.
+- On an outing's day, the stay has one row if she wakes there, and one if she goes to sleep there.
+- The rows are in order of date. The leg where she spends a night has the last row before that night and the first row after it. The order of one-day legs or outings with one date is only tested.
+- When a date comes again, she's in another country than on the row before.
+- No day is before the sale, or more than 730 days after it.
+- Legs are refused only for a date outside that range, an overlap that's neither a crossing nor an outing, an outing inside an outing, one date twice in a row in one country, or too much data. Which legs the message names is only tested.
+
+The catalogs (src/provider.stet, src/links.stet)
+- Of the plans that were read, each one with a network on the trip is kept, with its price and terms, and none is made up. That the right cards and top-ups are kept is only tested.
+- In one reading of a catalog, no two plans have one id. Cards with one id are of one kind, and top-ups with one id add the same data, at home and abroad. That a good catalog is accepted is only tested.
+- When a catalog's document can't be read, or its link is bad, the address in the message has no query. The rest of that message, and all other messages, are only tested.
+
+The offer (src/main.stet, src/itinerary.stet, src/bill.stet)
+- It's for that trip and the phone that was given, and it obeys `--no-going-back`. The sheet is made from that offer.
+- While a plan waits, no other plan is used on its card, and no other waits.
+- The data left on a plan is its own and its top-ups so far, less what she has used. It's never negative.
+- The bill has each card, plan and top-up that she uses, under its provider, at its price and as often as she uses it. A plan counts once for each activation, however often she goes back to it. The bill has nothing else, and the total is their sum.
+
+The prices (src/counter.stet, src/corrections.stet)
+- An offer is only made if each thing on its bill was just asked about at its own provider, and came back at the bill's price.
+- After a change, the choice is made from a new reading of the catalogs. A listed price that was found wrong gives way to the latest changed quote, a withdrawn item is left out, and nothing else is altered.
+
+**Where the check and the proofs stop.** They start from what the program has read, so they wouldn't catch a misread command line, a skipped provider or page, or a misread zone, band, top-up or quote. They end before the sheet is laid out, so they don't cover its printed words and figures. And they don't say that the offer is the cheapest, or that one is made whenever it could be.
 
 **Only tested:**
 - That the choice is the cheapest, that a tie goes to fewer plans and then to going back fewer times, and that a refusal is right and names the right day. It's compared with a model that gives each purchase every set of days, on 5,000 small random trips with and without going back. On 8,000 more, where going back often pays, it also has to cost no more than with `--no-going-back`.
