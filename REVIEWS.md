@@ -1,5 +1,71 @@
 # Reviews
 
+## 2027-01-09, of b6bf357
+
+A second review, which looked where the one below didn't. It found two bugs, and both need a top-up that's listed at more than one price. The bug of speed below is still open.
+
+To see them, run this from the project's top. Provider `fell` is for the first, and `rose` for the second.
+
+    import sys, time; sys.path.insert(0, "demo")
+    from providers import plan, serve, top_up, zone
+    documents = {"/b/catalog": {"provider": "Boreal", "currency": "EUR", "plans": []}}
+    def sell(name, plans):  # Each plan has its id, its price, and the price of Extra in its own list.
+        documents[f"/{name}/catalog"] = {
+            "provider": "Aurora", "currency": "EUR", "cards": [{"id": "e", "kind": "esim", "price": 2}],
+            "plans": [plan(id, id, price, 14, 1000, "fr", top_ups=id) for id, price, _ in plans]}
+        documents.update({f"/{name}/fr": zone("bands", "FR"), f"/{name}/bands": {"bands": ["B3"]}})
+        for id, _, extra in plans:
+            documents[f"/{name}/{id}"] = {"top_ups": [top_up("x", "Extra", extra, 1000, False, [p[0] for p in plans])]}
+    sell("fell", [("small", 10, 8), ("large", 14, 5)])
+    sell("rose", [(f"p{n}", 10, (200 + n) / 100) for n in range(21)])
+    serve(8741, documents, {("fell", "top_up", "x"): 2, ("rose", "top_up", "x"): 3})
+    time.sleep(600)
+
+Then:
+
+    PROVIDER_A_URL=http://127.0.0.1:8741/fell PROVIDER_B_URL=http://127.0.0.1:8741/b \
+      tmp/main --today 2027-03-01 -b B3 --takes esim FR:2027-03-01:2027-03-03:1GB
+
+### Bug 1: she's sold a dearer plan, though the top-up's lower price was just quoted
+
+**Input.** The plans `small` at 10.00 and `large` at 14.00 give her the same, and each has its own list with the top-up Extra [x]. Its price has fallen to 2.00. The lists lag, so `small`'s says 8.00 and `large`'s 5.00. README.md lets a top-up be listed more than once, and lets its price change.
+
+**The right answer** is 16.00: the card, `small` and two of Extra at 2.00. Rule 5 in NOTES.md says that nothing is cheaper "at the prices that were listed or quoted", and NOTES.md also says that "a reconfirmed price overrides the catalog's old one for the rest of the run".
+
+**What it did.** It said that Extra "has gone from 5.00 to 2.00, so the choice is worked out again", and then sold `large` for **20.00**, with Extra on the bill at 2.00.
+
+- If `large`'s list is up to date at 2.00, and only `small`'s lags, it also charges 20.00, and prints no message at all.
+- If both lists say 8.00, it charges 16.00. So a lower listed price makes her pay more.
+- This isn't item 4 of the last review, since this price is on the bill and was quoted.
+
+### Bug 2: a steady price is refused as "still changing"
+
+**Input.** The same command with `/rose`. Twenty-one plans at 10.00 list Extra at 2.00, 2.01 and so on to 2.20. Every quote for it is 3.00. This is much less likely than bug 1.
+
+**The right answer** is a sheet for 18.00, after one change. The quote should override the old price, as above, and README.md says that "steady prices end in a sale however many the catalogs have wrong".
+
+**What it did.** It reported 20 changes of Extra to 3.00, and then exited with 3 and "prices were still changing after 20 tries". With 20 plans it makes the sale. NOTES.md's rule for giving up allows this as it's worded, but the price never changed during the run.
+
+### More for the owner to decide
+
+Each of these was tried, and none is in the list below.
+
+1. **A misspelled optional field is passed over in silence.** With `topups` for `top_ups` on a plan of 1,000 MB, she bought the plan three times, for 62.00, where top-ups would have made it 24.00.
+2. **Not every call is tried three times,** though NOTES.md says so. One 408, 520 or 522 stops the sale at once, and so does a 429 that asks for a wait of 30 s.
+3. **A provider with a low rate limit can't be read.** With 100 zones and five calls allowed a second, the sale stopped after 2 s, though each 429 asked for a wait of just 1 s. Ten a second worked.
+4. **`edition` on the first page alone refuses the catalog,** with "it keeps changing while it's read". README.md says only that the field may be left out.
+5. **A refusal can blame the phone wrongly.** When the only plan for a country is withdrawn, the last line says "none has a network there on a band that the phone has". When the only card is, it ends "need a card that the phone can't take". The line before does name what was withdrawn.
+6. **Long plans can be slow without a 1 MB top-up too.** With 1,000 year-long plans of 1 or 2 GB, and seven top-ups from 100 MB to 10 GB, a year in France with two outings took 40 s on an idle machine. The same plans lasting 30 days took 6 s. Whoever fixes the bug of speed should time this as well.
+
+### What else was tried
+
+- About 6,100 longer random trips, of up to 77 rows, through the built program and against a new model that tries every wait. They had outings, top-ups of up to five sizes, paged catalogs, many ties, and prices that fell, rose or were withdrawn. Each item had one listed price. All 4,658 sheets had the model's total, number of plans and number of returns, and all 1,460 refusals named the right day.
+- Up to 200 zones that each fail twice, odd statuses and content types, a byte order mark, repeated JSON keys, and links with fragments or signed queries.
+- URLs with a password, a trailing slash or the wrong scheme, one URL for both providers, proxy settings, and a closed or full standard output. No password or key was shown.
+- Catalogs of 1,000 plans that all lag behind a price rise, or that share up to 200 top-ups. With the shared top-ups, memory stayed under 200 MB.
+
+README.md's list of what's proved wasn't gone through again, as the issue asked.
+
 ## 2027-01-09, of b54209a
 
 One bug was found, and it's one of speed. No wrong price, wrong sheet or panic was found.
