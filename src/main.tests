@@ -1201,3 +1201,58 @@ test "if prices are steady, the sheet is the cheapest however many the catalogs 
     expect long_runs > 5
   })
 }
+
+// ## Cards and top-ups that are listed more than once
+
+// Each plan has 14 days, 1,000 MB and a list of its own with the top-up Extra. `lists` has each
+// one's id, its price and Extra's price in its list.
+fn publish_extras(lists: [(Text, Price, Price)]) {
+  base_plans = Frozen.of(lists.map(each => each.0))
+  extra = TopUp {
+    ..samples.top_up(1000, 0, works_abroad: false),
+    id: "x",
+    name: "Extra",
+    base_plans,
+  }
+
+  plans = lists.map(((id, price, listed)) => Plan {
+    ..samples.plan(id, price),
+    days: 14,
+    abroad: Frozen.of([]),
+    top_ups: [TopUp { ..extra, price: listed }],
+  })
+
+  publish_alone(plans)
+}
+
+// Provider a sells these plans and an eSIM at 2.00, and provider b sells nothing.
+fn publish_alone(take plans: List<Plan>) {
+  var rng = random.new(0)
+  cards: List<Card> = [Card { id: "e", kind: :esim, price: 2 }]
+  seller = Catalog { ..samples.catalog_of(:a, plans), name: "Aurora", cards }
+  publish(edit rng, [seller, Catalog { ..samples.catalog_of(:b, []), cards: [] }])
+}
+
+fn ask_for_three_days() -> CommandResult {
+  run_command("--today 2027-03-01 -b B3 --takes esim FR:2027-03-01:2027-03-03:1GB")
+}
+
+table TwoLists    | small: Price | large: Price | quote: Int | total: Str | reports: Int {
+  both_lag        | 8            | 5            | 2          | "16.00"    | 1
+  small_lags      | 8            | 2            | 2          | "16.00"    | 0
+  large_lags      | 2            | 8            | 2          | "16.00"    | 0
+  large_is_a_bait | 8            | 2            | 8          | "28.00"    | 1
+}
+
+test "a top-up's quote counts under every plan, whether or not it differs from the bill" {
+  at_counter(() => {
+    lists = each(TwoLists.all)
+    publish_extras([("small", 10, lists.small), ("large", 14, lists.large)])
+    Peers.prices["a top_up x"] = [lists.quote]
+    run = ask_for_three_days()
+    expect (total(run), bought(run)) == (lists.total, "eSIM small Extra")
+    expect run.stdout.lines()
+      .any(line => line.words().list().join(" ").contains("[x] 2 {lists.quote}.00"))
+    expect run.stderr.lines().size == lists.reports
+  })
+}
