@@ -1256,3 +1256,14 @@ test "a top-up's quote counts under every plan, whether or not it differs from t
     expect run.stderr.lines().size == lists.reports
   })
 }
+
+test "a steady price is one change, however many old ones are listed" {
+  at_counter(() => {
+    publish_extras(List.filled_by(21, at => ("{at}", Price(10), Price(Money.units(200 + at)))))
+    Peers.prices["a top_up x"] = [3]
+    run = ask_for_three_days()
+    expect total(run) == "18.00"
+    expect run.stderr
+      == "dataplans: provider a's top-up Extra has gone from 2.00 to 3.00, so the choice is worked out again\n"
+  })
+}
