@@ -74,6 +74,17 @@ pub fn Catalog.items(self) -> List<Item> {
     + top_ups.map(id => Item { provider, kind: :top_up, id })
 }
 
+// Whether the item has this price wherever the catalog lists it.
+pub spec fn has_one_price(seller: Catalog, item: Item, price: Price) -> Bool {
+  seller.provider != item.provider or match item.kind {
+    :card => every card in seller.cards { card.id != item.id or card.price == price }
+    :plan => every plan in seller.plans { plan.id != item.id or plan.price == price }
+    :top_up => every plan in seller.plans {
+      every top_up in plan.top_ups { top_up.id != item.id or top_up.price == price }
+    }
+  }
+}
+
 // An item is reconfirmed and bought by its id, so whatever has that id has to give her the same.
 pub spec fn has_clear_ids(seller: Catalog) -> Bool {
   (every one in seller.cards {

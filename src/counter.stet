@@ -37,6 +37,16 @@ pub fn make_offer(trip: Trip, apis: [Api]) -> Offer {
       and identical(confirmed, result.itinerary)
   }
 
+  // Nothing on the bill had another price anywhere in the catalogs that it was chosen from. So no
+  // plan was passed over for a price that's known to be wrong.
+  claim if succeeds {
+    every purchase in result.itinerary.purchases() {
+      every seller in result.catalogs {
+        catalog.has_one_price(seller, purchase.item, purchase.price)
+      }
+    }
+  }
+
   // Each choice is made from the catalogs just read, corrected by every change found so far.
   claim before search.cheapest(_, catalogs) {
     last read_catalogs returned listed

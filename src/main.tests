@@ -24,6 +24,8 @@ shared type Providers {
   // The prices that each item is reconfirmed at, in turn. The last one stays. None is withdrawn.
   prices: Map<Text, List<Int?>>,
   quoted: List<Text> = [],
+  quoted_after: Map<Text, Int> = Map(),  // How many readings had begun at each item's last quote.
+  editions: List<Map<Text, Text>> = [],  // The documents for each reading, while there are any.
   queries: Map<Text, Map<Text, Text>> = Map(),  // The query of the last call for each document.
   // What the next calls for a document get, in turn, before it's served as usual.
   mishaps: Map<Text, List<FakeResponse>> = Map(),
@@ -41,6 +43,9 @@ Providers is Peers {
     @queries[key] = request.query
     if edit @mishaps.get(key) is some(due) and due.size > 0 { return due.remove(0) }
     if request.route[1] == "price" { return @quote(request) }
+    if request.route[1] == "catalog" and @editions.get(@calls[key] - 1) is some(edition) {
+      @documents = edition
+    }
 
     response = FakeResponse { body: @documents.get(key) else return FakeResponse { status: 404 } }
     for due in @edits.filter(each => each.after == key) {
@@ -56,6 +61,7 @@ Providers is Peers {
 fn Providers.quote(edit self, request: PeerRequest) -> FakeResponse {
   item = "{request.peer} {request.query["kind"]} {request.query["id"]}"
   @quoted.push(item)
+  @quoted_after[item] = @calls["a/catalog"]
   edit prices = @prices.get(item) else return FakeResponse { status: 404 }
   now = if prices.size > 1 { prices.remove(0) } else { prices[0] }
   FakeResponse {
@@ -1077,17 +1083,22 @@ fn known_price(item: Str, listed: Price, asked: [Text]) -> Price? {
 }
 
 fn as_known(seller: Catalog, asked: [Text]) -> Catalog {
+  repriced(seller, (item, listed) => known_price(item, listed, asked))
+}
+
+// Gives each listing the price that `price_of` has for its item and its listed price.
+fn repriced(seller: Catalog, price_of: fn(Str, Price) -> Price?) -> Catalog {
   name = seller.provider.name
   var known = Catalog { ..seller, cards: [], plans: [] }
   for card in seller.cards {
-    price = known_price("{name} card {card.id}", card.price, asked) else continue
+    price = price_of("{name} card {card.id}", card.price) else continue
     known.cards.push(Card { ..card, price })
   }
 
   for plan in seller.plans {
-    price = known_price("{name} plan {plan.id}", plan.price, asked) else continue
+    price = price_of("{name} plan {plan.id}", plan.price) else continue
     top_ups = plan.top_ups.filter_map(top_up => {
-      TopUp { ..top_up, price: try known_price("{name} top_up {top_up.id}", top_up.price, asked) }
+      TopUp { ..top_up, price: try price_of("{name} top_up {top_up.id}", top_up.price) }
     })
 
     known.plans.push(Plan { ..plan, price, top_ups })
@@ -1265,5 +1276,77 @@ test "a steady price is one change, however many old ones are listed" {
     expect total(run) == "18.00"
     expect run.stderr
       == "dataplans: provider a's top-up Extra has gone from 2.00 to 3.00, so the choice is worked out again\n"
+  })
+}
+
+// The same catalog with some cards listed twice, and with each listing at a price of its own.
+fn scrambled(edit rng: random.Rng, seller: Catalog) -> Catalog {
+  var listed = Catalog {
+    ..seller,
+    cards: seller.cards + seller.cards.filter(_ => rng.below(2) == 0),
+  }
+
+  for edit card in listed.cards { card.price = Money(rng.below(6)) }
+  for edit plan in listed.plans {
+    if rng.below(3) == 0 { plan.price = Money(rng.below(12)) }
+    plan.top_ups.retain(top_up => top_up.base_plans.has(plan.id))
+    for edit top_up in plan.top_ups { top_up.price = Money(rng.below(6)) }
+  }
+
+  listed
+}
+
+// Whether any of these catalogs offers the item at this price.
+fn is_listed(editions: [List<Catalog>], item: Str, price: Price) -> Bool {
+  editions.any(catalogs => catalogs.any(seller => {
+    name = seller.provider.name
+    seller.cards.any(card => "{name} card {card.id}" == item and card.price == price)
+      or seller.plans.any(plan => {
+        ("{name} plan {plan.id}" == item and plan.price == price)
+          or plan.top_ups.any(each => "{name} top_up {each.id}" == item and each.price == price)
+      })
+  }))
+}
+
+test "a quote counts for every price listed until then, and a price that comes later is newer" {
+  set_time_limit(120s)
+  at_counter(() => {
+    var unreported = 0, newer = 0
+    for seed in 0..1500 {
+      var rng = random.new(u64(seed))
+      journey = worlds.any_trip(edit rng, max_mb: 8)
+      real = worlds.any_catalogs(edit rng)
+      editions = List.filled_by(1 + rng.below(3), _ => real.map(each => scrambled(edit rng, each)))
+      Peers.editions = editions.map(catalogs => {
+        publish(edit rng, catalogs)
+        Peers.documents
+      })
+
+      reprice(edit rng)
+      Peers.calls = Map()
+      Peers.quoted_after = Map()
+      run = run_command(arguments(journey))
+
+      read = editions.first_items(Peers.calls["a/catalog"])
+      known = read[read.size - 1].map(seller => repriced(seller, (item, listed) => {
+        readings = Peers.quoted_after.get(item) else return listed
+        if is_listed(read.first_items(readings), item, listed) {
+          return known_price(item, listed, [item])
+        }
+
+        newer += 1
+        listed
+      }))
+
+      expect_cheapest(run, journey, known, seed)
+
+      // The real prices are steady, so each changes at most once for each edition.
+      reports = run.stderr.count("worked out again")
+      expect (seed, reports <= Peers.quoted_after.size * editions.size) == (seed, true)
+      if reports == 0 and Peers.quoted.size > Peers.quoted_after.size { unreported += 1 }
+    }
+
+    // The worlds have to be varied enough to show something.
+    expect unreported > 20 and newer > 100
   })
 }
