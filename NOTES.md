@@ -17,6 +17,7 @@
 11. When I go back to a plan, it's still on its card and in date, and I rely on no more data than I left in it or top up, in all and abroad.
 12. I pay for a plan once for each time that I activate it, however often I go back to it.
 13. My sheet has every day of each outing, and every day of the stay that I don't spend wholly away, in the order that I travel them.
+14. Once a price has been quoted, I never pay more because a catalog still lists an older one.
 
 ## Other rules that a user would notice
 - Both providers speak the API in README.md, and top-ups expire with their base plan.
@@ -38,7 +39,9 @@
 - Everything on the bill has its id after its name, as in `Extra [roam]`, and so do the sheet's plans and top-ups. If both providers have one name, each gets its letter, as in `Aurora [b]`.
 - The bill has the plans in the order that they're activated. All of a plan's top-ups come straight after it, even those for after she goes back.
 - Both providers have to price in one currency. One provider's outage stops the sale.
-- A reconfirmed price overrides the catalog's old one for the rest of the run, whether it rose or fell. Each change is reported, both catalogs are read again, and the whole new bill is reconfirmed. That goes on for as many items as the catalogs have wrong. The command gives up after 20 rounds in which all that changed had changed before, or was new since the first reading.
+- An item has one real price, however often it's listed. Its quote, whether it rose, fell or held, counts in place of every price that has been listed or billed for it up to then, under every plan. A price that a catalog first shows on a later reading is newer, and stands until the next quote.
+- If the bill holds, but something on it was listed at another price too, the choice is worked out again from the same reading and reconfirmed, with no message.
+- If a quote differs from the bill, the change is reported once for that item, both catalogs are read again, and the whole new bill is reconfirmed. That goes on for as many items as the catalogs have wrong. The command gives up after 20 rounds in which all that changed had changed before, or was new since the first reading.
 - Only the prices on the bill are reconfirmed, so a fall in another price counts only once its catalog shows it.
 - A call has 5 seconds and is tried three times. Redirects aren't followed. A catalog has two minutes in all, and is read up to three times if a link has gone or its pages don't agree.
 - One damaged document refuses the whole catalog. So does one id on two kinds of card, or on two top-ups that differ in their data or in working abroad. Bands in other countries aren't read, and nor are the top-ups of a plan that has no network in the trip's countries.

@@ -158,7 +158,8 @@ The offer (src/main.stet, src/itinerary.stet, src/bill.stet)
 
 The prices (src/counter.stet, src/corrections.stet)
 - An offer is only made if each thing on its bill was just asked about at its own provider, and came back at the bill's price.
-- After a change, the choice is made from a new reading of the catalogs. A listed price that was found wrong gives way to the latest changed quote, a withdrawn item is left out, and nothing else is altered.
+- Nothing on the bill had any other price, under any plan, in the catalogs that the offer was chosen from.
+- After a change to the bill, the choice is made from a new reading of the catalogs. An item's latest quote counts in place of every price that had been listed or billed for it by then, a withdrawn item is left out, and nothing else is altered.
 
 **Where the check and the proofs stop.** They start from what the program has read, so they wouldn't catch a misread command line, a skipped provider or page, or a misread zone, band, top-up or quote. They end before the sheet is laid out, so they don't cover its printed words and figures. And they don't say that the offer is the cheapest, or that one is made whenever it could be.
 
@@ -167,7 +168,7 @@ The prices (src/counter.stet, src/corrections.stet)
 - The exact order of a trip's rows, and that a refusal for an overlap names two legs that clash. Both are compared with a model that lives through each date, on 50,000 random sets of legs, with and without outings.
 - The printed bill and sheet. For 15,000 random trips, whenever there's an offer, a test traveler pays the bill and does only what the sheet says. She has to have data on each day, use all that she paid for, and never meet a name that could mean two things. She only goes back to a plan if she was told to keep its card, and she checks the date, the data left, the cards' numbers and which free card each plan takes.
 - When each top-up is activated. The traveler works out each one's day by the rule in NOTES.md, on those sheets and on 3,000 more whose plan has both kinds. Another test checks that the days have exactly the top-ups that were chosen.
-- Parsing the command line, and reading pages, zones, bands, cards, top-ups and prices over HTTP. The whole command is compared with the model, and its sheet is followed, on 1,500 random pairs of catalogs, and on 1,800 where prices change or items are withdrawn. Other tests have providers that change, stall, fail and send damaged documents.
+- Parsing the command line, and reading pages, zones, bands, cards, top-ups and prices over HTTP. The whole command is compared with the model, and its sheet is followed, on 1,500 random pairs of catalogs, on 1,800 where prices change or items are withdrawn, and on 600 whose lists disagree about a price and change between readings. Other tests have providers that change, stall, fail and send damaged documents.
 - That no message shows a query, and that the calls still carry theirs. Each kind of link and call is tried with keys, and made to fail in several ways. A provider's own names, ids, currency and paths are printed as it sent them, so a key that it put in one of those would show.
 - That steady prices end in a sale however many the catalogs have wrong, and that prices that never hold end in a refusal.
 - Size: the longest trip, of two years through 40 countries, with 1,000 plans, takes a few seconds, even if she crosses a border every day and visits each country again and again. It may take up to 15. So may a two-year stay with an outing on every day, which is tested with plans that each lack half of the countries. A few seconds is also enough for a year's trip of three legs, with 50 plans whose top-ups run from 1 MB to 100 GB. No test checks that the choice is the cheapest at those sizes. A catalog of 1,000 plans that share one large zone or list of top-ups takes under 200 MB.

@@ -65,23 +65,37 @@ pub table ItemKind | title: Str {
 // Names one thing that has a price.
 pub data Item { provider: Provider, kind: ItemKind, id: Text }
 
+// A price that's shown for an item. A card or a top-up may have several, of which at most one is
+// right.
+pub data PriceTag { item: Item, price: Price }
+
 // A top-up is there once for each plan that has it.
-pub fn Catalog.items(self) -> List<Item> {
-  provider = @provider
-  top_ups = @plans.flat_map(plan => plan.top_ups.map(top_up => top_up.id))
-  @cards.map(card => Item { provider, kind: :card, id: card.id })
-    + @plans.map(plan => Item { provider, kind: :plan, id: plan.id })
-    + top_ups.map(id => Item { provider, kind: :top_up, id })
+pub fn Catalog.tags(self) -> List<PriceTag> {
+  claim every tag: PriceTag { result.has(tag) == shows(self, tag) }
+
+  @cards.map(card => @tag(:card, card.id, card.price))
+    + @plans.map(plan => @tag(:plan, plan.id, plan.price))
+    + @plans.flat_map(plan => plan.top_ups.map(each => @tag(:top_up, each.id, each.price)))
+}
+
+fn Catalog.tag(self, kind: ItemKind, id: Text, price: Price) -> PriceTag {
+  PriceTag { item: Item { provider: @provider, kind, id }, price }
+}
+
+pub spec fn shows(seller: Catalog, tag: PriceTag) -> Bool {
+  seller.provider == tag.item.provider and match tag.item.kind {
+    :card => any card in seller.cards { card.id == tag.item.id and card.price == tag.price }
+    :plan => any plan in seller.plans { plan.id == tag.item.id and plan.price == tag.price }
+    :top_up => any plan in seller.plans {
+      any top_up in plan.top_ups { top_up.id == tag.item.id and top_up.price == tag.price }
+    }
+  }
 }
 
 // Whether the item has this price wherever the catalog lists it.
 pub spec fn has_one_price(seller: Catalog, item: Item, price: Price) -> Bool {
-  seller.provider != item.provider or match item.kind {
-    :card => every card in seller.cards { card.id != item.id or card.price == price }
-    :plan => every plan in seller.plans { plan.id != item.id or plan.price == price }
-    :top_up => every plan in seller.plans {
-      every top_up in plan.top_ups { top_up.id != item.id or top_up.price == price }
-    }
+  every other: Price {
+    other == price or not shows(seller, PriceTag { item, price: other })
   }
 }
 

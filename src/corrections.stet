@@ -1,6 +1,6 @@
 // What reconfirming has shown to be wrong in the catalogs. A catalog may lag behind its provider's
 // real prices, so reading it again isn't enough.
-import ./catalog { Card, Catalog, Item, Plan, Price, TopUp }
+import ./catalog { Card, Catalog, Item, Plan, Price, PriceTag, TopUp }
 import ./itinerary { Purchase }
 import ./trip { Provider }
 
@@ -16,62 +16,91 @@ pub Change is Shown {
   }
 }
 
-// It applies while the catalog lists one of the `outdated` prices. Any other price is newer.
-data Correction { outdated: List<Price> = [], now: Price? }
+// One reconfirming of a bill. `listed` has the catalogs' own prices at the time, and `quotes` has
+// the real price of each item on the bill, or none if it's no longer sold.
+pub data Round { listed: List<PriceTag>, bill: List<Purchase>, quotes: Map<Item, Price?> }
+
+// An item has one change, however many lines of the bill it's on.
+pub fn Round.changes(self) -> List<Change> {
+  claim result.is_empty() == has_held(self)
+  claim every change in result {
+    @bill.has(change.purchase)
+      and change.now == @quotes[change.purchase.item]
+      and change.now != change.purchase.price
+  }
+
+  var changes = List<Change>()
+  for purchase in @bill {
+    now = @quotes[purchase.item]
+    if now == purchase.price or changes.any(each => each.purchase.item == purchase.item) {
+      continue
+    }
+
+    changes.push(Change { purchase, now })
+  }
+
+  changes
+}
+
+pub spec fn has_held(round: Round) -> Bool {
+  every purchase in round.bill {
+    round.quotes.has(purchase.item) and round.quotes[purchase.item] == purchase.price
+  }
+}
+
+// Whether the catalog shows no other price for anything that was quoted.
+pub fn Round.agrees_with(self, seller: Catalog) -> Bool {
+  seller.tags().all(tag => not @quotes.has(tag.item) or @quotes[tag.item] == tag.price)
+}
 
 pub type Corrections {
-  by_item: Map<Item, Correction>,
-  pub readonly changes: ProofOnly<List<Change>>,  // All that have been added, in order.
+  prices: Map<PriceTag, Price?>,  // What counts in place of each price that has been shown.
+  pub readonly rounds: ProofOnly<List<Round>>,  // All that have been added, in order.
 }
-  claim every item: Item {
-    match @by_item.get(item) {
-      some(correction) => last_change(@changes, item) is some(latest)
-        and correction.now == latest.now
-        and every price: Price {
-          correction.outdated.has(price) == was_refuted(@changes, item, price)
-        }
-      none => every change in @changes { change.purchase.item != item }
-    }
+  claim every tag: PriceTag {
+    @prices.has(tag) == was_shown(@rounds, tag)
+      and if @prices.has(tag) { @prices[tag] == price_after(@rounds, tag.item, tag.price) }
   }
 
 pub fn Corrections.new() -> Corrections {
-  claim result.changes.size == 0
+  claim result.rounds.size == 0
 
-  Corrections { by_item: Map(), changes: proof_only([]) }
+  Corrections { prices: Map(), rounds: proof_only([]) }
 }
 
-pub fn Corrections.add(edit self, change: Change) {
-  claim identical(@changes, old @changes + [change])
+pub fn Corrections.add(edit self, round: Round) {
+  claim identical(@rounds, old @rounds + [round])
 
-  // If the catalog goes on listing what it did, the next choice has the reconfirmed price.
-  claim every listed: Price {
-    if (old self).price(change.purchase.item, listed) == change.purchase.price {
-      @price(change.purchase.item, listed) == change.now
-    }
+  // If the catalogs go on listing what they did, the next choice has the quoted prices.
+  claim every tag in round.listed {
+    if round.quotes.has(tag.item) { @price(tag.item, tag.price) == round.quotes[tag.item] }
   }
 
   // No other item's price changes.
   claim every other: Item {
-    other == change.purchase.item
+    round.quotes.has(other)
       or every listed: Price { @price(other, listed) == (old self).price(other, listed) }
   }
 
-  edit correction = @by_item.get_or_insert(change.purchase.item, Correction { now: none })
-  correction.outdated.push_unique(change.purchase.price)
-  correction.now = change.now
-  @changes = proof_only(@changes + [change])
+  // The bill may have an earlier quote, which a catalog that lags could still come to show.
+  billed = round.bill.map(each => PriceTag { item: each.item, price: each.price })
+  @prices = Map.of(@prices.keys() + round.listed + billed, tag => {
+    (tag, round.quotes.get(tag.item) else @price(tag.item, tag.price))
+  })
+
+  @rounds = proof_only(@rounds + [round])
 }
 
 // Returns none if the item is no longer sold.
 fn Corrections.price(self, item: Item, listed: Price) -> Price? {
-  claim result == price_after(@changes, item, listed)
+  claim result == price_after(@rounds, item, listed)
 
-  correction = @by_item.get(item) else return listed
-  if correction.outdated.has(listed) { correction.now } else { listed }
+  tag = PriceTag { item, price: listed }
+  if @prices.has(tag) { @prices[tag] } else { listed }
 }
 
 pub fn Corrections.apply(self, listed: Catalog) -> Catalog {
-  claim is_corrected(result, listed, @changes)
+  claim is_corrected(result, listed, @rounds)
 
   provider = listed.provider
   cards = listed.cards.filter_map(card => {
@@ -93,47 +122,47 @@ pub fn Corrections.apply(self, listed: Catalog) -> Catalog {
 // ## What a corrected catalog has to say
 
 // It's the listed catalog with each price brought up to date, and without what's no longer sold.
-pub spec fn is_corrected(corrected: Catalog, listed: Catalog, changes: [Change]) -> Bool {
+pub spec fn is_corrected(corrected: Catalog, listed: Catalog, rounds: [Round]) -> Bool {
   seller = listed.provider
   corrected.provider == seller
     and corrected.name == listed.name
     and corrected.currency == listed.currency
-    and corrected.cards == listed.cards.filter_map(card => card_after(changes, seller, card))
-    and corrected.plans == listed.plans.filter_map(plan => plan_after(changes, seller, plan))
+    and corrected.cards == listed.cards.filter_map(card => card_after(rounds, seller, card))
+    and corrected.plans == listed.plans.filter_map(plan => plan_after(rounds, seller, plan))
 }
 
-spec fn card_after(changes: [Change], provider: Provider, card: Card) -> Card? {
-  price = try price_after(changes, Item { provider, kind: :card, id: card.id }, card.price)
+spec fn card_after(rounds: [Round], provider: Provider, card: Card) -> Card? {
+  price = try price_after(rounds, Item { provider, kind: :card, id: card.id }, card.price)
   Card { ..card, price }
 }
 
-spec fn plan_after(changes: [Change], provider: Provider, plan: Plan) -> Plan? {
-  price = try price_after(changes, Item { provider, kind: :plan, id: plan.id }, plan.price)
+spec fn plan_after(rounds: [Round], provider: Provider, plan: Plan) -> Plan? {
+  price = try price_after(rounds, Item { provider, kind: :plan, id: plan.id }, plan.price)
   Plan {
     ..plan,
     price,
-    top_ups: plan.top_ups.filter_map(each => top_up_after(changes, provider, each)),
+    top_ups: plan.top_ups.filter_map(each => top_up_after(rounds, provider, each)),
   }
 }
 
-spec fn top_up_after(changes: [Change], provider: Provider, top_up: TopUp) -> TopUp? {
-  price = try price_after(changes, Item { provider, kind: :top_up, id: top_up.id }, top_up.price)
+spec fn top_up_after(rounds: [Round], provider: Provider, top_up: TopUp) -> TopUp? {
+  price = try price_after(rounds, Item { provider, kind: :top_up, id: top_up.id }, top_up.price)
   TopUp { ..top_up, price }
 }
 
-// A listed price that has been refuted gives way to the latest change. Any other stands.
-spec fn price_after(changes: [Change], item: Item, listed: Price) -> Price? {
-  if not was_refuted(changes, item, listed) { return listed }
-  (try last_change(changes, item)).now
+// An item's latest quote counts in place of every price that had been shown for it by then. Any
+// other price is newer, and stands.
+spec fn price_after(rounds: [Round], item: Item, listed: Price) -> Price? {
+  claim was_shown(rounds, PriceTag { item, price: listed }) or result == listed
+
+  latest = rounds.last() else return listed
+  if not latest.quotes.has(item) { return price_after(rounds[..rounds.size - 1], item, listed) }
+  if was_shown(rounds, PriceTag { item, price: listed }) { latest.quotes[item] } else { listed }
 }
 
-spec fn was_refuted(changes: [Change], item: Item, price: Price) -> Bool {
-  any change in changes {
-    change.purchase.item == item and change.purchase.price == price
+spec fn was_shown(rounds: [Round], tag: PriceTag) -> Bool {
+  any round in rounds {
+    round.listed.has(tag)
+      or any line in round.bill { line.item == tag.item and line.price == tag.price }
   }
-}
-
-spec fn last_change(changes: [Change], item: Item) -> Change? {
-  latest = try changes.last()
-  if latest.purchase.item == item { latest } else { last_change(changes[..changes.size - 1], item) }
 }

@@ -1,8 +1,8 @@
 // What happens at the counter: read both catalogs, choose, and reconfirm the prices, until they
 // hold.
 import tasks
-import ./catalog { Catalog, Item, ItemKind, Price }
-import ./corrections { Change, Corrections, is_corrected }
+import ./catalog { Catalog, Item, ItemKind, Price, PriceTag }
+import ./corrections { Change, Corrections, Round, has_held, is_corrected }
 import ./itinerary { Itinerary, is_on_sale }
 import ./provider { Api }
 import ./search
@@ -32,8 +32,8 @@ pub type Offer { pub readonly itinerary: Itinerary, pub readonly catalogs: List<
 pub fn make_offer(trip: Trip, apis: [Api]) -> Offer {
   claim if succeeds { result.itinerary.trip == trip }
   claim if succeeds {
-    last reconfirm(confirmed, _, _) returned found
-      and found.is_empty()
+    last reconfirm(confirmed, _, _) returned round
+      and has_held(round)
       and identical(confirmed, result.itinerary)
   }
 
@@ -47,42 +47,56 @@ pub fn make_offer(trip: Trip, apis: [Api]) -> Offer {
     }
   }
 
-  // Each choice is made from the catalogs just read, corrected by every change found so far.
+  // Each choice is made from the latest reading, corrected by every quote so far.
   claim before search.cheapest(_, catalogs) {
     last read_catalogs returned listed
       and catalogs.size == listed.size
-      and every at, each in catalogs { is_corrected(each, listed[at], changes_found()) }
+      and every at, each in catalogs { is_corrected(each, listed[at], rounds_so_far()) }
   }
 
-  claim before search.cheapest(_, _) { read_catalogs.calls.size == reconfirm.calls.size + 1 }
+  claim before reconfirm(_, catalogs, _) {
+    last read_catalogs returned listed and identical(catalogs, listed)
+  }
+
+  claim before search.cheapest(_, _) {
+    read_catalogs.calls.size == 1 + rounds_so_far().count(round => not has_held(round))
+  }
+
   claim if succeeds {
     last search.cheapest(_, catalogs) returned chosen
       and identical(chosen, result.itinerary)
       and identical(catalogs, result.catalogs)
   }
 
-  var corrections = Corrections(), patience = Patience {}
+  var listed = read_catalogs(trip, apis), corrections = Corrections(), patience = Patience {}
   loop {
-    invariant identical(corrections.changes, changes_found())
+    invariant identical(corrections.rounds, rounds_so_far())
+    invariant last read_catalogs returned latest and identical(latest, listed)
 
-    // One new price suggests others, so each round reads the catalogs again.
-    catalogs = read_catalogs(trip, apis).map(listed => corrections.apply(listed))
+    catalogs = listed.map(each => corrections.apply(each))
     chosen = search.cheapest(trip, catalogs)
-    changes = reconfirm(chosen, apis, catalogs[0].currency)
-    if changes.is_empty() { return Offer { itinerary: chosen, catalogs } }
-    patience.spend(catalogs, changes)
-
-    spec earlier = corrections.changes
-    for at, change in changes {
-      invariant identical(corrections.changes, earlier + changes[..at])
-
-      Log.line("dataplans: {change}, so the choice is worked out again")
-      corrections.add(change)
+    round = reconfirm(chosen, listed, apis)
+    changes = round.changes()
+    if changes.is_empty() and catalogs.all(each => round.agrees_with(each)) {
+      return Offer { itinerary: chosen, catalogs }
     }
+
+    // Even if the bill has held, a quote may make another plan cheaper. That can only happen once
+    // for each item in a reading, so it takes no patience.
+    corrections.add(round)
+    if changes.is_empty() { continue }
+
+    patience.spend(round, changes)
+    for change in changes {
+      Log.line("dataplans: {change}, so the choice is worked out again")
+    }
+
+    // One new price suggests others, so the catalogs are read again.
+    listed = read_catalogs(trip, apis)
   }
 }
 
-spec fn changes_found() -> [Change] { reconfirm.calls.flat_map(call => call.result else []) }
+spec fn rounds_so_far() -> [Round] { reconfirm.calls.filter_map(call => call.result) }
 
 // Prices that never hold would otherwise keep the clerk waiting forever.
 const max_restless_rounds = 20
@@ -95,17 +109,17 @@ type Patience {
   restless_rounds: Int = 0,
 }
 
-fn Patience.spend(edit self, catalogs: [Catalog], changes: [Change]) {
-  var unchanged = @unchanged.take() else Set.of(catalogs.flat_map(each => each.items()))
+fn Patience.spend(edit self, round: Round, changes: [Change]) {
+  var unchanged = @unchanged.take() else Set.of(round.listed.map(tag => tag.item))
   if not changes.any(change => unchanged.has(change.purchase.item)) { @restless_rounds += 1 }
   for change in changes { _ = unchanged.swap_remove(change.purchase.item) }
   @unchanged = unchanged
   if @restless_rounds == max_restless_rounds { fail Trouble.unsettled }
 }
 
-// Asks for the price of everything on the bill, and returns those that differ.
-fn reconfirm(itinerary: Itinerary, apis: [Api], currency: Str) -> List<Change> {
-  claim if succeeds and result.is_empty() {
+// Asks for the price of everything on the bill.
+fn reconfirm(itinerary: Itinerary, listed: [Catalog], apis: [Api]) -> Round {
+  claim if succeeds and has_held(result) {
     every purchase in itinerary.purchases() {
       any ask_price(item, _, _) returned quoted {
         item == purchase.item and quoted == purchase.price
@@ -114,7 +128,7 @@ fn reconfirm(itinerary: Itinerary, apis: [Api], currency: Str) -> List<Change> {
   }
 
   // The same, in terms of what she'll use and not of the bill.
-  claim if succeeds and result.is_empty() {
+  claim if succeeds and has_held(result) {
     every stint in itinerary.stints {
       was_quoted(stint.provider, :plan, stint.plan.id, stint.plan.price)
         and (if stint.card is some(card) { was_quoted(stint.provider, :card, card.id, card.price) })
@@ -126,42 +140,35 @@ fn reconfirm(itinerary: Itinerary, apis: [Api], currency: Str) -> List<Change> {
     }
   }
 
-  // Each change is to a price on the bill, and has what its provider quoted.
+  // Each quote is for something on the bill, and is what its provider said.
   claim if succeeds {
-    every change in result {
-      itinerary.purchases().has(change.purchase)
-        and change.now != change.purchase.price
-        and any ask_price(item, _, _) returned quoted {
-          item == change.purchase.item and quoted == change.now
-        }
+    every item, price in result.quotes {
+      (any purchase in result.bill { purchase.item == item })
+        and any ask_price(asked, _, _) returned quoted { asked == item and quoted == price }
     }
   }
 
   // No price on the bill is passed over, even once another has changed.
   claim if succeeds {
-    every purchase in itinerary.purchases() {
-      item = purchase.item
-      was_quoted(item.provider, item.kind, item.id, purchase.price) or any change in result {
-        change.purchase.item == item and change.purchase.price == purchase.price
-      }
+    result.bill == itinerary.purchases()
+      and every purchase in result.bill { result.quotes.has(purchase.item) }
+  }
+
+  claim if succeeds {
+    every tag: PriceTag {
+      result.listed.has(tag) == any seller in listed { catalog.shows(seller, tag) }
     }
   }
 
-  purchases = itinerary.purchases()
-  var changes = List<Change>()
-  for at, purchase in purchases {
-    // A plan that's bought several times is only asked about once.
-    if purchases[..at].any(
-      earlier => earlier.item == purchase.item and earlier.price == purchase.price
-    ) {
-      continue
-    }
-
-    now = ask_price(purchase.item, apis, currency)
-    if now != purchase.price { changes.push(Change { purchase, now }) }
+  bill = itinerary.purchases()
+  var quotes = Map<Item, Price?>()
+  for purchase in bill {
+    // An item has one real price, so it's only asked about once.
+    if quotes.has(purchase.item) { continue }
+    quotes[purchase.item] = ask_price(purchase.item, apis, listed[0].currency)
   }
 
-  changes
+  Round { listed: listed.flat_map(each => each.tags()), bill, quotes }
 }
 
 spec fn was_quoted(seller: Provider, kind: ItemKind, id: Text, price: Price) -> Bool {

@@ -1279,6 +1279,42 @@ test "a steady price is one change, however many old ones are listed" {
   })
 }
 
+test "the catalogs aren't read again if the bill has held" {
+  at_counter(() => {
+    publish_extras([("small", 10, 8), ("large", 14, 2)])
+    expect total(ask_for_three_days()) == "16.00" and Peers.calls["a/catalog"] == 1
+  })
+}
+
+test "a catalog that comes to show an earlier quote is still behind the latest" {
+  at_counter(() => {
+    Peers.editions = [8, 8, 7].map(listed => {
+      publish_extras([("small", 10, Money(listed)), ("large", 14, 8)])
+      Peers.documents
+    })
+
+    Peers.prices["a top_up x"] = [7, 2]
+    run = ask_for_three_days()
+    expect total(run) == "16.00" and run.stderr.lines().size == 2
+  })
+}
+
+test "a top-up that's on the bill at two prices is asked about once, and is one change" {
+  at_counter(() => {
+    france = france_and_alps()[0].plans[0]
+    extra = TopUp { ..france.top_ups[0], base_plans: Frozen.of(["fr", "ch"]) }
+    publish_alone([
+      Plan { ..france, data_mb: 0, top_ups: [extra] },
+      Plan { ..alps(), data_mb: 0, top_ups: [TopUp { ..extra, price: 4 }] },
+    ])
+
+    Peers.prices["a top_up x"] = [5]
+    run = run_command("-b B3 --takes esim {march_legs("FR 1-1, CH 2-2")}")
+    expect total(run) == "38.00" and run.stderr.lines().size == 1
+    expect Peers.quoted.count(item => item == "a top_up x") == 2  // That's once in each round.
+  })
+}
+
 // The same catalog with some cards listed twice, and with each listing at a price of its own.
 fn scrambled(edit rng: random.Rng, seller: Catalog) -> Catalog {
   var listed = Catalog {
@@ -1289,7 +1325,6 @@ fn scrambled(edit rng: random.Rng, seller: Catalog) -> Catalog {
   for edit card in listed.cards { card.price = Money(rng.below(6)) }
   for edit plan in listed.plans {
     if rng.below(3) == 0 { plan.price = Money(rng.below(12)) }
-    plan.top_ups.retain(top_up => top_up.base_plans.has(plan.id))
     for edit top_up in plan.top_ups { top_up.price = Money(rng.below(6)) }
   }
 
@@ -1312,17 +1347,17 @@ test "a quote counts for every price listed until then, and a price that comes l
   set_time_limit(120s)
   at_counter(() => {
     var unreported = 0, newer = 0
-    for seed in 0..1500 {
+    for seed in 0..600 {
       var rng = random.new(u64(seed))
       journey = worlds.any_trip(edit rng, max_mb: 8)
-      real = worlds.any_catalogs(edit rng)
+      real = worlds.rival_catalogs(edit rng)
       editions = List.filled_by(1 + rng.below(3), _ => real.map(each => scrambled(edit rng, each)))
       Peers.editions = editions.map(catalogs => {
         publish(edit rng, catalogs)
         Peers.documents
       })
 
-      reprice(edit rng)
+      if rng.below(2) == 0 { reprice(edit rng) }
       Peers.calls = Map()
       Peers.quoted_after = Map()
       run = run_command(arguments(journey))

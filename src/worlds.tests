@@ -95,6 +95,23 @@ pub fn local_catalogs(edit rng: Rng) -> List<Catalog> {
   catalogs
 }
 
+// Here each plan works everywhere, has little data and takes all of its provider's top-ups, so
+// their prices often decide the choice.
+pub fn rival_catalogs(edit rng: Rng) -> List<Catalog> {
+  var catalogs = any_catalogs(edit rng)
+  for edit seller in catalogs {
+    base_plans = Frozen.of(seller.plans.map(plan => plan.id))
+    top_ups = seller.plans[0].top_ups.first_items(2).map(top_up => TopUp { ..top_up, base_plans })
+    for edit plan in seller.plans {
+      plan.home = Frozen.of(["FR", "IT", "CH"].map(country => samples.network(country)))
+      plan.data_mb = rng.below(4)
+      plan.top_ups = top_ups
+    }
+  }
+
+  catalogs
+}
+
 // Each price in the catalog, by a name such as "a top_up 2".
 pub fn prices(seller: Catalog) -> Map<Text, Money> {
   var by_item = Map<Text, Money>()
