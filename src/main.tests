@@ -311,6 +311,25 @@ test "a leg that ends any later is refused" {
   expect_verdict(leg, each("730", leg))
 }
 
+test "a refusal shows its legs in quotes, as they were typed" {
+  (legs, message) = each(
+    (
+      "FR:2027-03-01:2027-03-10:1GB CH:2027-03-08:2027-03-12:0.5GB",
+      `"FR:2027-03-01:2027-03-10:1GB" and "CH:2027-03-08:2027-03-12:0.5GB" share more than`,
+    ),
+    (
+      "FR:2027-03-05:2027-03-05:3GB fr:2027-03-01:2027-03-10:1gb",
+      `"fr:2027-03-01:2027-03-10:1gb" and "FR:2027-03-05:2027-03-05:3GB" share a day in one`,
+    ),
+    (
+      "FR:2027-03-01:2027-03-10:1GB CH:2027-03-03:2027-03-07:2GB IT:2027-03-05:2027-03-05:0.25GB",
+      `"CH:2027-03-03:2027-03-07:2GB" and "IT:2027-03-05:2027-03-05:0.25GB" share more than`,
+    ),
+    ("FR:2027-02-28:2027-03-10:1.5GB", `"FR:2027-02-28:2027-03-10:1.5GB" begins before today`),
+  )
+  expect_verdict(legs, "dataplans: {message}")
+}
+
 test "the sale is on the counter's own date" {
   settings: [Str] = [
     "PROVIDER_A_URL={peer_address("a")}",
