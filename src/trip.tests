@@ -233,3 +233,37 @@ fn has_clash(legs: [Leg]) -> Bool {
 fn has_doubled_day(days: [TravelDay]) -> Bool {
   days.chunks_by(day => (day.date, day.country)).any(run => run.size > 1)
 }
+
+// ## Naming a leg
+
+// One of the many ways to type this leg.
+fn any_spelling(edit rng: random.Rng, leg: Leg) -> Text {
+  zeros = "0".repeat([0, 0, 0, 1, 80, 1200][rng.below(6)])
+  daily = ["{leg.daily_mb}MB", "0.{leg.daily_mb.zero_pad(3)}GB"][rng.below(2)]
+  text = "{leg.country}:{leg.first}:{leg.last}:{zeros}{daily}"
+  if rng.below(2) == 0 { text } else { text.lower_ascii() }
+}
+
+test "each leg that a refusal names is in quotes, letter for letter as it was typed" {
+  var reasons = Set<Text>()
+  for seed in 0..3000 {
+    var rng = random.new(u64(seed))
+    typed = any_legs(edit rng).map(leg => any_spelling(edit rng, leg))
+    legs = typed.map(text => Leg.read(text) else panic("that's a leg"))
+    today = march(1).plus_days([0, 0, 2, -720][rng.below(4)]) else panic("that's a date")
+    _ = travel_days(legs, today) catch e {
+      named: List<Leg> = match e {
+        :already_begun(leg) | :too_far_off(leg) => [leg]
+        :overlap(one, other) | :doubled_day(one, other) => [one, other]
+        :too_much_data => panic("these legs are light")
+      }
+
+      quoted = named.map(leg => "\"{typed[legs.find(leg) else panic("it was given")]}\"")
+      message: LogLine = "{e}"
+      reasons.add(Text(message).strip_prefix(quoted.join(" and ")) else panic("{message}"))
+      continue
+    }
+  }
+
+  expect reasons.size == 4
+}
