@@ -1,7 +1,7 @@
 # Notes
 
 ## Open questions
-- Should an outing in its stay's own country be accepted, as in `FR:2027-03-01:2027-03-10:1GB FR:2027-03-05:2027-03-05:3GB`? The ticket on outings doesn't rule it out, but its rows would count a date again with no border crossed, against rule 8. So it's refused for now, as a day that would count twice. Accepting it needs a rule for which daily use that day has.
+None.
 
 ## Rules that must always hold
 1. Every day of my trip has enough data, on a network that my phone supports, within what the plan allows abroad.
@@ -26,7 +26,7 @@
 - Legs may come in any order and leave gaps, and one-day legs with one date stay in the order that they're typed. Unless one is an outing from the other, two may share only the day of a crossing. That day needs each leg's full daily use, and she may change plans at the border.
 - A leg that begins after another's first day and ends before its last is an outing from that stay. She's in the stay just before it and just after it, on the same dates, unless she goes straight on from one outing to the next. Each of those rows needs its leg's full daily use, and counts toward the limit on a trip's data. An outing can't have outings.
 - Two legs in one country that follow each other and share a day are refused, since the day would count twice. They may share it if a leg in another country comes between them. That goes for outings too, so one in its stay's own country is only accepted if she comes to it from another outing and goes straight on to a third.
-- A refusal names legs as they were typed, and never a piece of a stay.
+- A refusal names each leg in double quotes, letter for letter as it was typed, and never a piece of a stay.
 - She changes plans within a day only at a border. So a day in one country is served by one plan and its top-ups.
 - For the limits on waiting, a plan would work abroad wherever it has a network abroad for her phone, even if its limit abroad is used up. Each side of a border on the day of a crossing counts by itself, and a plan doesn't wait on days between legs.
 - A plan that needs no new card stays on the card in use, if that's its provider's and free. Otherwise it takes that provider's free card with the highest number. A card is only bought for it if none is free. `--has-card` gives her one card, even if it names a provider twice.

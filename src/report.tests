@@ -106,7 +106,7 @@ test "the bill is in the providers' currency" {
 
 test "a plan that outlasts the calendar is still activated" {
   day = time.Date.of(9999, 12, 31) else panic("that's a date")
-  days = trip.travel_days([trip.Leg { country: "FR", first: day, last: day, daily_mb: 1 }], day)
+  days = trip.travel_days([samples.leg("FR", day, day, 1)], day)
   journey = trip.Trip { bought_on: day, phone: samples.phone(), days }
   catalogs = [samples.catalog_of(:a, [plan("week", 10)])]
   expect sheet(search.cheapest(journey, catalogs), catalogs).ends_with("Activate the plan.\n")

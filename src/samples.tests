@@ -56,7 +56,11 @@ pub fn catalog_of(provider: Provider, take plans: List<Plan>) -> Catalog {
 }
 
 pub fn stay(country: Country, first: Int, last: Int, daily_mb: DailyUse) -> Leg {
-  Leg { country, first: march(first), last: march(last), daily_mb }
+  leg(country, march(first), march(last), daily_mb)
+}
+
+pub fn leg(country: Country, first: Date, last: Date, daily_mb: DailyUse) -> Leg {
+  Leg { country, first, last, daily_mb, typed: "{country}:{first}:{last}:{daily_mb}MB" }
 }
 
 // It's bought on the first of March.
@@ -68,12 +72,7 @@ pub fn trip_of(legs: [Leg]) -> Trip {
 pub fn heaviest_legs() -> List<Leg> {
   List.filled_by(1000, at => {
     date = march(1).plus_days(at / 2) else panic("that's a date")
-    Leg {
-      country: if at % 2 == 0 { "IT" } else { "CH" },
-      first: date,
-      last: date,
-      daily_mb: 1_000_000,
-    }
+    leg(if at % 2 == 0 { "IT" } else { "CH" }, date, date, 1_000_000)
   })
 }
 

@@ -2,6 +2,7 @@
 part visits
 
 import json { Json }
+import system
 import time { Date }
 
 // Two capital letters, as in ISO 3166.
@@ -12,12 +13,16 @@ fn is_country_code(text: Str) -> Bool { text.size == 2 and text.bytes.all(c => c
 // In megabytes. No phone uses a terabyte a day, so more than that is a typing mistake.
 pub type DailyUse = Int where 1 <= it <= 1_000_000
 
-// A stay in one country, from its first day to its last.
-pub data Leg { country: Country, first: Date, last: Date, daily_mb: DailyUse } where first <= last
+// A stay in one country, from its first day to its last. `typed` is how the clerk wrote it.
+pub data Leg { country: Country, first: Date, last: Date, daily_mb: DailyUse, typed: Text }
+  where first <= last
 
 pub Leg is Shown {
-  fn text(self) -> Text { "{@country}:{@first}:{@last}:{@daily_mb}MB" }
+  fn text(self) -> Text { @typed }
 }
+
+// Left to itself, a LogLine only quotes some legs, and cuts a very long one short.
+fn Leg.quoted(self) -> LogLine { "\"{system.unquoted_line(@typed)}\"" }
 
 pub Leg is FromText {
   misfit = "must be COUNTRY:FIRST:LAST:DAILY, such as FR:2027-03-01:2027-03-05:500MB, with the dates in order and 1MB to 1000GB a day"
@@ -32,6 +37,7 @@ pub Leg is FromText {
       first,
       last,
       daily_mb: try read_use(daily),
+      typed: text,
     }
   }
 }
@@ -58,11 +64,11 @@ pub type TripError =
 pub TripError is Shown {
   fn text(self) -> LogLine {
     match self {
-      :already_begun(leg) => "{leg} begins before today"
-      :too_far_off(leg) => "{leg} ends more than {max_days_ahead} days after today"
-      :overlap(earlier, later) => "{earlier} and {later} share more than the day of the crossing"
-      :doubled_day(earlier, later) =>
-        "{earlier} and {later} share a day in one country, so it would count twice"
+      :already_begun(leg) => "{leg.quoted()} begins before today"
+      :too_far_off(leg) => "{leg.quoted()} ends more than {max_days_ahead} days after today"
+      :overlap(earlier, later) =>
+        "{earlier.quoted()} and {later.quoted()} share more than the day of the crossing"
+      :doubled_day(earlier, later) => "{earlier.quoted()} and {later.quoted()} share a day in one country, so it would count twice"
       :too_much_data => "the trip needs more than a million gigabytes"
     }
   }

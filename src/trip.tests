@@ -7,8 +7,9 @@ fn days_of(legs: [Str]) -> List<Text> {
 }
 
 test "a leg has a country, two dates and a daily use" {
-  expect Leg.read(each("FR:2027-03-01:2027-03-05:1500MB", "fr:2027-03-01:2027-03-05:1.5gb"))
-    == Leg { country: "FR", first: march(1), last: march(5), daily_mb: 1500 }
+  typed = each("FR:2027-03-01:2027-03-05:1500MB", "fr:2027-03-01:2027-03-05:1.5gb")
+  expect Leg.read(typed)
+    == Leg { country: "FR", first: march(1), last: march(5), daily_mb: 1500, typed }
 }
 
 test "a mistyped leg is refused" {
@@ -135,7 +136,7 @@ test "an outing can't make a date count twice with no border crossed" {
 fn heavy_leg(country: Country, first: Int, last: Int) -> Leg {
   [from, to] =
     [first, last].filter_map(days => march(1).plus_days(days)) else panic("they're dates")
-  Leg { country, first: from, last: to, daily_mb: 1_000_000 }
+  samples.leg(country, from, to, 1_000_000)
 }
 
 test "the limit on a trip's data counts every row, and no day of a stay that she spends away" {
