@@ -29,6 +29,13 @@ shared type Providers {
   queries: Map<Text, Map<Text, Text>> = Map(),  // The query of the last call for each document.
   // What the next calls for a document get, in turn, before it's served as usual.
   mishaps: Map<Text, List<FakeResponse>> = Map(),
+  times: Map<Text, List<Moment>> = Map(),  // When each call for a document came.
+  per_second: Int? = none,                 // How many calls provider a answers in any second.
+  answered: List<Moment> = [],
+}
+
+fn busy_for(seconds: Int) -> FakeResponse {
+  FakeResponse { status: 429, headers: [("retry-after", "{seconds}")] }
 }
 
 // A change to the document `key`, which is made once the document `after` has been served.
@@ -41,6 +48,13 @@ Providers is Peers {
     key = "{request.peer}/{request.route[1..].join("/")}"
     @calls.increment(key)
     @queries[key] = request.query
+    @times.get_or_insert(key, []).push(request.at)
+    if request.peer == "a" and @per_second is some(most) {
+      @answered.retain(at => request.at - at < 1s)
+      if @answered.size >= most { return busy_for(1) }
+      @answered.push(request.at)
+    }
+
     if edit @mishaps.get(key) is some(due) and due.size > 0 { return due.remove(0) }
     if request.route[1] == "price" { return @quote(request) }
     if request.route[1] == "catalog" and @editions.get(@calls[key] - 1) is some(edition) {
@@ -1402,5 +1416,62 @@ test "a quote counts for every price listed until then, and a price that comes l
 
     // The worlds have to be varied enough to show something.
     expect unreported > 20 and newer > 100
+  })
+}
+
+// ## Providers that are busy
+
+// Each plan links to a zone of its own, and the first is the cheapest.
+fn publish_zones(count: Size) {
+  publish_alone(List.filled_by(count, at => Plan {
+    ..samples.plan("{at}", Money(20 + at)),
+    days: 14,
+    data_mb: 10_000,
+    home: Frozen.of([samples.network("FR"), samples.network("JP", "B{at}")]),
+    abroad: Frozen.of([]),
+  }))
+}
+
+fn timed(command: fn() -> CommandResult) -> (CommandResult, Duration) {
+  started = Clock.now()
+  run = command()
+  (run, Clock.now() - started)
+}
+
+test "a provider that answers five calls a second can be read" {
+  at_counter(() => {
+    publish_zones(20)
+    Peers.per_second = 5
+    expect total(ask_for_three_days()) == "22.00"
+  })
+}
+
+test "one 408, 520 or 522 doesn't lose the sale" {
+  at_counter(() => {
+    publish_zones(20)
+    Peers.mishaps[each("a/zones/7/zone", "a/price")] = [
+      FakeResponse { status: each(408, 520, 522) },
+    ]
+    expect total(ask_for_three_days()) == "22.00"
+  })
+}
+
+test "a provider that's always busy is given up after twenty seconds" {
+  at_counter(() => {
+    publish_zones(20)
+    Peers.per_second = 0
+    (run, took) = timed(ask_for_three_days)
+    expect_refusal(run, 3, "429")
+    expect 19s <= took <= 20s
+  })
+}
+
+test "a wait that's too long for a call isn't begun" {
+  at_counter(() => {
+    publish_zones(20)
+    Peers.mishaps[each("a/catalog", "a/zones/7/zone", "a/price")] = [busy_for(30)]
+    (run, took) = timed(ask_for_three_days)
+    expect_refusal(run, 3, "429")
+    expect took < 1s
   })
 }
