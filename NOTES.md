@@ -18,6 +18,7 @@ None.
 12. I pay for a plan once for each time that I activate it, however often I go back to it.
 13. My sheet has every day of each outing, and every day of the stay that I don't spend wholly away, in the order that I travel them.
 14. Once a price has been quoted, I never pay more because a catalog still lists an older one.
+15. Steady prices and a provider that's only briefly busy end in a sale, and one that's always busy ends in a refusal.
 
 ## Other rules that a user would notice
 - Both providers speak the API in README.md, and top-ups expire with their base plan.
@@ -43,5 +44,8 @@ None.
 - If the bill holds, but something on it was listed at another price too, the choice is worked out again from the same reading and reconfirmed, with no message.
 - If a quote differs from the bill, the change is reported once for that item, both catalogs are read again, and the whole new bill is reconfirmed. That goes on for as many items as the catalogs have wrong. The command gives up after 20 rounds in which all that changed had changed before, or was new since the first reading.
 - Only the prices on the bill are reconfirmed, so a fall in another price counts only once its catalog shows it.
-- A call has 5 seconds and is tried three times. Redirects aren't followed. A catalog has two minutes in all, and is read up to three times if a link has gone or its pages don't agree.
+- A call, for a price or for a catalog's document, has three tries of 5 seconds each, and 20 seconds in all. It's tried again after a 408, a 429 that doesn't say how long to wait, or any status from 500 to 599. So it is if it can't connect, times out or its reply breaks off. Any other status, a refused certificate or a damaged document ends it at once. Redirects aren't followed.
+- A 429 whose `Retry-After` has a number of seconds, even 0, or a date, doesn't count as a try. The call waits that long, and at least a quarter of a second. Meanwhile no new call to that provider begins, so that none can take its turn. A `Retry-After` on a 408 or a 5xx is obeyed too, but that try counts.
+- A wait that would take a call past its 20 seconds, or a catalog past its two minutes, isn't begun. The command stops at once, with exit 3.
+- A catalog has two minutes in all, and is read up to three times if a link has gone or its pages don't agree.
 - One damaged document refuses the whole catalog. So does one id on two kinds of card, or on two top-ups that differ in their data or in working abroad. Bands in other countries aren't read, and nor are the top-ups of a plan that has no network in the trip's countries.

@@ -120,6 +120,7 @@ A provider's URL and its links may have a query, such as a key. The calls carry 
 - Its data can all be used in `zone`, and up to `max_mb` of it in the zone that's `abroad`.
 - A plan that `needs_new_card` takes a card of its own. Any other goes on a free card that she has from that provider, and one is bought if she has none.
 - A top-up adds to its base plan's data, and expires with that plan. If it `works_abroad`, it also raises the limit abroad by as much. It can be bought any number of times.
+- A provider that's busy may answer 429 with a `Retry-After`. NOTES.md says how long the command waits, and which other failures it tries again.
 - An id stands for fixed terms: only its price changes. A card or a top-up may be listed more than once, but never on other terms. `edition` is text that changes whenever the list of plans does.
 
 ## What's proved, and what's tested
@@ -169,6 +170,8 @@ The prices (src/counter.stet, src/corrections.stet)
 - The printed bill and sheet. For 15,000 random trips, whenever there's an offer, a test traveler pays the bill and does only what the sheet says. She has to have data on each day, use all that she paid for, and never meet a name that could mean two things. She only goes back to a plan if she was told to keep its card, and she checks the date, the data left, the cards' numbers and which free card each plan takes.
 - When each top-up is activated. The traveler works out each one's day by the rule in NOTES.md, on those sheets and on 3,000 more whose plan has both kinds. Another test checks that the days have exactly the top-ups that were chosen.
 - Parsing the command line, and reading pages, zones, bands, cards, top-ups and prices over HTTP. The whole command is compared with the model, and its sheet is followed, on 1,500 random pairs of catalogs, on 1,800 where prices change or items are withdrawn, and on 600 whose lists disagree about a price and change between readings. Other tests have providers that change, stall, fail and send damaged documents.
+- That a refusal shows its legs as they were typed, on 3,000 random sets of legs in various spellings.
 - That no message shows a query, and that the calls still carry theirs. Each kind of link and call is tried with keys, and made to fail in several ways. A provider's own names, ids, currency and paths are printed as it sent them, so a key that it put in one of those would show.
 - That steady prices end in a sale however many the catalogs have wrong, and that prices that never hold end in a refusal.
+- Which failures are tried again, and how long a call waits. Each status from 300 to 599 is tried, and so are random runs of failures, and providers that answer only one to seven calls a second.
 - Size: the longest trip, of two years through 40 countries, with 1,000 plans, takes a few seconds, even if she crosses a border every day and visits each country again and again. It may take up to 15. So may a two-year stay with an outing on every day, which is tested with plans that each lack half of the countries. A few seconds is also enough for a year's trip of three legs, with 50 plans whose top-ups run from 1 MB to 100 GB. No test checks that the choice is the cheapest at those sizes. A catalog of 1,000 plans that share one large zone or list of top-ups takes under 200 MB.

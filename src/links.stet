@@ -4,6 +4,7 @@ import json { Json }
 import tasks
 import url
 import web
+import ./calls
 
 // Where a link leads, in full, so that two spellings of one link are equal. Its query may hold a
 // key, so other modules can't read or print it.
@@ -41,7 +42,7 @@ pub fn Address.follow(self, link: Str) -> Address {
 pub fn fetch<T: Json + Owned>(api: web.Client, address: Address) -> T {
   shown = without_query(address.text)
   path = api.site.path_to(address.text) else fail BadLink { link: shown }
-  api.get_json<T>(path) catch cause { fail Unreadable { address: shown, cause } }
+  calls.get_json<T>(api, path) catch cause { fail Unreadable { address: shown, cause } }
 }
 
 // Fetches each document once, however many links lead to it.

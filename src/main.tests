@@ -841,6 +841,13 @@ test "a call has five seconds" {
   })
 }
 
+test "a document of over 16 MiB is refused as too large" {
+  at_counter(() => {
+    Peers.documents["b/bands"].add(" ".repeat(16 << 20))
+    expect_refusal(ask(), 3, "too large")
+  })
+}
+
 test "a redirect isn't followed" {
   at_counter(() => {
     Peers.mishaps["a/zones/fr"] = [

@@ -4,6 +4,7 @@ import json { Json }
 import settings
 import tasks
 import web
+import ./calls
 import ./catalog {
   Card, Catalog, Days, Item, ItemKind, Megabytes, Network, Networks, Plan, Price, Start, TopUp,
 }
@@ -25,16 +26,8 @@ pub NotSet is Shown {
   fn text(self) -> LogLine { "{@name} isn't set" }
 }
 
-// Every call only reads, so any of them can be made again. No cache may answer for the provider.
 fn Api.new(provider: Provider, url: Url) -> Api {
-  client = web.Client {
-    site: web.site(url),
-    timeout: 5s,
-    retry: web.Retry { max_attempts: 3, statuses: [429, 500, 502, 503, 504], time_limit: 20s },
-    headers: [("cache-control", "no-cache")],
-  }
-
-  Api { provider, client }
+  Api { provider, client: web.Client { site: web.site(url) } }
 }
 
 // ## The documents
@@ -74,9 +67,11 @@ data Quote is Json { price: Price, currency: Text }
 // Returns none if the item is no longer sold. Only a 410 says that, since a 404 may just mean that
 // the provider's URL is wrong.
 pub fn Api.price(self, item: Item, currency: Str) -> Price? {
-  quote = @client.get_json<Quote>("/price?kind={item.kind.name}&id={item.id}") catch e {
-    if e.code == "410" { return none }
-    fail e
+  quote = with calls.Backlog = calls.Waiting() {
+    calls.get_json<Quote>(@client, "/price?kind={item.kind.name}&id={item.id}") catch e {
+      if e.code == "410" { return none }
+      fail e
+    }
   }
 
   if quote.currency != currency {
@@ -126,9 +121,11 @@ pub fn Api.catalog(self, countries: Set<Text>) -> Catalog {
   claim if succeeds { catalog.has_clear_ids(result) }
 
   deadline = Clock.monotonic() + reading_limit
-  tasks.limit_waits(reading_limit, () => @read_steadily(countries)) catch e {
-    if Clock.monotonic() >= deadline { fail BadCatalog.too_slow }
-    fail e
+  with calls.Backlog = calls.Waiting() {
+    tasks.limit_waits(reading_limit, () => @read_steadily(countries)) catch e {
+      if Clock.monotonic() >= deadline { fail BadCatalog.too_slow }
+      fail e
+    }
   }
 }
 

@@ -1,0 +1,85 @@
+// Makes one call to a provider, and decides when to make it again. Every call only reads, so any of
+// them can be repeated.
+import backoff { Backoff }
+import json { Json }
+import tasks
+import web
+
+const max_tries = 3
+const try_limit: Duration = 5s
+const call_limit: Duration = 20s
+
+// A provider that asks for no wait at all would otherwise be flooded.
+const shortest_wait: Duration = 250ms
+
+pub fn get_json<T: Json + Owned>(api: web.Client, path: Url) -> T {
+  request = web.Request {
+    // No cache may answer for the provider.
+    headers: [("accept", "application/json"), ("cache-control", "no-cache")],
+    timeout: try_limit,
+    decompress: true,
+    allow_close_delimited: true,  // JSON shows whether it was cut off.
+    truncate_body: true,          // A 429's wait counts even if its body is broken.
+  }
+
+  _ = backlog_shrank.wait_until(forever, () => Backlog.is_empty())
+  var sent = tasks.limit_waits(call_limit, () => send_patiently(api, path, request))
+  if sent is :response(cut) and cut.ok() and cut.truncated { sent = :too_large(cut.status, :body) }
+  sent.require_success(request).parse_json<T>()
+}
+
+// Returns the last result. No wait is begun that would pass the task's deadline.
+fn send_patiently(api: web.Client, path: Url, request: web.Request) -> web.SendResult {
+  var tries = Backoff(max_attempts: max_tries), place: Place? = none
+  loop {
+    sent = api.send(path, request)
+    if wait_asked_for(sent) is some(wait) {
+      if place is none { place = Backlog.join() }
+      if wait >= tasks.deadline_left() or tasks.sleep(wait) is not :woke { return sent }
+    } else if not may_pass(sent) or not tries.wait(at_least: web.retry_wait(sent)) {
+      return sent
+    }
+  }
+}
+
+// A 429 that says how long to wait doesn't count as a try.
+fn wait_asked_for(sent: web.SendResult) -> Duration? {
+  :response(response) = sent else return none
+  if response.status != 429 { return none }
+  max(try response.retry_after(Clock.now()), shortest_wait)
+}
+
+// Whether it's a failure that another try might not meet.
+fn may_pass(sent: web.SendResult) -> Bool {
+  match sent {
+    :truncated(200..=399, _) | :lost(_) | :timed_out => true
+    :not_sent(why) => not why.is_lasting()
+    else => sent.status() is some(408 | 429 | 500..=599)
+  }
+}
+
+// ## Letting the calls that wait go first
+
+// The calls to one provider that it has told to wait, and that haven't ended. No new call begins
+// while there are any, or new ones could use up all that it allows until those ran out of time.
+pub shared port Backlog = Waiting { join, leave, is_empty }
+
+pub type Waiting { calls: Int = 0 }
+
+unique type Place {} cleanup Backlog.leave()
+
+const backlog_shrank = tasks.Notify.new()
+
+pub fn Waiting.new() -> Waiting { Waiting {} }
+
+fn Waiting.join(edit self) -> Place {
+  @calls += 1
+  Place {}
+}
+
+fn Waiting.leave(edit self) {
+  @calls -= 1
+  backlog_shrank.wake_all()
+}
+
+fn Waiting.is_empty(self) -> Bool { @calls == 0 }
