@@ -83,20 +83,41 @@ test "top-ups of very different sizes cost what a plain table says" {
       top_up(mb, Money(mb * (if works_abroad { 4 } else { 3 }) + rng.below(mb * 3)), works_abroad)
     })
 
-    // lowest[mb][abroad_mb] is the lowest price of top-ups that make up both.
-    var shelf = Shelf(week_with(top_ups)), lowest = List.filled(90, List<Money?>.filled(30, none))
-    lowest[0][0] = 0
-    for mb in 0..90 {
-      for abroad_mb in 0..30 {
-        for last in top_ups {
-          abroad_left = if last.works_abroad { max(abroad_mb - last.data_mb, 0) } else { abroad_mb }
-          price = last.price + (lowest[max(mb - last.data_mb, 0)][abroad_left] else continue)
-          lowest[mb][abroad_mb] = min(price, lowest[mb][abroad_mb] else price)
-        }
+    expect_table_prices(top_ups, 90, 30, seed)
+  }
+}
 
-        expect (seed, shelf.cheapest(Shortfall { mb, abroad_mb })?.price)
-          == (seed, lowest[mb][abroad_mb])
+// Here one megabyte is on sale, so the part for abroad can have every size.
+test "so do top-ups from one megabyte to hundreds" {
+  for seed in 0..40 {
+    var rng = random.new(u64(seed))
+    sizes = [1] + List.filled_by(6, _ => [3, 5, 10, 16, 25, 30, 64, 100, 101, 250][rng.below(10)])
+    top_ups = sizes.map(mb => {
+      works_abroad = rng.below(3) > 0
+      rate = (if works_abroad { 90 } else { 60 }) + rng.below(30) - mb.isqrt() * 2
+      top_up(mb, Money.units(mb * rate), works_abroad)
+    })
+
+    expect_table_prices(top_ups, 330, 130, seed)
+  }
+}
+
+fn expect_table_prices(top_ups: [TopUp], most_mb: Size, most_abroad_mb: Size, seed: Int) {
+  var shelf = Shelf(week_with(copy top_ups))
+
+  // lowest[mb][abroad_mb] is the lowest price of top-ups that make up both.
+  var lowest = List.filled(most_mb, List<Money?>.filled(most_abroad_mb, none))
+  lowest[0][0] = 0
+  for mb in 0..most_mb {
+    for abroad_mb in 0..most_abroad_mb {
+      for last in top_ups {
+        abroad_left = if last.works_abroad { max(abroad_mb - last.data_mb, 0) } else { abroad_mb }
+        price = last.price + (lowest[max(mb - last.data_mb, 0)][abroad_left] else continue)
+        lowest[mb][abroad_mb] = min(price, lowest[mb][abroad_mb] else price)
       }
+
+      expect (seed, shelf.cheapest(Shortfall { mb, abroad_mb })?.price)
+        == (seed, lowest[mb][abroad_mb])
     }
   }
 }

@@ -3,6 +3,7 @@
 # 100 GB. Any of them could serve any run of days, so there are many sets of top-ups to price.
 import os
 import pathlib
+import random
 import subprocess
 import sys
 
@@ -21,9 +22,9 @@ ids = [f"p{n}" for n in range(50)]
 documents = {"/empty/catalog": {"provider": "Empty", "currency": "EUR", "plans": []}}
 
 
-def publish(name, step, menus):
-    """Each plan has `step` MB more than the one before, and the next of these menus."""
-    plans = [providers.plan(id, id, 20 + n, 365, 3000 + step * n, "fr", top_ups=f"top-ups{n % len(menus)}",
+def publish(name, step, menu):
+    """Each plan has `step` MB more than the one before."""
+    plans = [providers.plan(id, id, 20 + n, 365, 3000 + step * n, "fr", top_ups="top-ups",
                             abroad={"zone": "eu", "max_mb": 1000 + step * n // 10}) for n, id in enumerate(ids)]
     documents.update({
         f"/{name}/catalog": {"provider": "Aurora", "currency": "EUR", "plans": plans,
@@ -31,11 +32,9 @@ def publish(name, step, menus):
         f"/{name}/fr": providers.zone("bands", "FR"),
         f"/{name}/eu": providers.zone("bands", "IT", "CH"),
         f"/{name}/bands": {"bands": ["B3"]},
+        f"/{name}/top-ups": {"top_ups": [
+            providers.top_up(f"t{n}", f"{mb} MB", price, mb, abroad, ids) for n, (mb, price, abroad) in enumerate(menu)]},
     })
-    for number, menu in enumerate(menus):
-        documents[f"/{name}/top-ups{number}"] = {"top_ups": [
-            providers.top_up(f"{number}-{n}", f"{mb} MB", price, mb, abroad, ids)
-            for n, (mb, price, abroad) in enumerate(menu)]}
 
 
 def total(name, legs):
@@ -50,10 +49,23 @@ def total(name, legs):
     return next(line.split()[1] for line in run.stdout.splitlines() if line.startswith("Total"))
 
 
-publish("alike", 0, [MENU])
-publish("different", 100, [MENU])
+def any_menu(rng):
+    sizes = [1, 102400] + rng.sample([10, 50, 100, 250, 500, 1000, 1024, 2048, 3000, 5120, 10240, 20000, 51200], 5)
+    kinds = [(mb, rng.random() < 0.6) for mb in sizes]
+    return [(mb, max(round(mb ** rng.choice([0.9, 1]) * rng.uniform(0.5, 1) * (1 + abroad)), 1) / 100, abroad)
+            for mb, abroad in kinds]
+
+
+DRAWN = [f"menu-{seed}" for seed in range(8)]
+for seed, name in enumerate(DRAWN):
+    publish(name, 100, any_menu(random.Random(seed)))
+publish("alike", 0, MENU)
+publish("different", 100, MENU)
 port = int(os.environ["PORT"])
 providers.serve(port, documents, {})
+for name in DRAWN:
+    total(name, THREE_LEGS)
+    total(name, OUTINGS)
 for name in ["alike", "different"]:
     assert total(name, THREE_LEGS) == "2151.00"
     assert total(name, OUTINGS) == "2333.00"
