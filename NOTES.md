@@ -19,6 +19,7 @@ None.
 13. My sheet has every day of each outing, and every day of the stay that I don't spend wholly away, in the order that I travel them.
 14. Once a price has been quoted, I never pay more because a catalog still lists an older one.
 15. Steady prices and a provider that's only briefly busy end in a sale, and one that's always busy ends in a refusal.
+16. Being quicker never makes my trip dearer.
 
 ## Other rules that a user would notice
 - Both providers speak the API in README.md, and top-ups expire with their base plan.

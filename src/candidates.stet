@@ -13,15 +13,21 @@ data Usage { mb: Int, abroad_mb: Int }
 type Candidate {
   kind: Kind,
   plan: Plan,
-  shelf: Shelf,
+  shelf: Size,
   coverage: List<Coverage?>,
   used: List<Usage> = [Usage { mb: 0, abroad_mb: 0 }],  // used[n] is for the first n days.
   earliest: List<Size> = [0],  // It can serve all of the days from..end if from >= earliest[end].
 }
 
-fn Candidate.new(provider: Provider, plan: Plan, coverage: [Coverage?], trip: Trip) -> Candidate {
+fn Candidate.new(
+  provider: Provider,
+  plan: Plan,
+  coverage: [Coverage?],
+  trip: Trip,
+  edit shelves: Shelves,
+) -> Candidate {
   kind = Kind { provider, needs_new_card: plan.needs_new_card }
-  var candidate = Candidate { kind, plan, shelf: Shelf(plan), coverage }
+  var candidate = Candidate { kind, plan, shelf: shelves.add(plan), coverage }
   var from: Size = 0, used = Usage { mb: 0, abroad_mb: 0 }
   for at, day in trip.days {
     if coverage[at] is none { from = at + 1 } else { used.mb += day.mb }
@@ -29,7 +35,7 @@ fn Candidate.new(provider: Provider, plan: Plan, coverage: [Coverage?], trip: Tr
     candidate.used.push(used)
 
     while from <= at and not candidate.lasts(from, at, trip) { from += 1 }
-    while from <= at and candidate.lower_bound(from, at + 1) is none { from += 1 }
+    while from <= at and candidate.lower_bound(from, at + 1, edit shelves) is none { from += 1 }
     candidate.earliest.push(from)
   }
 
@@ -49,24 +55,20 @@ fn Candidate.shortfall(self, from: Size, end: Size) -> Shortfall {
 }
 
 // No more than `price`, and much quicker to find. It's none if no top-ups are enough.
-fn Candidate.lower_bound(edit self, from: Size, end: Size) -> Money? {
-  @plan.price + try @shelf.lower_bound(@shortfall(from, end))
+fn Candidate.lower_bound(self, from: Size, end: Size, edit shelves: Shelves) -> Money? {
+  @plan.price + try shelves.lower_bound(@shelf, @shortfall(from, end))
 }
 
-fn Candidate.price(edit self, from: Size, end: Size) -> Money {
-  @plan.price + (@shelf.cheapest(@shortfall(from, end)) else panic("it can serve those days")).price
+fn Candidate.price(self, from: Size, end: Size, edit shelves: Shelves) -> Money {
+  @plan.price + (shelves.price(@shelf, @shortfall(from, end)) else panic("it can serve those days"))
 }
 
 // The days that it serves among from..end, by their positions and with their top-ups.
-fn Candidate.schedule(
-  edit self,
-  from: Size,
-  end: Size,
-  trip: Trip,
-) -> (List<Int>, List<PlannedDay>) {
+fn Candidate.schedule(self, from: Size, end: Size, trip: Trip) -> (List<Int>, List<PlannedDay>) {
   positions = List.filled_by(end - from, n => from + n).filter(at => @coverage[at] is not none)
-  bundle = @shelf.cheapest(@shortfall(from, end)) else panic("it can serve those days")
-  (positions, @shelf.schedule(bundle, @plan, positions.map(at => trip.days[at]), trip.phone))
+  var shelf = Shelf(@plan)
+  bundle = shelf.cheapest(@shortfall(from, end)) else panic("it can serve those days")
+  (positions, shelf.schedule(bundle, @plan, positions.map(at => trip.days[at]), trip.phone))
 }
 
 // Of two plans at one price, the one that's listed first is better.
@@ -78,9 +80,9 @@ data Lowest { kind: Kind, bid: Bid, is_exact: Bool = false }
 // The cheapest plan of each kind for each run of days up to `end`. lowest[n] is for n + 1 days.
 type Bids { end: Size, lowest: List<[Lowest?; 4]> }
 
-fn Bids.new(edit candidates: List<Candidate>, end: Size) -> Bids {
+fn Bids.new(candidates: [Candidate], edit shelves: Shelves, end: Size) -> Bids {
   var lowest = List<[Lowest?; 4]>()
-  for index, edit candidate in candidates {
+  for index, candidate in candidates {
     kind = candidate.kind
     longest = end - candidate.earliest[end]
     lowest.grow_to(longest, [none; 4])
@@ -90,7 +92,8 @@ fn Bids.new(edit candidates: List<Candidate>, end: Size) -> Bids {
     for n in 0..longest {
       edit best = lowest[n][kind.slot()]
       if best is some(rival) and rival.bid.price <= least { continue }
-      least = candidate.lower_bound(end - 1 - n, end) else panic("it can serve those days")
+      least =
+        candidate.lower_bound(end - 1 - n, end, edit shelves) else panic("it can serve those days")
       if best is some(rival) and rival.bid.price <= least { continue }
       best = Lowest { kind, bid: Bid { price: least, candidate: index } }
     }
@@ -103,26 +106,27 @@ fn Bids.new(edit candidates: List<Candidate>, end: Size) -> Bids {
 // plans are too dear whichever are chosen.
 fn Lowest.tighten(
   edit self,
-  edit candidates: List<Candidate>,
+  candidates: [Candidate],
+  edit shelves: Shelves,
   from: Size,
   end: Size,
   limit: Money?,
 ) {
   if @is_exact or not is_within(@bid.price, limit) { return }
   bound = @bid
-  @bid.price = candidates[bound.candidate].price(from, end)
+  @bid.price = candidates[bound.candidate].price(from, end, edit shelves)
   @is_exact = true
   if @bid == bound { return }
 
-  for index, edit candidate in candidates {
+  for index, candidate in candidates {
     if candidate.kind != @kind or index == bound.candidate or from < candidate.earliest[end] {
       continue
     }
 
-    least = candidate.lower_bound(from, end) else panic("it can serve those days")
+    least = candidate.lower_bound(from, end, edit shelves) else panic("it can serve those days")
     var bid = Bid { price: least, candidate: index }
     is_exact = bid < @bid and is_within(least, limit)
-    if is_exact { bid.price = candidate.price(from, end) }
+    if is_exact { bid.price = candidate.price(from, end, edit shelves) }
     if bid < @bid { self = Lowest { kind: @kind, bid, is_exact } }
   }
 }

@@ -91,7 +91,8 @@ fn Route.best_way(self) -> Way {
 fn Route.next_ways(
   self,
   edit bids: Bids,
-  edit candidates: List<Candidate>,
+  candidates: [Candidate],
+  edit shelves: Shelves,
   shop: CardShop,
 ) -> Ways {
   var ways: Ways = [none; 9]
@@ -108,7 +109,7 @@ fn Route.next_ways(
           shop.fit(lowest.kind, before.cards, @waiting) else continue
         edit way = ways[cards.slot()]
         limit = way.map(rival => rival.cost.price - before.cost.price - price)
-        lowest.tighten(edit candidates, from, end, limit)
+        lowest.tighten(candidates, edit shelves, from, end, limit)
         cost = before.cost.with_plan(price + lowest.bid.price)
         if way is some(rival) and rival.cost < cost { continue }
 

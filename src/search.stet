@@ -3,7 +3,7 @@ part candidates, routes, waiting
 
 import ./catalog { Card, Catalog, Coverage, Money, Plan }
 import ./itinerary { Itinerary, PlannedDay, Stint }
-import ./top_ups { Shelf, Shortfall }
+import ./top_ups { Shelf, Shelves, Shortfall }
 import ./trip { Provider, TravelDay, Trip }
 
 // No sequence of plans gets as far as this day. `has_signal` says whether any plan has a network
@@ -31,12 +31,18 @@ pub fn cheapest(trip: Trip, catalogs: [Catalog]) -> Itinerary {
 }
 
 fn propose(trip: Trip, catalogs: [Catalog]) -> List<Stint> {
-  var candidates = catalogs.flat_map(seller => seller.plans.map(plan => {
+  var shelves = Shelves()
+  candidates = catalogs.flat_map(seller => seller.plans.map(plan => {
     coverage = trip.days.map(day => plan.coverage(day.country, trip.phone))
-    Candidate(seller.provider, plan, coverage, trip)
+    Candidate(seller.provider, plan, coverage, trip, edit shelves)
   }))
 
-  var keepers = if trip.may_go_back { keepers_of(candidates, trip) } else { List<Keeper>() }
+  var keepers = if trip.may_go_back {
+    keepers_of(candidates, trip, edit shelves)
+  } else {
+    List<Keeper>()
+  }
+
   var side_trips = SideTrips { by_first_day: List.filled(trip.days.size, List<SideTrip>()) }
 
   // She can only use a second card from one provider while a plan waits, and never a third.
@@ -49,8 +55,8 @@ fn propose(trip: Trip, catalogs: [Catalog]) -> List<Stint> {
   // No plan waits on the plain route. The other is only followed if some plan could.
   var plain = Route(held), going_back = Route(held)
   for at, day in trip.days {
-    var bids = Bids(edit candidates, at + 1)
-    plain.add_day(plain.next_ways(edit bids, edit candidates, plain_shop), plain_shop)
+    var bids = Bids(candidates, edit shelves, at + 1)
+    plain.add_day(plain.next_ways(edit bids, candidates, edit shelves, plain_shop), plain_shop)
 
     // Any way that goes further could stop here, and one that goes back to a plan could buy it
     // again. So if no plain way covers this day, there's none.
@@ -59,16 +65,16 @@ fn propose(trip: Trip, catalogs: [Catalog]) -> List<Stint> {
     }
 
     if keepers.is_empty() { continue }
-    var ways = going_back.next_ways(edit bids, edit candidates, shop)
+    var ways = going_back.next_ways(edit bids, candidates, edit shelves, shop)
     for index, edit keeper in keepers {
-      keeper.reach(at, trip, edit side_trips)
+      keeper.reach(at, trip, edit side_trips, edit shelves)
       if keeper.candidate.coverage[at] is none { continue }
-      keeper.finish(at, trip, edit ways)
+      keeper.finish(at, trip, edit ways, edit shelves)
       keeper.activate(index, at, trip, going_back, shop)
     }
 
     going_back.add_day(ways, shop)
-    side_trips.add_day(edit bids, edit candidates, shop)
+    side_trips.add_day(edit bids, candidates, edit shelves, shop)
   }
 
   // Counting more cards could settle a tie another way, so the plain route stays unless it's
@@ -78,12 +84,12 @@ fn propose(trip: Trip, catalogs: [Catalog]) -> List<Stint> {
   var stints = List<Stint>()
   for (step, end) in route.steps_to(trip.days.size, route.best_way().cards) {
     if step.keeper is some(index) {
-      stints.push(next_stint(stints, edit keepers[index].candidate, step, end, trip, shop))
+      stints.push(next_stint(stints, keepers[index].candidate, step, end, trip, shop))
       for (side, side_end) in keepers[index].side_steps(step, end, side_trips, shop) {
-        stints.push(next_stint(stints, edit candidates[side.candidate], side, side_end, trip, shop))
+        stints.push(next_stint(stints, candidates[side.candidate], side, side_end, trip, shop))
       }
     } else {
-      stints.push(next_stint(stints, edit candidates[step.candidate], step, end, trip, shop))
+      stints.push(next_stint(stints, candidates[step.candidate], step, end, trip, shop))
     }
   }
 
@@ -92,7 +98,7 @@ fn propose(trip: Trip, catalogs: [Catalog]) -> List<Stint> {
 
 fn next_stint(
   earlier: [Stint],
-  edit candidate: Candidate,
+  candidate: Candidate,
   step: Step,
   end: Size,
   trip: Trip,

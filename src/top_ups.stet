@@ -24,6 +24,7 @@ data Rung { mb: Int, price: Money, below: Size, added: Size }
 type Ladder {
   top_ups: List<TopUp>,  // The best value for money is first.
   largest_mb: Int,
+  bases: List<Size>,  // For each top-up, the lowest rung that it could still be added to.
   rungs: List<Rung> = [Rung { mb: 0, price: 0, below: 0, added: 0 }],
   regular_from_mb: Int = 0,  // Every rung that holds more than this added the first top-up.
 }
@@ -33,7 +34,7 @@ fn Ladder.new(take top_ups: List<TopUp>) -> Ladder {
   top_ups.sort_by(top_up => -top_up.data_mb)
   top_ups.sort_with((a, b) => i128(a.price.units) * b.data_mb < i128(b.price.units) * a.data_mb)
   largest_mb = top_ups.map(top_up => top_up.data_mb).max() else 0
-  Ladder { top_ups, largest_mb }
+  Ladder { bases: List.filled(top_ups.size, Size(0)), top_ups, largest_mb }
 }
 
 // The set on a rung, and `extra` more of the ladder's first top-up.
@@ -72,11 +73,12 @@ fn Ladder.pick(self, mb: Int) -> Pick {
   Pick { rung, extra: 0, mb: @rungs[rung].mb, price: @rungs[rung].price }
 }
 
-fn Ladder.next_rung(self) -> Rung? {
+fn Ladder.next_rung(edit self) -> Rung? {
   top = @top()
   var best: Rung? = none
   for added, top_up in @top_ups {
-    below = @rungs.partition_point(rung => rung.mb + top_up.data_mb <= top.mb)
+    edit below = @bases[added]
+    while @rungs[below].mb + top_up.data_mb <= top.mb { below += 1 }
     base = @rungs[below]
     next = Rung { mb: base.mb + top_up.data_mb, price: base.price + top_up.price, below, added }
     if best is some(rival) and (rival.price, -rival.mb) <= (next.price, -next.mb) { continue }
@@ -100,11 +102,28 @@ fn Ladder.contents(self, pick: Pick) -> List<Stock> {
 }
 
 // The top-ups of one plan. `abroad` has those that work abroad, and `whole` has them all.
-pub type Shelf { abroad: Ladder, whole: Ladder }
+pub type Shelf { abroad: Ladder, whole: Ladder, coarse: List<Coarse> }
+
+// The top-ups that work abroad and hold more than `above_mb`. Without the small ones, their ladder
+// has far fewer rungs.
+type Coarse { above_mb: Int, ladder: Ladder }
 
 pub fn Shelf.new(plan: Plan) -> Shelf {
-  usable = plan.top_ups.filter(top_up => plan.accepts(top_up) and top_up.data_mb > 0)
-  Shelf { abroad: Ladder(usable.filter(top_up => top_up.works_abroad)), whole: Ladder(usable) }
+  usable = usable_top_ups(plan)
+  roaming = usable.filter(top_up => top_up.works_abroad)
+  var coarse = List<Coarse>()
+  for above_mb in roaming.map(top_up => top_up.data_mb).sorted() {
+    // Each begins at least twice as high as the one before, so that a long list has only a few.
+    if coarse.last() is some(finer) and above_mb < 2 * finer.above_mb { continue }
+    larger = roaming.filter(top_up => top_up.data_mb > above_mb)
+    if larger.size > 0 { coarse.push(Coarse { above_mb, ladder: Ladder(larger) }) }
+  }
+
+  Shelf { abroad: Ladder(roaming), whole: Ladder(usable), coarse }
+}
+
+fn usable_top_ups(plan: Plan) -> List<TopUp> {
+  plan.top_ups.filter(top_up => plan.accepts(top_up) and top_up.data_mb > 0)
 }
 
 // A set from each of a shelf's ladders.
@@ -123,22 +142,35 @@ pub fn Shelf.cheapest(edit self, short: Shortfall) -> Bundle? {
   if short.abroad_mb <= 0 { return unrestricted }
 
   // Any answer has a part that just makes up what's short abroad, and so exceeds that by less than
-  // one top-up. The rest can be of either kind. So look among the sizes that this part could have.
+  // each of its own top-ups. The rest can be of either kind. So look among the sizes that this part
+  // could have, from the least upward.
   var best = try @bundle(short.abroad_mb, short.mb)
-  largest_part = min(short.mb, short.abroad_mb + @abroad.largest_mb - 1)
-  var untried: List<(Int, Int)> = [(best.abroad.mb + 1, largest_part)]
-  while best.price > unrestricted.price and untried.pop() is some((low, high)) {
+  var low = best.abroad.mb + 1
+  var highs: List<Int> = [min(short.mb, short.abroad_mb + @abroad.largest_mb - 1)]
+  while best.price > unrestricted.price and highs.pop() is some(high) {
     if low > high { continue }
-    next = try @bundle(low, short.mb)
-    if next.price < best.price { best = next }
+    part = try @part(low, short.abroad_mb)
 
     // No size in the range has a cheaper part than the lowest, or a cheaper rest than the highest.
-    if next.abroad.price + (try @whole.reach(short.mb - high)).price >= best.price { continue }
-    middle = (next.abroad.mb + high + 1) / 2
-    untried.extend([(middle + 1, high), (next.abroad.mb + 1, min(middle, high))])
+    if part.price + (try @whole.reach(short.mb - max(high, part.mb))).price >= best.price {
+      low = max(high, part.mb) + 1
+      continue
+    }
+
+    next = try @bundle(part.mb, short.mb)
+    if next.price < best.price { best = next }
+    low = next.abroad.mb + 1
+    highs.extend([high, (low + high) / 2])
   }
 
   best
+}
+
+// A set for abroad that holds `mb`. None is cheaper that holds as much and only just makes up
+// `short_mb`, since that can't have a top-up which it could do without.
+fn Shelf.part(edit self, mb: Int, short_mb: Int) -> Pick? {
+  at = @coarse.find_last_where(each => each.above_mb <= mb - short_mb) else return @abroad.reach(mb)
+  @coarse[at].ladder.reach(mb)
 }
 
 // The cheapest top-ups for `abroad_mb`, and then the cheapest for what's left of `mb`.
@@ -198,4 +230,31 @@ fn Shortfall.make_up(edit self, mb: Int, edit stock: List<Stock>, edit day: Plan
       day.refills.push(refill)
     }
   }
+}
+
+// ## Sharing shelves
+
+// Ladders are slow to build, so plans whose top-ups are on the same terms share a shelf. That only
+// gives prices, since the top-ups may have other ids or names.
+pub type Shelves { shelves: List<Shelf>, by_terms: Map<List<Terms>, Size> }
+
+data Terms is Ordered { mb: Int, price: Money, works_abroad: Bool }
+
+pub fn Shelves.new() -> Shelves { Shelves { shelves: [], by_terms: Map() } }
+
+// Returns the number of the plan's shelf.
+pub fn Shelves.add(edit self, plan: Plan) -> Size {
+  terms = usable_top_ups(plan)
+    .map(each => Terms { mb: each.data_mb, price: each.price, works_abroad: each.works_abroad })
+  shelf = @by_terms.get_or_insert(terms.sorted(), @shelves.size)
+  if shelf == @shelves.size { @shelves.push(Shelf(plan)) }
+  shelf
+}
+
+pub fn Shelves.lower_bound(edit self, shelf: Size, short: Shortfall) -> Money? {
+  @shelves[shelf].lower_bound(short)
+}
+
+pub fn Shelves.price(edit self, shelf: Size, short: Shortfall) -> Money? {
+  @shelves[shelf].cheapest(short)?.price
 }

@@ -122,6 +122,21 @@ fn expect_table_prices(top_ups: [TopUp], most_mb: Size, most_abroad_mb: Size, se
   }
 }
 
+test "plans share a shelf only if their top-ups are on the same terms" {
+  usual: List<TopUp> = [top_up(500, 3), top_up(1000, 5)]
+  var shelves = Shelves()
+  first = shelves.add(week_with(usual))
+  expect shelves.add(week_with([usual[1], TopUp { ..usual[0], id: "other" }])) == first
+
+  other = each(
+    top_up(501, 3),
+    top_up(500, 2),
+    top_up(500, 3, works_abroad: false),
+    top_up(500, 3, base: "month"),
+  )
+  expect shelves.add(week_with([other, usual[1]])) != first
+}
+
 test "a petabyte takes only a few rungs" {
   var shelf = Shelf(week_with([top_up(500, 3), top_up(1000, 5)]))
   expect shelf.cheapest(Shortfall { mb: 1_000_000_001, abroad_mb: 7 })?.price == 5_000_003

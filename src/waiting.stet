@@ -49,11 +49,17 @@ fn SideTrips.route(self, gap: Gap, waiting: Provider, cards: Cards) -> read Rout
   @by_first_day[gap.from][@find(gap, waiting, cards) else panic("it was begun")].route
 }
 
-fn SideTrips.add_day(edit self, edit bids: Bids, edit candidates: List<Candidate>, shop: CardShop) {
+fn SideTrips.add_day(
+  edit self,
+  edit bids: Bids,
+  candidates: [Candidate],
+  edit shelves: Shelves,
+  shop: CardShop,
+) {
   for edit begun in @by_first_day {
     for edit side in begun {
       if bids.end > side.end { continue }
-      side.route.add_day(side.route.next_ways(edit bids, edit candidates, shop), shop)
+      side.route.add_day(side.route.next_ways(edit bids, candidates, edit shelves, shop), shop)
     }
   }
 }
@@ -73,7 +79,7 @@ type Keeper {
   kept: List<Kept> = [],  // In the order that they were activated.
 }
 
-fn keepers_of(candidates: [Candidate], trip: Trip) -> List<Keeper> {
+fn keepers_of(candidates: [Candidate], trip: Trip, edit shelves: Shelves) -> List<Keeper> {
   var keepers = List<Keeper>()
   for listed_at, listed in candidates {
     var choices: List<List<Coverage?>> = [listed.coverage]
@@ -81,7 +87,7 @@ fn keepers_of(candidates: [Candidate], trip: Trip) -> List<Keeper> {
     for coverage in choices {
       gaps = gaps_in(coverage)
       if not gaps.any(gap => listed.lasts(gap.from - 1, gap.end, trip)) { continue }
-      candidate = Candidate(listed.kind.provider, listed.plan, coverage, trip)
+      candidate = Candidate(listed.kind.provider, listed.plan, coverage, trip, edit shelves)
       keepers.push(Keeper { candidate, listed_at, gaps })
     }
   }
@@ -90,12 +96,18 @@ fn keepers_of(candidates: [Candidate], trip: Trip) -> List<Keeper> {
 }
 
 // Has its purchases go back or begin to wait, if the day `at` is at either end of a gap.
-fn Keeper.reach(edit self, at: Size, trip: Trip, edit side_trips: SideTrips) {
+fn Keeper.reach(
+  edit self,
+  at: Size,
+  trip: Trip,
+  edit side_trips: SideTrips,
+  edit shelves: Shelves,
+) {
   gap = @gaps.get(@gaps_passed) else return
   if at == gap.from {
     @kept.retain(kept => {
       @candidate.lasts(kept.step.from, gap.end, trip)
-        and @candidate.lower_bound(kept.step.from, gap.end + 1) is not none
+        and @candidate.lower_bound(kept.step.from, gap.end + 1, edit shelves) is not none
     })
 
     for kept in @kept { side_trips.begin(gap, @candidate.kind.provider, kept.cards) }
@@ -142,7 +154,7 @@ fn Keeper.activate(edit self, keeper: Size, at: Size, trip: Trip, route: Route, 
 }
 
 // Tries each purchase that she has gone back to, with `at` as the last day that it serves.
-fn Keeper.finish(edit self, at: Size, trip: Trip, edit ways: Ways) {
+fn Keeper.finish(edit self, at: Size, trip: Trip, edit ways: Ways, edit shelves: Shelves) {
   // An earlier purchase never costs less, so the last price will do for as long as it loses.
   var least: Money = @candidate.plan.price
   for kept in reverse @kept {
@@ -151,10 +163,10 @@ fn Keeper.finish(edit self, at: Size, trip: Trip, edit ways: Ways) {
     limit = way.map(rival => rival.cost.price - kept.cost.price)
     if from >= @candidate.earliest[at + 1] or not is_within(least, limit) { continue }
     if not @candidate.lasts(from, at, trip) { return }
-    least = max(least, @candidate.lower_bound(from, at + 1) else return)
+    least = max(least, @candidate.lower_bound(from, at + 1, edit shelves) else return)
     if not is_within(least, limit) { continue }
 
-    least = @candidate.price(from, at + 1)
+    least = @candidate.price(from, at + 1, edit shelves)
     cost = Cost { ..kept.cost, price: kept.cost.price + least }
     if way is some(rival) and rival.cost <= cost { continue }
     way = Way { cards: kept.cards, cost, last: kept.step }

@@ -10,7 +10,7 @@ import sys
 sys.path.insert(0, str(pathlib.Path(__file__).resolve().parent.parent / "demo"))
 import providers
 
-TIME_LIMIT = 15  # In seconds of the processor's time.
+TIME_LIMIT = 15  # In seconds of the processor's time. The slowest takes about 3.
 MONTHS = [f"2027-{month:02}" for month in range(3, 13)] + ["2028-01", "2028-02"]
 THREE_LEGS = ["IT:2027-03-01:2027-05-20:500MB", "FR:2027-05-21:2027-11-30:2GB", "IT:2027-12-01:2028-02-28:300MB"]
 OUTINGS = ["FR:2027-03-01:2028-02-28:1500MB", *(f"IT:{month}-06:{month}-13:700MB" for month in MONTHS)]

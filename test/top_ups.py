@@ -11,7 +11,7 @@ import time
 sys.path.insert(0, str(pathlib.Path(__file__).resolve().parent.parent / "demo"))
 import providers
 
-TIME_LIMIT = 45  # In seconds. The slowest takes about 5.
+TIME_LIMIT = 15  # In seconds. The slowest takes about 1.
 LEGS = ["IT:2027-03-01:2027-05-20:500MB", "FR:2027-05-21:2027-11-30:2GB", "IT:2027-12-01:2028-02-28:300MB"]
 rng = random.Random(1)
 ids = [f"{number}" for number in range(50)]
