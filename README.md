@@ -123,6 +123,22 @@ A provider's URL and its links may have a query, such as a key. The calls carry 
 - A provider that's busy may answer 429 with a `Retry-After`. NOTES.md says how long the command waits, and which other failures it tries again.
 - An id stands for fixed terms: only its price changes. A card or a top-up may be listed more than once, but never on other terms. `edition` is text that changes whenever the list of plans does.
 
+## How long it takes
+
+The search never settles for a dearer choice to save time. The time grows with the number of plans that could serve a long run of days, and faster than that with the trip's rows. These times are for one choice, and each round of changed prices makes another.
+
+| Trip | Plans | Measured | Tested |
+|-|-|-|-|
+| Two years through 40 countries, even with a crossing or an outing every day | 1,000, mostly of a month or less | 2 s at most | yes |
+| A year, in three legs | 50 year-long ones | 2 s at most | yes |
+| A year, with an outing each month | 50 year-long ones | 3 s at most | yes |
+| The same two trips | 50 year-long ones, each with its own prices for top-ups | 5 s and 10 s | no |
+| The same two trips | 1,000 year-long ones | 27 s and 43 s | no |
+| A year, with an outing every day | 50 year-long ones | 27 s | no |
+| Two years, with an outing every day | 50 two-year ones | 115 s | no |
+
+After the first row, each plan has seven top-ups, from 1 MB to 100 GB. So expect a wait with hundreds of long plans that have top-ups, or with daily crossings on long plans, and a far longer one with both.
+
 ## What's proved, and what's tested
 
 **Checked on every run, by a check that's proved** to accept exactly the itineraries that keep these rules (src/itinerary.stet):
@@ -174,4 +190,5 @@ The prices (src/counter.stet, src/corrections.stet)
 - That no message shows a query, and that the calls still carry theirs. Each kind of link and call is tried with keys, and made to fail in several ways. A provider's own names, ids, currency and paths are printed as it sent them, so a key that it put in one of those would show.
 - That steady prices end in a sale however many the catalogs have wrong, and that prices that never hold end in a refusal.
 - Which failures are tried again, and how long a call waits. Each status from 300 to 599 is tried, and so are random runs of failures, and providers that answer only one to seven calls a second.
-- Size: the longest trip, of two years through 40 countries, with 1,000 plans, takes a few seconds, even if she crosses a border every day and visits each country again and again. It may take up to 15. So may a two-year stay with an outing on every day, which is tested with plans that each lack half of the countries. A few seconds is also enough for a year's trip of three legs, with 50 plans whose top-ups run from 1 MB to 100 GB. No test checks that the choice is the cheapest at those sizes. A catalog of 1,000 plans that share one large zone or list of top-ups takes under 200 MB.
+- That the top-ups are the cheapest when their sizes differ widely. They're compared with a plain table, for top-ups of 1 to 250 MB.
+- Size: the scripts in test/ allow 15 s for each trip that's marked as tested under "How long it takes". Four of those have their totals checked, but no model says that the choice is the cheapest at those sizes. A catalog of 1,000 plans that share one large zone or list of top-ups takes under 200 MB.

@@ -1,5 +1,7 @@
 # Reviews
 
+Each review is of the commit that it names. The three bugs below have since been fixed, and so have points 2 and 3 of the later review, on trying calls again.
+
 ## 2027-01-09, of b6bf357
 
 A second review, which looked where the one below didn't. It found two bugs, and both need a top-up that's listed at more than one price. The bug of speed below is still open.

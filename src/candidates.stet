@@ -13,7 +13,7 @@ data Usage { mb: Int, abroad_mb: Int }
 type Candidate {
   kind: Kind,
   plan: Plan,
-  shelf: Size,
+  shelf: Size,  // Its number among the search's shelves.
   coverage: List<Coverage?>,
   used: List<Usage> = [Usage { mb: 0, abroad_mb: 0 }],  // used[n] is for the first n days.
   earliest: List<Size> = [0],  // It can serve all of the days from..end if from >= earliest[end].
