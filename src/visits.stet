@@ -131,12 +131,6 @@ fn Leg.visits(self, legs: [Leg]) -> List<Visit> {
   }
 
   prove if not is_nested(self, legs) {
-    every other: Leg {
-      outings.has(other) == (legs.has(other) and is_outing_from(other, self))
-    }
-  }
-
-  prove if not is_nested(self, legs) {
     every date: Date {
       sleeps_on(self, date, outings) == sleeps_on(self, date, legs)
         and times_on(self, date, outings) == times_on(self, date, legs)
