@@ -1,7 +1,7 @@
 # Notes
 
 ## Open questions
-None.
+- Should a 408 or a 5xx get its three tries even if it asks for a wait that a call hasn't time for, such as a 503 with `Retry-After: 30`? The ticket gives those statuses three tries, and only speaks of waits on a 429. For now the wait is respected, so the command stops at once, with exit 3.
 
 ## Rules that must always hold
 1. Every day of my trip has enough data, on a network that my phone supports, within what the plan allows abroad.
