@@ -1,138 +1,17 @@
 // These tests run the real main against two fake providers, on a simulated machine whose date is
 // 2027-03-01.
 import random
-import server/scenarios {
-  CommandResult, FakeResponse, PeerRequest, Peers, peer_address, run_command, set_peer,
-}
+import server/scenarios { CommandResult, FakeResponse, Peers, peer_address, run_command, set_peer }
 import ./catalog { Card, Catalog, Money, Plan, Price, TopUp }
 import ./cheapest
-import ./publishing
+import ./end_to_end/fake_providers { Edit, busy_for, publish, rewrite, usual_providers }
 import ./samples
 import ./traveler
 import ./trip { Provider }
 import ./worlds
 
 with scenarios
-
-// ## The fake providers
-
-// `documents` and `calls` are keyed by the provider and the path, as in "a/zones/fr".
-shared type Providers {
-  documents: Map<Text, Text>,
-  calls: Map<Text, Int> = Map(),
-  edits: List<Edit> = [],
-  // The prices that each item is reconfirmed at, in turn. The last one stays. None is withdrawn.
-  prices: Map<Text, List<Int?>>,
-  quoted: List<Text> = [],
-  quoted_after: Map<Text, Int> = Map(),  // How many readings had begun at each item's last quote.
-  editions: List<Map<Text, Text>> = [],  // The documents for each reading, while there are any.
-  queries: Map<Text, Map<Text, Text>> = Map(),  // The query of the last call for each document.
-  // What the next calls for a document get, in turn, before it's served as usual.
-  mishaps: Map<Text, List<FakeResponse>> = Map(),
-  times: Map<Text, List<Moment>> = Map(),  // When each call for a document came.
-  per_second: Int? = none,                 // How many calls provider a answers in any second.
-  answered: List<Moment> = [],
-}
-
-fn busy_for(seconds: Int) -> FakeResponse {
-  FakeResponse { status: 429, headers: [("retry-after", "{seconds}")] }
-}
-
-// A change to the document `key`, which is made once the document `after` has been served.
-data Edit { after: Text, key: Text, from: Text, to: Text }
-
-Providers is Peers {
-  fn respond(edit self, request: PeerRequest) -> FakeResponse {
-    expect request.route[0] == "GET"
-    expect request.header("cache-control") == "no-cache"  // A cached price isn't a reconfirmed one.
-    key = "{request.peer}/{request.route[1..].join("/")}"
-    @calls.increment(key)
-    @queries[key] = request.query
-    @times.get_or_insert(key, []).push(request.at)
-    if request.peer == "a" and @per_second is some(most) {
-      @answered.retain(at => request.at - at < 1s)
-      if @answered.size >= most { return busy_for(1) }
-      @answered.push(request.at)
-    }
-
-    if edit @mishaps.get(key) is some(due) and due.size > 0 { return due.remove(0) }
-    if request.route[1] == "price" { return @quote(request) }
-    if request.route[1] == "catalog" and @editions.get(@calls[key] - 1) is some(edition) {
-      @documents = edition
-    }
-
-    response = FakeResponse { body: @documents.get(key) else return FakeResponse { status: 404 } }
-    for due in @edits.filter(each => each.after == key) {
-      expect @documents[due.key].contains(due.from)
-      @documents[due.key] = @documents[due.key].replace(due.from, due.to)
-    }
-
-    @edits.retain(each => each.after != key)
-    response
-  }
-}
-
-fn Providers.quote(edit self, request: PeerRequest) -> FakeResponse {
-  item = "{request.peer} {request.query["kind"]} {request.query["id"]}"
-  @quoted.push(item)
-  @quoted_after[item] = @calls["a/catalog"]
-  edit prices = @prices.get(item) else return FakeResponse { status: 404 }
-  now = if prices.size > 1 { prices.remove(0) } else { prices[0] }
-  FakeResponse {
-    body: "\{\"price\":{now else return FakeResponse { status: 410 }},\"currency\":\"EUR\"\}",
-  }
-}
-
-// Aurora's week, its top-up and an eSIM cost 14.00 for the usual trip. Boreal's plan and SIM cost
-// 16.00. Aurora's Japanese plan is of no use, so nothing is served for its bands or its top-ups.
-fn providers() -> Providers {
-  var documents = Map<Text, Text>()
-  documents["a/catalog"] = `
-    {"provider":"Aurora","currency":"EUR","next":"pages/2",
-     "cards":[{"id":"e","kind":"esim","price":1},{"id":"s","kind":"sim","price":5}],
-     "plans":[{"id":"japan","name":"Japan","price":1,"days":7,"starts":"activation",
-       "needs_new_card":false,"data_mb":9000,"zone":"/zones/jp","top_ups":"/top-ups/jp"}]}
-    `
-  documents["a/pages/2"] = `
-    {"provider":"Aurora","currency":"EUR",
-     "plans":[{"id":"week","name":"Week","price":10,"days":7,"starts":"activation",
-       "needs_new_card":false,"data_mb":1000,"zone":"../zones/fr","top_ups":"../top-ups/all",
-       "abroad":{"zone":"/zones/eu","max_mb":500}}]}
-    `
-  documents["a/zones/jp"] = `{"networks":[{"country":"JP","bands":"/bands/jp"}]}`
-  documents["a/zones/fr"] = `{"networks":[{"country":"FR","bands":"../bands/eu"}]}`
-  documents["a/zones/eu"] = `{"networks":[{"country":"IT","bands":"/bands/eu"}]}`
-  documents["a/bands/eu"] = `{"bands":["B3","B20"]}`
-  documents["a/top-ups/all"] = `
-    {"top_ups":[
-     {"id":"more","name":"500 MB","price":3,"data_mb":500,"works_abroad":true,"base_plans":["week"]},
-     {"id":"bait","name":"9 GB","price":1,"data_mb":9000,"works_abroad":true,"base_plans":["japan"]}]}
-    `
-  documents["b/catalog"] = `
-    {"provider":"Boreal","currency":"EUR","cards":[{"id":"s","kind":"sim","price":2}],
-     "plans":[{"id":"week","name":"Europe","price":14,"days":10,"starts":"purchase",
-       "needs_new_card":true,"data_mb":5000,"zone":"europe"}]}
-    `
-  documents["b/europe"] =
-    `{"networks":[{"country":"FR","bands":"bands"},{"country":"IT","bands":"bands"}]}`
-  documents["b/bands"] = `{"bands":["B3","n78"]}`
-
-  var prices = Map<Text, List<Int?>>()
-  prices["a card e"] = [1]
-  prices["a card s"] = [5]
-  prices["a plan week"] = [10]
-  prices["a top_up more"] = [3]
-  prices["b card s"] = [2]
-  prices["b plan week"] = [14]
-  Providers { documents, prices }
-}
-
-with Peers = providers()
-
-fn rewrite(key: Str, from: Str, to: Str) {
-  expect Peers.documents[key].contains(from)
-  Peers.documents[key] = Peers.documents[key].replace(from, to)
-}
+with Peers = usual_providers()
 
 // ## Running the command
 
@@ -1038,20 +917,6 @@ fn arguments(journey: Trip) -> Text {
   "{words.join(" ")}{if journey.may_go_back { "" } else { " --no-going-back" }}"
 }
 
-// Has the fake providers list these catalogs, and reconfirm every price in them.
-fn publish(edit rng: random.Rng, catalogs: [Catalog]) {
-  Peers.documents = Map()
-  Peers.prices = Map()
-  Peers.quoted = []
-  for seller in catalogs {
-    for path, document in publishing.documents(edit rng, seller) {
-      Peers.documents["{seller.provider.name}/{path}"] = document
-    }
-
-    for item, price in worlds.prices(seller) { Peers.prices[item] = [price.to_int(:down)] }
-  }
-}
-
 // Expects the model's lowest price on a sheet that can be followed, or else a refusal.
 fn expect_cheapest(run: CommandResult, journey: Trip, catalogs: [Catalog], seed: Int) {
   expected: Money = cheapest.lowest_total(journey, catalogs) else {
@@ -1328,7 +1193,7 @@ test "the catalogs aren't read again if the bill has held" {
 
 test "a catalog that comes to show an earlier quote is still behind the latest" {
   at_counter(() => {
-    Peers.editions = [8, 8, 7].map(listed => {
+    Peers.documents_by_reading = [8, 8, 7].map(listed => {
       publish_extras([("small", 10, Money(listed)), ("large", 14, 8)])
       Peers.documents
     })
@@ -1372,8 +1237,8 @@ fn scrambled(edit rng: random.Rng, seller: Catalog) -> Catalog {
 }
 
 // Whether any of these catalogs offers the item at this price.
-fn is_listed(editions: [List<Catalog>], item: Str, price: Price) -> Bool {
-  editions.any(catalogs => catalogs.any(seller => {
+fn is_listed(readings: [List<Catalog>], item: Str, price: Price) -> Bool {
+  readings.any(catalogs => catalogs.any(seller => {
     name = seller.provider.name
     seller.cards.any(card => "{name} card {card.id}" == item and card.price == price)
       or seller.plans.any(plan => {
@@ -1391,8 +1256,8 @@ test "a quote counts for every price listed until then, and a price that comes l
       var rng = random.new(u64(seed))
       journey = worlds.any_trip(edit rng, max_mb: 8)
       real = worlds.rival_catalogs(edit rng)
-      editions = List.filled_by(1 + rng.below(3), _ => real.map(each => scrambled(edit rng, each)))
-      Peers.editions = editions.map(catalogs => {
+      readings = List.filled_by(1 + rng.below(3), _ => real.map(each => scrambled(edit rng, each)))
+      Peers.documents_by_reading = readings.map(catalogs => {
         publish(edit rng, catalogs)
         Peers.documents
       })
@@ -1402,10 +1267,10 @@ test "a quote counts for every price listed until then, and a price that comes l
       Peers.quoted_after = Map()
       run = run_command(arguments(journey))
 
-      read = editions.first_items(Peers.calls["a/catalog"])
+      read = readings.first_items(Peers.calls["a/catalog"])
       known = read[read.size - 1].map(seller => repriced(seller, (item, listed) => {
-        readings = Peers.quoted_after.get(item) else return listed
-        if is_listed(read.first_items(readings), item, listed) {
+        count = Peers.quoted_after.get(item) else return listed
+        if is_listed(read.first_items(count), item, listed) {
           return known_price(item, listed, [item])
         }
 
@@ -1415,9 +1280,9 @@ test "a quote counts for every price listed until then, and a price that comes l
 
       expect_cheapest(run, journey, known, seed)
 
-      // The real prices are steady, so each changes at most once for each edition.
+      // The real prices are steady, so each changes at most once for each reading.
       reports = run.stderr.count("worked out again")
-      expect (seed, reports <= Peers.quoted_after.size * editions.size) == (seed, true)
+      expect (seed, reports <= Peers.quoted_after.size * readings.size) == (seed, true)
       if reports == 0 and Peers.quoted.size > Peers.quoted_after.size { unreported += 1 }
     }
 
