@@ -4,7 +4,9 @@ import random
 import server/scenarios { CommandResult, FakeResponse, Peers, peer_address, run_command, set_peer }
 import ./catalog { Card, Catalog, Money, Plan, Price, TopUp }
 import ./cheapest
-import ./end_to_end/fake_providers { Edit, busy_for, publish, rewrite, usual_providers }
+import ./end_to_end/fake_providers {
+  Edit, busy_for, listings, publish, repriced, rewrite, usual_providers,
+}
 import ./samples
 import ./traveler
 import ./trip { Provider }
@@ -991,27 +993,6 @@ fn as_known(seller: Catalog, asked: [Text]) -> Catalog {
   repriced(seller, (item, listed) => known_price(item, listed, asked))
 }
 
-// Gives each listing the price that `price_of` has for its item and its listed price.
-fn repriced(seller: Catalog, price_of: fn(Str, Price) -> Price?) -> Catalog {
-  name = seller.provider.name
-  var known = Catalog { ..seller, cards: [], plans: [] }
-  for card in seller.cards {
-    price = price_of("{name} card {card.id}", card.price) else continue
-    known.cards.push(Card { ..card, price })
-  }
-
-  for plan in seller.plans {
-    price = price_of("{name} plan {plan.id}", plan.price) else continue
-    top_ups = plan.top_ups.filter_map(top_up => {
-      TopUp { ..top_up, price: try price_of("{name} top_up {top_up.id}", top_up.price) }
-    })
-
-    known.plans.push(Plan { ..plan, price, top_ups })
-  }
-
-  known
-}
-
 test "whichever prices change, the sheet is the cheapest at the prices that were quoted" {
   set_time_limit(120s)
   at_counter(() => {
@@ -1031,15 +1012,11 @@ test "whichever prices change, the sheet is the cheapest at the prices that were
 
       // A price only changes once here, so a second report would mean that it was forgotten.
       reports = run.stderr.lines().filter(line => line.ends_with("worked out again"))
-      changed = Set.of(Peers.quoted).filter(item => {
-        listed.any(seller => {
-          worlds.prices(seller).get(item) is some(price)
-            and known_price(item, price, [item]) != price
-        })
-      })
+      changed = Set.of(listed.flat_map(listings))
+        .filter(((item, price)) => known_price(item, price, Peers.quoted) != price)
 
       expect (seed, reports.size) == (seed, changed.size)
-      for item in changed { changes.increment(item.cut_last(' ').0) }
+      for (item, _) in changed { changes.increment(item.cut_last(' ').0) }
     }
 
     // Each provider's cards, plans and top-ups have to change often enough to show something.
@@ -1220,6 +1197,11 @@ test "a top-up that's on the bill at two prices is asked about once, and is one 
   })
 }
 
+// Whether any of these readings has the item at this price.
+fn is_listed(readings: [List<Catalog>], item: Str, price: Price) -> Bool {
+  readings.any(catalogs => catalogs.any(seller => listings(seller).has((Text(item), price))))
+}
+
 // The same catalog with some cards listed twice, and with each listing at a price of its own.
 fn scrambled(edit rng: random.Rng, seller: Catalog) -> Catalog {
   var listed = Catalog {
@@ -1234,18 +1216,6 @@ fn scrambled(edit rng: random.Rng, seller: Catalog) -> Catalog {
   }
 
   listed
-}
-
-// Whether any of these catalogs offers the item at this price.
-fn is_listed(readings: [List<Catalog>], item: Str, price: Price) -> Bool {
-  readings.any(catalogs => catalogs.any(seller => {
-    name = seller.provider.name
-    seller.cards.any(card => "{name} card {card.id}" == item and card.price == price)
-      or seller.plans.any(plan => {
-        ("{name} plan {plan.id}" == item and plan.price == price)
-          or plan.top_ups.any(each => "{name} top_up {each.id}" == item and each.price == price)
-      })
-  }))
 }
 
 test "a quote counts for every price listed until then, and a price that comes later is newer" {

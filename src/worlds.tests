@@ -111,20 +111,3 @@ pub fn rival_catalogs(edit rng: Rng) -> List<Catalog> {
 
   catalogs
 }
-
-// Each price in the catalog, by a name such as "a top_up 2".
-pub fn prices(seller: Catalog) -> Map<Text, Money> {
-  var by_item = Map<Text, Money>()
-  for card in seller.cards {
-    by_item["{seller.provider.name} card {card.id}"] = card.price
-  }
-
-  for plan in seller.plans {
-    by_item["{seller.provider.name} plan {plan.id}"] = plan.price
-    for top_up in plan.top_ups {
-      by_item["{seller.provider.name} top_up {top_up.id}"] = top_up.price
-    }
-  }
-
-  by_item
-}

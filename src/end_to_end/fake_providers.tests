@@ -2,9 +2,8 @@
 // have them fail, and look at the calls that they got.
 import random
 import server/scenarios { FakeResponse, PeerRequest, Peers }
-import ../catalog { Catalog }
+import ../catalog { Card, Catalog, Plan, Price, TopUp }
 import ../publishing
-import ../worlds
 
 // A document's key is its provider and its path, as in "a/zones/fr". All of a provider's prices
 // have one key, such as "a/price".
@@ -68,7 +67,7 @@ pub Providers is Peers {
 }
 
 fn Providers.quote(edit self, request: PeerRequest) -> FakeResponse {
-  item = "{request.peer} {request.query["kind"]} {request.query["id"]}"
+  item = item_key(request.peer, request.query["kind"], request.query["id"])
   @quoted.push(item)
   @quoted_after[item] = @calls["a/catalog"]
   edit prices = @prices.get(item) else return FakeResponse { status: 404 }
@@ -76,6 +75,42 @@ fn Providers.quote(edit self, request: PeerRequest) -> FakeResponse {
   FakeResponse {
     body: "\{\"price\":{now else return FakeResponse { status: 410 }},\"currency\":\"EUR\"\}",
   }
+}
+
+// ## The items in a catalog
+
+// What these tests call an item, as in "a top_up x".
+fn item_key(provider: Str, kind: Str, id: Str) -> Text { "{provider} {kind} {id}" }
+
+// Gives each listing the price that `price_of` has for its item and its listed price, or leaves it
+// out if that's none.
+pub fn repriced(seller: Catalog, price_of: fn(Str, Price) -> Price?) -> Catalog {
+  name = seller.provider.name
+  cards = seller.cards.filter_map(card => {
+    Card { ..card, price: try price_of(item_key(name, "card", card.id), card.price) }
+  })
+
+  plans = seller.plans.filter_map(plan => {
+    price = try price_of(item_key(name, "plan", plan.id), plan.price)
+    top_ups = plan.top_ups.filter_map(top_up => {
+      TopUp { ..top_up, price: try price_of(item_key(name, "top_up", top_up.id), top_up.price) }
+    })
+
+    Plan { ..plan, price, top_ups }
+  })
+
+  Catalog { ..seller, cards, plans }
+}
+
+// Each item and its price, as often as the catalog lists it.
+pub fn listings(seller: Catalog) -> List<(Text, Price)> {
+  var found = List<(Text, Price)>()
+  _ = repriced(seller, (item, price) => {
+    found.push((item, price))
+    price
+  })
+
+  found
 }
 
 // ## What they sell
@@ -142,6 +177,6 @@ pub fn publish(edit rng: random.Rng, catalogs: [Catalog]) {
       Peers.documents["{seller.provider.name}/{path}"] = document
     }
 
-    for item, price in worlds.prices(seller) { Peers.prices[item] = [price.to_int(:down)] }
+    for (item, price) in listings(seller) { Peers.prices[item] = [price.to_int(:down)] }
   }
 }
