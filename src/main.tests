@@ -4,8 +4,13 @@ import random
 import server/scenarios { CommandResult, FakeResponse, Peers, peer_address, run_command, set_peer }
 import ./catalog { Card, Catalog, Money, Plan, Price, TopUp }
 import ./cheapest
+import ./end_to_end/clerk {
+  ask, bought, esim_phone, expect_refusal, march_legs, rows, sim_phone, steps_on, three_days, total,
+  usual_legs, usual_sheet,
+}
 import ./end_to_end/fake_providers {
-  Edit, busy_for, listings, publish, repriced, rewrite, usual_providers,
+  Edit, aurora, boreal, busy_for, listings, publish, publish_at_random, repriced, rewrite,
+  usual_providers,
 }
 import ./samples
 import ./traveler
@@ -17,51 +22,17 @@ with Peers = usual_providers()
 
 // ## Running the command
 
-fn at_counter(story: fn()) { at_counter_with("", story) }
-
 // `ending` comes after the host in provider a's URL.
-fn at_counter_with(ending: Str, story: fn()) {
-  settings: [Str] = [
-    "PROVIDER_A_URL={peer_address("a")}{ending}",
-    "PROVIDER_B_URL={peer_address("b")}",
-  ]
-  scenarios.run(main, autostart: false, settings: settings, story)
+fn provider_urls(ending: Str = "") -> List<Text> {
+  ["PROVIDER_A_URL={peer_address("a")}{ending}", "PROVIDER_B_URL={peer_address("b")}"]
 }
 
-const usual_legs = "FR:2027-03-02:2027-03-03:500MB IT:2027-03-04:2027-03-04:0.5GB"
+fn at_counter(story: fn()) { at_counter_with(provider_urls(), story) }
 
-fn ask(phone: Str = "-b B3 --takes sim --takes esim") -> CommandResult {
-  run_command("{phone} {usual_legs}")
+// Each setting is an environment variable, as in "TZ=UTC".
+fn at_counter_with(settings: [Text], story: fn()) {
+  scenarios.run(main, autostart: false, settings: settings.map(each => each[..]), story)
 }
-
-fn total(run: CommandResult) -> Text {
-  line = run.stdout.lines().first_where(line => line.starts_with("Total")) else return run.stderr
-  line.trim_prefix("Total").trim()
-}
-
-fn expect_refusal(run: CommandResult, exit_code: Int, words: Str) {
-  expect run.stderr.contains(words)
-  expect run.exit_code == exit_code and run.stdout == ""
-}
-
-const usual_sheet = """
-  Buy today, 2027-03-01
-
-  From    Kind    Item           Count   Each    EUR
-  Aurora  card    eSIM [e]           1   1.00   1.00
-  Aurora  plan    Week [week]        1  10.00  10.00
-  Aurora  top-up  500 MB [more]      1   3.00   3.00
-  Total                                        14.00
-
-  Day by day
-
-  Date        In   MB  Plan                  To do
-  2027-03-02  FR  500  Week [week]           Install a new Aurora eSIM.
-                                             Activate the plan. Its last day is 2027-03-08.
-  2027-03-03  FR  500  Week [week]
-  2027-03-04  IT  500  Week [week] (abroad)  Top up with 1 x 500 MB [more].
-
-  """
 
 // ## Choosing
 
@@ -74,17 +45,17 @@ test "it follows the links that matter, each once, and prints the cheapest choic
 
 test "a plan is offered even if she's never in its home zone" {
   at_counter(() => {
-    run = run_command("-b B3 --takes sim --takes esim IT:2027-03-02:2027-03-02:500MB")
+    run = ask("IT:2027-03-02:2027-03-02:500MB")
     expect total(run) == "11.00" and run.stdout.contains("Week [week] (abroad)")
   })
 }
 
 test "the choice depends on the phone" {
   at_counter(() => {
-    expect total(ask("-b B3 --takes sim")) == "16.00"
-    expect total(ask("-b B3 --takes sim --has-card a")) == "13.00"
-    expect total(ask("-b B20 --takes sim")) == "18.00"
-    expect total(ask("-b N78 --takes sim --takes esim --has-card b")) == "16.00"
+    expect total(ask(phone: "-b B3 --takes sim")) == "16.00"
+    expect total(ask(phone: "-b B3 --takes sim --has-card a")) == "13.00"
+    expect total(ask(phone: "-b B20 --takes sim")) == "18.00"
+    expect total(ask(phone: "-b N78 --takes sim --takes esim --has-card b")) == "16.00"
   })
 }
 
@@ -108,7 +79,7 @@ test "two top-ups whose names only look alike are told apart" {
     rewrite("a/top-ups/all", "9 GB", each("500 MB ", "500 MB\u{200e}"))
     rewrite("a/top-ups/all", `9000,"works_abroad":true`, `9000,"works_abroad":false`)
     rewrite("a/top-ups/all", `["japan"]`, `["week"]`)
-    expect run_command("-b B20 --takes sim IT:2027-03-02:2027-03-02:1GB").stdout
+    expect ask("IT:2027-03-02:2027-03-02:1GB", "-b B20 --takes sim").stdout
       .contains("Top up with 1 x 500 MB [more].")
   })
 }
@@ -124,16 +95,8 @@ test "top-ups for home are activated at home, and those for abroad when they're 
       TopUp { ..samples.top_up(1000, 5, base: "month"), id: "r", name: "Roam" },
     ]
     month = Plan { ..samples.plan("month", 30), days: 30, data_mb: 3000, top_ups }
-    seller = Catalog {
-      ..samples.catalog_of(:a, [month]),
-      cards: [Card { id: "e", kind: :esim, price: 1 }],
-    }
-
-    var rng = random.new(0)
-    publish(edit rng, [seller, Catalog { ..samples.catalog_of(:b, []), cards: [] }])
-    run = run_command(
-      "--today 2027-03-01 -b B3 --takes esim FR:2027-03-01:2027-03-04:1GB IT:2027-03-05:2027-03-06:1GB"
-    )
+    publish([aurora([month], esim_price: 1)])
+    run = ask(march_legs("FR 1-4, IT 5-6"), esim_phone)
     expect total(run) == "40.00"
     expect run.stdout.cut_text("2027-03-30.\n").1 == """
       2027-03-02  FR  1000  month [month]
@@ -149,31 +112,33 @@ test "top-ups for home are activated at home, and those for abroad when they're 
 test "a day that nothing covers is named" {
   at_counter(() => {
     expect_refusal(
-      ask("-b B28 --takes sim"),
+      ask(phone: "-b B28 --takes sim"),
       1,
       "no plan covers FR on 2027-03-02: none has a network",
     )
-    expect_refusal(ask("-b n78 --takes esim"), 1, "a card that the phone can't take")
+    expect_refusal(ask(phone: "-b n78 --takes esim"), 1, "a card that the phone can't take")
   })
 }
 
 test "a mistake at the counter is refused before any call" {
   at_counter(() => {
-    expect_refusal(ask("--takes sim"), 2, "--band")
-    expect_refusal(ask("-b B3"), 2, "--takes")
-    expect_refusal(run_command("-b B3 --takes sim"), 2, "LEG")
-    expect_refusal(ask("-b B3 --takes sim FR"), 2, "COUNTRY:FIRST:LAST:DAILY")
-    expect_refusal(ask("-b B3 --takes sim --today 2027-03-03"), 2, "begins before today")
-    expect_refusal(ask("-b B3 --takes sim CH:2027-03-02:2027-03-09:1GB"), 2, "share more than")
+    expect_refusal(ask(phone: "--takes sim"), 2, "--band")
+    expect_refusal(ask(phone: "-b B3"), 2, "--takes")
+    expect_refusal(ask("", sim_phone), 2, "LEG")
+    expect_refusal(ask("FR {usual_legs}", sim_phone), 2, "COUNTRY:FIRST:LAST:DAILY")
+    expect_refusal(ask(phone: sim_phone, options: "--today 2027-03-03"), 2, "begins before today")
+    expect_refusal(
+      ask("CH:2027-03-02:2027-03-09:1GB {usual_legs}", sim_phone),
+      2,
+      "share more than",
+    )
     expect Peers.calls.is_empty()
   })
 }
 
 // With no provider named, a trip that's accepted gets as far as the message about that.
 fn expect_verdict(legs: Str, words: Str) {
-  scenarios.run(main, autostart: false, () => {
-    expect_refusal(run_command("--today 2027-03-01 -b B3 --takes esim {legs}"), 2, words)
-  })
+  at_counter_with([], () => expect_refusal(ask(legs, esim_phone, "--today 2027-03-01"), 2, words))
 }
 
 test "two legs in one country can't share a day" {
@@ -225,42 +190,24 @@ test "a refusal shows its legs in quotes, as they were typed" {
   expect_verdict(legs, "dataplans: {message}")
 }
 
-test "the sale is on the counter's own date" {
-  settings: [Str] = [
-    "PROVIDER_A_URL={peer_address("a")}",
-    "PROVIDER_B_URL={peer_address("b")}",
-    "TZ=HST10",
-  ]
-  scenarios.run(main, autostart: false, settings: settings, () => {
+test "the sale is on the counter's own date, unless --today gives another" {
+  at_counter_with(provider_urls() + ["TZ=HST10"], () => {
     expect ask().stdout.starts_with("Buy today, 2027-02-28\n")
+    expect ask(options: "--today 2027-03-01") == CommandResult { stdout: usual_sheet }
   })
 }
 
 test "both providers have to be named" {
-  scenarios.run(main, autostart: false, () => expect_refusal(ask(), 2, "PROVIDER_A_URL"))
+  at_counter_with([], () => expect_refusal(ask(), 2, "PROVIDER_A_URL"))
 }
 
 test "provider a alone isn't enough" {
-  settings: [Str] = ["PROVIDER_A_URL={peer_address("a")}"]
-  scenarios.run(main, autostart: false, settings: settings, () => {
-    expect_refusal(ask(), 2, "PROVIDER_B_URL")
-  })
+  at_counter_with([provider_urls()[0]], () => expect_refusal(ask(), 2, "PROVIDER_B_URL"))
 }
 
 // ## Going back to a plan
 
-// Legs of 1 GB a day in March, as in "FR 1-3, CH 4-5".
-fn march_legs(stays: Str) -> Text {
-  legs = stays.split_text(", ").map(stay => {
-    [country, first, last] =
-      stay.replace("-", " ").words().map(word => word.pad_start(2, '0')) else panic("that's a stay")
-    "{country}:2027-03-{first}:2027-03-{last}:1GB"
-  })
-
-  legs.join(" ")
-}
-
-const side_trip = "FR 1-3, CH 4-5, FR 6-8"
+const side_trip = march_legs("FR 1-3, CH 4-5, FR 6-8")
 
 fn alps() -> Plan {
   Plan {
@@ -290,48 +237,13 @@ fn france_and_alps() -> List<Catalog> {
     top_ups: [extra],
   }
 
-  [
-    Catalog {
-      ..samples.catalog_of(:a, [france]),
-      name: "Aurora",
-      cards: [Card { id: "e", kind: :esim, price: 2 }],
-    },
-    Catalog {
-      ..samples.catalog_of(:b, [alps()]),
-      name: "Boreal",
-      cards: [Card { id: "e", kind: :esim, price: 1 }],
-    },
-  ]
-}
-
-fn sell(catalogs: [Catalog], stays: Str, options: Str = "") -> CommandResult {
-  sell_legs(catalogs, march_legs(stays), options)
-}
-
-fn sell_legs(catalogs: [Catalog], legs: Str, options: Str = "") -> CommandResult {
-  var rng = random.new(0)
-  publish(edit rng, catalogs)
-  run_command("--today 2027-03-01 -b B3 --takes esim {options} {legs}")
-}
-
-// The items on the bill, in order.
-fn bought(run: CommandResult) -> Text {
-  rows = run.stdout.lines().filter(line => line.starts_with("Aurora") or line.starts_with("Boreal"))
-  rows.map(row => Text(row.words().list()[2])).join(" ")
-}
-
-// The steps on the row for this day in March.
-fn steps_on(run: CommandResult, day: Int) -> Text {
-  diary = run.stdout.cut_text("Day by day\n\n").1 else return run.stderr
-  entries =
-    traveler.read_diary(diary).filter(entry => entry.day.starts_with("{samples.march(day)}"))
-  entries.flat_map(entry => entry.steps).join(" ")
+  [aurora([france]), boreal([alps()])]
 }
 
 test "--no-going-back may come anywhere, and the trip is checked as usual" {
   match each(1..=4) {
-    1 => expect_verdict("--no-going-back {march_legs(side_trip)}", "PROVIDER_A_URL")
-    2 => expect_verdict("--has-card a {march_legs(side_trip)} --no-going-back", "PROVIDER_A_URL")
+    1 => expect_verdict("--no-going-back {side_trip}", "PROVIDER_A_URL")
+    2 => expect_verdict("--has-card a {side_trip} --no-going-back", "PROVIDER_A_URL")
     3 => expect_verdict("--no-going-back", "LEG")
     else => expect_verdict("--no-going-back {march_legs("FR 1-3, FR 3-5")}", "twice")
   }
@@ -339,7 +251,8 @@ test "--no-going-back may come anywhere, and the trip is checked as usual" {
 
 test "she goes back to a plan after a side trip, unless she won't keep cards" {
   at_counter(() => {
-    run = sell(france_and_alps(), side_trip)
+    publish(france_and_alps())
+    run = ask(side_trip, esim_phone)
     expect (total(run), bought(run)) == ("29.00", "eSIM France eSIM Alps")
     expect run.stdout.cut_text("Day by day\n\n").1 == """
       Date        In    MB  Plan         To do
@@ -358,7 +271,7 @@ test "she goes back to a plan after a side trip, unless she won't keep cards" {
 
       """
 
-    plain = sell(france_and_alps(), side_trip, "--no-going-back")
+    plain = ask(side_trip, esim_phone, "--no-going-back")
     expect (total(plain), bought(plain)) == ("49.00", "eSIM France eSIM Alps France")
     expect not plain.stdout.contains("back")
   })
@@ -366,12 +279,13 @@ test "she goes back to a plan after a side trip, unless she won't keep cards" {
 
 test "a plan's data goes on from what she left, and its days count while it waits" {
   at_counter(() => {
-    run = sell(france_and_alps(), "FR 1-6, CH 7-8, FR 9-14")
+    publish(france_and_alps())
+    run = ask(march_legs("FR 1-6, CH 7-8, FR 9-14"), esim_phone)
     expect total(run) == "35.00"
     expect steps_on(run, 9).contains("Go back to the plan. It has 4000 MB left")
     for day in [13, 14] { expect steps_on(run, day) == "Top up with 1 x Extra [x]." }
 
-    longer = sell(france_and_alps(), "FR 1-6, CH 7-8, FR 9-15")
+    longer = ask(march_legs("FR 1-6, CH 7-8, FR 9-15"), esim_phone)
     expect (total(longer), bought(longer)) == ("49.00", "eSIM France eSIM Alps France")
     expect not longer.stdout.contains("back")
   })
@@ -382,7 +296,8 @@ test "a plan from the provider of one that waits needs another card" {
     var catalogs = france_and_alps()
     catalogs[0].plans.push(alps())
     catalogs[1].plans = []
-    run = sell(catalogs, side_trip)
+    publish(catalogs)
+    run = ask(side_trip, esim_phone)
     expect (total(run), bought(run)) == ("30.00", "eSIM France eSIM Alps")
     expect steps_on(run, 1).starts_with("Install a new Aurora eSIM as card 1.")
     expect steps_on(run, 4).starts_with(
@@ -390,12 +305,13 @@ test "a plan from the provider of one that waits needs another card" {
     )
     expect steps_on(run, 6).starts_with("Switch to your Aurora card 1.")
 
-    with_card = sell(catalogs, side_trip, each("--has-card a", "--has-card a --has-card a"))
+    with_card = ask(side_trip, esim_phone, each("--has-card a", "--has-card a --has-card a"))
     expect total(with_card) == "28.00"
     expect steps_on(with_card, 1).starts_with("Switch to your Aurora card 1.")
 
     catalogs[0].cards[0].price = 25
-    dear = sell(catalogs, side_trip)
+    publish(catalogs)
+    dear = ask(side_trip, esim_phone)
     expect (total(dear), bought(dear)) == ("71.00", "eSIM France Alps France")
     expect steps_on(dear, 1).starts_with("Install a new Aurora eSIM.")
     expect not dear.stdout.contains("back")
@@ -407,10 +323,11 @@ test "a plan that waits where it would work abroad is never used abroad" {
     var catalogs = france_and_alps()
     catalogs[0].plans[0].abroad = alps().home
     catalogs[0].plans[0].abroad_mb = 1000
-    run = sell(catalogs, side_trip)
+    publish(catalogs)
+    run = ask(side_trip, esim_phone)
     expect total(run) == "29.00" and not run.stdout.contains("(abroad)")
 
-    twice = sell(catalogs, "FR 1-2, CH 3-3, FR 4-5, CH 6-6, FR 7-8")
+    twice = ask(march_legs("FR 1-2, CH 3-3, FR 4-5, CH 6-6, FR 7-8"), esim_phone)
     expect (total(twice), bought(twice)) == ("35.00", "eSIM France eSIM Alps Alps")
     for day in [4, 7] {
       expect steps_on(twice, day - 1)
@@ -419,19 +336,20 @@ test "a plan that waits where it would work abroad is never used abroad" {
     }
 
     catalogs[0].plans[0].abroad_mb = 2000
-    roaming = sell(catalogs, side_trip)
+    publish(catalogs)
+    roaming = ask(side_trip, esim_phone)
     expect (total(roaming), bought(roaming)) == ("22.00", "eSIM France")
   })
 }
 
 test "a new price for a card can make going back too dear" {
   at_counter(() => {
-    var rng = random.new(0), catalogs = france_and_alps()
+    var catalogs = france_and_alps()
     catalogs[0].plans.push(alps())
     catalogs[1].plans = []
-    publish(edit rng, catalogs)
+    publish(catalogs)
     Peers.prices["a card e"] = [25]
-    expect total(run_command("-b B3 --takes esim {march_legs(side_trip)}")) == "71.00"
+    expect total(ask(side_trip, esim_phone)) == "71.00"
   })
 }
 
@@ -463,18 +381,10 @@ fn without_top_ups() -> List<Catalog> {
   catalogs
 }
 
-// Each row's country and day in March, as in "FR1 FR2 CH2".
-fn rows(run: CommandResult) -> Text {
-  lines = run.stdout.lines().filter(line => line.starts_with("2027-03-"))
-  lines.map(line => "{line[12..14]}{line[8..10].trim_prefix("0")}").join(" ")
-}
-
 test "she goes back to a plan on the day of a one-day outing" {
   at_counter(() => {
-    run = sell_legs(
-      without_top_ups(),
-      "FR:2027-03-01:2027-03-03:1GB CH:2027-03-02:2027-03-02:300MB",
-    )
+    publish(without_top_ups())
+    run = ask("{three_days} CH:2027-03-02:2027-03-02:300MB", esim_phone)
     expect total(run) == "29.00"
     expect run.stdout.cut_text("Day by day\n\n").1 == """
       Date        In    MB  Plan         To do
@@ -494,11 +404,12 @@ test "she goes back to a plan on the day of a one-day outing" {
 
 test "a longer outing has the same rows whether or not she goes back" {
   at_counter(() => {
-    run = sell(without_top_ups(), "CH 3-5, FR 1-8")
+    publish(without_top_ups())
+    run = ask(march_legs("CH 3-5, FR 1-8"), esim_phone)
     expect (total(run), rows(run)) == ("29.00", "FR1 FR2 FR3 CH3 CH4 CH5 FR5 FR6 FR7 FR8")
     expect steps_on(run, 5).contains("Go back to the plan. It has 7000 MB left")
 
-    plain = sell(without_top_ups(), "CH 3-5, FR 1-8", "--no-going-back")
+    plain = ask(march_legs("CH 3-5, FR 1-8"), esim_phone, "--no-going-back")
     expect (total(plain), rows(plain)) == ("49.00", rows(run))
   })
 }
@@ -507,9 +418,10 @@ test "she goes straight on from one outing to the next" {
   at_counter(() => {
     var catalogs = without_top_ups()
     catalogs[1].plans[0].home = Frozen.of([samples.network("CH"), samples.network("IT")])
-    run = sell_legs(
-      catalogs,
+    publish(catalogs)
+    run = ask(
       "FR:2027-03-01:2027-03-06:1GB IT:2027-03-03:2027-03-04:500MB CH:2027-03-02:2027-03-03:500MB",
+      esim_phone,
     )
     expect (total(run), rows(run)) == ("29.00", "FR1 FR2 CH2 CH3 IT3 IT4 FR4 FR5 FR6")
     expect steps_on(run, 4).contains("Go back to the plan. It has 8000 MB left")
@@ -573,7 +485,7 @@ test "provider b's cards and top-ups are corrected as provider a's are" {
     Peers.documents["b/more"] = Peers.documents["a/top-ups/all"]
     Peers.prices["b card s"] = [4]
     Peers.prices["b top_up more"] = [1]
-    run = ask("-b n78 --takes sim")
+    run = ask(phone: "-b n78 --takes sim")
     expect total(run) == "19.00" and run.stderr.lines().size == 2
   })
 }
@@ -781,12 +693,12 @@ test "a damaged catalog is refused" {
 test "a card or a top-up isn't sold at the price of another with its id" {
   at_counter(() => {
     rewrite("a/catalog", `"id":"s"`, `"id":"e"`)
-    expect_refusal(ask("-b B20 --takes sim"), 3, "gives the id e to two different cards")
+    expect_refusal(ask(phone: "-b B20 --takes sim"), 3, "gives the id e to two different cards")
 
     rewrite("a/catalog", `"id":"e","kind":"sim"`, `"id":"s","kind":"sim"`)
     rewrite("a/top-ups/all", `"id":"bait"`, `"id":"more"`)
     rewrite("a/top-ups/all", `["japan"]`, `["week"]`)
-    run = run_command("-b B20 --takes sim FR:2027-03-02:2027-03-02:9GB")
+    run = ask("FR:2027-03-02:2027-03-02:9GB", "-b B20 --takes sim")
     expect_refusal(run, 3, "gives the id more to two different top-ups")
   })
 }
@@ -814,20 +726,20 @@ fn expect_discreet_refusal(run: CommandResult, exit_code: Int, words: Str) {
 }
 
 test "a zone that fails, or a link that leaves the provider, is named without the key" {
-  at_counter_with("/a?key=SECRET123", () => {
+  at_counter_with(provider_urls("/a?key=SECRET123"), () => {
     Peers.documents["a/a/catalog"] = `
       {"provider":"Aurora","currency":"EUR",
        "plans":[{"id":"week","name":"Week","price":10,"days":7,"starts":"activation",
          "needs_new_card":false,"data_mb":2000,"zone":"zones/fr?key=SECRET123"}]}
       `
     Peers.mishaps["a/a/zones/fr"] = List.filled(3, FakeResponse { status: 500 })
-    command = "--today 2027-03-01 -b B3 --takes esim FR:2027-03-01:2027-03-02:1GB"
-    run = run_command(command)
+    legs = march_legs("FR 1-2")
+    run = ask(legs, esim_phone)
     expect_discreet_refusal(run, 3, "zones/fr")
     expect run.stderr.contains("responded with 500")
 
     rewrite("a/a/catalog", "zones/fr", "/elsewhere/fr")
-    expect_discreet_refusal(run_command(command), 3, "/elsewhere/fr")
+    expect_discreet_refusal(ask(legs, esim_phone), 3, "/elsewhere/fr")
   })
 }
 
@@ -842,7 +754,7 @@ table Link | key: Str     | text: Str        | path: Str {
 
 // Provider a's URL has a key, and each of its links repeats that and adds a secret of its own.
 fn with_keys(story: fn()) {
-  at_counter_with("?key=SECRET1", () => {
+  at_counter_with(provider_urls("?key=SECRET1"), () => {
     query = "?key=SECRET1&token=SECRET2"
     for link in Link.all { rewrite(link.key, link.text, "{link.text}{query}") }
     rewrite("a/zones/eu", "/bands/eu", "/bands/eu{query}")
@@ -906,7 +818,7 @@ test "a provider's URL that's wrong isn't shown with its query" {
     ("/../a?key=SECRET1", 2, "segment"),
     ("/astray?key=SECRET1", 3, "/astray/catalog"),
   )
-  at_counter_with(ending, () => expect_discreet_refusal(ask(), exit_code, words))
+  at_counter_with(provider_urls(ending), () => expect_discreet_refusal(ask(), exit_code, words))
 }
 
 // ## Random worlds, from the command line to the printed sheet
@@ -941,7 +853,7 @@ test "nothing that a provider lists is lost on the way to the sheet" {
       var rng = random.new(u64(seed))
       journey = worlds.any_trip(edit rng)
       catalogs = worlds.any_catalogs(edit rng)
-      publish(edit rng, catalogs)
+      publish_at_random(edit rng, catalogs)
       run = run_command(arguments(journey))
       expect_cheapest(run, journey, catalogs, seed)
       if run.exit_code == 0 { sold += 1 }
@@ -961,7 +873,7 @@ test "the whole command goes back where that's cheapest, unless it's told not to
       var rng = random.new(u64(seed))
       journey = Trip { ..worlds.any_trip(edit rng, max_days: 8), may_go_back }
       listed = worlds.local_catalogs(edit rng)
-      publish(edit rng, listed)
+      publish_at_random(edit rng, listed)
       reprice(edit rng)
       run = run_command(arguments(journey))
       expect_cheapest(run, journey, listed.map(seller => as_known(seller, Peers.quoted)), seed)
@@ -1001,7 +913,7 @@ test "whichever prices change, the sheet is the cheapest at the prices that were
       var rng = random.new(u64(seed))
       journey = worlds.any_trip(edit rng)
       listed = worlds.any_catalogs(edit rng)
-      publish(edit rng, listed)
+      publish_at_random(edit rng, listed)
       reprice(edit rng)
       run = run_command(arguments(journey))
       expect_cheapest(run, journey, listed.map(seller => as_known(seller, Peers.quoted)), seed)
@@ -1028,17 +940,15 @@ test "whichever prices change, the sheet is the cheapest at the prices that were
 
 test "a rise in every one of 25 prices still ends in a sale" {
   at_counter(() => {
-    var rng = random.new(0)
     plans = List.filled_by(25, at => samples.plan("{at}", 10))
-    publish(edit rng, [samples.catalog_of(:a, plans), samples.catalog_of(:b, [])])
+    publish([samples.catalog_of(:a, plans)])
     for plan in plans { Peers.prices["a plan {plan.id}"] = [11] }
-    expect total(run_command("-b B3 --takes sim FR:2027-03-01:2027-03-01:1GB")) == "16.00"
+    expect total(ask("FR:2027-03-01:2027-03-01:1GB", sim_phone)) == "16.00"
   })
 }
 
 test "so does a rise in every one of 25 cards or top-ups" {
   at_counter(() => {
-    var rng = random.new(0)
     cards = List.filled_by(25, at => Card { ..samples.sim_card(), id: "{at}" })
     top_ups = List.filled_by(25, at => TopUp { ..samples.top_up(1000, 5), id: "{at}" })
     seller = Catalog {
@@ -1046,10 +956,10 @@ test "so does a rise in every one of 25 cards or top-ups" {
       cards,
     }
 
-    publish(edit rng, [seller, samples.catalog_of(:b, [])])
+    publish([seller])
     kind = each("card", "top_up")
     for at in 0..25 { Peers.prices["a {kind} {at}"] = [6] }
-    expect total(run_command("-b B3 --takes sim FR:2027-03-01:2027-03-01:2GB")) == "21.00"
+    expect total(ask("FR:2027-03-01:2027-03-01:2GB", sim_phone)) == "21.00"
   })
 }
 
@@ -1078,12 +988,11 @@ test "if prices are steady, the sheet is the cheapest however many the catalogs 
       var rng = random.new(u64(seed))
       journey = worlds.any_trip(edit rng, max_days: 2)
       listed = Provider.all.map(seller => long_catalog(edit rng, seller))
-      publish(edit rng, listed)
+      publish_at_random(edit rng, listed)
       for item in Peers.prices.keys() {
         Peers.prices[item] = [if rng.below(5) == 0 { none } else { 10 + rng.below(10) }]
       }
 
-      Peers.calls = Map()
       run = run_command(arguments(journey))
       real = listed.map(seller => as_known(seller, Peers.prices.keys()))
       expect_cheapest(run, journey, real, seed)
@@ -1115,19 +1024,7 @@ fn publish_extras(lists: [(Text, Price, Price)]) {
     top_ups: [TopUp { ..extra, price: listed }],
   })
 
-  publish_alone(plans)
-}
-
-// Provider a sells these plans and an eSIM at 2.00, and provider b sells nothing.
-fn publish_alone(take plans: List<Plan>) {
-  var rng = random.new(0)
-  cards: List<Card> = [Card { id: "e", kind: :esim, price: 2 }]
-  seller = Catalog { ..samples.catalog_of(:a, plans), name: "Aurora", cards }
-  publish(edit rng, [seller, Catalog { ..samples.catalog_of(:b, []), cards: [] }])
-}
-
-fn ask_for_three_days() -> CommandResult {
-  run_command("--today 2027-03-01 -b B3 --takes esim FR:2027-03-01:2027-03-03:1GB")
+  publish([aurora(plans)])
 }
 
 table TwoLists    | small: Price | large: Price | quote: Int | total: Str | reports: Int {
@@ -1142,7 +1039,7 @@ test "a top-up's quote counts under every plan, whether or not it differs from t
     lists = each(TwoLists.all)
     publish_extras([("small", 10, lists.small), ("large", 14, lists.large)])
     Peers.prices["a top_up x"] = [lists.quote]
-    run = ask_for_three_days()
+    run = ask(three_days, esim_phone)
     expect (total(run), bought(run)) == (lists.total, "eSIM small Extra")
     expect run.stdout.lines()
       .any(line => line.words().list().join(" ").contains("[x] 2 {lists.quote}.00"))
@@ -1154,7 +1051,7 @@ test "a steady price is one change, however many old ones are listed" {
   at_counter(() => {
     publish_extras(List.filled_by(21, at => ("{at}", Price(10), Price(Money.units(200 + at)))))
     Peers.prices["a top_up x"] = [3]
-    run = ask_for_three_days()
+    run = ask(three_days, esim_phone)
     expect total(run) == "18.00"
     expect run.stderr
       == "dataplans: provider a's top-up Extra has gone from 2.00 to 3.00, so the choice is worked out again\n"
@@ -1164,7 +1061,7 @@ test "a steady price is one change, however many old ones are listed" {
 test "the catalogs aren't read again if the bill has held" {
   at_counter(() => {
     publish_extras([("small", 10, 8), ("large", 14, 2)])
-    expect total(ask_for_three_days()) == "16.00" and Peers.calls["a/catalog"] == 1
+    expect total(ask(three_days, esim_phone)) == "16.00" and Peers.calls["a/catalog"] == 1
   })
 }
 
@@ -1176,7 +1073,7 @@ test "a catalog that comes to show an earlier quote is still behind the latest" 
     })
 
     Peers.prices["a top_up x"] = [7, 2]
-    run = ask_for_three_days()
+    run = ask(three_days, esim_phone)
     expect total(run) == "16.00" and run.stderr.lines().size == 2
   })
 }
@@ -1185,13 +1082,14 @@ test "a top-up that's on the bill at two prices is asked about once, and is one 
   at_counter(() => {
     france = france_and_alps()[0].plans[0]
     extra = TopUp { ..france.top_ups[0], base_plans: Frozen.of(["fr", "ch"]) }
-    publish_alone([
+    plans: List<Plan> = [
       Plan { ..france, data_mb: 0, top_ups: [extra] },
       Plan { ..alps(), data_mb: 0, top_ups: [TopUp { ..extra, price: 4 }] },
-    ])
+    ]
 
+    publish([aurora(plans)])
     Peers.prices["a top_up x"] = [5]
-    run = run_command("-b B3 --takes esim {march_legs("FR 1-1, CH 2-2")}")
+    run = ask(march_legs("FR 1-1, CH 2-2"), esim_phone)
     expect total(run) == "38.00" and run.stderr.lines().size == 1
     expect Peers.quoted.count(item => item == "a top_up x") == 2  // That's once in each round.
   })
@@ -1228,13 +1126,11 @@ test "a quote counts for every price listed until then, and a price that comes l
       real = worlds.rival_catalogs(edit rng)
       readings = List.filled_by(1 + rng.below(3), _ => real.map(each => scrambled(edit rng, each)))
       Peers.documents_by_reading = readings.map(catalogs => {
-        publish(edit rng, catalogs)
+        publish_at_random(edit rng, catalogs)
         Peers.documents
       })
 
       if rng.below(2) == 0 { reprice(edit rng) }
-      Peers.calls = Map()
-      Peers.quoted_after = Map()
       run = run_command(arguments(journey))
 
       read = readings.first_items(Peers.calls["a/catalog"])
@@ -1265,13 +1161,15 @@ test "a quote counts for every price listed until then, and a price that comes l
 
 // Each plan links to a zone of its own, and the first is the cheapest.
 fn publish_zones(count: Size) {
-  publish_alone(List.filled_by(count, at => Plan {
+  plans = List.filled_by(count, at => Plan {
     ..samples.plan("{at}", Money(20 + at)),
     days: 14,
     data_mb: 10_000,
     home: Frozen.of([samples.network("FR"), samples.network("JP", "B{at}")]),
     abroad: Frozen.of([]),
-  }))
+  })
+
+  publish([aurora(plans)])
 }
 
 fn timed(command: fn() -> CommandResult) -> (CommandResult, Duration) {
@@ -1284,7 +1182,7 @@ test "a provider that answers five calls a second can be read" {
   at_counter(() => {
     publish_zones(20)
     Peers.per_second = 5
-    expect total(ask_for_three_days()) == "22.00"
+    expect total(ask(three_days, esim_phone)) == "22.00"
   })
 }
 
@@ -1294,7 +1192,7 @@ test "one 408, 520 or 522 doesn't lose the sale" {
     Peers.mishaps[each("a/zones/7/zone", "a/price")] = [
       FakeResponse { status: each(408, 520, 522) },
     ]
-    expect total(ask_for_three_days()) == "22.00"
+    expect total(ask(three_days, esim_phone)) == "22.00"
   })
 }
 
@@ -1302,7 +1200,7 @@ test "a provider that's always busy is given up after twenty seconds" {
   at_counter(() => {
     publish_zones(20)
     Peers.per_second = 0
-    (run, took) = timed(ask_for_three_days)
+    (run, took) = timed(() => ask(three_days, esim_phone))
     expect_refusal(run, 3, "429")
     expect 19s <= took <= 20s
   })
@@ -1312,7 +1210,7 @@ test "a wait that's too long for a call isn't begun" {
   at_counter(() => {
     publish_zones(20)
     Peers.mishaps[each("a/catalog", "a/zones/7/zone", "a/price")] = [busy_for(30)]
-    (run, took) = timed(ask_for_three_days)
+    (run, took) = timed(() => ask(three_days, esim_phone))
     expect_refusal(run, 3, "429")
     expect took < 1s
   })
@@ -1390,7 +1288,7 @@ test "at any rate that fits in two minutes, no call is crowded out by the others
         ]
       }
 
-      expect (seed, total(ask_for_three_days())) == (seed, "22.00")
+      expect (seed, total(ask(three_days, esim_phone))) == (seed, "22.00")
     }
   })
 }

@@ -4,6 +4,8 @@ import random
 import server/scenarios { FakeResponse, PeerRequest, Peers }
 import ../catalog { Card, Catalog, Plan, Price, TopUp }
 import ../publishing
+import ../samples
+import ../trip { Provider }
 
 // A document's key is its provider and its path, as in "a/zones/fr". All of a provider's prices
 // have one key, such as "a/price".
@@ -113,7 +115,7 @@ pub fn listings(seller: Catalog) -> List<(Text, Price)> {
   found
 }
 
-// ## What they sell
+// ## What they usually sell
 
 // Aurora's week, its top-up and an eSIM cost 14.00 for the usual trip. Boreal's plan and SIM cost
 // 16.00. Aurora's Japanese plan is of no use, so nothing is served for its bands or its top-ups.
@@ -167,14 +169,37 @@ pub fn rewrite(key: Str, from: Str, to: Str) {
   Peers.documents[key] = Peers.documents[key].replace(from, to)
 }
 
-// Has the fake providers list these catalogs, and reconfirm every price in them.
-pub fn publish(edit rng: random.Rng, catalogs: [Catalog]) {
+// ## Catalogs of a test's own
+
+pub fn aurora(take plans: List<Plan>, esim_price: Price = 2) -> Catalog {
+  Catalog { ..samples.catalog_of(:a, plans), name: "Aurora", cards: [esim(esim_price)] }
+}
+
+pub fn boreal(take plans: List<Plan>) -> Catalog {
+  Catalog { ..samples.catalog_of(:b, plans), name: "Boreal", cards: [esim(1)] }
+}
+
+fn esim(price: Price) -> Card { Card { id: "e", kind: :esim, price } }
+
+// Has the providers list these catalogs and reconfirm every price in them, and starts the count of
+// their calls and quotes again. A provider that has no catalog here sells nothing.
+pub fn publish(catalogs: [Catalog]) {
+  var rng = random.new(0)
+  publish_at_random(edit rng, catalogs)
+}
+
+// The same, with `rng` to lay out the pages and the links.
+pub fn publish_at_random(edit rng: random.Rng, catalogs: [Catalog]) {
   Peers.documents = Map()
   Peers.prices = Map()
+  Peers.calls = Map()
   Peers.quoted = []
-  for seller in catalogs {
+  Peers.quoted_after = Map()
+  for provider in Provider.all {
+    seller = catalogs.first_where(each => each.provider == provider)
+      else Catalog { ..samples.catalog_of(provider, []), cards: [] }
     for path, document in publishing.documents(edit rng, seller) {
-      Peers.documents["{seller.provider.name}/{path}"] = document
+      Peers.documents["{provider.name}/{path}"] = document
     }
 
     for (item, price) in listings(seller) { Peers.prices[item] = [price.to_int(:down)] }
