@@ -4,18 +4,16 @@ import random
 import server/scenarios { CommandResult, FakeResponse, Peers, peer_address, run_command, set_peer }
 import ./catalog { Card, Catalog, Money, Plan, Price, TopUp }
 import ./cheapest
+import ./samples
+import ./traveler
+import ./worlds
 import ./end_to_end/clerk {
   ask, bought, esim_phone, expect_refusal, march_legs, rows, sim_phone, steps_on, three_days, total,
   usual_legs, usual_sheet,
 }
 import ./end_to_end/fake_providers {
-  Edit, aurora, boreal, busy_for, listings, publish, publish_at_random, repriced, rewrite,
-  usual_providers,
+  Edit, aurora, boreal, listings, publish, publish_at_random, repriced, rewrite, usual_providers,
 }
-import ./samples
-import ./traveler
-import ./trip { Provider }
-import ./worlds
 
 with scenarios
 with Peers = usual_providers()
@@ -23,14 +21,14 @@ with Peers = usual_providers()
 // ## Running the command
 
 // `ending` comes after the host in provider a's URL.
-fn provider_urls(ending: Str = "") -> List<Text> {
+pub fn provider_urls(ending: Str = "") -> List<Text> {
   ["PROVIDER_A_URL={peer_address("a")}{ending}", "PROVIDER_B_URL={peer_address("b")}"]
 }
 
-fn at_counter(story: fn()) { at_counter_with(provider_urls(), story) }
+pub fn at_counter(story: fn()) { at_counter_with(provider_urls(), story) }
 
 // Each setting is an environment variable, as in "TZ=UTC".
-fn at_counter_with(settings: [Text], story: fn()) {
+pub fn at_counter_with(settings: [Text], story: fn()) {
   scenarios.run(main, autostart: false, settings: settings.map(each => each[..]), story)
 }
 
@@ -613,60 +611,10 @@ test "pages from two editions aren't mixed" {
 
 // ## Providers that misbehave
 
-test "a call is tried three times" {
-  at_counter(() => {
-    key = each("a/zones/fr", "a/price")
-    Peers.mishaps[key] = List.filled(2, FakeResponse { status: 503 })
-    expect ask() == CommandResult { stdout: usual_sheet }
-
-    Peers.mishaps[key] = List.filled(3, FakeResponse { status: 503 })
-    expect_refusal(ask(), 3, "503")
-  })
-}
-
-test "a call has five seconds" {
-  at_counter(() => {
-    set_peer("b", :slow(4900ms))
-    expect ask() == CommandResult { stdout: usual_sheet }
-
-    set_peer("b", :slow(5100ms))
-    expect_refusal(ask(), 3, "can't read provider b's catalog")
-  })
-}
-
 test "a document of over 16 MiB is refused as too large" {
   at_counter(() => {
     Peers.documents["b/bands"].add(" ".repeat(16 << 20))
     expect_refusal(ask(), 3, "too large")
-  })
-}
-
-test "a redirect isn't followed" {
-  at_counter(() => {
-    Peers.mishaps["a/zones/fr"] = [
-      FakeResponse { status: 302, headers: [("location", "/zones/fr")] },
-    ]
-    expect_refusal(ask(), 3, "302")
-  })
-}
-
-test "a catalog that goes on and on is given up" {
-  at_counter(() => {
-    rewrite("b/catalog", `"plans"`, `"next":"/0","plans"`)
-    for page in 0..100 {
-      Peers.documents["b/{page}"] =
-        `{"provider":"Boreal","currency":"EUR","plans":[],"next":` + "\"/{page + 1}\"\}"
-    }
-
-    set_peer("b", :slow(3s))
-    expect_refusal(ask(), 3, "wasn't read within")
-  })
-}
-
-test "nothing is offered unless both catalogs can be read" {
-  at_counter(() => {
-    set_peer("b", each(:down, :stall, :drop, :status(500), :status(404)))
-    expect_refusal(ask(), 3, "can't read provider b's catalog")
   })
 }
 
@@ -1154,173 +1102,5 @@ test "a quote counts for every price listed until then, and a price that comes l
 
     // The worlds have to be varied enough to show something.
     expect unreported > 20 and newer > 100
-  })
-}
-
-// ## Providers that are busy
-
-// Each plan links to a zone of its own, and the first is the cheapest.
-fn publish_zones(count: Size) {
-  plans = List.filled_by(count, at => Plan {
-    ..samples.plan("{at}", Money(20 + at)),
-    days: 14,
-    data_mb: 10_000,
-    home: Frozen.of([samples.network("FR"), samples.network("JP", "B{at}")]),
-    abroad: Frozen.of([]),
-  })
-
-  publish([aurora(plans)])
-}
-
-fn timed(command: fn() -> CommandResult) -> (CommandResult, Duration) {
-  started = Clock.now()
-  run = command()
-  (run, Clock.now() - started)
-}
-
-test "a provider that answers five calls a second can be read" {
-  at_counter(() => {
-    publish_zones(20)
-    Peers.per_second = 5
-    expect total(ask(three_days, esim_phone)) == "22.00"
-  })
-}
-
-test "one 408, 520 or 522 doesn't lose the sale" {
-  at_counter(() => {
-    publish_zones(20)
-    Peers.mishaps[each("a/zones/7/zone", "a/price")] = [
-      FakeResponse { status: each(408, 520, 522) },
-    ]
-    expect total(ask(three_days, esim_phone)) == "22.00"
-  })
-}
-
-test "a provider that's always busy is given up after twenty seconds" {
-  at_counter(() => {
-    publish_zones(20)
-    Peers.per_second = 0
-    (run, took) = timed(() => ask(three_days, esim_phone))
-    expect_refusal(run, 3, "429")
-    expect 19s <= took <= 20s
-  })
-}
-
-test "a wait that's too long for a call isn't begun" {
-  at_counter(() => {
-    publish_zones(20)
-    Peers.mishaps[each("a/catalog", "a/zones/7/zone", "a/price")] = [busy_for(30)]
-    (run, took) = timed(() => ask(three_days, esim_phone))
-    expect_refusal(run, 3, "429")
-    expect took < 1s
-  })
-}
-
-test "each status is tried as often as NOTES.md says" {
-  at_counter(() => {
-    key = each("a/zones/fr", "a/price")
-    for status in 300..600 {
-      if status is 404 | 410 { continue }  // These mean that the document or the item has gone.
-      Peers.mishaps[key] = List.filled(9, FakeResponse { status })
-      expect_refusal(ask(), 3, "{status}")
-      tries = if status is 408 | 429 | 500..=599 { 3 } else { 1 }
-      expect (status, 9 - Peers.mishaps[key].size) == (status, tries)
-    }
-  })
-}
-
-test "whatever a call meets in turn, it has three tries, and waits as it's told for up to 20 s" {
-  at_counter(() => {
-    key = each("a/catalog", "a/zones/fr", "a/top-ups/all", "a/price")
-    var sold = 0, out_of_tries = 0, out_of_time = 0
-    for seed in 0..150 {
-      var rng = random.new(u64(seed))
-
-      // Each is a 429's wait in seconds, or none for a failure that takes a try.
-      waits = List.filled_by(rng.below(9), _ => {
-        if rng.below(3) == 0 { none } else { some([0, 1, 1, 2, 7, 12][rng.below(6)]) }
-      })
-
-      Peers.times = Map()
-      Peers.mishaps[key] = waits.map(wait => match wait {
-        some(seconds) => busy_for(seconds)
-        none => FakeResponse { status: [0, 408, 429, 500 + rng.below(100)][rng.below(4)] }
-      })
-
-      run = ask()
-      last = List.filled_by(waits.size, at => at).first_where(at => {
-        waits[..=at].count(wait => wait is none) == 3 or waits[..=at].sum(wait => wait else 0) >= 20
-      })
-
-      times = Peers.times[key]
-      for at, wait in waits[..(last else waits.size)] {
-        expect times[at + 1] - times[at] >= 1s * (wait else 0)
-      }
-
-      if last is some(at) {
-        expect (seed, run.exit_code, run.stdout, times.size) == (seed, 3, "", at + 1)
-        if waits[at] is none { out_of_tries += 1 } else { out_of_time += 1 }
-      } else {
-        expect (seed, run) == (seed, CommandResult { stdout: usual_sheet })
-        sold += 1
-      }
-    }
-
-    // The runs have to be varied enough to show something.
-    expect [sold, out_of_tries, out_of_time].all(count => count > 10)
-  })
-}
-
-// Several calls are under way at once here, and one that's waiting could always come too late.
-test "at any rate that fits in two minutes, no call is crowded out by the others" {
-  at_counter(() => {
-    per_second = each(1, 2, 5, 7)
-    for seed in 0..4 {
-      var rng = random.new(u64(seed))
-      count = 30 * per_second
-      publish_zones(count)
-      Peers.per_second = per_second
-
-      // A late refusal puts its call out of step with the rest.
-      for at in 0..8 {
-        Peers.mishaps["a/zones/{at}/zone"] = [
-          FakeResponse { ..busy_for(1), delay_ms: rng.below(1000) },
-        ]
-      }
-
-      expect (seed, total(ask(three_days, esim_phone))) == (seed, "22.00")
-    }
-  })
-}
-
-test "a wait that's too long for the catalog isn't begun" {
-  at_counter(() => {
-    rewrite("b/catalog", `"plans"`, `"next":"/0","plans"`)
-    for page in 0..10 {
-      Peers.documents["b/{page}"] =
-        `{"provider":"Boreal","currency":"EUR","plans":[],"next":` + "\"/{page + 1}\"\}"
-      Peers.mishaps["b/{page}"] = [busy_for(18)]
-    }
-
-    (run, took) = timed(() => ask())
-    expect_refusal(run, 3, "can't read provider b's catalog")
-    expect 108s <= took < 109s
-  })
-}
-
-test "a wait may be given as a date" {
-  at_counter(() => {
-    headers: List<(Text, Text)> = [("retry-after", time.format_http(Clock.now() + 10s))]
-    Peers.mishaps["a/price"] = List.filled(3, FakeResponse { status: 429, headers })
-    (run, took) = timed(() => ask())
-    expect run == CommandResult { stdout: usual_sheet } and 9s <= took < 12s
-  })
-}
-
-test "a provider that always asks for no wait at all is given up too, and isn't flooded" {
-  at_counter(() => {
-    Peers.mishaps["a/price"] = List.filled(1000, busy_for(0))
-    expect_refusal(ask(), 3, "429")
-    expect Peers.calls["a/price"] <= 200
   })
 }
