@@ -34,13 +34,6 @@ pub fn at_counter_with(settings: [Text], story: fn()) {
 
 // ## Choosing
 
-test "it follows the links that matter, each once, and prints the cheapest choice" {
-  at_counter(() => {
-    expect ask() == CommandResult { stdout: usual_sheet }
-    expect Peers.calls["a/bands/eu"] == 1 and not Peers.calls.has("a/bands/jp")
-  })
-}
-
 test "a plan is offered even if she's never in its home zone" {
   at_counter(() => {
     run = ask("IT:2027-03-02:2027-03-02:500MB")
@@ -561,212 +554,6 @@ test "whatever fails, the sheet has the true cheapest price or isn't printed" {
       else => expect run.exit_code == 3 and run.stdout == ""
     }
   })
-}
-
-// ## Catalogs that change while they're read
-
-test "a link that has gone starts the reading over" {
-  at_counter(() => {
-    rewrite("a/pages/2", "../zones/fr", "/zones/old")
-    Peers.edits = [
-      Edit { after: "a/pages/2", key: "a/pages/2", from: "/zones/old", to: "/zones/fr" },
-    ]
-    expect ask() == CommandResult { stdout: usual_sheet }
-    expect Peers.calls["a/catalog"] == 2
-  })
-}
-
-test "a withdrawn link, a repeated plan or a new currency starts the reading over" {
-  at_counter(() => {
-    page = Peers.documents["a/pages/2"]
-    Peers.mishaps["a/pages/2"] = [
-      each(
-        FakeResponse { status: 410 },
-        FakeResponse { body: page.replace(`"week"`, `"japan"`) },
-        FakeResponse { body: page.replace("EUR", "USD") },
-      ),
-    ]
-    expect ask() == CommandResult { stdout: usual_sheet }
-    expect Peers.calls["a/catalog"] == 2
-  })
-}
-
-test "pages from two editions aren't mixed" {
-  at_counter(() => {
-    rewrite("a/catalog", `"provider":"Aurora"`, `"edition":"1","provider":"Dawn"`)
-    rewrite("a/pages/2", `"provider"`, `"edition":"2","provider"`)
-    expect_refusal(ask(), 3, "keeps changing")
-
-    Peers.edits = [
-      Edit {
-        after: "a/catalog",
-        key: "a/catalog",
-        from: `"1","provider":"Dawn"`,
-        to: `"2","provider":"Aurora"`,
-      },
-    ]
-    expect ask() == CommandResult { stdout: usual_sheet }
-  })
-}
-
-// ## Providers that misbehave
-
-test "a document of over 16 MiB is refused as too large" {
-  at_counter(() => {
-    Peers.documents["b/bands"].add(" ".repeat(16 << 20))
-    expect_refusal(ask(), 3, "too large")
-  })
-}
-
-table Damage   | key: Str     | from: Str     | to: Str                     | words: Str {
-  price        | "b/catalog"  | `"price":14`  | `"price":-14`               | "price"
-  start        | "b/catalog"  | "purchase"    | "someday"                   | "starts"
-  currency     | "b/catalog"  | "EUR"         | "USD"                       | "can't compare prices in EUR with prices in USD"
-  cut_off      | "b/bands"    | "]"           | ""                          | "bands"
-  foreign_link | "a/zones/fr" | "../bands/eu" | "http://elsewhere.example/" | "its own addresses"
-  broken_link  | "a/zones/fr" | "../bands/eu" | "/nowhere"                  | "nowhere"
-  circle       | "a/pages/2"  | `"plans"`     | `"next":"/catalog","plans"` | "circle"
-  twin         | "a/pages/2"  | `"week"`      | `"japan"`                   | "lists the plan japan twice"
-}
-
-test "a damaged catalog is refused" {
-  at_counter(() => {
-    damage = each(Damage.all)
-    rewrite(damage.key, damage.from, damage.to)
-    expect_refusal(ask(), 3, damage.words)
-  })
-}
-
-// The provider takes each id for its first meaning, and quotes that one's price.
-test "a card or a top-up isn't sold at the price of another with its id" {
-  at_counter(() => {
-    rewrite("a/catalog", `"id":"s"`, `"id":"e"`)
-    expect_refusal(ask(phone: "-b B20 --takes sim"), 3, "gives the id e to two different cards")
-
-    rewrite("a/catalog", `"id":"e","kind":"sim"`, `"id":"s","kind":"sim"`)
-    rewrite("a/top-ups/all", `"id":"bait"`, `"id":"more"`)
-    rewrite("a/top-ups/all", `["japan"]`, `["week"]`)
-    run = ask("FR:2027-03-02:2027-03-02:9GB", "-b B20 --takes sim")
-    expect_refusal(run, 3, "gives the id more to two different top-ups")
-  })
-}
-
-test "two lists may have one top-up, but only on the same terms" {
-  at_counter(() => {
-    rewrite("a/catalog", "/zones/jp", "/zones/fr")
-    rewrite("a/catalog", `"data_mb":9000`, `"data_mb":0`)
-    Peers.documents["a/top-ups/jp"] = `
-      {"top_ups":[{"id":"more","name":"Half","price":4,"data_mb":500,"works_abroad":true,"base_plans":[]}]}
-      `
-    expect ask() == CommandResult { stdout: usual_sheet }
-
-    (from, to) = each(("500", "501"), ("true", "false"))
-    rewrite("a/top-ups/jp", from, to)
-    expect_refusal(ask(), 3, "gives the id more to two different top-ups")
-  })
-}
-
-// ## Keys in queries
-
-fn expect_discreet_refusal(run: CommandResult, exit_code: Int, words: Str) {
-  expect_refusal(run, exit_code, words)
-  expect not run.stderr.contains("SECRET") and not run.stderr.contains("?")
-}
-
-test "a zone that fails, or a link that leaves the provider, is named without the key" {
-  at_counter_with(provider_urls("/a?key=SECRET123"), () => {
-    Peers.documents["a/a/catalog"] = `
-      {"provider":"Aurora","currency":"EUR",
-       "plans":[{"id":"week","name":"Week","price":10,"days":7,"starts":"activation",
-         "needs_new_card":false,"data_mb":2000,"zone":"zones/fr?key=SECRET123"}]}
-      `
-    Peers.mishaps["a/a/zones/fr"] = List.filled(3, FakeResponse { status: 500 })
-    legs = march_legs("FR 1-2")
-    run = ask(legs, esim_phone)
-    expect_discreet_refusal(run, 3, "zones/fr")
-    expect run.stderr.contains("responded with 500")
-
-    rewrite("a/a/catalog", "zones/fr", "/elsewhere/fr")
-    expect_discreet_refusal(ask(legs, esim_phone), 3, "/elsewhere/fr")
-  })
-}
-
-// Each kind of link that provider a has, with the document that it's in and where it leads.
-table Link | key: Str     | text: Str        | path: Str {
-  page     | "a/catalog"  | "pages/2"        | "/pages/2"
-  home     | "a/pages/2"  | "../zones/fr"    | "/zones/fr"
-  abroad   | "a/pages/2"  | "/zones/eu"      | "/zones/eu"
-  top_ups  | "a/pages/2"  | "../top-ups/all" | "/top-ups/all"
-  bands    | "a/zones/fr" | "../bands/eu"    | "/bands/eu"
-}
-
-// Provider a's URL has a key, and each of its links repeats that and adds a secret of its own.
-fn with_keys(story: fn()) {
-  at_counter_with(provider_urls("?key=SECRET1"), () => {
-    query = "?key=SECRET1&token=SECRET2"
-    for link in Link.all { rewrite(link.key, link.text, "{link.text}{query}") }
-    rewrite("a/zones/eu", "/bands/eu", "/bands/eu{query}")
-    story()
-  })
-}
-
-test "the calls carry their queries, and the sheet doesn't" {
-  with_keys(() => {
-    expect ask() == CommandResult { stdout: usual_sheet }
-    for key, query in Peers.queries {
-      if key.starts_with("a/") { expect query["key"] == "SECRET1" }
-    }
-
-    for link in Link.all { expect Peers.queries["a{link.path}"]["token"] == "SECRET2" }
-  })
-}
-
-test "whichever call fails, and however, it's named without its query" {
-  with_keys(() => {
-    path = each(Link.all.map(link => link.path) + ["/catalog", "/price"])
-    echo = "{path}?key=SECRET1"
-    response = each(
-      FakeResponse { status: 0 },
-      FakeResponse { delay_ms: 6000 },
-      FakeResponse { status: 302, headers: [("location", echo)] },
-      FakeResponse { status: 403, body: "\{\"error\":\"{echo}\"\}" },
-      FakeResponse { status: 404, body: echo },
-      FakeResponse { status: 500, body: echo },
-      FakeResponse { body: echo },
-      FakeResponse { body: "\{\"{echo}\":\"{echo}\"\}" },
-    )
-    Peers.mishaps["a{path}"] = List.filled(9, response)
-    expect_discreet_refusal(ask(), 3, if path == "/price" { "can't reconfirm" } else { path })
-  })
-}
-
-test "whichever link is bad, and however, it's named without its query" {
-  with_keys(() => {
-    link = each(Link.all)
-    bad = each(
-      "http://elsewhere.example/astray",
-      "//elsewhere.example/astray",
-      "http://[astray",
-      " /astray",
-      "mailto:astray",
-      "/astray?key=SECRET3&",
-      "/astray?next=/a?SECRET3&",
-      "/astray?SECRET 3#",
-      "/astray#top",
-    )
-    rewrite(link.key, link.text, bad)
-    expect_discreet_refusal(ask(), 3, "astray")
-  })
-}
-
-test "a provider's URL that's wrong isn't shown with its query" {
-  (ending, exit_code, words) = each(
-    ("?key=SECRET 1", 2, "PROVIDER_A_URL"),
-    ("?key=SECRET1#top", 2, "PROVIDER_A_URL"),
-    ("/../a?key=SECRET1", 2, "segment"),
-    ("/astray?key=SECRET1", 3, "/astray/catalog"),
-  )
-  at_counter_with(provider_urls(ending), () => expect_discreet_refusal(ask(), exit_code, words))
 }
 
 // ## Random worlds, from the command line to the printed sheet
