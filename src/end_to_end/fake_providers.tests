@@ -181,6 +181,37 @@ pub fn boreal(take plans: List<Plan>) -> Catalog {
 
 fn esim(price: Price) -> Card { Card { id: "e", kind: :esim, price } }
 
+// Two weeks and 10,000 MB in France, with the top-up Extra.
+pub fn france() -> Plan {
+  extra = TopUp {
+    ..samples.top_up(1000, 3, works_abroad: false, base: "fr"),
+    id: "x",
+    name: "Extra",
+  }
+
+  Plan {
+    ..samples.plan("fr", 20),
+    name: "France",
+    days: 14,
+    data_mb: 10_000,
+    abroad_mb: 0,
+    abroad: Frozen.of([]),
+    top_ups: [extra],
+  }
+}
+
+// A week and 3,000 MB in Switzerland.
+pub fn alps() -> Plan {
+  Plan {
+    ..samples.plan("ch", 6),
+    name: "Alps",
+    data_mb: 3000,
+    abroad_mb: 0,
+    home: Frozen.of([samples.network("CH")]),
+    abroad: Frozen.of([]),
+  }
+}
+
 // Has the providers list these catalogs and reconfirm every price in them, and starts the count of
 // their calls and quotes again. A provider that has no catalog here sells nothing.
 pub fn publish(catalogs: [Catalog]) {
