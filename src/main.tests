@@ -67,7 +67,7 @@ test "both providers have to be named" {
   at_counter_with([], () => expect_refusal(ask(), 2, "PROVIDER_A_URL"))
 }
 
-test "provider a alone isn't enough" {
+test "provider a's URL isn't enough without provider b's" {
   at_counter_with([provider_urls()[0]], () => expect_refusal(ask(), 2, "PROVIDER_B_URL"))
 }
 
@@ -98,7 +98,7 @@ test "a leg may end 730 days after the sale" {
   expect_verdict("FR:2027-03-01:2027-03-03:250MB FR:2027-03-04:2029-02-28:500MB", "PROVIDER_A_URL")
 }
 
-test "a leg that ends any later is refused" {
+test "a leg that ends more than 730 days after the sale is refused" {
   leg = each("FR:2029-02-27:2029-03-01:500MB", "FR:2027-03-01:9999-03-05:100MB")
   expect_verdict(leg, each("730", leg))
 }

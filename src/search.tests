@@ -59,7 +59,7 @@ test "a tie goes to fewer plans" {
 }
 
 // The French plan has data for two days, so keeping the first one saves nothing.
-test "and then to going back fewer times" {
+test "a tie in price and in plans goes to going back fewer times" {
   french = Plan { ..plan("france", 3), data_mb: 200, abroad: Frozen.of([]) }
   short = Plan { ..italian(3), days: 2 }
   var trip = samples.tour("FR IT FR FR")

@@ -88,7 +88,7 @@ test "top-ups of very different sizes cost what a plain table says" {
 }
 
 // Here one megabyte is on sale, so the part for abroad can have every size.
-test "so do top-ups from one megabyte to hundreds" {
+test "top-ups from one megabyte to hundreds cost what a plain table says" {
   for seed in 0..40 {
     var rng = random.new(u64(seed))
     sizes = [1] + List.filled_by(6, _ => [3, 5, 10, 16, 25, 30, 64, 100, 101, 250][rng.below(10)])

@@ -104,7 +104,7 @@ test "a day on a stay's first or last date isn't an outing" {
     == "CH1 FR1 FR2 FR3 IT3"
 }
 
-test "any other overlap is refused, and names two legs that clash as they were typed" {
+test "an overlap that's no crossing or outing is refused, and names two legs that clash as typed" {
   france = stay("FR", 1, 10, 1)
   swiss = stay("CH", 3, 7, 1)
   (added, earlier) = each(

@@ -7,7 +7,7 @@ import ./fake_providers { Edit, rewrite, usual_providers }
 with scenarios
 with Peers = usual_providers()
 
-test "it follows the links that matter, each once, and prints the cheapest choice" {
+test "the command follows the links that matter, each once, and prints the cheapest choice" {
   at_counter(() => {
     expect ask() == CommandResult { stdout: usual_sheet }
     expect Peers.calls["a/bands/eu"] == 1 and not Peers.calls.has("a/bands/jp")

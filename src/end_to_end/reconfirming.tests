@@ -148,7 +148,7 @@ test "a catalog that has a new bait at each reading is given up" {
 
 // ## Catalogs that are far behind their prices
 
-test "a rise in every one of 25 prices still ends in a sale" {
+test "a rise in every one of 25 plans still ends in a sale" {
   at_counter(() => {
     plans = List.filled_by(25, at => samples.plan("{at}", 10))
     publish([samples.catalog_of(:a, plans)])
@@ -157,7 +157,7 @@ test "a rise in every one of 25 prices still ends in a sale" {
   })
 }
 
-test "so does a rise in every one of 25 cards or top-ups" {
+test "a rise in every one of 25 cards or top-ups still ends in a sale" {
   at_counter(() => {
     cards = List.filled_by(25, at => Card { ..samples.sim_card(), id: "{at}" })
     top_ups = List.filled_by(25, at => TopUp { ..samples.top_up(1000, 5), id: "{at}" })

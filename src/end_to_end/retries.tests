@@ -43,7 +43,7 @@ test "a call is tried three times" {
   })
 }
 
-test "a call has five seconds" {
+test "each try of a call has five seconds" {
   at_counter(() => {
     set_peer("b", :slow(4900ms))
     expect ask() == CommandResult { stdout: usual_sheet }
@@ -124,7 +124,7 @@ test "at any rate that fits in two minutes, no call is crowded out by the others
   })
 }
 
-test "a wait may be given as a date" {
+test "a 429's wait may be given as a date" {
   at_counter(() => {
     headers: List<(Text, Text)> = [("retry-after", time.format_http(Clock.now() + 10s))]
     Peers.mishaps["a/price"] = List.filled(3, FakeResponse { status: 429, headers })
@@ -143,7 +143,7 @@ test "a provider that's always busy is given up after twenty seconds" {
   })
 }
 
-test "a provider that always asks for no wait at all is given up too, and isn't flooded" {
+test "a provider that always asks for no wait at all is given up, and isn't flooded" {
   at_counter(() => {
     Peers.mishaps["a/price"] = List.filled(1000, busy_for(0))
     expect_refusal(ask(), 3, "429")
