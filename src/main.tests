@@ -2,7 +2,7 @@
 // This file tests the command line and the settings. The rest is in end_to_end/, by subject.
 import server/scenarios { CommandResult, Peers, peer_address }
 import ./end_to_end/clerk {
-  ask, esim_phone, expect_refusal, march_legs, sim_phone, usual_legs, usual_sheet,
+  ask, esim_phone, expect_refusal, march_legs, sim_phone, three_days, usual_legs, usual_sheet,
 }
 import ./end_to_end/fake_providers { usual_providers }
 
@@ -46,6 +46,12 @@ test "a mistake at the counter is refused before any call" {
   })
 }
 
+test "a missing --takes is named before a missing provider" {
+  at_counter_with([], () => {
+    expect_refusal(ask(three_days, "-b B3", "--today 2027-03-01"), 2, "--takes")
+  })
+}
+
 test "--no-going-back may come anywhere, and the trip is checked as usual" {
   legs = march_legs("FR 1-3, CH 4-5, FR 6-8")
   match each(1..=4) {
@@ -72,6 +78,11 @@ test "provider a's URL isn't enough without provider b's" {
 }
 
 // ## Legs
+
+test "a leg with no data, or with its dates out of order, is refused" {
+  leg = each("FR:2027-03-01:2027-03-03:0MB", "FR:2027-03-03:2027-03-01:1GB")
+  expect_verdict(leg, "COUNTRY:FIRST:LAST:DAILY")
+}
 
 test "two legs in one country can't share a day" {
   expect_verdict(
@@ -109,6 +120,20 @@ test "outings may be typed before or after their stay" {
     "IT:2027-03-04:2027-03-06:500MB CH:2027-03-03:2027-03-04:500MB FR:2027-03-01:2027-03-10:1GB BE:2027-03-08:2027-03-08:200MB ES:2027-03-10:2027-03-12:1GB",
   )
   expect_verdict(legs, "PROVIDER_A_URL")
+}
+
+test "day trips on a stay's first and last dates are accepted, and so is an evening back" {
+  expect_verdict(
+    "{three_days} IT:2027-03-01:2027-03-01:300MB CH:2027-03-03:2027-03-03:300MB FR:2027-03-03:2027-03-03:100MB",
+    "PROVIDER_A_URL",
+  )
+}
+
+test "an outing in its stay's own country is accepted between two other outings" {
+  expect_verdict(
+    "FR:2027-03-01:2027-03-06:1GB CH:2027-03-02:2027-03-03:1GB FR:2027-03-03:2027-03-04:2GB IT:2027-03-04:2027-03-05:1GB",
+    "PROVIDER_A_URL",
+  )
 }
 
 test "a leg that doesn't end before the stay does, or is inside an outing, is refused" {

@@ -99,6 +99,14 @@ test "whichever link is bad, and however, it's named without its query" {
   })
 }
 
+test "a link can't give another value to a key that's in the provider's URL" {
+  with_keys(() => {
+    link = each(Link.all)
+    rewrite(link.key, "{link.text}?key=SECRET1", "{link.text}?key=SECRET3")
+    expect_discreet_refusal(ask(), 3, "{link.path} doesn't lead to one of its own addresses")
+  })
+}
+
 test "a provider's URL that's wrong isn't shown with its query" {
   (ending, exit_code, words) = each(
     ("?key=SECRET 1", 2, "PROVIDER_A_URL"),

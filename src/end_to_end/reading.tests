@@ -1,8 +1,10 @@
 // Reading a catalog: following its links, starting over if it changes, and refusing a damaged one.
 import server/scenarios { CommandResult, FakeResponse, Peers }
+import ../catalog { Plan }
 import ../main { at_counter }
-import ./clerk { ask, expect_refusal, usual_sheet }
-import ./fake_providers { Edit, rewrite, usual_providers }
+import ../samples
+import ./clerk { ask, bought, esim_phone, expect_refusal, three_days, total, usual_sheet }
+import ./fake_providers { Edit, aurora, france, publish, rewrite, usual_providers }
 
 with scenarios
 with Peers = usual_providers()
@@ -11,6 +13,22 @@ test "the command follows the links that matter, each once, and prints the cheap
   at_counter(() => {
     expect ask() == CommandResult { stdout: usual_sheet }
     expect Peers.calls["a/bands/eu"] == 1 and not Peers.calls.has("a/bands/jp")
+  })
+}
+
+test "a misspelled optional field counts as left out, with no message" {
+  at_counter(() => {
+    top_ups = [samples.top_up(1000, 1, base: "fr")]
+    publish([aurora([Plan { ..france(), data_mb: 1000, top_ups }])])
+    expect total(ask(three_days, esim_phone)) == "24.00"
+
+    link = `"top_ups":"`
+    for key, document in Peers.documents {
+      if document.contains(link) { rewrite(key, link, `"topups":"`) }
+    }
+
+    run = ask(three_days, esim_phone)
+    expect (total(run), bought(run), run.stderr) == ("62.00", "eSIM France France France", "")
   })
 }
 
@@ -57,6 +75,13 @@ test "pages from two editions aren't mixed" {
       },
     ]
     expect ask() == CommandResult { stdout: usual_sheet }
+  })
+}
+
+test "an edition has to be on every page or on none" {
+  at_counter(() => {
+    rewrite(each("a/catalog", "a/pages/2"), `"provider"`, `"edition":"1","provider"`)
+    expect_refusal(ask(three_days, esim_phone), 3, "it keeps changing while it's read")
   })
 }
 

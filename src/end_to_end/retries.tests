@@ -161,6 +161,24 @@ test "a wait that's too long for a call isn't begun" {
   })
 }
 
+table AskedWait | seconds: Int | tries: Int | waited: Duration {
+  too_long      | 30           | 1          | 0s
+  short         | 1            | 3          | 2s
+}
+
+test "a 408 or 5xx that asks for a wait uses up a try, and stops the command if that's too long" {
+  at_counter(() => {
+    asked = each(AskedWait.all)
+    key = each("a/catalog", "a/price")
+    status = each(408, 503)
+    Peers.mishaps[key] = List.filled(9, FakeResponse { ..busy_for(asked.seconds), status })
+    (run, took) = timed(() => ask(three_days, esim_phone))
+    expect_refusal(run, 3, "{status}")
+    expect Peers.calls[key] == asked.tries
+    expect asked.waited <= took < asked.waited + 500ms
+  })
+}
+
 test "whatever a call meets in turn, it has three tries, and waits as it's told for up to 20 s" {
   at_counter(() => {
     key = each("a/catalog", "a/zones/fr", "a/top-ups/all", "a/price")
