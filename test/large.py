@@ -1,18 +1,13 @@
 #!/usr/bin/env python3
-# Runs the built program on the longest trip, through 40 countries, with 1,000 plans and their top-ups.
+# Times the longest trip, through 40 countries, with 1,000 plans and their top-ups.
 # She visits each country once, and then again and again, up to a crossing on every day. Last, she
-# stays in one country, with an outing on every day that can have one.
+# stays in one country, with an outing on every day that can have one. The slowest takes about 3 s.
 import datetime
-import os
-import pathlib
 import random
-import subprocess
-import sys
 
-sys.path.insert(0, str(pathlib.Path(__file__).resolve().parent.parent / "demo"))
-import providers
+import harness
+from harness import providers
 
-TIME_LIMIT = 15  # In seconds of the processor's time. The slowest takes about 3.
 rng = random.Random(1)
 countries = [first + second for first in "ABCDEFGH" for second in "ABCDE"]
 documents = {}
@@ -39,24 +34,15 @@ for name in ["aurora", "boreal"]:
     documents[f"/{name}/world"] = providers.zone("bands", *countries)
     documents[f"/{name}/bands"] = {"bands": ["B3"]}
 
-port = int(os.environ["PORT"])
-providers.serve(port, documents, {})
-urls = {"PROVIDER_A_URL": f"http://127.0.0.1:{port}/aurora", "PROVIDER_B_URL": f"http://127.0.0.1:{port}/boreal"}
+harness.serve(documents)
 
 
-def ask(legs, rows, *options):
+def sell(legs, rows, option=""):
     """Returns the total, and how often she goes back."""
-    started = os.times().children_user
-    run = subprocess.run([os.environ["PROGRAM"], "--today", "2027-03-01", "-b", "B3", "--takes", "sim", *options, *legs],
-                         env={**os.environ, **urls}, capture_output=True, text=True, timeout=120)
-    seconds = os.times().children_user - started
-    print(f"{len(legs)} legs took {seconds:.1f} s", *options)
-    assert (run.returncode, run.stderr) == (0, ""), run.stderr
-    assert seconds <= TIME_LIMIT
-    lines = run.stdout.splitlines()
-    assert sum(line.startswith("202") for line in lines) == rows, run.stdout
-    total = next(float(line.split()[1]) for line in lines if line.startswith("Total"))
-    return total, run.stdout.count("Go back to the plan.")
+    run = harness.expect_sale(f"{len(legs)} legs {option}".strip(), f"-b B3 --takes sim {option} {' '.join(legs)}",
+                              a="aurora", b="boreal")
+    assert sum(line.startswith("202") for line in run.stdout.splitlines()) == rows, run.stdout
+    return float(run.total()), run.stdout.count("Go back to the plan.")
 
 
 def times_back(leg_count, country_count):
@@ -67,8 +53,8 @@ def times_back(leg_count, country_count):
 
 
 def compare(legs, rows):
-    total, returns = ask(legs, rows)
-    plain_total, plain_returns = ask(legs, rows, "--no-going-back")
+    total, returns = sell(legs, rows)
+    plain_total, plain_returns = sell(legs, rows, "--no-going-back")
     assert total <= plain_total and plain_returns == 0, (total, plain_total, plain_returns)
     return returns
 
