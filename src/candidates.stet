@@ -2,16 +2,16 @@
 part of search
 
 // All that a plan's need for a card depends on.
-data Kind { provider: Provider, needs_new_card: Bool }
+data CardNeed { provider: Provider, needs_new_card: Bool }
 
-fn Kind.slot(self) -> Size { 2 * Int(@provider) + Int(@needs_new_card) }
+fn CardNeed.slot(self) -> Size { 2 * Int(@provider) + Int(@needs_new_card) }
 
 // Data that she uses where a plan has a network, in all and abroad.
 data Usage { mb: Int, abroad_mb: Int }
 
 // A plan, and how it fits the trip.
 type Candidate {
-  kind: Kind,
+  need: CardNeed,
   plan: Plan,
   shelf: Size,  // Its number among the search's shelves.
   coverage: List<Coverage?>,
@@ -26,8 +26,8 @@ fn Candidate.new(
   trip: Trip,
   edit shelves: Shelves,
 ) -> Candidate {
-  kind = Kind { provider, needs_new_card: plan.needs_new_card }
-  var candidate = Candidate { kind, plan, shelf: shelves.add(plan), coverage }
+  need = CardNeed { provider, needs_new_card: plan.needs_new_card }
+  var candidate = Candidate { need, plan, shelf: shelves.add(plan), coverage }
   var from: Size = 0, used = Usage { mb: 0, abroad_mb: 0 }
   for at, day in trip.days {
     if coverage[at] is none { from = at + 1 } else { used.mb += day.mb }
@@ -75,27 +75,28 @@ fn Candidate.schedule(self, from: Size, end: Size, trip: Trip) -> (List<Int>, Li
 data Bid is Ordered { price: Money, candidate: Size }
 
 // Until it's exact, the price is only a lower bound.
-data Lowest { kind: Kind, bid: Bid, is_exact: Bool = false }
+data Lowest { need: CardNeed, bid: Bid, is_exact: Bool = false }
 
-// The cheapest plan of each kind for each run of days up to `end`. lowest[n] is for n + 1 days.
+// The cheapest plan with each CardNeed for each run of days up to `end`. lowest[n] is for n + 1
+// days.
 type Bids { end: Size, lowest: List<[Lowest?; 4]> }
 
 fn Bids.new(candidates: [Candidate], edit shelves: Shelves, end: Size) -> Bids {
   var lowest = List<[Lowest?; 4]>()
   for index, candidate in candidates {
-    kind = candidate.kind
+    need = candidate.need
     longest = end - candidate.earliest[end]
     lowest.grow_to(longest, [none; 4])
 
     // A longer run never costs less, so the last bound will do for as long as it loses.
     var least: Money = candidate.plan.price
     for n in 0..longest {
-      edit best = lowest[n][kind.slot()]
+      edit best = lowest[n][need.slot()]
       if best is some(rival) and rival.bid.price <= least { continue }
       least =
         candidate.lower_bound(end - 1 - n, end, edit shelves) else panic("it can serve those days")
       if best is some(rival) and rival.bid.price <= least { continue }
-      best = Lowest { kind, bid: Bid { price: least, candidate: index } }
+      best = Lowest { need, bid: Bid { price: least, candidate: index } }
     }
   }
 
@@ -119,7 +120,7 @@ fn Lowest.tighten(
   if @bid == bound { return }
 
   for index, candidate in candidates {
-    if candidate.kind != @kind or index == bound.candidate or from < candidate.earliest[end] {
+    if candidate.need != @need or index == bound.candidate or from < candidate.earliest[end] {
       continue
     }
 
@@ -127,7 +128,7 @@ fn Lowest.tighten(
     var bid = Bid { price: least, candidate: index }
     is_exact = bid < @bid and is_within(least, limit)
     if is_exact { bid.price = candidate.price(from, end, edit shelves) }
-    if bid < @bid { self = Lowest { kind: @kind, bid, is_exact } }
+    if bid < @bid { self = Lowest { need: @need, bid, is_exact } }
   }
 }
 

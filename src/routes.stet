@@ -15,9 +15,9 @@ data Fitting { buys_card: Bool, price: Money, cards: Cards }
 
 // Returns none if the plan needs a card that isn't on sale. `waiting` is the provider of the plan
 // that waits, whose card is taken.
-fn CardShop.fit(self, kind: Kind, cards: Cards, waiting: Provider? = none) -> Fitting? {
-  seller = Int(kind.provider)
-  if cards.counts[seller] > Int(waiting == kind.provider) and not kind.needs_new_card {
+fn CardShop.fit(self, need: CardNeed, cards: Cards, waiting: Provider? = none) -> Fitting? {
+  seller = Int(need.provider)
+  if cards.counts[seller] > Int(waiting == need.provider) and not need.needs_new_card {
     return Fitting { buys_card: false, price: 0, cards }
   }
 
@@ -57,12 +57,12 @@ data Step {
   cards_before: Cards,
   candidate: Size,
   buys_card: Bool,
-  keeper: Size? = none,  // It only has one if it waits.
-  gains: List<Gain> = [],
+  waiting_plan: Size? = none,  // Which WaitingPlan it's a purchase of, if it waits.
+  cards_after_gaps: List<CardsAfterGap> = [],
 }
 
 // She comes back from this gap with more cards than she left with.
-data Gain { gap: Gap, cards: Cards }
+data CardsAfterGap { gap: Gap, cards: Cards }
 
 // Settles a tie in cost, whatever order the steps are tried in.
 fn Step.rank(self) -> (Int, Int, Int) { (@candidate, -@from, @cards_before.slot()) }
@@ -106,7 +106,7 @@ fn Route.next_ways(
       edit lowest = entry else continue
       for before in @ways_to(from) {
         Fitting { buys_card, price, cards } =
-          shop.fit(lowest.kind, before.cards, @waiting) else continue
+          shop.fit(lowest.need, before.cards, @waiting) else continue
         edit way = ways[cards.slot()]
         limit = way.map(rival => rival.cost.price - before.cost.price - price)
         lowest.tighten(candidates, edit shelves, from, end, limit)

@@ -37,10 +37,10 @@ fn propose(trip: Trip, catalogs: [Catalog]) -> List<Stint> {
     Candidate(seller.provider, plan, coverage, trip, edit shelves)
   }))
 
-  var keepers = if trip.may_go_back {
-    keepers_of(candidates, trip, edit shelves)
+  var waiting_plans = if trip.may_go_back {
+    plans_that_can_wait(candidates, trip, edit shelves)
   } else {
-    List<Keeper>()
+    List<WaitingPlan>()
   }
 
   var side_trips = SideTrips { by_first_day: List.filled(trip.days.size, List<SideTrip>()) }
@@ -64,13 +64,13 @@ fn propose(trip: Trip, catalogs: [Catalog]) -> List<Stint> {
       fail Uncovered { day, has_signal: candidates.any(each => each.coverage[at] is not none) }
     }
 
-    if keepers.is_empty() { continue }
+    if waiting_plans.is_empty() { continue }
     var ways = going_back.next_ways(edit bids, candidates, edit shelves, shop)
-    for index, edit keeper in keepers {
-      keeper.reach(at, trip, edit side_trips, edit shelves)
-      if keeper.candidate.coverage[at] is none { continue }
-      keeper.finish(at, trip, edit ways, edit shelves)
-      keeper.activate(index, at, trip, going_back, shop)
+    for index, edit waiting_plan in waiting_plans {
+      waiting_plan.reach(at, trip, edit side_trips, edit shelves)
+      if waiting_plan.candidate.coverage[at] is none { continue }
+      waiting_plan.finish(at, trip, edit ways, edit shelves)
+      waiting_plan.activate(index, at, trip, going_back, shop)
     }
 
     going_back.add_day(ways, shop)
@@ -79,13 +79,13 @@ fn propose(trip: Trip, catalogs: [Catalog]) -> List<Stint> {
 
   // Counting more cards could settle a tie another way, so the plain route stays unless it's
   // beaten.
-  is_beaten = not keepers.is_empty() and going_back.best_way().cost < plain.best_way().cost
+  is_beaten = not waiting_plans.is_empty() and going_back.best_way().cost < plain.best_way().cost
   route = if is_beaten { going_back } else { plain }
   var stints = List<Stint>()
   for (step, end) in route.steps_to(trip.days.size, route.best_way().cards) {
-    if step.keeper is some(index) {
-      stints.push(next_stint(stints, keepers[index].candidate, step, end, trip, shop))
-      for (side, side_end) in keepers[index].side_steps(step, end, side_trips, shop) {
+    if step.waiting_plan is some(index) {
+      stints.push(next_stint(stints, waiting_plans[index].candidate, step, end, trip, shop))
+      for (side, side_end) in waiting_plans[index].side_steps(step, end, side_trips, shop) {
         stints.push(next_stint(stints, candidates[side.candidate], side, side_end, trip, shop))
       }
     } else {
@@ -104,7 +104,7 @@ fn next_stint(
   trip: Trip,
   shop: CardShop,
 ) -> Stint {
-  provider = candidate.kind.provider
+  provider = candidate.need.provider
   held = itinerary.cards_held(earlier, provider, trip.phone)
   (positions, days) = candidate.schedule(step.from, end, trip)
   Stint {

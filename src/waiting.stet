@@ -68,35 +68,40 @@ fn SideTrips.add_day(
 
 // A purchase that she may go on using. The cost has all that came before it and all of its side
 // trips so far, but not the plan's own price or its top-ups.
-data Kept { cards: Cards, cost: Cost, step: Step }
+data OpenPurchase { cards: Cards, cost: Cost, step: Step }
 
-// One plan, with one choice of the days that it serves. `listed_at` is its place among all plans.
-type Keeper {
+// A plan that could wait, with one choice of the days that it serves. `listed_at` is its place
+// among all plans.
+type WaitingPlan {
   candidate: Candidate,
   listed_at: Size,
   gaps: List<Gap>,
   gaps_passed: Size = 0,
-  kept: List<Kept> = [],  // In the order that they were activated.
+  purchases: List<OpenPurchase> = [],  // In the order that they were activated.
 }
 
-fn keepers_of(candidates: [Candidate], trip: Trip, edit shelves: Shelves) -> List<Keeper> {
-  var keepers = List<Keeper>()
+fn plans_that_can_wait(
+  candidates: [Candidate],
+  trip: Trip,
+  edit shelves: Shelves,
+) -> List<WaitingPlan> {
+  var waiting_plans = List<WaitingPlan>()
   for listed_at, listed in candidates {
     var choices: List<List<Coverage?>> = [listed.coverage]
     choices.push_unique(listed.coverage.map(each => if each == :home { each } else { none }))
     for coverage in choices {
       gaps = gaps_in(coverage)
       if not gaps.any(gap => listed.lasts(gap.from - 1, gap.end, trip)) { continue }
-      candidate = Candidate(listed.kind.provider, listed.plan, coverage, trip, edit shelves)
-      keepers.push(Keeper { candidate, listed_at, gaps })
+      candidate = Candidate(listed.need.provider, listed.plan, coverage, trip, edit shelves)
+      waiting_plans.push(WaitingPlan { candidate, listed_at, gaps })
     }
   }
 
-  keepers
+  waiting_plans
 }
 
 // Has its purchases go back or begin to wait, if the day `at` is at either end of a gap.
-fn Keeper.reach(
+fn WaitingPlan.reach(
   edit self,
   at: Size,
   trip: Trip,
@@ -105,31 +110,36 @@ fn Keeper.reach(
 ) {
   gap = @gaps.get(@gaps_passed) else return
   if at == gap.from {
-    @kept.retain(kept => {
-      @candidate.lasts(kept.step.from, gap.end, trip)
-        and @candidate.lower_bound(kept.step.from, gap.end + 1, edit shelves) is not none
+    @purchases.retain(purchase => {
+      @candidate.lasts(purchase.step.from, gap.end, trip)
+        and @candidate.lower_bound(purchase.step.from, gap.end + 1, edit shelves) is not none
     })
 
-    for kept in @kept { side_trips.begin(gap, @candidate.kind.provider, kept.cards) }
+    for purchase in @purchases {
+      side_trips.begin(gap, @candidate.need.provider, purchase.cards)
+    }
   } else if at == gap.end {
-    @kept = @after_gap(gap, side_trips)
+    @purchases = @after_gap(gap, side_trips)
     @gaps_passed += 1
   }
 }
 
 // A later purchase has more data left, and lasts at least as long. So of those that leave her with
 // the same cards, an earlier one is only worth keeping if it has cost less.
-fn Keeper.after_gap(self, gap: Gap, side_trips: SideTrips) -> List<Kept> {
-  var after = List<Kept>(), cheapest_at: [Size?; 9] = [none; 9]
-  for kept in reverse @kept {
-    for way in side_trips.route(gap, @candidate.kind.provider, kept.cards).ways_to(gap.end) {
-      cost = kept.cost.with_side_trip(way.cost)
+fn WaitingPlan.after_gap(self, gap: Gap, side_trips: SideTrips) -> List<OpenPurchase> {
+  var after = List<OpenPurchase>(), cheapest_at: [Size?; 9] = [none; 9]
+  for purchase in reverse @purchases {
+    for way in side_trips.route(gap, @candidate.need.provider, purchase.cards).ways_to(gap.end) {
+      cost = purchase.cost.with_side_trip(way.cost)
       edit rival_at = cheapest_at[way.cards.slot()]
       if rival_at is some(at) and after[at].cost <= cost { continue }
 
-      var next = Kept { cards: way.cards, cost, step: kept.step }
-      if way.cards != kept.cards { next.step.gains.push(Gain { gap, cards: way.cards }) }
-      if rival_at is some(at) and after[at].step.from == kept.step.from {
+      var next = OpenPurchase { cards: way.cards, cost, step: purchase.step }
+      if way.cards != purchase.cards {
+        next.step.cards_after_gaps.push(CardsAfterGap { gap, cards: way.cards })
+      }
+
+      if rival_at is some(at) and after[at].step.from == purchase.step.from {
         after[at] = next
       } else {
         rival_at = after.size
@@ -143,38 +153,52 @@ fn Keeper.after_gap(self, gap: Gap, side_trips: SideTrips) -> List<Kept> {
 }
 
 // Adds the purchases that could be activated on the day `at`, and last until she could go back.
-fn Keeper.activate(edit self, keeper: Size, at: Size, trip: Trip, route: Route, shop: CardShop) {
+fn WaitingPlan.activate(
+  edit self,
+  waiting_plan: Size,
+  at: Size,
+  trip: Trip,
+  route: Route,
+  shop: CardShop,
+) {
   gap = @gaps.get(@gaps_passed) else return
   if not @candidate.lasts(at, gap.end, trip) { return }
   for before in route.ways_to(at) {
-    Fitting { buys_card, price, cards } = shop.fit(@candidate.kind, before.cards) else continue
-    step = Step { from: at, cards_before: before.cards, candidate: @listed_at, buys_card, keeper }
-    @kept.push(Kept { cards, cost: before.cost.with_plan(price), step })
+    Fitting { buys_card, price, cards } = shop.fit(@candidate.need, before.cards) else continue
+    step = Step {
+      from: at,
+      cards_before: before.cards,
+      candidate: @listed_at,
+      buys_card,
+      waiting_plan,
+    }
+
+    @purchases.push(OpenPurchase { cards, cost: before.cost.with_plan(price), step })
   }
 }
 
 // Tries each purchase that she has gone back to, with `at` as the last day that it serves.
-fn Keeper.finish(edit self, at: Size, trip: Trip, edit ways: Ways, edit shelves: Shelves) {
+fn WaitingPlan.finish(edit self, at: Size, trip: Trip, edit ways: Ways, edit shelves: Shelves) {
   // An earlier purchase never costs less, so the last price will do for as long as it loses.
   var least: Money = @candidate.plan.price
-  for kept in reverse @kept {
-    from = kept.step.from
-    edit way = ways[kept.cards.slot()]
-    limit = way.map(rival => rival.cost.price - kept.cost.price)
+  for purchase in reverse @purchases {
+    from = purchase.step.from
+    edit way = ways[purchase.cards.slot()]
+    limit = way.map(rival => rival.cost.price - purchase.cost.price)
     if from >= @candidate.earliest[at + 1] or not is_within(least, limit) { continue }
     if not @candidate.lasts(from, at, trip) { return }
     least = max(least, @candidate.lower_bound(from, at + 1, edit shelves) else return)
     if not is_within(least, limit) { continue }
 
     least = @candidate.price(from, at + 1, edit shelves)
-    cost = Cost { ..kept.cost, price: kept.cost.price + least }
+    cost = Cost { ..purchase.cost, price: purchase.cost.price + least }
     if way is some(rival) and rival.cost <= cost { continue }
-    way = Way { cards: kept.cards, cost, last: kept.step }
+    way = Way { cards: purchase.cards, cost, last: purchase.step }
   }
 }
 
 // The steps that fill the gaps in one of its purchases, in order, each with its own end.
-fn Keeper.side_steps(
+fn WaitingPlan.side_steps(
   self,
   step: Step,
   end: Size,
@@ -182,10 +206,13 @@ fn Keeper.side_steps(
   shop: CardShop,
 ) -> List<(Step, Size)> {
   var steps = List<(Step, Size)>()
-  var cards = (shop.fit(@candidate.kind, step.cards_before) else panic("it had a card")).cards
+  var cards = (shop.fit(@candidate.need, step.cards_before) else panic("it had a card")).cards
   for gap in @gaps.filter(gap => step.from < gap.from < end) {
-    route = side_trips.route(gap, @candidate.kind.provider, cards)
-    if step.gains.first_where(gain => gain.gap == gap) is some(gain) { cards = gain.cards }
+    route = side_trips.route(gap, @candidate.need.provider, cards)
+    if step.cards_after_gaps.first_where(each => each.gap == gap) is some(after) {
+      cards = after.cards
+    }
+
     steps.append(route.steps_to(gap.end, cards))
   }
 
