@@ -4,7 +4,15 @@ part of search
 // All that a plan's need for a card depends on.
 data CardNeed { provider: Provider, needs_new_card: Bool }
 
-fn CardNeed.slot(self) -> Size { 2 * Int(@provider) + Int(@needs_new_card) }
+// An array of this size has a slot for each CardNeed, of which each provider has two.
+const need_slots = 2 * provider_count
+
+fn CardNeed.slot(self) -> Size {
+  claim result < need_slots
+  claim every other: CardNeed { other == self or other.slot() != result }
+
+  2 * Int(@provider) + Int(@needs_new_card)
+}
 
 // Data that she uses where a plan has a network, in all and abroad.
 data Usage { mb: Int, abroad_mb: Int }
@@ -79,14 +87,14 @@ data Lowest { need: CardNeed, bid: Bid, is_exact: Bool = false }
 
 // The cheapest plan with each CardNeed for each run of days up to `end`. lowest[n] is for n + 1
 // days.
-type Bids { end: Size, lowest: List<[Lowest?; 4]> }
+type Bids { end: Size, lowest: List<[Lowest?; need_slots]> }
 
 fn Bids.new(candidates: [Candidate], edit shelves: Shelves, end: Size) -> Bids {
-  var lowest = List<[Lowest?; 4]>()
+  var lowest = List<[Lowest?; need_slots]>()
   for index, candidate in candidates {
     need = candidate.need
     longest = end - candidate.earliest[end]
-    lowest.grow_to(longest, [none; 4])
+    lowest.grow_to(longest, [none; need_slots])
 
     // A longer run never costs less, so the last bound will do for as long as it loses.
     var least: Money = candidate.plan.price

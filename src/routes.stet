@@ -2,13 +2,26 @@
 // So it's enough to keep, for each number of days and of cards, the best way to get there.
 part of search
 
-// How many cards she has from each provider, as far as that can matter.
-data Cards { counts: [u8; 2] }
+// She can only use a second card from one provider while a plan waits, and never a third.
+const most_cards = 2
 
-fn Cards.slot(self) -> Size { Int(@counts[0]) + 3 * Int(@counts[1]) }
+type CardCount = u8 where it <= most_cards
+
+// How many cards she has from each provider, as far as that can matter.
+data Cards { counts: [CardCount; provider_count] }
+
+// An array of this size has a slot for each Cards.
+const cards_slots = (most_cards + 1) * (most_cards + 1)
+
+fn Cards.slot(self) -> Size {
+  claim result < cards_slots
+  claim every other: Cards { other == self or other.slot() != result }
+
+  Int(@counts[0]) + (most_cards + 1) * Int(@counts[1])
+}
 
 // `on_sale` has each provider's cheapest card for her phone. Cards are only counted up to `most`.
-type CardShop { on_sale: List<Card?>, most: u8 }
+type CardShop { on_sale: List<Card?>, most: CardCount }
 
 // What it takes to put a plan on a card, and the cards that she has afterward.
 data Fitting { buys_card: Bool, price: Money, cards: Cards }
@@ -70,7 +83,7 @@ fn Step.rank(self) -> (Int, Int, Int) { (@candidate, -@from, @cards_before.slot(
 data Way { cards: Cards, cost: Cost, last: Step? }
 
 // The best way to cover some days for each number of cards that she ends up with.
-type Ways = [Way?; 9]
+type Ways = [Way?; cards_slots]
 
 // best[n] has the ways to cover n days from `start` that nothing outdoes. On a side trip, a plan
 // from the provider `waiting` waits through all of them.
@@ -95,7 +108,7 @@ fn Route.next_ways(
   edit shelves: Shelves,
   shop: CardShop,
 ) -> Ways {
-  var ways: Ways = [none; 9]
+  var ways: Ways = [none; cards_slots]
   end = bids.end
 
   // Where the day before's last stints began is a good guess, which rules out most of the others.

@@ -6,6 +6,8 @@ import ./itinerary { Itinerary, PlannedDay, Stint }
 import ./top_ups { Shelf, Shelves, Shortfall }
 import ./trip { Provider, TravelDay, Trip }
 
+const provider_count = Provider.all.size
+
 // No sequence of plans gets as far as this day. `has_signal` says whether any plan has a network
 // there for this phone.
 pub data Uncovered { day: TravelDay, has_signal: Bool }
@@ -45,11 +47,10 @@ fn propose(trip: Trip, catalogs: [Catalog]) -> List<Stint> {
 
   var side_trips = SideTrips { by_first_day: List.filled(trip.days.size, List<SideTrip>()) }
 
-  // She can only use a second card from one provider while a plan waits, and never a third.
   on_sale = Provider.all.map(provider => card_from(provider, trip, catalogs))
   plain_shop = CardShop { on_sale, most: 1 }
-  shop = CardShop { on_sale, most: 2 }
-  var held = Cards { counts: [0; 2] }
+  shop = CardShop { on_sale, most: most_cards }
+  var held = Cards { counts: [0; provider_count] }
   for provider in trip.phone.cards { held.counts[Int(provider)] = 1 }
 
   // No plan waits on the plain route. The other is only followed if some plan could.

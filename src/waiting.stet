@@ -127,7 +127,7 @@ fn WaitingPlan.reach(
 // A later purchase has more data left, and lasts at least as long. So of those that leave her with
 // the same cards, an earlier one is only worth keeping if it has cost less.
 fn WaitingPlan.after_gap(self, gap: Gap, side_trips: SideTrips) -> List<OpenPurchase> {
-  var after = List<OpenPurchase>(), cheapest_at: [Size?; 9] = [none; 9]
+  var after = List<OpenPurchase>(), cheapest_at: [Size?; cards_slots] = [none; cards_slots]
   for purchase in reverse @purchases {
     for way in side_trips.route(gap, @candidate.need.provider, purchase.cards).ways_to(gap.end) {
       cost = purchase.cost.with_side_trip(way.cost)
