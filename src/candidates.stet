@@ -1,8 +1,12 @@
-// What each plan would cost for a run of days, with its top-ups, and which is the cheapest.
+// What each plan would cost for a run of days, with its top-ups.
 part of search
 
 // All that a plan's need for a card depends on.
 data CardNeed { provider: Provider, needs_new_card: Bool }
+
+const card_needs: List<CardNeed> = Provider.all.flat_map(provider => {
+  [false, true].map(needs_new_card => CardNeed { provider, needs_new_card })
+})
 
 // An array of this size has a slot for each CardNeed, of which each provider has two.
 const need_slots = 2 * provider_count
@@ -78,66 +82,3 @@ fn Candidate.schedule(self, from: Size, end: Size, trip: Trip) -> (List<Int>, Li
   bundle = shelf.cheapest(@shortfall(from, end)) else panic("it can serve those days")
   (positions, shelf.schedule(bundle, @plan, positions.map(at => trip.days[at]), trip.phone))
 }
-
-// Of two plans at one price, the one that's listed first is better.
-data Bid is Ordered { price: Money, candidate: Size }
-
-// Until it's exact, the price is only a lower bound.
-data Lowest { need: CardNeed, bid: Bid, is_exact: Bool = false }
-
-// The cheapest plan with each CardNeed for each run of days up to `end`. lowest[n] is for n + 1
-// days.
-type Bids { end: Size, lowest: List<[Lowest?; need_slots]> }
-
-fn Bids.new(candidates: [Candidate], edit shelves: Shelves, end: Size) -> Bids {
-  var lowest = List<[Lowest?; need_slots]>()
-  for index, candidate in candidates {
-    need = candidate.need
-    longest = end - candidate.earliest[end]
-    lowest.grow_to(longest, [none; need_slots])
-
-    // A longer run never costs less, so the last bound will do for as long as it loses.
-    var least: Money = candidate.plan.price
-    for n in 0..longest {
-      edit best = lowest[n][need.slot()]
-      if best is some(rival) and rival.bid.price <= least { continue }
-      least =
-        candidate.lower_bound(end - 1 - n, end, edit shelves) else panic("it can serve those days")
-      if best is some(rival) and rival.bid.price <= least { continue }
-      best = Lowest { need, bid: Bid { price: least, candidate: index } }
-    }
-  }
-
-  Bids { end, lowest }
-}
-
-// Makes the bid exact, or else raises it above `limit`. Choosing top-ups is the slow part, and most
-// plans are too dear whichever are chosen.
-fn Lowest.tighten(
-  edit self,
-  candidates: [Candidate],
-  edit shelves: Shelves,
-  from: Size,
-  end: Size,
-  limit: Money?,
-) {
-  if @is_exact or not is_within(@bid.price, limit) { return }
-  bound = @bid
-  @bid.price = candidates[bound.candidate].price(from, end, edit shelves)
-  @is_exact = true
-  if @bid == bound { return }
-
-  for index, candidate in candidates {
-    if candidate.need != @need or index == bound.candidate or from < candidate.earliest[end] {
-      continue
-    }
-
-    least = candidate.lower_bound(from, end, edit shelves) else panic("it can serve those days")
-    var bid = Bid { price: least, candidate: index }
-    is_exact = bid < @bid and is_within(least, limit)
-    if is_exact { bid.price = candidate.price(from, end, edit shelves) }
-    if bid < @bid { self = Lowest { need: @need, bid, is_exact } }
-  }
-}
-
-fn is_within(price: Money, limit: Money?) -> Bool { price <= (limit else return true) }

@@ -20,8 +20,14 @@ fn Cards.slot(self) -> Size {
   Int(@counts[0]) + (most_cards + 1) * Int(@counts[1])
 }
 
-// `on_sale` has each provider's cheapest card for her phone. Cards are only counted up to `most`.
-type CardShop { on_sale: List<Card?>, most: CardCount }
+// The price of each provider's cheapest card for her phone. Cards are only counted up to `most`.
+data CardShop { prices: [Money?; provider_count], most: CardCount }
+
+fn CardShop.new(on_sale: [Card?], most: CardCount) -> CardShop {
+  var shop = CardShop { prices: [none; provider_count], most }
+  for seller, card in on_sale { shop.prices[seller] = card?.price }
+  shop
+}
 
 // What it takes to put a plan on a card, and the cards that she has afterward.
 data Fitting { buys_card: Bool, price: Money, cards: Cards }
@@ -36,17 +42,15 @@ fn CardShop.fit(self, need: CardNeed, cards: Cards, waiting: Provider? = none) -
 
   var more = cards
   more.counts[seller] = min(cards.counts[seller] + 1, @most)
-  Fitting { buys_card: true, price: try @on_sale[seller]?.price, cards: more }
+  Fitting { buys_card: true, price: try @prices[seller], cards: more }
 }
 
 // Whether `way` would be better than `other` even after buying each card that only `other` has.
 fn CardShop.outdoes(self, way: Way, other: Way) -> Bool {
   var cost = way.cost
-  for seller, card in @on_sale {
+  for seller, price in @prices {
     lacking = Int(other.cards.counts[seller]) - way.cards.counts[seller]
-    if lacking > 0 {
-      cost.price += Money(card?.price else panic("she bought one")) * lacking
-    }
+    if lacking > 0 { cost.price += (price else panic("she bought one")) * lacking }
   }
 
   cost < other.cost
@@ -87,10 +91,10 @@ type Ways = [Way?; cards_slots]
 
 // best[n] has the ways to cover n days from `start` that nothing outdoes. On a side trip, a plan
 // from the provider `waiting` waits through all of them.
-type Route { start: Size, waiting: Provider?, best: List<List<Way>> }
+type Route { shop: CardShop, start: Size, waiting: Provider?, best: List<List<Way>> }
 
-fn Route.new(cards: Cards, start: Size = 0, waiting: Provider? = none) -> Route {
-  Route { start, waiting, best: [[Way { cards, cost: Cost {}, last: none }]] }
+fn Route.new(shop: CardShop, cards: Cards, start: Size = 0, waiting: Provider? = none) -> Route {
+  Route { shop, start, waiting, best: [[Way { cards, cost: Cost {}, last: none }]] }
 }
 
 fn Route.ways_to(self, end: Size) -> [Way] { @best[end - @start] }
@@ -100,33 +104,27 @@ fn Route.best_way(self) -> Way {
   @best[@best.size - 1].min_by(way => way.cost) else panic("its last day was covered")
 }
 
-// Tries each run of days that ends one day further than the route has got.
-fn Route.next_ways(
-  self,
-  edit bids: Bids,
-  candidates: [Candidate],
-  edit shelves: Shelves,
-  shop: CardShop,
-) -> Ways {
+// Tries each run of days that the market has bids for. They end one day further than the route has
+// got.
+fn Route.next_ways(self, edit market: Market) -> Ways {
   var ways: Ways = [none; cards_slots]
-  end = bids.end
+  end = market.end
 
   // Where the day before's last stints began is a good guess, which rules out most of the others.
   guesses = @ways_to(end - 1).filter_map(way => way.last?.from)
-  for from in guesses + List.filled_by(min(@best.size, bids.lowest.size), n => Size(end - 1 - n)) {
-    edit entries = bids.lowest.get(end - 1 - from) else continue
-    for edit entry in entries {
-      edit lowest = entry else continue
+  starts = List.filled_by(min(@best.size, market.longest_run()), n => Size(end - 1 - n))
+  for from in guesses + starts {
+    for need in card_needs {
+      if not market.has_bid(from, need) { continue }
       for before in @ways_to(from) {
-        Fitting { buys_card, price, cards } =
-          shop.fit(lowest.need, before.cards, @waiting) else continue
+        Fitting { buys_card, price, cards } = @shop.fit(need, before.cards, @waiting) else continue
         edit way = ways[cards.slot()]
         limit = way.map(rival => rival.cost.price - before.cost.price - price)
-        lowest.tighten(candidates, edit shelves, from, end, limit)
-        cost = before.cost.with_plan(price + lowest.bid.price)
+        bid = market.best_bid(from, need, limit)
+        cost = before.cost.with_plan(price + bid.price)
         if way is some(rival) and rival.cost < cost { continue }
 
-        step = Step { from, cards_before: before.cards, candidate: lowest.bid.candidate, buys_card }
+        step = Step { from, cards_before: before.cards, candidate: bid.candidate, buys_card }
         if way?.cost == cost and way?.last is some(rival) and rival.rank() <= step.rank() {
           continue
         }
@@ -139,9 +137,9 @@ fn Route.next_ways(
   ways
 }
 
-fn Route.add_day(edit self, ways: Ways, shop: CardShop) {
+fn Route.add_day(edit self, ways: Ways) {
   found = ways.filter_map(way => way)
-  @best.push(found.filter(way => not found.any(rival => shop.outdoes(rival, way))))
+  @best.push(found.filter(way => not found.any(rival => @shop.outdoes(rival, way))))
 }
 
 // The steps of the best way to reach `end` with these cards, in order, each with its own end.

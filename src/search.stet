@@ -1,5 +1,5 @@
 // Finds the cheapest sequence of plans, a travel day at a time.
-part candidates, routes, waiting
+part candidates, market, routes, waiting
 
 import ./catalog { Card, Catalog, Coverage, Money, Plan }
 import ./itinerary { Itinerary, PlannedDay, Stint }
@@ -33,49 +33,45 @@ pub fn cheapest(trip: Trip, catalogs: [Catalog]) -> Itinerary {
 }
 
 fn propose(trip: Trip, catalogs: [Catalog]) -> List<Stint> {
-  var shelves = Shelves()
-  candidates = catalogs.flat_map(seller => seller.plans.map(plan => {
-    coverage = trip.days.map(day => plan.coverage(day.country, trip.phone))
-    Candidate(seller.provider, plan, coverage, trip, edit shelves)
-  }))
-
+  var market = Market(trip, catalogs)
   var waiting_plans = if trip.may_go_back {
-    plans_that_can_wait(candidates, trip, edit shelves)
+    plans_that_can_wait(trip, edit market)
   } else {
     List<WaitingPlan>()
   }
 
-  var side_trips = SideTrips { by_first_day: List.filled(trip.days.size, List<SideTrip>()) }
-
   on_sale = Provider.all.map(provider => card_from(provider, trip, catalogs))
-  plain_shop = CardShop { on_sale, most: 1 }
-  shop = CardShop { on_sale, most: most_cards }
+  shop = CardShop(on_sale, most_cards)
+  var side_trips = SideTrips { shop, by_first_day: List.filled(trip.days.size, List<SideTrip>()) }
   var held = Cards { counts: [0; provider_count] }
   for provider in trip.phone.cards { held.counts[Int(provider)] = 1 }
 
   // No plan waits on the plain route. The other is only followed if some plan could.
-  var plain = Route(held), going_back = Route(held)
+  var plain = Route(CardShop(on_sale, 1), held), going_back = Route(shop, held)
   for at, day in trip.days {
-    var bids = Bids(candidates, edit shelves, at + 1)
-    plain.add_day(plain.next_ways(edit bids, candidates, edit shelves, plain_shop), plain_shop)
+    market.take_bids(at + 1)
+    plain.add_day(plain.next_ways(edit market))
 
     // Any way that goes further could stop here, and one that goes back to a plan could buy it
     // again. So if no plain way covers this day, there's none.
     if plain.ways_to(at + 1).is_empty() {
-      fail Uncovered { day, has_signal: candidates.any(each => each.coverage[at] is not none) }
+      fail Uncovered {
+        day,
+        has_signal: market.candidates.any(each => each.coverage[at] is not none),
+      }
     }
 
     if waiting_plans.is_empty() { continue }
-    var ways = going_back.next_ways(edit bids, candidates, edit shelves, shop)
+    var ways = going_back.next_ways(edit market)
     for index, edit waiting_plan in waiting_plans {
-      waiting_plan.reach(at, trip, edit side_trips, edit shelves)
+      waiting_plan.reach(at, trip, edit side_trips, edit market.shelves)
       if waiting_plan.candidate.coverage[at] is none { continue }
-      waiting_plan.finish(at, trip, edit ways, edit shelves)
-      waiting_plan.activate(index, at, trip, going_back, shop)
+      waiting_plan.finish(at, trip, edit ways, edit market.shelves)
+      waiting_plan.activate(index, at, trip, going_back)
     }
 
-    going_back.add_day(ways, shop)
-    side_trips.add_day(edit bids, candidates, edit shelves, shop)
+    going_back.add_day(ways)
+    side_trips.add_day(edit market)
   }
 
   // Counting more cards could settle a tie another way, so the plain route stays unless it's
@@ -85,12 +81,14 @@ fn propose(trip: Trip, catalogs: [Catalog]) -> List<Stint> {
   var stints = List<Stint>()
   for (step, end) in route.steps_to(trip.days.size, route.best_way().cards) {
     if step.waiting_plan is some(index) {
-      stints.push(next_stint(stints, waiting_plans[index].candidate, step, end, trip, shop))
-      for (side, side_end) in waiting_plans[index].side_steps(step, end, side_trips, shop) {
-        stints.push(next_stint(stints, candidates[side.candidate], side, side_end, trip, shop))
+      stints.push(next_stint(stints, waiting_plans[index].candidate, step, end, trip, on_sale))
+      for (side, side_end) in waiting_plans[index].side_steps(step, end, side_trips) {
+        stints.push(
+          next_stint(stints, market.candidates[side.candidate], side, side_end, trip, on_sale)
+        )
       }
     } else {
-      stints.push(next_stint(stints, candidates[step.candidate], step, end, trip, shop))
+      stints.push(next_stint(stints, market.candidates[step.candidate], step, end, trip, on_sale))
     }
   }
 
@@ -103,7 +101,7 @@ fn next_stint(
   step: Step,
   end: Size,
   trip: Trip,
-  shop: CardShop,
+  on_sale: [Card?],
 ) -> Stint {
   provider = candidate.need.provider
   held = itinerary.cards_held(earlier, provider, trip.phone)
@@ -111,7 +109,7 @@ fn next_stint(
   Stint {
     provider,
     plan: candidate.plan,
-    card: if step.buys_card { shop.on_sale[Int(provider)] } else { none },
+    card: if step.buys_card { on_sale[Int(provider)] } else { none },
     card_number: if step.buys_card {
       held + 1
     } else {

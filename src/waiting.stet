@@ -25,14 +25,14 @@ type SideTrip { cards_before: Cards, route: Route, end: Size }
 
 // A gap ends by the time that she's back in the country that she left. So the side trips that are
 // under way on one day began on at most one day for each country.
-type SideTrips { by_first_day: List<List<SideTrip>> }
+type SideTrips { shop: CardShop, by_first_day: List<List<SideTrip>> }
 
 fn SideTrips.begin(edit self, gap: Gap, waiting: Provider, cards: Cards) {
   if @find(gap, waiting, cards) is some(at) {
     edit begun = @by_first_day[gap.from][at]
     begun.end = max(begun.end, gap.end)
   } else {
-    route = Route(cards, gap.from, waiting)
+    route = Route(@shop, cards, gap.from, waiting)
     @by_first_day[gap.from].push(SideTrip { cards_before: cards, route, end: gap.end })
   }
 }
@@ -49,17 +49,11 @@ fn SideTrips.route(self, gap: Gap, waiting: Provider, cards: Cards) -> read Rout
   @by_first_day[gap.from][@find(gap, waiting, cards) else panic("it was begun")].route
 }
 
-fn SideTrips.add_day(
-  edit self,
-  edit bids: Bids,
-  candidates: [Candidate],
-  edit shelves: Shelves,
-  shop: CardShop,
-) {
+fn SideTrips.add_day(edit self, edit market: Market) {
   for edit begun in @by_first_day {
     for edit side in begun {
-      if bids.end > side.end { continue }
-      side.route.add_day(side.route.next_ways(edit bids, candidates, edit shelves, shop), shop)
+      if market.end > side.end { continue }
+      side.route.add_day(side.route.next_ways(edit market))
     }
   }
 }
@@ -80,19 +74,15 @@ type WaitingPlan {
   purchases: List<OpenPurchase> = [],  // In the order that they were activated.
 }
 
-fn plans_that_can_wait(
-  candidates: [Candidate],
-  trip: Trip,
-  edit shelves: Shelves,
-) -> List<WaitingPlan> {
+fn plans_that_can_wait(trip: Trip, edit market: Market) -> List<WaitingPlan> {
   var waiting_plans = List<WaitingPlan>()
-  for listed_at, listed in candidates {
+  for listed_at, listed in market.candidates {
     var choices: List<List<Coverage?>> = [listed.coverage]
     choices.push_unique(listed.coverage.map(each => if each == :home { each } else { none }))
     for coverage in choices {
       gaps = gaps_in(coverage)
       if not gaps.any(gap => listed.lasts(gap.from - 1, gap.end, trip)) { continue }
-      candidate = Candidate(listed.need.provider, listed.plan, coverage, trip, edit shelves)
+      candidate = Candidate(listed.need.provider, listed.plan, coverage, trip, edit market.shelves)
       waiting_plans.push(WaitingPlan { candidate, listed_at, gaps })
     }
   }
@@ -153,18 +143,12 @@ fn WaitingPlan.after_gap(self, gap: Gap, side_trips: SideTrips) -> List<OpenPurc
 }
 
 // Adds the purchases that could be activated on the day `at`, and last until she could go back.
-fn WaitingPlan.activate(
-  edit self,
-  waiting_plan: Size,
-  at: Size,
-  trip: Trip,
-  route: Route,
-  shop: CardShop,
-) {
+fn WaitingPlan.activate(edit self, waiting_plan: Size, at: Size, trip: Trip, route: Route) {
   gap = @gaps.get(@gaps_passed) else return
   if not @candidate.lasts(at, gap.end, trip) { return }
   for before in route.ways_to(at) {
-    Fitting { buys_card, price, cards } = shop.fit(@candidate.need, before.cards) else continue
+    Fitting { buys_card, price, cards } =
+      route.shop.fit(@candidate.need, before.cards) else continue
     step = Step {
       from: at,
       cards_before: before.cards,
@@ -203,10 +187,10 @@ fn WaitingPlan.side_steps(
   step: Step,
   end: Size,
   side_trips: SideTrips,
-  shop: CardShop,
 ) -> List<(Step, Size)> {
   var steps = List<(Step, Size)>()
-  var cards = (shop.fit(@candidate.need, step.cards_before) else panic("it had a card")).cards
+  fitting = side_trips.shop.fit(@candidate.need, step.cards_before) else panic("it had a card")
+  var cards = fitting.cards
   for gap in @gaps.filter(gap => step.from < gap.from < end) {
     route = side_trips.route(gap, @candidate.need.provider, cards)
     if step.cards_after_gaps.first_where(each => each.gap == gap) is some(after) {
