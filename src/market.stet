@@ -26,6 +26,18 @@ fn Market.new(trip: Trip, catalogs: [Catalog]) -> Market {
   Market { candidates, shelves }
 }
 
+// Whether any plan has a network for her phone on the day `at`.
+fn Market.has_signal(self, at: Size) -> Bool {
+  @candidates.any(each => each.coverage[at] is not none)
+}
+
+// What a step buys, if its plan doesn't wait.
+fn Market.choice(self, step: Step, end: Size) -> Choice {
+  from self
+
+  Choice(@candidates[step.candidate], step, end)
+}
+
 // Moves on to the runs of days up to `end`.
 fn Market.take_bids(edit self, end: Size) {
   var lowest = List<[Lowest?; need_slots]>()

@@ -20,6 +20,12 @@ fn Cards.slot(self) -> Size {
   Int(@counts[0]) + (most_cards + 1) * Int(@counts[1])
 }
 
+fn own_cards(phone: Phone) -> Cards {
+  var cards = Cards { counts: [0; provider_count] }
+  for provider in phone.cards { cards.counts[Int(provider)] = 1 }
+  cards
+}
+
 // The price of each provider's cheapest card for her phone. Cards are only counted up to `most`.
 data CardShop { prices: [Money?; provider_count], most: CardCount }
 
@@ -140,6 +146,11 @@ fn Route.next_ways(self, edit market: Market) -> Ways {
 fn Route.add_day(edit self, ways: Ways) {
   found = ways.filter_map(way => way)
   @best.push(found.filter(way => not found.any(rival => @shop.outdoes(rival, way))))
+}
+
+// The steps of `best_way`, in order, each with its own end.
+fn Route.best_steps(self) -> List<(Step, Size)> {
+  @steps_to(@start + @best.size - 1, @best_way().cards)
 }
 
 // The steps of the best way to reach `end` with these cards, in order, each with its own end.

@@ -18,6 +18,56 @@ fn gaps_in(coverage: [Coverage?]) -> List<Gap> {
   gaps
 }
 
+// ## The route on which plans may wait
+
+// The route is only followed if some plan could wait.
+type GoingBack { route: Route, plans: List<WaitingPlan>, side_trips: SideTrips }
+
+fn GoingBack.new(shop: CardShop, trip: Trip, edit market: Market) -> GoingBack {
+  GoingBack {
+    route: Route(shop, own_cards(trip.phone)),
+    plans: if trip.may_go_back { plans_that_can_wait(trip, edit market) } else { [] },
+    side_trips: SideTrips { shop, by_first_day: List.filled(trip.days.size, List<SideTrip>()) },
+  }
+}
+
+// A way through the day `at` ends either with a plan that never waited, or with one that she has
+// gone back to.
+fn GoingBack.add_day(edit self, at: Size, trip: Trip, edit market: Market) {
+  if @plans.is_empty() { return }
+  var ways = @route.next_ways(edit market)
+  for index, edit plan in @plans {
+    plan.reach(at, trip, edit @side_trips, edit market.shelves)
+    if plan.candidate.coverage[at] is none { continue }
+    plan.finish(at, trip, edit ways, edit market.shelves)
+    plan.activate(index, at, trip, @route)
+  }
+
+  @route.add_day(ways)
+  @side_trips.add_day(edit market)
+}
+
+fn GoingBack.beats(self, plain: Route) -> Bool {
+  not @plans.is_empty() and @route.best_way().cost < plain.best_way().cost
+}
+
+// What its best way buys. A plan that waits is followed by those that fill its gaps.
+fn GoingBack.choices(self, market: Market) -> List<Choice> {
+  var choices = List<Choice>()
+  for (step, end) in @route.best_steps() {
+    if step.waiting_plan is some(index) {
+      choices.push(Choice(@plans[index].candidate, step, end))
+      for (side, side_end) in @plans[index].side_steps(step, end, @side_trips) {
+        choices.push(market.choice(side, side_end))
+      }
+    } else {
+      choices.push(market.choice(step, end))
+    }
+  }
+
+  choices
+}
+
 // ## Side trips
 
 // The route is followed as far as the end of the longest gap that it has to fill.
@@ -58,7 +108,7 @@ fn SideTrips.add_day(edit self, edit market: Market) {
   }
 }
 
-// ## Keeping a plan
+// ## Plans that wait
 
 // A purchase that she may go on using. The cost has all that came before it and all of its side
 // trips so far, but not the plan's own price or its top-ups.
@@ -77,9 +127,9 @@ type WaitingPlan {
 fn plans_that_can_wait(trip: Trip, edit market: Market) -> List<WaitingPlan> {
   var waiting_plans = List<WaitingPlan>()
   for listed_at, listed in market.candidates {
-    var choices: List<List<Coverage?>> = [listed.coverage]
-    choices.push_unique(listed.coverage.map(each => if each == :home { each } else { none }))
-    for coverage in choices {
+    var coverages: List<List<Coverage?>> = [listed.coverage]
+    coverages.push_unique(listed.coverage.map(each => if each == :home { each } else { none }))
+    for coverage in coverages {
       gaps = gaps_in(coverage)
       if not gaps.any(gap => listed.lasts(gap.from - 1, gap.end, trip)) { continue }
       candidate = Candidate(listed.need.provider, listed.plan, coverage, trip, edit market.shelves)
