@@ -18,16 +18,13 @@ fn CardNeed.slot(self) -> Size {
   2 * Int(@provider) + Int(@needs_new_card)
 }
 
-// Data that she uses where a plan has a network, in all and abroad.
-data Usage { mb: Int, abroad_mb: Int }
-
 // A plan, and how it fits the trip.
 type Candidate {
   need: CardNeed,
   plan: Plan,
   shelf: Size,  // Its number among the search's shelves.
   coverage: List<Coverage?>,
-  used: List<Usage> = [Usage { mb: 0, abroad_mb: 0 }],  // used[n] is for the first n days.
+  used: List<Usage> = [Usage {}],  // used[n] is for the first n days.
   earliest: List<Size> = [0],  // It can serve all of the days from..end if from >= earliest[end].
 }
 
@@ -40,12 +37,12 @@ fn Candidate.new(
 ) -> Candidate {
   need = CardNeed { provider, needs_new_card: plan.needs_new_card }
   var candidate = Candidate { need, plan, shelf: shelves.add(plan), coverage }
-  var from: Size = 0, used = Usage { mb: 0, abroad_mb: 0 }
+  var from: Size = 0, used = Usage {}
   for at, day in trip.days {
-    if coverage[at] is none { from = at + 1 } else { used.mb += day.mb }
-    if coverage[at] == :abroad { used.abroad_mb += day.mb }
+    used.add_day(day.mb, coverage[at])
     candidate.used.push(used)
 
+    if coverage[at] is none { from = at + 1 }
     while from <= at and not candidate.lasts(from, at, trip) { from += 1 }
     while from <= at and candidate.lower_bound(from, at + 1, edit shelves) is none { from += 1 }
     candidate.earliest.push(from)
@@ -59,11 +56,8 @@ fn Candidate.lasts(self, from: Size, at: Size, trip: Trip) -> Bool {
   @plan.is_live(trip.bought_on, trip.days[from].date, trip.days[at].date)
 }
 
-fn Candidate.shortfall(self, from: Size, end: Size) -> Shortfall {
-  Shortfall {
-    mb: @used[end].mb - @used[from].mb - @plan.data_mb,
-    abroad_mb: @used[end].abroad_mb - @used[from].abroad_mb - @plan.abroad_mb,
-  }
+fn Candidate.shortfall(self, from: Size, end: Size) -> Usage {
+  @used[end].since(@used[from]).beyond(@plan)
 }
 
 // No more than `price`, and much quicker to find. It's none if no top-ups are enough.

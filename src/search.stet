@@ -4,8 +4,9 @@ part candidates, market, routes, stints, waiting
 
 import ./catalog { Card, Catalog, Coverage, Money, Plan }
 import ./itinerary { Itinerary, PlannedDay, Stint }
-import ./top_ups { Shelf, Shelves, Shortfall }
+import ./top_ups { Shelf, Shelves }
 import ./trip { Phone, Provider, TravelDay, Trip }
+import ./usage { Usage }
 
 const provider_count = Provider.all.size
 

@@ -2,18 +2,7 @@
 import ./catalog { Money, Plan, TopUp }
 import ./itinerary { PlannedDay, Refill }
 import ./trip { Phone, TravelDay }
-
-// How much more she uses than she has, in all and abroad. Data to spare is negative.
-pub data Shortfall { mb: Int, abroad_mb: Int }
-
-pub fn Shortfall.at_start(plan: Plan) -> Shortfall {
-  Shortfall { mb: -plan.data_mb, abroad_mb: -plan.abroad_mb }
-}
-
-pub fn Shortfall.use(edit self, mb: Int, is_abroad: Bool) {
-  @mb += mb
-  if is_abroad { @abroad_mb += mb }
-}
+import ./usage { Usage }
 
 // A set of top-ups: the set on the rung `below`, and one more of `top_ups[added]`.
 data Rung { mb: Int, price: Money, below: Size, added: Size }
@@ -130,14 +119,14 @@ fn usable_top_ups(plan: Plan) -> List<TopUp> {
 pub type Bundle { pub readonly price: Money, abroad: Pick, whole: Pick }
 
 // No more than the price of `cheapest`, and much quicker to find. It's none in the same cases.
-pub fn Shelf.lower_bound(edit self, short: Shortfall) -> Money? {
+pub fn Shelf.lower_bound(edit self, short: Usage) -> Money? {
   abroad = try @abroad.reach(short.abroad_mb)
   whole = try @whole.reach(short.mb)
   max(abroad.price, whole.price)
 }
 
 // Returns none if no top-ups make up the shortfall.
-pub fn Shelf.cheapest(edit self, short: Shortfall) -> Bundle? {
+pub fn Shelf.cheapest(edit self, short: Usage) -> Bundle? {
   unrestricted = try @bundle(0, short.mb)
   if short.abroad_mb <= 0 { return unrestricted }
 
@@ -198,22 +187,22 @@ pub fn Shelf.schedule(
 
   var roaming = stock.filter(held => held.top_up.works_abroad)
   var home = stock.filter(held => not held.top_up.works_abroad)
-  var short = Shortfall.at_start(plan), last_at_home: Size? = none
+  var short = Usage {}.beyond(plan), last_at_home: Size? = none
   var planned = days.map(travel => PlannedDay { travel })
   for at, travel in days {
-    is_abroad = plan.coverage(travel.country, phone) == :abroad
-    if not is_abroad { last_at_home = at }
-    short.use(travel.mb, is_abroad)
-    short.make_up(short.abroad_mb, edit roaming, edit planned[at])
-    short.make_up(short.mb, edit home, edit planned[last_at_home else at])
-    short.make_up(short.mb, edit roaming, edit planned[at])
+    coverage = plan.coverage(travel.country, phone)
+    if coverage == :home { last_at_home = at }
+    short.add_day(travel.mb, coverage)
+    make_up(short.abroad_mb, edit short, edit roaming, edit planned[at])
+    make_up(short.mb, edit short, edit home, edit planned[last_at_home else at])
+    make_up(short.mb, edit short, edit roaming, edit planned[at])
   }
 
   planned
 }
 
 // Moves top-ups from the stock to this day, until they hold `mb` or there are none left.
-fn Shortfall.make_up(edit self, mb: Int, edit stock: List<Stock>, edit day: PlannedDay) {
+fn make_up(mb: Int, edit short: Usage, edit stock: List<Stock>, edit day: PlannedDay) {
   var wanted = mb
   for edit held in stock {
     if wanted <= 0 or held.count == 0 { continue }
@@ -222,8 +211,8 @@ fn Shortfall.make_up(edit self, mb: Int, edit stock: List<Stock>, edit day: Plan
     refill = Refill { top_up, count: min(held.count, wanted.ceil_div(top_up.data_mb)) }
     held.count -= refill.count
     wanted -= refill.mb()
-    @mb -= refill.mb()
-    if top_up.works_abroad { @abroad_mb -= refill.mb() }
+    short.mb -= refill.mb()
+    if top_up.works_abroad { short.abroad_mb -= refill.mb() }
     if edit day.refills.first_where(each => each.top_up == top_up) is some(earlier) {
       earlier.count += refill.count
     } else {
@@ -251,10 +240,10 @@ pub fn Shelves.add(edit self, plan: Plan) -> Size {
   shelf
 }
 
-pub fn Shelves.lower_bound(edit self, shelf: Size, short: Shortfall) -> Money? {
+pub fn Shelves.lower_bound(edit self, shelf: Size, short: Usage) -> Money? {
   @shelves[shelf].lower_bound(short)
 }
 
-pub fn Shelves.price(edit self, shelf: Size, short: Shortfall) -> Money? {
+pub fn Shelves.price(edit self, shelf: Size, short: Usage) -> Money? {
   @shelves[shelf].cheapest(short)?.price
 }

@@ -5,7 +5,7 @@ fn week_with(take top_ups: List<TopUp>) -> Plan { Plan { ..plan("week", 10), top
 
 fn price_for(top_ups: [TopUp], mb: Int, abroad_mb: Int) -> Money? {
   var shelf = Shelf(week_with(copy top_ups))
-  shelf.cheapest(Shortfall { mb, abroad_mb })?.price
+  shelf.cheapest(Usage { mb, abroad_mb })?.price
 }
 
 test "the best price for a gigabyte isn't always the cheapest way" {
@@ -45,7 +45,7 @@ test "no set of top-ups is cheaper" (offers: [Offer; 3], shortfalls: [(Short, Sh
   top_ups = offers.map(offer => top_up(offer.mb, Money(offer.price), offer.works_abroad))
   var shelf = Shelf(week_with(top_ups))
   for (mb, abroad_mb) in shortfalls {
-    short = Shortfall { mb, abroad_mb }
+    short = Usage { mb, abroad_mb }
     expected = slow_price(offers, mb, abroad_mb).map(price => Money(price))
     expect shelf.cheapest(short)?.price == expected
 
@@ -65,7 +65,7 @@ test "large needs cost what a plain table says" (offers: [Offer; 4]) {
   for mb in 1..300 {
     prices = top_ups.map(each => each.price + lowest[max(mb - each.data_mb, 0)])
     lowest.push(prices.min() else panic("there are four"))
-    bundle = shelf.cheapest(Shortfall { mb, abroad_mb: 0 }) else panic("there are top-ups")
+    bundle = shelf.cheapest(Usage { mb, abroad_mb: 0 }) else panic("there are top-ups")
     stock = shelf.whole.contents(bundle.whole)
     expect bundle.price == lowest[mb]
     expect stock.sum(held => Money(held.top_up.price) * held.count) == lowest[mb]
@@ -116,8 +116,7 @@ fn expect_table_prices(top_ups: [TopUp], most_mb: Size, most_abroad_mb: Size, se
         lowest[mb][abroad_mb] = min(price, lowest[mb][abroad_mb] else price)
       }
 
-      expect (seed, shelf.cheapest(Shortfall { mb, abroad_mb })?.price)
-        == (seed, lowest[mb][abroad_mb])
+      expect (seed, shelf.cheapest(Usage { mb, abroad_mb })?.price) == (seed, lowest[mb][abroad_mb])
     }
   }
 }
@@ -139,7 +138,7 @@ test "plans share a shelf only if their top-ups are on the same terms" {
 
 test "a petabyte takes only a few rungs" {
   var shelf = Shelf(week_with([top_up(500, 3), top_up(1000, 5)]))
-  expect shelf.cheapest(Shortfall { mb: 1_000_000_001, abroad_mb: 7 })?.price == 5_000_003
+  expect shelf.cheapest(Usage { mb: 1_000_000_001, abroad_mb: 7 })?.price == 5_000_003
   expect shelf.whole.rungs.size < 10
 }
 
@@ -152,7 +151,7 @@ test "the days have exactly the top-ups that were chosen, with each named once a
 ) {
   top_ups = offers.map(offer => top_up(offer.mb, Money(offer.price), offer.works_abroad))
   week = Plan { ..week_with(top_ups), data_mb, abroad_mb }
-  var shelf = Shelf(week), short = Shortfall.at_start(week), days = List<TravelDay>()
+  var shelf = Shelf(week), short = Usage {}.beyond(week), days = List<TravelDay>()
   for at, (mb, is_abroad) in uses {
     days.push(TravelDay {
       date: samples.march(1 + at),
@@ -160,7 +159,7 @@ test "the days have exactly the top-ups that were chosen, with each named once a
       mb: mb + 1,
     })
 
-    short.use(mb + 1, is_abroad)
+    short.add_day(mb + 1, if is_abroad { :abroad } else { :home })
   }
 
   bundle = shelf.cheapest(short) else return
@@ -178,7 +177,7 @@ test "a top-up for home is activated on the last day at home before it's needed"
   week = Plan { ..week_with([top_up(300, 1, works_abroad: false), top_up(500, 4)]), abroad_mb: 0 }
   days = trip_of([stay("FR", 1, 3, 500), stay("IT", 4, 4, 500)]).days
   var shelf = Shelf(week)
-  bundle = shelf.cheapest(Shortfall { mb: 1000, abroad_mb: 500 }) else panic("there are top-ups")
+  bundle = shelf.cheapest(Usage { mb: 1000, abroad_mb: 500 }) else panic("there are top-ups")
   expect bundle.price == 6
 
   planned = shelf.schedule(bundle, week, days, phone())
@@ -190,7 +189,7 @@ test "one day at home can take the top-ups for many heavy days abroad" {
   week = Plan { ..week_with([top_up(1, 1, works_abroad: false)]), data_mb: 1, abroad_mb: 3_000_000 }
   days = trip_of([stay("FR", 1, 1, 1), stay("IT", 2, 4, 1_000_000)]).days
   var shelf = Shelf(week)
-  bundle = shelf.cheapest(Shortfall { mb: 3_000_000, abroad_mb: 0 }) else panic("there are top-ups")
+  bundle = shelf.cheapest(Usage { mb: 3_000_000, abroad_mb: 0 }) else panic("there are top-ups")
   planned = shelf.schedule(bundle, week, days, phone())
   expect planned.map(day => day.refills.map(refill => refill.count)) == [[3_000_000], [], [], []]
 }
