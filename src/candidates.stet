@@ -72,7 +72,6 @@ fn Candidate.price(self, from: Size, end: Size, edit shelves: Shelves) -> Money 
 // The days that it serves among from..end, by their positions and with their top-ups.
 fn Candidate.schedule(self, from: Size, end: Size, trip: Trip) -> (List<Int>, List<PlannedDay>) {
   positions = List.filled_by(end - from, n => from + n).filter(at => @coverage[at] is not none)
-  var shelf = Shelf(@plan)
-  bundle = shelf.cheapest(@shortfall(from, end)) else panic("it can serve those days")
-  (positions, shelf.schedule(bundle, @plan, positions.map(at => trip.days[at]), trip.phone))
+  stock = top_ups.choose(@plan, @shortfall(from, end)) else panic("it can serve those days")
+  (positions, refills.schedule(stock, @plan, positions.map(at => trip.days[at]), trip.phone))
 }

@@ -4,7 +4,8 @@ part candidates, market, routes, stints, waiting
 
 import ./catalog { Card, Catalog, Coverage, Money, Plan }
 import ./itinerary { Itinerary, PlannedDay, Stint }
-import ./top_ups { Shelf, Shelves }
+import ./refills
+import ./top_ups { Shelves }
 import ./trip { Phone, Provider, TravelDay, Trip }
 import ./usage { Usage }
 

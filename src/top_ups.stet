@@ -1,8 +1,20 @@
-// Chooses the cheapest top-ups that make up what a plan lacks, and the day to activate each.
+// Chooses the cheapest top-ups that make up what a plan lacks.
 import ./catalog { Money, Plan, TopUp }
-import ./itinerary { PlannedDay, Refill }
-import ./trip { Phone, TravelDay }
 import ./usage { Usage }
+
+// How many she buys of one top-up.
+pub data Stock { top_up: TopUp, count: Int }
+
+// The cheapest of the plan's top-ups that make up this shortfall, or none if no top-ups do. It
+// builds a shelf for this plan alone. A shared one has the same prices, but its top-ups may be
+// another plan's, with other ids or names.
+pub fn choose(plan: Plan, short: Usage) -> List<Stock>? {
+  var shelf = Shelf(plan)
+  bundle = try shelf.cheapest(short)
+  shelf.contents(bundle)
+}
+
+// ## The cheapest set of each size
 
 // A set of top-ups: the set on the rung `below`, and one more of `top_ups[added]`.
 data Rung { mb: Int, price: Money, below: Size, added: Size }
@@ -77,8 +89,6 @@ fn Ladder.next_rung(edit self) -> Rung? {
   best
 }
 
-data Stock { top_up: TopUp, count: Int }
-
 fn Ladder.contents(self, pick: Pick) -> List<Stock> {
   var stock = @top_ups.map(top_up => Stock { top_up, count: 0 }), at = pick.rung
   if pick.extra > 0 { stock[0].count = pick.extra }
@@ -90,14 +100,16 @@ fn Ladder.contents(self, pick: Pick) -> List<Stock> {
   stock
 }
 
+// ## The cheapest set for a shortfall, in all and abroad
+
 // The top-ups of one plan. `abroad` has those that work abroad, and `whole` has them all.
-pub type Shelf { abroad: Ladder, whole: Ladder, coarse: List<Coarse> }
+type Shelf { abroad: Ladder, whole: Ladder, coarse: List<Coarse> }
 
 // The top-ups that work abroad and hold more than `above_mb`. Without the small ones, their ladder
 // has far fewer rungs.
 type Coarse { above_mb: Int, ladder: Ladder }
 
-pub fn Shelf.new(plan: Plan) -> Shelf {
+fn Shelf.new(plan: Plan) -> Shelf {
   usable = usable_top_ups(plan)
   roaming = usable.filter(top_up => top_up.works_abroad)
   var coarse = List<Coarse>()
@@ -116,17 +128,17 @@ fn usable_top_ups(plan: Plan) -> List<TopUp> {
 }
 
 // A set from each of a shelf's ladders.
-pub type Bundle { pub readonly price: Money, abroad: Pick, whole: Pick }
+type Bundle { price: Money, abroad: Pick, whole: Pick }
 
 // No more than the price of `cheapest`, and much quicker to find. It's none in the same cases.
-pub fn Shelf.lower_bound(edit self, short: Usage) -> Money? {
+fn Shelf.lower_bound(edit self, short: Usage) -> Money? {
   abroad = try @abroad.reach(short.abroad_mb)
   whole = try @whole.reach(short.mb)
   max(abroad.price, whole.price)
 }
 
 // Returns none if no top-ups make up the shortfall.
-pub fn Shelf.cheapest(edit self, short: Usage) -> Bundle? {
+fn Shelf.cheapest(edit self, short: Usage) -> Bundle? {
   unrestricted = try @bundle(0, short.mb)
   if short.abroad_mb <= 0 { return unrestricted }
 
@@ -169,56 +181,14 @@ fn Shelf.bundle(edit self, abroad_mb: Int, mb: Int) -> Bundle? {
   Bundle { price: abroad.price + whole.price, abroad, whole }
 }
 
-// Puts each of the bundle's top-ups on the first day that can't do without it. Those that work
-// abroad are kept for the limit abroad while any others are left. One that doesn't work abroad
-// would look like a mistake there, so it goes on the last day at home, if there has been one.
-pub fn Shelf.schedule(
-  self,
-  bundle: Bundle,
-  plan: Plan,
-  days: [TravelDay],
-  phone: Phone,
-) -> List<PlannedDay> {
+fn Shelf.contents(self, bundle: Bundle) -> List<Stock> {
   var stock = @whole.contents(bundle.whole)
   for part in @abroad.contents(bundle.abroad) {
     at = stock.find_where(held => held.top_up == part.top_up) else panic("`whole` has every top-up")
     stock[at].count += part.count
   }
 
-  var roaming = stock.filter(held => held.top_up.works_abroad)
-  var home = stock.filter(held => not held.top_up.works_abroad)
-  var short = Usage {}.beyond(plan), last_at_home: Size? = none
-  var planned = days.map(travel => PlannedDay { travel })
-  for at, travel in days {
-    coverage = plan.coverage(travel.country, phone)
-    if coverage == :home { last_at_home = at }
-    short.add_day(travel.mb, coverage)
-    make_up(short.abroad_mb, edit short, edit roaming, edit planned[at])
-    make_up(short.mb, edit short, edit home, edit planned[last_at_home else at])
-    make_up(short.mb, edit short, edit roaming, edit planned[at])
-  }
-
-  planned
-}
-
-// Moves top-ups from the stock to this day, until they hold `mb` or there are none left.
-fn make_up(mb: Int, edit short: Usage, edit stock: List<Stock>, edit day: PlannedDay) {
-  var wanted = mb
-  for edit held in stock {
-    if wanted <= 0 or held.count == 0 { continue }
-
-    top_up = held.top_up
-    refill = Refill { top_up, count: min(held.count, wanted.ceil_div(top_up.data_mb)) }
-    held.count -= refill.count
-    wanted -= refill.mb()
-    short.mb -= refill.mb()
-    if top_up.works_abroad { short.abroad_mb -= refill.mb() }
-    if edit day.refills.first_where(each => each.top_up == top_up) is some(earlier) {
-      earlier.count += refill.count
-    } else {
-      day.refills.push(refill)
-    }
-  }
+  stock
 }
 
 // ## Sharing shelves

@@ -1,5 +1,7 @@
 import random
-import ./samples { phone, plan, stay, top_up, trip_of }
+import ./refills
+import ./samples { phone, plan, top_up }
+import ./trip { TravelDay }
 
 fn week_with(take top_ups: List<TopUp>) -> Plan { Plan { ..plan("week", 10), top_ups } }
 
@@ -164,32 +166,12 @@ test "the days have exactly the top-ups that were chosen, with each named once a
 
   bundle = shelf.cheapest(short) else return
   chosen = shelf.whole.contents(bundle.whole) + shelf.abroad.contents(bundle.abroad)
-  planned = shelf.schedule(bundle, week, days, phone())
+  stock = choose(week, short) else panic("the shelf had a bundle")
+  planned = refills.schedule(stock, week, days, phone())
   for kind in top_ups {
     by_day = planned.map(day => day.refills.filter(refill => refill.top_up == kind))
-    expect by_day.all(refills => refills.size <= 1)
-    expect by_day.sum(refills => refills.sum(refill => refill.count))
+    expect by_day.all(due => due.size <= 1)
+    expect by_day.sum(due => due.sum(refill => refill.count))
       == chosen.filter(held => held.top_up == kind).sum(held => held.count)
   }
-}
-
-test "a top-up for home is activated on the last day at home before it's needed" {
-  week = Plan { ..week_with([top_up(300, 1, works_abroad: false), top_up(500, 4)]), abroad_mb: 0 }
-  days = trip_of([stay("FR", 1, 3, 500), stay("IT", 4, 4, 500)]).days
-  var shelf = Shelf(week)
-  bundle = shelf.cheapest(Usage { mb: 1000, abroad_mb: 500 }) else panic("there are top-ups")
-  expect bundle.price == 6
-
-  planned = shelf.schedule(bundle, week, days, phone())
-  expect planned.map(day => day.refills.map(refill => (refill.top_up.data_mb, refill.count)))
-    == [[], [], [(300, 2)], [(500, 1)]]
-}
-
-test "one day at home can take the top-ups for many heavy days abroad" {
-  week = Plan { ..week_with([top_up(1, 1, works_abroad: false)]), data_mb: 1, abroad_mb: 3_000_000 }
-  days = trip_of([stay("FR", 1, 1, 1), stay("IT", 2, 4, 1_000_000)]).days
-  var shelf = Shelf(week)
-  bundle = shelf.cheapest(Usage { mb: 3_000_000, abroad_mb: 0 }) else panic("there are top-ups")
-  planned = shelf.schedule(bundle, week, days, phone())
-  expect planned.map(day => day.refills.map(refill => refill.count)) == [[3_000_000], [], [], []]
 }
