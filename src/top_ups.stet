@@ -102,11 +102,15 @@ fn Ladder.contents(self, pick: Pick) -> List<Stock> {
 
 // ## The cheapest set for a shortfall, in all and abroad
 
-// The top-ups of one plan. `abroad` has those that work abroad, and `whole` has them all.
-type Shelf { abroad: Ladder, whole: Ladder, coarse: List<Coarse> }
+// The ladders for one list of top-ups. Plans whose top-ups are on the same terms share a shelf.
+type Shelf {
+  abroad: Ladder,        // The top-ups that work abroad.
+  whole: Ladder,         // All of the top-ups.
+  coarse: List<Coarse>,  // `abroad` without its smaller top-ups, in order of `above_mb`.
+}
 
 // The top-ups that work abroad and hold more than `above_mb`. Without the small ones, their ladder
-// has far fewer rungs.
+// has far fewer rungs, so `Shelf.cheapest` has far fewer sizes to try.
 type Coarse { above_mb: Int, ladder: Ladder }
 
 fn Shelf.new(plan: Plan) -> Shelf {
@@ -127,7 +131,7 @@ fn usable_top_ups(plan: Plan) -> List<TopUp> {
   plan.top_ups.filter(top_up => plan.accepts(top_up) and top_up.data_mb > 0)
 }
 
-// A set from each of a shelf's ladders.
+// A set from a shelf's ladder `abroad`, and one from its ladder `whole`.
 type Bundle { price: Money, abroad: Pick, whole: Pick }
 
 // No more than the price of `cheapest`, and much quicker to find. It's none in the same cases.
@@ -138,19 +142,26 @@ fn Shelf.lower_bound(edit self, short: Usage) -> Money? {
 }
 
 // Returns none if no top-ups make up the shortfall.
+//
+// Any answer can be split in two. Its *part* is top-ups that work abroad and make up what's short
+// there, with none that could be left out. Its *rest* is all the others, of either kind. Given the
+// part's size, the cheapest rest is on the ladder `whole`. So this goes through the sizes that a
+// part could have, from the least upward, and skips each range of them that can't beat the best so
+// far.
 fn Shelf.cheapest(edit self, short: Usage) -> Bundle? {
   unrestricted = try @bundle(0, short.mb)
   if short.abroad_mb <= 0 { return unrestricted }
 
-  // Any answer has a part that just makes up what's short abroad, and so exceeds that by less than
-  // each of its own top-ups. The rest can be of either kind. So look among the sizes that this part
-  // could have, from the least upward.
   var best = try @bundle(short.abroad_mb, short.mb)
+
+  // Every size below `low` has been dealt with, and `highs` has the ends of the ranges that are
+  // left. A part overshoots by less than the largest top-up, and one that holds `short.mb` needs no
+  // rest.
   var low = best.abroad.mb + 1
   var highs: List<Int> = [min(short.mb, short.abroad_mb + @abroad.largest_mb - 1)]
   while best.price > unrestricted.price and highs.pop() is some(high) {
     if low > high { continue }
-    part = try @part(low, short.abroad_mb)
+    part = try @part_floor(low, short.abroad_mb)
 
     // No size in the range has a cheaper part than the lowest, or a cheaper rest than the highest.
     if part.price + (try @whole.reach(short.mb - max(high, part.mb))).price >= best.price {
@@ -167,10 +178,16 @@ fn Shelf.cheapest(edit self, short: Usage) -> Bundle? {
   best
 }
 
-// A set for abroad that holds `mb`. None is cheaper that holds as much and only just makes up
-// `short_mb`, since that can't have a top-up which it could do without.
-fn Shelf.part(edit self, mb: Int, short_mb: Int) -> Pick? {
-  at = @coarse.find_last_where(each => each.above_mb <= mb - short_mb) else return @abroad.reach(mb)
+// Returns a set for abroad that holds at least `mb`, and costs no more than any part that does.
+//
+// Say that 900 MB is short abroad, and `mb` is 1,000. A part of that size or more has at least
+// 100 MB to spare, so any top-up of 100 MB or less could be left out of it. But a part has none
+// that could, so all of its top-ups hold more than 100 MB. A coarse ladder that only lacks top-ups
+// of up to 100 MB can therefore build every such part, and its cheapest set costs no more than they
+// do.
+fn Shelf.part_floor(edit self, mb: Int, short_abroad_mb: Int) -> Pick? {
+  spare_mb = mb - short_abroad_mb
+  at = @coarse.find_last_where(each => each.above_mb <= spare_mb) else return @abroad.reach(mb)
   @coarse[at].ladder.reach(mb)
 }
 
@@ -194,7 +211,7 @@ fn Shelf.contents(self, bundle: Bundle) -> List<Stock> {
 // ## Sharing shelves
 
 // Ladders are slow to build, so plans whose top-ups are on the same terms share a shelf. That only
-// gives prices, since the top-ups may have other ids or names.
+// gives prices, and `choose` gives a plan's own top-ups.
 pub type Shelves { shelves: List<Shelf>, by_terms: Map<List<Terms>, Size> }
 
 data Terms is Ordered { mb: Int, price: Money, works_abroad: Bool }
