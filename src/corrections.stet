@@ -16,9 +16,9 @@ pub Change is Shown {
   }
 }
 
-// One reconfirming of a bill. `listed` has the catalogs' own prices at the time, and `quotes` has
+// One reconfirming of a bill. `tags` has the catalogs' own prices at the time, and `quotes` has
 // the real price of each item on the bill, or none if it's no longer sold.
-pub data Round { listed: List<PriceTag>, bill: List<Purchase>, quotes: Map<Item, Price?> }
+pub data Round { tags: List<PriceTag>, bill: List<Purchase>, quotes: Map<Item, Price?> }
 
 // An item has one change, however many lines of the bill it's on.
 pub fn Round.changes(self) -> List<Change> {
@@ -72,19 +72,19 @@ pub fn Corrections.add(edit self, round: Round) {
   claim identical(@rounds, old @rounds + [round])
 
   // If the catalogs go on listing what they did, the next choice has the quoted prices.
-  claim every tag in round.listed {
+  claim every tag in round.tags {
     if round.quotes.has(tag.item) { @price(tag.item, tag.price) == round.quotes[tag.item] }
   }
 
   // No other item's price changes.
   claim every other: Item {
     round.quotes.has(other)
-      or every listed: Price { @price(other, listed) == (old self).price(other, listed) }
+      or every shown: Price { @price(other, shown) == (old self).price(other, shown) }
   }
 
   // The bill may have an earlier quote, which a catalog that lags could still come to show.
   billed = round.bill.map(each => PriceTag { item: each.item, price: each.price })
-  @prices = Map.of(@prices.keys() + round.listed + billed, tag => {
+  @prices = Map.of(@prices.keys() + round.tags + billed, tag => {
     (tag, round.quotes.get(tag.item) else @price(tag.item, tag.price))
   })
 
@@ -92,22 +92,22 @@ pub fn Corrections.add(edit self, round: Round) {
 }
 
 // Returns none if the item is no longer sold.
-fn Corrections.price(self, item: Item, listed: Price) -> Price? {
-  claim result == price_after(@rounds, item, listed)
+fn Corrections.price(self, item: Item, shown: Price) -> Price? {
+  claim result == price_after(@rounds, item, shown)
 
-  tag = PriceTag { item, price: listed }
-  if @prices.has(tag) { @prices[tag] } else { listed }
+  tag = PriceTag { item, price: shown }
+  if @prices.has(tag) { @prices[tag] } else { shown }
 }
 
-pub fn Corrections.apply(self, listed: Catalog) -> Catalog {
-  claim is_corrected(result, listed, @rounds)
+pub fn Corrections.apply(self, original: Catalog) -> Catalog {
+  claim is_corrected(result, original, @rounds)
 
-  provider = listed.provider
-  cards = listed.cards.filter_map(card => {
+  provider = original.provider
+  cards = original.cards.filter_map(card => {
     Card { ..card, price: try @price(Item { provider, kind: :card, id: card.id }, card.price) }
   })
 
-  plans = listed.plans.filter_map(plan => {
+  plans = original.plans.filter_map(plan => {
     price = try @price(Item { provider, kind: :plan, id: plan.id }, plan.price)
     top_ups = plan.top_ups.filter_map(each => {
       TopUp { ..each, price: try @price(Item { provider, kind: :top_up, id: each.id }, each.price) }
@@ -116,19 +116,19 @@ pub fn Corrections.apply(self, listed: Catalog) -> Catalog {
     Plan { ..plan, price, top_ups }
   })
 
-  Catalog { ..listed, cards, plans }
+  Catalog { ..original, cards, plans }
 }
 
 // ## What a corrected catalog has to say
 
-// It's the listed catalog with each price brought up to date, and without what's no longer sold.
-pub spec fn is_corrected(corrected: Catalog, listed: Catalog, rounds: [Round]) -> Bool {
-  seller = listed.provider
+// It's the original catalog with each price brought up to date, and without what's no longer sold.
+pub spec fn is_corrected(corrected: Catalog, original: Catalog, rounds: [Round]) -> Bool {
+  seller = original.provider
   corrected.provider == seller
-    and corrected.name == listed.name
-    and corrected.currency == listed.currency
-    and corrected.cards == listed.cards.filter_map(card => card_after(rounds, seller, card))
-    and corrected.plans == listed.plans.filter_map(plan => plan_after(rounds, seller, plan))
+    and corrected.name == original.name
+    and corrected.currency == original.currency
+    and corrected.cards == original.cards.filter_map(card => card_after(rounds, seller, card))
+    and corrected.plans == original.plans.filter_map(plan => plan_after(rounds, seller, plan))
 }
 
 spec fn card_after(rounds: [Round], provider: Provider, card: Card) -> Card? {
@@ -152,17 +152,17 @@ spec fn top_up_after(rounds: [Round], provider: Provider, top_up: TopUp) -> TopU
 
 // An item's latest quote counts in place of every price that had been shown for it by then. Any
 // other price is newer, and stands.
-spec fn price_after(rounds: [Round], item: Item, listed: Price) -> Price? {
-  claim was_shown(rounds, PriceTag { item, price: listed }) or result == listed
+spec fn price_after(rounds: [Round], item: Item, shown: Price) -> Price? {
+  claim was_shown(rounds, PriceTag { item, price: shown }) or result == shown
 
-  latest = rounds.last() else return listed
-  if not latest.quotes.has(item) { return price_after(rounds[..rounds.size - 1], item, listed) }
-  if was_shown(rounds, PriceTag { item, price: listed }) { latest.quotes[item] } else { listed }
+  latest = rounds.last() else return shown
+  if not latest.quotes.has(item) { return price_after(rounds[..rounds.size - 1], item, shown) }
+  if was_shown(rounds, PriceTag { item, price: shown }) { latest.quotes[item] } else { shown }
 }
 
 spec fn was_shown(rounds: [Round], tag: PriceTag) -> Bool {
   any round in rounds {
-    round.listed.has(tag)
+    round.tags.has(tag)
       or any line in round.bill { line.item == tag.item and line.price == tag.price }
   }
 }

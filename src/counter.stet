@@ -49,13 +49,13 @@ pub fn make_offer(trip: Trip, apis: [Api]) -> Offer {
 
   // Each choice is made from the latest reading, corrected by every quote so far.
   claim before search.cheapest(_, catalogs) {
-    last read_catalogs returned listed
-      and catalogs.size == listed.size
-      and every at, each in catalogs { is_corrected(each, listed[at], rounds_so_far()) }
+    last read_catalogs returned reading
+      and catalogs.size == reading.size
+      and every at, each in catalogs { is_corrected(each, reading[at], rounds_so_far()) }
   }
 
   claim before reconfirm(_, catalogs, _) {
-    last read_catalogs returned listed and identical(catalogs, listed)
+    last read_catalogs returned reading and identical(catalogs, reading)
   }
 
   claim before search.cheapest(_, _) {
@@ -68,14 +68,14 @@ pub fn make_offer(trip: Trip, apis: [Api]) -> Offer {
       and identical(catalogs, result.catalogs)
   }
 
-  var listed = read_catalogs(trip, apis), corrections = Corrections(), patience = Patience {}
+  var reading = read_catalogs(trip, apis), corrections = Corrections(), patience = Patience {}
   loop {
     invariant identical(corrections.rounds, rounds_so_far())
-    invariant last read_catalogs returned latest and identical(latest, listed)
+    invariant last read_catalogs returned latest and identical(latest, reading)
 
-    catalogs = listed.map(each => corrections.apply(each))
+    catalogs = reading.map(each => corrections.apply(each))
     chosen = search.cheapest(trip, catalogs)
-    round = reconfirm(chosen, listed, apis)
+    round = reconfirm(chosen, reading, apis)
     changes = round.changes()
     if changes.is_empty() and catalogs.all(each => round.agrees_with(each)) {
       return Offer { itinerary: chosen, catalogs }
@@ -92,7 +92,7 @@ pub fn make_offer(trip: Trip, apis: [Api]) -> Offer {
     }
 
     // One new price suggests others, so the catalogs are read again.
-    listed = read_catalogs(trip, apis)
+    reading = read_catalogs(trip, apis)
   }
 }
 
@@ -110,15 +110,15 @@ type Patience {
 }
 
 fn Patience.spend(edit self, round: Round, changes: [Change]) {
-  var unchanged = @unchanged.take() else Set.of(round.listed.map(tag => tag.item))
+  var unchanged = @unchanged.take() else Set.of(round.tags.map(tag => tag.item))
   if not changes.any(change => unchanged.has(change.purchase.item)) { @restless_rounds += 1 }
   for change in changes { _ = unchanged.swap_remove(change.purchase.item) }
   @unchanged = unchanged
   if @restless_rounds == max_restless_rounds { fail Trouble.unsettled }
 }
 
-// Asks for the price of everything on the bill.
-fn reconfirm(itinerary: Itinerary, listed: [Catalog], apis: [Api]) -> Round {
+// Asks for the price of everything on the bill. `reading` has the catalogs as they were read.
+fn reconfirm(itinerary: Itinerary, reading: [Catalog], apis: [Api]) -> Round {
   claim if succeeds and has_held(result) {
     every purchase in itinerary.purchases() {
       any ask_price(item, _, _) returned quoted {
@@ -156,7 +156,7 @@ fn reconfirm(itinerary: Itinerary, listed: [Catalog], apis: [Api]) -> Round {
 
   claim if succeeds {
     every tag: PriceTag {
-      result.listed.has(tag) == any seller in listed { catalog.shows(seller, tag) }
+      result.tags.has(tag) == any seller in reading { catalog.shows(seller, tag) }
     }
   }
 
@@ -165,10 +165,10 @@ fn reconfirm(itinerary: Itinerary, listed: [Catalog], apis: [Api]) -> Round {
   for purchase in bill {
     // An item has one real price, so it's only asked about once.
     if quotes.has(purchase.item) { continue }
-    quotes[purchase.item] = ask_price(purchase.item, apis, listed[0].currency)
+    quotes[purchase.item] = ask_price(purchase.item, apis, reading[0].currency)
   }
 
-  Round { listed: listed.flat_map(each => each.tags()), bill, quotes }
+  Round { tags: reading.flat_map(each => each.tags()), bill, quotes }
 }
 
 spec fn was_quoted(seller: Provider, kind: ItemKind, id: Text, price: Price) -> Bool {
