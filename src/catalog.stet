@@ -82,6 +82,16 @@ fn Catalog.tag(self, kind: ItemKind, id: Text, price: Price) -> PriceTag {
   PriceTag { item: Item { provider: @provider, kind, id }, price }
 }
 
+pub fn Catalog.lists(self, item: Item) -> Bool {
+  claim result == any price: Price { shows(self, PriceTag { item, price }) }
+
+  @provider == item.provider and match item.kind {
+    :card => @cards.any(card => card.id == item.id)
+    :plan => @plans.any(plan => plan.id == item.id)
+    :top_up => @plans.any(plan => plan.top_ups.any(top_up => top_up.id == item.id))
+  }
+}
+
 pub spec fn shows(seller: Catalog, tag: PriceTag) -> Bool {
   seller.provider == tag.item.provider and match tag.item.kind {
     :card => any card in seller.cards { card.id == tag.item.id and card.price == tag.price }

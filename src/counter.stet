@@ -68,32 +68,46 @@ pub fn make_offer(trip: Trip, apis: [Api]) -> Offer {
       and identical(catalogs, result.catalogs)
   }
 
-  var reading = read_catalogs(trip, apis), corrections = Corrections(), patience = Patience {}
+  var reading = Frozen.of(read_catalogs(trip, apis))
+  var corrections = Corrections(), patience = Patience { first_reading: reading }
   loop {
     invariant identical(corrections.rounds, rounds_so_far())
-    invariant last read_catalogs returned latest and identical(latest, reading)
+    invariant last read_catalogs returned latest and identical(latest, reading.value)
 
     catalogs = reading.map(each => corrections.apply(each))
     chosen = search.cheapest(trip, catalogs)
     round = reconfirm(chosen, reading, apis)
-    changes = round.changes()
-    if changes.is_empty() and catalogs.all(each => round.agrees_with(each)) {
-      return Offer { itinerary: chosen, catalogs }
+    match outcome_of(round, catalogs) {
+      :confirmed => return Offer { itinerary: chosen, catalogs }
+
+      // This can only happen once for each item in a reading, so it takes no patience.
+      :listed_at_another_price => {}
+
+      :changed(changes) => {
+        patience.spend(changes)
+        for change in changes {
+          Log.line("dataplans: {change}, so the choice is worked out again")
+        }
+
+        // One new price suggests others, so the catalogs are read again.
+        reading = Frozen.of(read_catalogs(trip, apis))
+      }
     }
 
-    // Even if the bill has held, a quote may make another plan cheaper. That can only happen once
-    // for each item in a reading, so it takes no patience.
     corrections.add(round)
-    if changes.is_empty() { continue }
-
-    patience.spend(round, changes)
-    for change in changes {
-      Log.line("dataplans: {change}, so the choice is worked out again")
-    }
-
-    // One new price suggests others, so the catalogs are read again.
-    reading = read_catalogs(trip, apis)
   }
+}
+
+type Outcome =
+  | confirmed
+  | listed_at_another_price  // The bill has held, but its quotes may make another plan cheaper.
+  | changed(List<Change>)
+
+// `catalogs` are the ones that the round's bill was chosen from.
+fn outcome_of(round: Round, catalogs: [Catalog]) -> Outcome {
+  changes = round.changes()
+  if not changes.is_empty() { return :changed(changes) }
+  if catalogs.all(each => round.agrees_with(each)) { :confirmed } else { :listed_at_another_price }
 }
 
 spec fn rounds_so_far() -> [Round] { reconfirm.calls.filter_map(call => call.result) }
@@ -105,16 +119,20 @@ const max_restless_rounds = 20
 // steady. So a round only counts as restless if all that changed had changed before, or is new
 // since the first reading.
 type Patience {
-  unchanged: Set<Item>? = none,  // What's left of the first reading's items.
+  first_reading: Frozen<List<Catalog>>,
+  changed: Set<Item> = Set(),
   restless_rounds: Int = 0,
 }
 
-fn Patience.spend(edit self, round: Round, changes: [Change]) {
-  var unchanged = @unchanged.take() else Set.of(round.tags.map(tag => tag.item))
-  if not changes.any(change => unchanged.has(change.purchase.item)) { @restless_rounds += 1 }
-  for change in changes { _ = unchanged.swap_remove(change.purchase.item) }
-  @unchanged = unchanged
+fn Patience.spend(edit self, changes: [Change]) {
+  items = changes.map(change => change.purchase.item)
+  if not items.any(item => @may_be_lagging(item)) { @restless_rounds += 1 }
+  @changed.extend(items)
   if @restless_rounds == max_restless_rounds { fail Trouble.unsettled }
+}
+
+fn Patience.may_be_lagging(self, item: Item) -> Bool {
+  not @changed.has(item) and @first_reading.any(seller => seller.lists(item))
 }
 
 // Asks for the price of everything on the bill. `reading` has the catalogs as they were read.
