@@ -54,12 +54,15 @@ pub fn make_offer(trip: Trip, apis: [Api]) -> Offer {
       and every at, each in catalogs { is_corrected(each, reading[at], rounds_so_far()) }
   }
 
-  claim before reconfirm(_, catalogs, _) {
-    last read_catalogs returned reading and identical(catalogs, reading)
-  }
-
+  // That reading is fresh: the catalogs are read again once after each round that changed the bill,
+  // and after no other round.
   claim before search.cheapest(_, _) {
     read_catalogs.calls.size == 1 + rounds_so_far().count(round => not has_held(round))
+  }
+
+  // A round notes the prices that were read, and not the corrected ones.
+  claim before reconfirm(_, catalogs, _) {
+    last read_catalogs returned reading and identical(catalogs, reading)
   }
 
   claim if succeeds {
@@ -137,15 +140,7 @@ fn Patience.may_be_lagging(self, item: Item) -> Bool {
 
 // Asks for the price of everything on the bill. `reading` has the catalogs as they were read.
 fn reconfirm(itinerary: Itinerary, reading: [Catalog], apis: [Api]) -> Round {
-  claim if succeeds and has_held(result) {
-    every purchase in itinerary.purchases() {
-      any ask_price(item, _, _) returned quoted {
-        item == purchase.item and quoted == purchase.price
-      }
-    }
-  }
-
-  // The same, in terms of what she'll use and not of the bill.
+  // If the bill has held, each card, plan and top-up that she'll use was quoted at its price.
   claim if succeeds and has_held(result) {
     every stint in itinerary.stints {
       was_quoted(stint.provider, :plan, stint.plan.id, stint.plan.price)
@@ -172,6 +167,7 @@ fn reconfirm(itinerary: Itinerary, reading: [Catalog], apis: [Api]) -> Round {
       and every purchase in result.bill { result.quotes.has(purchase.item) }
   }
 
+  // The round has every price in the reading, and no other.
   claim if succeeds {
     every tag: PriceTag {
       result.tags.has(tag) == any seller in reading { catalog.shows(seller, tag) }
@@ -186,7 +182,16 @@ fn reconfirm(itinerary: Itinerary, reading: [Catalog], apis: [Api]) -> Round {
     quotes[purchase.item] = ask_price(purchase.item, apis, reading[0].currency)
   }
 
-  Round { tags: reading.flat_map(each => each.tags()), bill, quotes }
+  round = Round { tags: reading.flat_map(each => each.tags()), bill, quotes }
+
+  // This leads from the quotes to what she'll use. Without it, the first claim takes a long search.
+  prove if has_held(round) {
+    every line in round.bill {
+      was_quoted(line.item.provider, line.item.kind, line.item.id, line.price)
+    }
+  }
+
+  round
 }
 
 spec fn was_quoted(seller: Provider, kind: ItemKind, id: Text, price: Price) -> Bool {
