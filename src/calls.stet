@@ -24,6 +24,9 @@ pub fn get_json<T: Json + Owned>(api: web.Client, path: Url) -> T {
 
   _ = backlog_shrank.wait_until(forever, () => Backlog.is_empty())
   var sent = tasks.limit_waits(call_limit, () => send_patiently(api, path, request))
+
+  // `truncate_body` is only meant for errors, but it also lets a document that's over the size
+  // limit through, cut short. This undoes that, so that the clerk is told that it's too large.
   if sent is :response(cut) and cut.ok() and cut.truncated { sent = :too_large(cut.status, :body) }
   sent.require_success(request).parse_json<T>()
 }
@@ -36,7 +39,7 @@ fn send_patiently(api: web.Client, path: Url, request: web.Request) -> web.SendR
     if wait_asked_for(sent) is some(wait) {
       if place is none { place = Backlog.join() }
       if wait >= tasks.deadline_left() or tasks.sleep(wait) is not :woke { return sent }
-    } else if not may_pass(sent) or not tries.wait(at_least: web.retry_wait(sent)) {
+    } else if not is_worth_another_try(sent) or not tries.wait(at_least: web.retry_wait(sent)) {
       return sent
     }
   }
@@ -49,8 +52,7 @@ fn wait_asked_for(sent: web.SendResult) -> Duration? {
   max(try response.retry_after(Clock.now()), shortest_wait)
 }
 
-// Whether it's a failure that another try might not meet.
-fn may_pass(sent: web.SendResult) -> Bool {
+fn is_worth_another_try(sent: web.SendResult) -> Bool {
   match sent {
     :truncated(200..=399, _) | :lost(_) | :timed_out => true
     :not_sent(why) => not why.is_lasting()
