@@ -4,6 +4,7 @@ import backoff { Backoff }
 import json { Json }
 import tasks
 import web
+import ./trip { Provider }
 
 const max_tries = 3
 const try_limit: Duration = 5s
@@ -12,7 +13,10 @@ const call_limit: Duration = 20s
 // A provider that asks for no wait at all would otherwise be flooded.
 const shortest_wait: Duration = 250ms
 
-pub fn get_json<T: Json + Owned>(api: web.Client, path: Url) -> T {
+// Where one provider's calls go.
+pub data Endpoint { provider: Provider, client: web.Client }
+
+pub fn get_json<T: Json + Owned>(endpoint: Endpoint, path: Url) -> T {
   request = web.Request {
     // No cache may answer for the provider.
     headers: [("accept", "application/json"), ("cache-control", "no-cache")],
@@ -22,8 +26,8 @@ pub fn get_json<T: Json + Owned>(api: web.Client, path: Url) -> T {
     truncate_body: true,          // A 429's wait counts even if its body is broken.
   }
 
-  _ = backlog_shrank.wait_until(forever, () => Backlog.is_empty())
-  var sent = tasks.limit_waits(call_limit, () => send_patiently(api, path, request))
+  _ = backlog_shrank.wait_until(forever, () => Backlog.is_empty(endpoint.provider))
+  var sent = tasks.limit_waits(call_limit, () => send_patiently(endpoint, path, request))
 
   // `truncate_body` is only meant for errors, but it also lets a document that's over the size
   // limit through, cut short. This undoes that, so that the clerk is told that it's too large.
@@ -32,12 +36,12 @@ pub fn get_json<T: Json + Owned>(api: web.Client, path: Url) -> T {
 }
 
 // Returns the last result. No wait is begun that would pass the task's deadline.
-fn send_patiently(api: web.Client, path: Url, request: web.Request) -> web.SendResult {
-  var tries = Backoff(max_attempts: max_tries), place: Place? = none
+fn send_patiently(endpoint: Endpoint, path: Url, request: web.Request) -> web.SendResult {
+  var tries = Backoff(max_attempts: max_tries), entry: BacklogEntry? = none
   loop {
-    sent = api.send(path, request)
+    sent = endpoint.client.send(path, request)
     if wait_asked_for(sent) is some(wait) {
-      if place is none { place = Backlog.join() }
+      if entry is none { entry = Backlog.join(endpoint.provider) }
       if wait >= tasks.deadline_left() or tasks.sleep(wait) is not :woke { return sent }
     } else if not is_worth_another_try(sent) or not tries.wait(at_least: web.retry_wait(sent)) {
       return sent
@@ -60,28 +64,30 @@ fn is_worth_another_try(sent: web.SendResult) -> Bool {
   }
 }
 
-// ## Letting the calls that wait go first
+// ## The backlog
 
-// The calls to one provider that it has told to wait, and that haven't ended. No new call begins
-// while there are any, or new ones could use up all that it allows until those ran out of time.
-pub shared port Backlog = Waiting { join, leave, is_empty }
+// A provider's backlog is the calls that it has told to try later, and that haven't ended. No new
+// call to it begins while there are any, or new ones could use up all that it allows until those
+// ran out of time.
+shared port Backlog = BacklogSizes { join, leave, is_empty }
 
-pub type Waiting { calls: Int = 0 }
+default Backlog = BacklogSizes {}
 
-unique type Place {} cleanup Backlog.leave()
+type BacklogSizes { by_provider: [Int; Provider.all.size] = [0; Provider.all.size] }
+
+// A call is in the backlog for as long as it holds one of these.
+unique type BacklogEntry { provider: Provider } cleanup Backlog.leave(provider)
 
 const backlog_shrank = tasks.Notify.new()
 
-pub fn Waiting.new() -> Waiting { Waiting {} }
-
-fn Waiting.join(edit self) -> Place {
-  @calls += 1
-  Place {}
+fn BacklogSizes.join(edit self, provider: Provider) -> BacklogEntry {
+  @by_provider[Int(provider)] += 1
+  BacklogEntry { provider }
 }
 
-fn Waiting.leave(edit self) {
-  @calls -= 1
+fn BacklogSizes.leave(edit self, provider: Provider) {
+  @by_provider[Int(provider)] -= 1
   backlog_shrank.wake_all()
 }
 
-fn Waiting.is_empty(self) -> Bool { @calls == 0 }
+fn BacklogSizes.is_empty(self, provider: Provider) -> Bool { @by_provider[Int(provider)] == 0 }

@@ -203,20 +203,20 @@ spec fn was_quoted(seller: Provider, kind: ItemKind, id: Text, price: Price) -> 
 fn ask_price(item: Item, apis: [Api], currency: Str) -> Price? {
   claim if succeeds {
     last Api.price(api, asked, asked_in) returned quoted
-      and api.provider == item.provider
+      and api.provider() == item.provider
       and asked == item
       and asked_in == currency
       and quoted == result
   }
 
-  api = apis.first_where(each => each.provider == item.provider) else panic("it came from an API")
+  api = apis.first_where(each => each.provider() == item.provider) else panic("it came from an API")
   api.price(item, currency) catch e { fail Trouble.unconfirmed(item, "{e}") }
 }
 
 fn read_catalogs(trip: Trip, apis: [Api]) -> List<Catalog> {
   countries = Set<Text>.of(trip.days.map(day => Text(day.country)))
   catalogs = tasks.map(apis, api => api.catalog(countries) catch e {
-    fail Trouble.unreadable(api.provider, "{e}")
+    fail Trouble.unreadable(api.provider(), "{e}")
   })
 
   for each in catalogs {

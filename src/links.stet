@@ -3,8 +3,7 @@ import error
 import json { Json }
 import tasks
 import url
-import web
-import ./calls
+import ./calls { Endpoint }
 
 // Where a link leads, in full, so that two spellings of one link are equal. Its query may hold a
 // key, so other modules can't read or print it.
@@ -30,8 +29,8 @@ pub BadLink is Shown {
 // The link isn't parsed, since a malformed one can hold a key too.
 fn without_query(link: Str) -> Str { link.cut('?').0 }
 
-pub fn start(api: web.Client, path: Url) -> Address {
-  Address { text: api.site.address_of(path) else panic("the path is a literal") }
+pub fn start(endpoint: Endpoint, path: Url) -> Address {
+  Address { text: endpoint.client.site.address_of(path) else panic("the path is a literal") }
 }
 
 // Resolves a link that was found in the document at this address.
@@ -39,16 +38,19 @@ pub fn Address.follow(self, link: Str) -> Address {
   Address { text: url.resolve(@text, link) else fail BadLink { link: without_query(link) } }
 }
 
-pub fn fetch<T: Json + Owned>(api: web.Client, address: Address) -> T {
+pub fn fetch<T: Json + Owned>(endpoint: Endpoint, address: Address) -> T {
   shown = without_query(address.text)
-  path = api.site.path_to(address.text) else fail BadLink { link: shown }
-  calls.get_json<T>(api, path) catch cause { fail Unreadable { address: shown, cause } }
+  path = endpoint.client.site.path_to(address.text) else fail BadLink { link: shown }
+  calls.get_json<T>(endpoint, path) catch cause { fail Unreadable { address: shown, cause } }
 }
 
 // Fetches each document once, however many links lead to it.
-pub fn fetch_all<T: Json + Owned + Copy>(api: web.Client, addresses: [Address]) -> Map<Address, T> {
+pub fn fetch_all<T: Json + Owned + Copy>(
+  endpoint: Endpoint,
+  addresses: [Address],
+) -> Map<Address, T> {
   distinct_addresses = Set.of(addresses).keys()
   Map.of_pairs(
-    tasks.map(distinct_addresses, max_tasks: 8, address => (address, fetch<T>(api, address)))
+    tasks.map(distinct_addresses, max_tasks: 8, address => (address, fetch<T>(endpoint, address)))
   )
 }

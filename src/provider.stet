@@ -4,14 +4,16 @@ import json { Json }
 import settings
 import tasks
 import web
-import ./calls
+import ./calls { Endpoint }
 import ./catalog {
   Card, Catalog, Days, Item, ItemKind, Megabytes, Network, Networks, Plan, Price, Start, TopUp,
 }
 import ./links { Address }
 import ./trip { Band, Country, Provider }
 
-pub type Api { pub readonly provider: Provider, client: web.Client }
+pub type Api { endpoint: Endpoint }
+
+pub fn Api.provider(self) -> Provider { @endpoint.provider }
 
 pub fn configured() -> List<Api> {
   [
@@ -27,7 +29,7 @@ pub NotSet is Shown {
 }
 
 fn Api.new(provider: Provider, url: Url) -> Api {
-  Api { provider, client: web.Client { site: web.site(url) } }
+  Api { endpoint: Endpoint { provider, client: web.Client { site: web.site(url) } } }
 }
 
 // ## The documents
@@ -67,11 +69,9 @@ data Quote is Json { price: Price, currency: Text }
 // Returns none if the item is no longer sold. Only a 410 says that, since a 404 may just mean that
 // the provider's URL is wrong.
 pub fn Api.price(self, item: Item, currency: Str) -> Price? {
-  quote = with calls.Backlog = calls.Waiting() {
-    calls.get_json<Quote>(@client, "/price?kind={item.kind.name}&id={item.id}") catch e {
-      if e.code == "410" { return none }
-      fail e
-    }
+  quote = calls.get_json<Quote>(@endpoint, "/price?kind={item.kind.name}&id={item.id}") catch e {
+    if e.code == "410" { return none }
+    fail e
   }
 
   if quote.currency != currency {
@@ -121,11 +121,9 @@ pub fn Api.catalog(self, countries: Set<Text>) -> Catalog {
   claim if succeeds { catalog.has_clear_ids(result) }
 
   deadline = Clock.monotonic() + reading_limit
-  with calls.Backlog = calls.Waiting() {
-    tasks.limit_waits(reading_limit, () => @read_steadily(countries)) catch e {
-      if Clock.monotonic() >= deadline { fail BadCatalog.too_slow }
-      fail e
-    }
+  tasks.limit_waits(reading_limit, () => @read_steadily(countries)) catch e {
+    if Clock.monotonic() >= deadline { fail BadCatalog.too_slow }
+    fail e
   }
 }
 
@@ -150,7 +148,7 @@ fn Api.read_steadily(self, countries: Set<Text>) -> Catalog {
 }
 
 fn Api.read_once(self, countries: Set<Text>) -> Catalog {
-  claim if succeeds { result.provider == @provider }
+  claim if succeeds { result.provider == @provider() }
   claim if succeeds { catalog.has_clear_ids(result) }
 
   // A listed plan is kept, on its own terms, if either of its zones has a network on the trip.
@@ -179,7 +177,7 @@ fn Api.read_once(self, countries: Set<Text>) -> Catalog {
     zones[each.home].size > 0 or (each.abroad is some(zone) and zones[zone].size > 0)
   })
 
-  top_up_lists = links.fetch_all<TopUps>(@client, useful.filter_map(each => each.top_ups))
+  top_up_lists = links.fetch_all<TopUps>(@endpoint, useful.filter_map(each => each.top_ups))
   check_ids(:card, front.cards.map(card => (card.id, card.kind)))
   for_sale = top_up_lists.values().flat_map(list => list.top_ups)
   check_ids(:top_up, for_sale.map(each => (each.id, (each.data_mb, each.works_abroad))))
@@ -206,7 +204,7 @@ fn Api.read_once(self, countries: Set<Text>) -> Catalog {
   }
 
   Catalog {
-    provider: @provider,
+    provider: @provider(),
     name: front.provider,
     currency: front.currency,
     cards: front.cards,
@@ -259,8 +257,8 @@ spec fn has_terms_of(plan: Plan, linked: Linked, zones: Map<Address, Networks>) 
 fn Api.read_pages(self) -> (Page, List<Linked>) {
   claim if succeeds { are_distinct(result.1) }
 
-  var address = links.start(@client, "/catalog")
-  var page = links.fetch<Page>(@client, address)
+  var address = links.start(@endpoint, "/catalog")
+  var page = links.fetch<Page>(@endpoint, address)
   var front = Page { ..page, cards: [], plans: [] }
   var listed = List<Linked>(), visited = Set.of([address]), ids = Set<Text>()
   loop {
@@ -278,7 +276,7 @@ fn Api.read_pages(self) -> (Page, List<Linked>) {
 
     address = address.follow(page.next else return (front, listed))
     if not visited.add(address) { fail BadCatalog.pages_loop }
-    page = links.fetch<Page>(@client, address)
+    page = links.fetch<Page>(@endpoint, address)
     if page.edition != front.edition or page.currency != front.currency { fail BadCatalog.changing }
   }
 }
@@ -292,7 +290,7 @@ spec fn are_distinct(listed: [Linked]) -> Bool {
 // Returns the networks that each zone has in these countries.
 fn Api.read_zones(self, addresses: [Address], countries: Set<Text>) -> Map<Address, Networks> {
   var entries = Map<Address, List<(Country, Address)>>(), band_links = List<Address>()
-  for address, zone in links.fetch_all<Zone>(@client, addresses) {
+  for address, zone in links.fetch_all<Zone>(@endpoint, addresses) {
     edit wanted = entries.get_or_insert(address, [])
     for entry in zone.networks {
       if not countries.has(entry.country) { continue }
@@ -302,7 +300,7 @@ fn Api.read_zones(self, addresses: [Address], countries: Set<Text>) -> Map<Addre
     }
   }
 
-  band_lists = links.fetch_all<Bands>(@client, band_links)
+  band_lists = links.fetch_all<Bands>(@endpoint, band_links)
   Map.of_pairs(entries.map((address, wanted) => {
     networks = wanted.map(((country, link)) => Network { country, bands: band_lists[link].bands })
     (address, Frozen.of(networks))

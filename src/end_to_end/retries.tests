@@ -124,6 +124,15 @@ test "at any rate that fits in two minutes, no call is crowded out by the others
   })
 }
 
+test "a call that's told to wait holds up no call to the other provider" {
+  at_counter(() => {
+    Peers.mishaps["a/catalog"] = [busy_for(10)]
+    set_peer("b", :slow(1s))
+    expect ask() == CommandResult { stdout: usual_sheet }
+    expect Peers.times["b/bands"][0] < Peers.times["a/catalog"][1]
+  })
+}
+
 test "a 429's wait may be given as a date" {
   at_counter(() => {
     headers: List<(Text, Text)> = [("retry-after", time.format_http(Clock.now() + 10s))]
