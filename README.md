@@ -1,17 +1,20 @@
 # Data Plans for the Journey
 
-A command for the clerk at an airport counter. It reads two providers' catalogs, finds the cheapest sequence of prepaid plans for a traveler's trip and phone, reconfirms the prices, and prints what to buy and what to activate on each day. It only reads from the providers, and buys nothing.
+This is a command for the clerk at an airport counter. A traveler describes her trip and her phone, and the command reads two providers' catalogs and finds the cheapest sequence of prepaid data plans for her. It then reconfirms the prices, and prints a sheet that says what to buy and what to activate on each day. It only reads from the providers, and buys nothing.
 
 ## Running it
 
-Build it with `stet build`, which writes tmp/main. This tries it against two made-up providers:
+From the project's top, build the command and start two made-up providers. They serve every example on this page, and stop by themselves after ten minutes, so run these lines again if you come back later.
 
+    stet build
     python3 demo/providers.py 8741 &
     sleep 1
     export PROVIDER_A_URL=http://127.0.0.1:8741/aurora PROVIDER_B_URL=http://127.0.0.1:8741/boreal
+
+In the same shell, ask for a trip through France, Italy and Switzerland:
+
     tmp/main --today 2027-03-01 -b B3 -b B20 --takes sim --takes esim \
       FR:2027-03-01:2027-03-04:600MB IT:2027-03-05:2027-03-06:0.8GB CH:2027-03-06:2027-03-08:500MB
-    kill $!
 
 It prints this, with the first line on standard error:
 
@@ -41,7 +44,7 @@ It prints this, with the first line on standard error:
     2027-03-07  CH  500  Alps 2 GB [alps]
     2027-03-08  CH  500  Alps 2 GB [alps]
 
-Each leg is `COUNTRY:FIRST:LAST:DAILY`. Give `-b` for each of the phone's radio bands, and `--takes` for each kind of card that it takes. If it already has a provider's card, add `--has-card a` or `--has-card b`. If she won't keep cards, add `--no-going-back`. Without `--today`, the sale is on the machine's date. A leg can't end more than 730 days after the day of the sale.
+Each leg is `COUNTRY:FIRST:LAST:DAILY`, which gives a country, her first and last dates there, and the data that she uses each day. Give `-b` for each of the phone's radio bands, and `--takes` for each kind of card that it takes. If it already has a provider's card, add `--has-card a` or `--has-card b`. If she won't keep cards, add `--no-going-back`. Without `--today`, the sale is on the machine's date. A leg can't end more than 730 days after the day of the sale.
 
 | Exit code | Meaning |
 |-|-|
@@ -75,6 +78,7 @@ The sheet's days are:
 A leg is an outing if it begins after another leg's first day, and ends before that leg's last day.
 
 - Its first day has the stay's row and then its own, and its last day has its own and then the stay's. Days in between have only its own. Each row needs its leg's full daily use.
+- A day trip on a stay's first or last date isn't an outing. For an evening back in the stay's country, the clerk adds a one-day leg.
 - A stay may have any number of outings. If one ends on the day that the next begins, she goes straight on, with no row for the stay between them. One-day outings with one date keep the order in which they're typed.
 - An outing can't have outings of its own. That's refused, like any other overlap of more than the day of a crossing.
 - A date can't come twice in a row in one country, so an outing straight from or back to a stay in the same country is refused.
@@ -89,22 +93,31 @@ She may leave a plan waiting, use others meanwhile, and go back to it, as often 
 - Only one plan waits at a time. A plan that she activates meanwhile is finished once she goes back.
 - It stays on the card that it was activated on, so another plan from that provider needs another card: a free one that she has, or else a new one.
 
-The sheet says which card to keep, and numbers a provider's cards if she ends up with several:
+The sheet says which card to keep. On any trip, it numbers a provider's cards if she ends up with several. Here she leaves her French plan waiting while she's in Turkey:
 
-    2027-03-04  CH  1000  Alps [ch]    Keep your Aurora card 1. You go back to it on 2027-03-06.
-                                       Install a new Aurora eSIM as card 2.
-                                       Activate the plan. Its last day is 2027-03-10.
-    2027-03-05  CH  1000  Alps [ch]
-    2027-03-06  FR  1000  France [fr]  Switch to your Aurora card 1.
-                                       Go back to the plan. It has 7000 MB left, and its last day is 2027-03-14.
+    tmp/main --today 2027-03-01 -b B3 --takes esim \
+      FR:2027-03-01:2027-03-02:1GB TR:2027-03-03:2027-03-04:5GB FR:2027-03-05:2027-03-05:1GB
+
+The sheet's days are:
+
+    Date        In    MB  Plan                 To do
+    2027-03-01  FR  1000  France 3 GB [fr]     Install a new Aurora eSIM as card 1.
+                                               Activate the plan. Its last day is 2027-03-07.
+    2027-03-02  FR  1000  France 3 GB [fr]
+    2027-03-03  TR  5000  World 10 GB [world]  Keep your Aurora card 1. You go back to it on 2027-03-05.
+                                               Install a new Aurora eSIM as card 2.
+                                               Activate the plan. Its last day is 2027-04-01.
+    2027-03-04  TR  5000  World 10 GB [world]
+    2027-03-05  FR  1000  France 3 GB [fr]     Switch to your Aurora card 1.
+                                               Go back to the plan. It has 1000 MB left, and its last day is 2027-03-07.
 
 With `--no-going-back`, no plan waits.
 
 ## The providers' API
 
-Every call is a GET that returns JSON. A link is resolved against the document that it's in, and has to stay under the provider's URL. Fields marked ? may be left out. demo/providers.py has a whole example.
+Every call is a GET that returns JSON. A link is resolved against the document that it's in, and has to stay under the provider's URL. Fields marked ? may be left out. Unknown fields are ignored, so a misspelled optional field counts as left out. demo/providers.py has a whole example.
 
-A provider's URL and its links may have a query, such as a key. The calls carry it, but a message names an address only as far as its first `?`.
+A provider's URL and its links may have a query, such as a key. The calls carry it, but a message names an address only as far as its first `?`. A link can't give another value to a key that's in the provider's URL.
 
 | Document | Fields |
 |-|-|
@@ -121,7 +134,8 @@ A provider's URL and its links may have a query, such as a key. The calls carry 
 - A plan that `needs_new_card` takes a card of its own. Any other goes on a free card that she has from that provider, and one is bought if she has none.
 - A top-up adds to its base plan's data, and expires with that plan. If it `works_abroad`, it also raises the limit abroad by as much. It can be bought any number of times.
 - A provider that's busy may answer 429 with a `Retry-After`. NOTES.md says how long the command waits, and which other failures it tries again.
-- An id stands for fixed terms: only its price changes. A card or a top-up may be listed more than once, but never on other terms. `edition` is text that changes whenever the list of plans does.
+- An id stands for fixed terms: only its price changes. A card or a top-up may be listed more than once, but never on other terms.
+- `edition` is text that changes whenever the list of plans does. It has to be on every page or on none. Without it, a catalog that changes between pages can lose a plan unnoticed.
 
 ## How long it takes
 
