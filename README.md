@@ -155,54 +155,40 @@ After the first row, each plan has seven top-ups, from 1 MB to 100 GB. So expect
 
 ## What's proved, and what's tested
 
-**Checked on every run, by a check that's proved** to accept exactly the itineraries that keep these rules (src/itinerary.stet):
-- Each travel day has one plan, which has a network in that country on one of the phone's bands.
-- By the end of each day she has used no more data than she has activated on that purchase of a plan, in all and abroad. That counts its days both before and after any wait.
-- No plan or top-up is used after the plan's last day, however long it has waited.
-- Each top-up is on a plan that lists it, and that it names as a base plan.
-- Each plan has a new card that the phone takes, or may go on a card that she has by then.
-- A plan only waits where the limits above let it, and never with `--no-going-back`. One that's activated meanwhile is on another card, and doesn't wait.
-- Each plan, with its top-ups, and each card is in its own provider's catalog, on those terms and at the listed or reconfirmed price.
+`stet prove --thorough` checks the proofs, and `stet test --thorough --scripts` runs the tests.
 
-If the search ever broke one of these, the command would stop with no sheet.
+### Checked on every run
 
-**Proved,** for runs that don't panic:
+The search isn't proved, so its answer goes through a check before anything is printed. That check, in src/itinerary.stet, is proved to accept exactly the answers that keep these rules. If the search ever broke one, the command would stop with no sheet.
 
-The trip's rows (src/trip.stet, src/visits.stet)
-- The trip has each day of each leg, with that leg's full daily use, and no other day. Only the days of a stay that she spends wholly on an outing are left out.
-- On an outing's day, the stay has one row if she wakes there, and one if she goes to sleep there.
-- The rows are in order of date. The leg where she spends a night has the last row before that night and the first row after it. The order of one-day legs or outings with one date is only tested.
-- When a date comes again, she's in another country than on the row before.
-- No day is before the sale, or more than 730 days after it.
-- Legs are refused only for a date outside that range, an overlap that's neither a crossing nor an outing, an outing inside an outing, one date twice in a row in one country, or too much data. Which legs the message names is only tested.
+- Each travel day has one plan, which is still in date and has a network there on one of the phone's bands.
+- She never uses more data than she has activated on that plan, in all or abroad.
+- Each top-up is on one of its base plans, and ends with it.
+- Each plan is on a card that she already has, or on a new one that the phone takes.
+- A plan only waits within the limits above, and never with `--no-going-back`.
+- Each plan, top-up and card is in its own provider's catalog, on those terms and at the listed or quoted price.
 
-The catalogs (src/provider.stet, src/links.stet)
-- Of the plans that were read, each one with a network on the trip is kept, with its price and terms, and none is made up. That the right cards and top-ups are kept is only tested.
-- In one reading of a catalog, no two plans have one id. Cards with one id are of one kind, and top-ups with one id add the same data, at home and abroad. That a good catalog is accepted is only tested.
-- When a catalog's document can't be read, or its link is bad, the address in the message has no query. The rest of that message, and all other messages, are only tested.
+### Proved
 
-The offer (src/main.stet, src/itinerary.stet, src/bill.stet)
-- It's for that trip and the phone that was given, and it obeys `--no-going-back`. The sheet is made from that offer.
-- While a plan waits, no other plan is used on its card, and no other waits.
-- The data left on a plan is its own and its top-ups so far, less what she has used. It's never negative.
-- The bill has each card, plan and top-up that she uses, under its provider, at its price and as often as she uses it. A plan counts once for each activation, however often she goes back to it. The bill has nothing else, and the total is their sum.
+These hold for every run that doesn't panic.
 
-The prices (src/counter.stet, src/corrections.stet)
-- An offer is only made if each thing on its bill was just asked about at its own provider, and came back at the bill's price.
-- Nothing on the bill had any other price, under any plan, in the catalogs that the offer was chosen from.
-- After a change to the bill, the choice is made from a new reading of the catalogs. An item's latest quote counts in place of every price that had been listed or billed for it by then, a withdrawn item is left out, and nothing else is altered.
+- The trip's rows are the days of its legs and outings, in order of date, each with its leg's full daily use. She wakes on the leg where she went to sleep, and a date only comes again across a border.
+- Legs that have been read are refused only for a date that's out of range, an overlap that this page rules out, or too much data.
+- Every plan that was read and has a network on the trip is kept, with its price and terms, and none is made up. Within a reading, an id never stands for two plans, two kinds of card or top-ups that add different data.
+- When a catalog's document can't be read, or its link is bad, the address in the message has no query.
+- The offer is for the trip and the phone that were given, and the sheet is made from it.
+- The bill has each card, plan and top-up that she uses, as often as she buys it, and nothing else. The total is their sum. The data left on a plan that she goes back to is worked out correctly.
+- Everything on the bill was just quoted by its own provider at the bill's price, and had no other price in the catalogs that the offer was chosen from.
+- When the bill changes, the choice is made from a new reading of the catalogs. An item's latest quote replaces every price shown for it until then, a withdrawn item is left out, and nothing else is altered.
 
-**Where the check and the proofs stop.** They start from what the program has read, so they wouldn't catch a misread command line, a skipped provider or page, or a misread zone, band, top-up or quote. They end before the sheet is laid out, so they don't cover its printed words and figures. And they don't say that the offer is the cheapest, or that one is made whenever it could be.
+The check and the proofs start from what the program has read, and end before the sheet is laid out. So they wouldn't catch a misread command line, catalog or quote, or a wrong word or figure on the sheet.
 
-**Only tested:**
-- That the choice is the cheapest, that a tie goes to fewer plans and then to going back fewer times, and that a refusal is right and names the right day. It's compared with a model that gives each purchase every set of days, on 5,000 small random trips with and without going back. On 8,000 more, where going back often pays, it also has to cost no more than with `--no-going-back`.
-- The exact order of a trip's rows, and that a refusal for an overlap names two legs that clash. Both are compared with a model that lives through each date, on 50,000 random sets of legs, with and without outings.
-- The printed bill and sheet. For 15,000 random trips, whenever there's an offer, a test traveler pays the bill and does only what the sheet says. She has to have data on each day, use all that she paid for, and never meet a name that could mean two things. She only goes back to a plan if she was told to keep its card, and she checks the date, the data left, the cards' numbers and which free card each plan takes.
-- When each top-up is activated. The traveler works out each one's day by the rule in NOTES.md, on those sheets and on 3,000 more whose plan has both kinds. Another test checks that the days have exactly the top-ups that were chosen.
-- Parsing the command line, and reading pages, zones, bands, cards, top-ups and prices over HTTP. The whole command is compared with the model, and its sheet is followed, on 1,500 random pairs of catalogs, on 1,800 where prices change or items are withdrawn, and on 600 whose lists disagree about a price and change between readings. Other tests have providers that change, stall, fail and send damaged documents.
-- That a refusal shows its legs as they were typed, on 3,000 random sets of legs in various spellings.
-- That no message shows a query, and that the calls still carry theirs. Each kind of link and call is tried with keys, and made to fail in several ways. A provider's own names, ids, currency and paths are printed as it sent them, so a key that it put in one of those would show.
-- That steady prices end in a sale however many the catalogs have wrong, and that prices that never hold end in a refusal.
-- Which failures are tried again, and how long a call waits. Each status from 300 to 599 is tried, and so are random runs of failures, and providers that answer only one to seven calls a second.
-- That the top-ups are the cheapest when their sizes differ widely. They're compared with a plain table, for top-ups of 1 to 250 MB.
-- Size: the scripts in test/ allow 15 s for each trip that's marked as tested under "How long it takes". Four of those have their totals checked, but no model says that the choice is the cheapest at those sizes. A catalog of 1,000 plans that share one large zone or list of top-ups takes under 200 MB.
+### Only tested
+
+- That the choice is the cheapest is only tested. So is how ties are settled, and that a trip is refused only when no plans cover it. On small random trips, the search and the whole command are compared with a model that tries every choice.
+- The printed bill and sheet are followed by a test traveler, who pays and then does only what she's told. She checks her data, her cards and the day of each top-up.
+- Reading the command line, the catalogs and the quotes is tested against fake providers, whose catalogs change, lag behind their prices or are damaged.
+- The same providers stall, fail and limit their rate, to test when a call is tried again. Other tests check that steady prices end in a sale, and that prices that never hold end in a refusal.
+- The order of one-day legs with one date is only tested, and so is which legs a refusal names.
+- Apart from the addresses above, it's only tested that no message shows a query. A provider's own names, ids, currency and paths are printed as it sent them, so a key that it put in one of those would show.
+- The scripts in test/ allow 15 s for each trip that's marked as tested under "How long it takes", and 200 MB for 1,000 plans that share one large document. No model says that the choice is the cheapest at those sizes.
