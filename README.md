@@ -172,12 +172,12 @@ The search isn't proved, so its answer goes through a check before anything is p
 
 These hold for every run that doesn't panic.
 
-- The trip's rows are the days of its legs and outings, in order of date, each with its leg's full daily use. She wakes on the leg where she went to sleep, and a date only comes again across a border.
+- The trip's rows are the days of its legs, in order of date and each with its leg's full daily use, except the days of a stay that she spends wholly on an outing. She wakes on the leg where she went to sleep, and a date only comes again across a border.
 - Legs that have been read are refused only for a date that's out of range, an overlap that this page rules out, or too much data.
-- Every plan that was read and has a network on the trip is kept, with its price and terms, and none is made up. Within a reading, an id never stands for two plans, two kinds of card or top-ups that add different data.
+- Every plan that was read and has a network on the trip is kept, with its price and terms, and none is made up. That the right cards and top-ups are kept is only tested. Within a reading, an id never stands for two plans, two kinds of card or top-ups that add different data.
 - When a catalog's document can't be read, or its link is bad, the address in the message has no query.
 - The offer is for the trip and the phone that were given, and the sheet is made from it.
-- The bill has each card, plan and top-up that she uses, as often as she buys it, and nothing else. The total is their sum. The data left on a plan that she goes back to is worked out correctly.
+- The bill has each card, plan and top-up that she uses, as often as she buys it, and nothing else. The total is their sum. The data left on a plan is its own and its top-ups so far, less what she has used.
 - Everything on the bill was just quoted by its own provider at the bill's price, and had no other price in the catalogs that the offer was chosen from.
 - When the bill changes, the choice is made from a new reading of the catalogs. An item's latest quote replaces every price shown for it until then, a withdrawn item is left out, and nothing else is altered.
 
@@ -189,6 +189,6 @@ The check and the proofs start from what the program has read, and end before th
 - The printed bill and sheet are followed by a test traveler, who pays and then does only what she's told. She checks her data, her cards and the day of each top-up.
 - Reading the command line, the catalogs and the quotes is tested against fake providers, whose catalogs change, lag behind their prices or are damaged.
 - The same providers stall, fail and limit their rate, to test when a call is tried again. Other tests check that steady prices end in a sale, and that prices that never hold end in a refusal.
-- The order of one-day legs with one date is only tested, and so is which legs a refusal names.
+- The order of one-day legs with one date is only tested, and so is that a refusal names the right legs, as they were typed.
 - Apart from the addresses above, it's only tested that no message shows a query. A provider's own names, ids, currency and paths are printed as it sent them, so a key that it put in one of those would show.
 - The scripts in test/ allow 15 s for each trip that's marked as tested under "How long it takes", and 200 MB for 1,000 plans that share one large document. No model says that the choice is the cheapest at those sizes.
